@@ -1,0 +1,20 @@
+// What can be witnessed, and so remembered.
+import ./cast { Hour, Person, Place, Thing }
+import ./step { Reason }
+
+pub type Event =
+  | present(Person, Reason)
+  | lay(Thing)
+  | carried(Person, Thing)
+  | set_out(Person, Thing)
+  | uncovered(Person, Thing)
+  | took(Person, Thing)
+  | missed(Person, Thing)
+  | gave(Person, Thing, to: Person)
+  | declined(Person, Thing, from: Person)
+  | stood_up(Person, by: Person)
+  | offered(Person, Thing, price: Thing)
+  | enjoyed(Person, Thing)
+
+// Days count from 1, for the first Tuesday.
+pub data Memory { day: Int, hour: Hour, place: Place, event: Event, is_hearsay: Bool = false }

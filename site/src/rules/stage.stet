@@ -1,0 +1,133 @@
+// The physical town: where everybody and everything is, and what a task does to that.
+import ./cast { Person, Place, Thing }
+import ./memory { Event }
+import ./step { Step, Task }
+
+pub type Spot = unmade | lying(Place) | hidden(Place) | held(Person)
+
+pub table spot_at_dawn(thing: Thing) -> Spot {
+  :oil           => :held(:ines)
+  :clapper       => :held(:bram)
+  :loaf or :cake => :unmade
+  :crank         => :hidden(:beach)
+  :letter        => :hidden(:post)
+  :tin           => :hidden(:mill)
+  :fiddle        => :hidden(:chapel)
+  :ball          => :hidden(:yard)
+  :flowers       => :lying(:chapel)
+  :novel         => :lying(:inn)
+  :spyglass      => :lying(:post)
+  :kite          => :lying(:mill)
+  :rod           => :lying(:quay)
+}
+
+// Each thing has just one spot, so nothing can be in two hands at once.
+pub type Stage { steps: [Step; 8], spots: [Spot; 14] }
+
+pub fn Stage.new() -> Stage {
+  claim every thing: Thing { result.spot(thing) == spot_at_dawn(thing) }
+
+  var spots: [Spot; 14] = [:unmade; 14]
+  for index, thing in Thing.all { spots[index] = spot_at_dawn(thing) }
+  Stage { steps: [Step { place: :inn, reason: :own_choice }; 8], spots }
+}
+
+pub fn Stage.step(self, person: Person) -> Step { @steps[Int(person)] }
+pub fn Stage.place(self, person: Person) -> Place { @step(person).place }
+pub fn Stage.spot(self, thing: Thing) -> Spot { @spots[Int(thing)] }
+pub fn Stage.holds(self, person: Person, thing: Thing) -> Bool { @spot(thing) == :held(person) }
+
+pub fn Stage.people_at(self, place: Place) -> List<Person> {
+  Person.all.filter(person => @place(person) == place)
+}
+
+pub fn Stage.things(self, spot: Spot) -> List<Thing> {
+  Thing.all.filter(thing => @spot(thing) == spot)
+}
+
+pub fn Stage.send(edit self, person: Person, step: Step) { @steps[Int(person)] = step }
+
+fn Stage.put(edit self, thing: Thing, spot: Spot) { @spots[Int(thing)] = spot }
+
+// What anyone notices on arriving at a place.
+pub fn Stage.sights(self, place: Place) -> List<Event> {
+  var events = @things(:lying(place)).map(thing => Event.lay(thing))
+  for person in @people_at(place) {
+    events.push(:present(person, @step(person).reason))
+    for thing in @things(:held(person)) { events.push(:carried(person, thing)) }
+  }
+
+  events
+}
+
+// Returns what those nearby see happen. `accepts` says who would take which gift.
+pub fn Stage.perform(
+  edit self,
+  who: Person,
+  task: Task,
+  accepts: fn(Person, Thing) -> Bool,
+) -> List<Event> {
+  match task {
+    :idle => []
+    :make(thing) => @set_out(who, thing, from: :unmade)
+    :leave(thing) => @set_out(who, thing, from: :held(who))
+    :uncover(thing) => @uncover(who, thing)
+    :pick_up(thing) => @pick_up(who, thing)
+    :fetch(thing) => @fetch(who, thing)
+    :hand(thing, to) => @hand(who, thing, to, accepts(to, thing))
+    :wait_for(thing) => if @holds(who, thing) { [] } else { [:missed(who, thing)] }
+    :meet(other) => if @place(other) == @place(who) { [] } else { [:stood_up(who, by: other)] }
+    :offer_swap => @offer_swap(who)
+    :enjoy(thing) => if @holds(who, thing) { [:enjoyed(who, thing)] } else { [] }
+  }
+}
+
+fn Stage.set_out(edit self, who: Person, thing: Thing, from: Spot) -> List<Event> {
+  if @spot(thing) != from { return [] }
+  @put(thing, :lying(@place(who)))
+  [:set_out(who, thing)]
+}
+
+fn Stage.uncover(edit self, who: Person, thing: Thing) -> List<Event> {
+  if @spot(thing) != :hidden(@place(who)) { return [:missed(who, thing)] }
+  @put(thing, :lying(@place(who)))
+  [:uncovered(who, thing)]
+}
+
+fn Stage.pick_up(edit self, who: Person, thing: Thing) -> List<Event> {
+  if @holds(who, thing) { return [] }
+  if @spot(thing) != :lying(@place(who)) { return [:missed(who, thing)] }
+  @put(thing, :held(who))
+  [:took(who, thing)]
+}
+
+fn Stage.fetch(edit self, who: Person, thing: Thing) -> List<Event> {
+  var events = List<Event>()
+  if @spot(thing) == :hidden(@place(who)) { events = @uncover(who, thing) }
+  events + @pick_up(who, thing)
+}
+
+fn Stage.hand(edit self, who: Person, thing: Thing, to: Person, is_welcome: Bool) -> List<Event> {
+  if not @holds(who, thing) { return [] }
+  if @place(to) != @place(who) { return [:stood_up(who, by: to)] }
+  if not is_welcome { return [:declined(to, thing, from: who)] }
+
+  @put(thing, :held(to))
+  var events: List<Event> = [:gave(who, thing, to)]
+  if @swap_on_offer(to) is some((reward, price)) and price == thing {
+    @put(reward, :held(who))
+    events.push(:gave(to, reward, to: who))
+  }
+
+  events
+}
+
+fn Stage.offer_swap(self, who: Person) -> List<Event> {
+  (reward, price) = @swap_on_offer(who) else return []
+  [:offered(who, reward, price)]
+}
+
+// Returns what someone would part with, and what they want for it.
+fn Stage.swap_on_offer(self, who: Person) -> (Thing, Thing)? {
+  if who == :bram and @holds(:bram, :clapper) { (:clapper, :loaf) } else { none }
+}

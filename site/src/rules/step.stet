@@ -1,0 +1,28 @@
+// What one person does with one hour, and why.
+import ./cast { Person, Place, Thing }
+
+pub data Step { place: Place, task: Task = :idle, reason: Reason }
+
+pub type Task =
+  | idle
+  | make(Thing)
+  | leave(Thing)
+  | uncover(Thing)
+  // Picking up only works on what's in plain sight, while fetching also searches the place.
+  | pick_up(Thing)
+  | fetch(Thing)
+  | hand(Thing, to: Person)
+  | wait_for(Thing)
+  | meet(Person)
+  | offer_swap
+  | enjoy(Thing)
+
+pub type Reason = habit(doing: Literal) | own_choice
+
+// Within an hour, things are set out before they're taken, and handed over before they're missed.
+pub table turn(task: Task) -> Int {
+  :make(_) or :leave(_) or :uncover(_) => 0
+  :fetch(_)                            => 1
+  :pick_up(_) or :hand(..)             => 2
+  else                                 => 3
+}
