@@ -18,3 +18,7 @@ pub type Event =
 
 // Days count from 1, for the first Tuesday.
 pub data Memory { day: Int, hour: Hour, place: Place, event: Event, is_hearsay: Bool = false }
+
+pub fn Memory.is_same_scene(self, other: Memory) -> Bool {
+  @day == other.day and @hour == other.hour and @place == other.place
+}

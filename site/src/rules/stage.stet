@@ -60,13 +60,8 @@ pub fn Stage.sights(self, place: Place) -> List<Event> {
   events
 }
 
-// Returns what those nearby see happen. `accepts` says who would take which gift.
-pub fn Stage.perform(
-  edit self,
-  who: Person,
-  task: Task,
-  accepts: fn(Person, Thing) -> Bool,
-) -> List<Event> {
+// Returns what those nearby see happen. `is_welcome` says whether a gift would be taken.
+pub fn Stage.perform(edit self, who: Person, task: Task, is_welcome: Bool) -> List<Event> {
   match task {
     :idle => []
     :make(thing) => @set_out(who, thing, from: :unmade)
@@ -74,7 +69,7 @@ pub fn Stage.perform(
     :uncover(thing) => @uncover(who, thing)
     :pick_up(thing) => @pick_up(who, thing)
     :fetch(thing) => @fetch(who, thing)
-    :hand(thing, to) => @hand(who, thing, to, accepts(to, thing))
+    :hand(thing, to) => @hand(who, thing, to, is_welcome)
     :wait_for(thing) => if @holds(who, thing) { [] } else { [:missed(who, thing)] }
     :meet(other) => if @place(other) == @place(who) { [] } else { [:stood_up(who, by: other)] }
     :offer_swap => @offer_swap(who)

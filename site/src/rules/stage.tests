@@ -7,7 +7,7 @@ fn stage_with(people: [Person], place: Place) -> Stage {
 }
 
 fn Stage.act(edit self, who: Person, task: Task) -> List<Event> {
-  @perform(who, task, (_, thing) => thing != :rod)
+  @perform(who, task, task is not :hand(:rod, _))
 }
 
 test "a thing in plain sight can be picked up once" {

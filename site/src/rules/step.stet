@@ -17,7 +17,7 @@ pub type Task =
   | offer_swap
   | enjoy(Thing)
 
-pub type Reason = habit(doing: Literal) | own_choice
+pub type Reason = habit(doing: Literal) | detour(doing: Literal) | own_choice
 
 // Within an hour, things are set out before they're taken, and handed over before they're missed.
 pub table turn(task: Task) -> Int {

@@ -1,0 +1,78 @@
+// What each resident privately wants, and what would make them ready for Wednesday. Both are
+// judged from that person's own memories, so a sleeper is only ready on the day that it happens.
+import ./cast { Hour, Person, Place, Thing }
+import ./memory { Event, Memory }
+import ./mind { Mind }
+
+pub const good_days_for_agnes = 3
+
+pub type Aim = enjoy(Place, Hour, doing: Literal) | give(Person)
+pub data Wish { thing: Thing, aim: Aim }
+
+// The restless and the ready will help. The lingering have decided that they prefer the loop.
+pub type Stance = asleep | restless | lingering | ready
+
+pub table wish(person: Person) -> Wish? {
+  :you    => none
+  :mara   => to_enjoy(:novel, :beach, 3, "lies on the sand with a novel, on a weekday.")
+  :ines   => Wish { thing: :flowers, aim: :give(:mara) }
+  :felix  => to_enjoy(:fiddle, :inn, 7, "has got up on the stage with a fiddle.")
+  :tobias => to_enjoy(:spyglass, :lighthouse, 7, "watches the sun go down from the gallery.")
+  :agnes  => to_enjoy(:ball, :beach, 5, "throws the red ball, and Bosun runs like a puppy.")
+  :pip    => to_enjoy(:kite, :lighthouse, 4, "has let out every yard of kite string.")
+  :bram   => to_enjoy(:rod, :mill, 5, "fishes in the mill pond, owing nobody anything.")
+}
+
+fn to_enjoy(thing: Thing, place: Place, hour: Hour, doing: Literal) -> Wish {
+  Wish { thing, aim: :enjoy(place, hour, doing) }
+}
+
+// The gift that makes someone ready, where a gift can.
+table needed_gift(person: Person) -> Thing? {
+  :mara   => :flowers
+  :tobias => :letter
+  :pip    => :cake
+  :bram   => :tin
+  else    => none
+}
+
+pub fn is_ready(mind: Mind) -> Bool {
+  match mind.person {
+    :you => true
+    :mara | :ines => mind.memories.any(memory => memory.event == :gave(:ines, :flowers, to: :mara))
+    :felix => wishes_granted(mind).any(concert => were_you_at(mind, concert))
+    :agnes => wishes_granted(mind).size >= good_days_for_agnes
+    :tobias | :pip | :bram => mind.memories.any(memory => is_needed_gift(memory.event, mind.person))
+  }
+}
+
+fn is_needed_gift(event: Event, person: Person) -> Bool {
+  event is :gave(_, thing, to) and to == person and needed_gift(person) == thing
+}
+
+fn were_you_at(mind: Mind, moment: Memory) -> Bool {
+  mind.memories.any(memory => {
+    memory.event is :present(:you, _) and memory.is_same_scene(moment)
+  })
+}
+
+pub fn wishes_granted(mind: Mind) -> List<Memory> {
+  mind.memories.filter(memory => memory.event is :enjoyed(who, _) and who == mind.person)
+}
+
+// Someone comes to prefer the loop by sleeping on a perfect day, with nothing to look forward to.
+pub fn stance(mind: Mind, today: Int) -> Stance {
+  claim (result == :asleep) == not mind.is_awake
+
+  if not mind.is_awake { return :asleep }
+  if is_ready(mind) { return :ready }
+  if wishes_granted(mind).any(memory => memory.day < today) { :lingering } else { :restless }
+}
+
+pub fn Stance.is_willing(self) -> Bool { self is :restless | :ready }
+
+pub fn accepts(person: Person, stance: Stance, thing: Thing) -> Bool {
+  if stance.is_willing() or needed_gift(person) == thing { return true }
+  if wish(person)?.thing == thing { return true }
+  stance == :asleep and (person, thing) is (:bram | :pip, :loaf) | (:tobias, :oil)
+}

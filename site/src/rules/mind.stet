@@ -1,0 +1,35 @@
+// All that one person knows. Nothing here can see the town, or anyone else's mind.
+import ./cast { Person }
+import ./memory { Memory }
+import ./routines { Routine, routine }
+
+pub type Mind {
+  pub readonly person: Person,
+  pub readonly is_awake: Bool,
+  // Everyone remembers how their own Tuesday is supposed to go.
+  pub readonly habits: Routine,
+  // The oldest comes first.
+  pub readonly memories: List<Memory>,
+}
+
+// A mind as it is before the first Tuesday, when only you are awake.
+pub fn Mind.new(person: Person) -> Mind {
+  claim result.person == person and result.is_awake == (person == :you)
+  claim result.habits == routine(person) and result.memories.is_empty()
+
+  Mind { person, is_awake: person == :you, habits: routine(person), memories: [] }
+}
+
+pub fn Mind.remember(edit self, memories: [Memory]) {
+  claim identical(self, Mind { ..old self, memories: @memories })
+  claim @memories == old @memories + memories
+
+  @memories.extend(memories)
+}
+
+pub fn Mind.pass_midnight(edit self, is_chosen: Bool) {
+  claim @person == old @person and @is_awake == (old @is_awake or is_chosen)
+  claim if @is_awake { @memories == old @memories } else { self == Mind(@person) }
+
+  if @is_awake or is_chosen { @is_awake = true } else { self = Mind(@person) }
+}

@@ -1,0 +1,38 @@
+// Where a sleeper goes next.
+import ./cast { Hour, Person }
+import ./detours { Surprise, detour, surprise_in }
+import ./heart { Wish, wish }
+import ./memory { Memory }
+import ./mind { Mind }
+import ./step { Step }
+
+// The latest surprise that still has a hold on them wins.
+pub fn next_step(mind: Mind, hour: Hour) -> Step {
+  claim result == mind.habits[hour]
+    or any memory in mind.memories { memory.hour < hour and is_surprising(memory, mind.person) }
+
+  for memory in reverse mind.memories {
+    if reaction(mind.person, memory, hour) is some(step) { return step }
+  }
+
+  mind.habits[hour]
+}
+
+// Tobias is given his oil every Tuesday, so that's the one gift that surprises nobody.
+pub fn is_surprising(memory: Memory, person: Person) -> Bool {
+  surprise = surprise_in(memory.event, person) else return false
+  (person, surprise) != (:tobias, :given(:oil))
+}
+
+fn reaction(person: Person, memory: Memory, hour: Hour) -> Step? {
+  if memory.hour >= hour { return none }
+  surprise = try surprise_in(memory.event, person)
+  indulgence(person, surprise, hour) else detour(person, surprise).get(hour - memory.hour - 1)
+}
+
+// A sleeper who's handed the very thing that they long for keeps its hour free.
+fn indulgence(person: Person, surprise: Surprise, hour: Hour) -> Step? {
+  Wish { thing, aim: :enjoy(place, wished_hour, doing) } = try wish(person) else return none
+  if surprise != :given(thing) or hour != wished_hour { return none }
+  Step { place, task: :enjoy(thing), reason: :detour(doing) }
+}

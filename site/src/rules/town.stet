@@ -1,0 +1,69 @@
+// The whole town as the hours pass. This is the only place where events reach minds.
+import ./cast { Hour, Person, Place, last_hour, residents }
+import ./heart { Stance }
+import ./memory { Event, Memory }
+import ./mind { Mind }
+import ./sleeper
+import ./stage { Stage }
+import ./step { Step, Task, turn }
+
+pub type Town {
+  pub readonly day: Int,
+  pub readonly hour: Hour,
+  pub readonly stage: Stage,
+  minds: List<Mind>,
+}
+  claim @minds.size == Person.all.size
+  claim every index, mind in @minds { Int(mind.person) == index }
+
+pub fn Town.new() -> Town {
+  var town = Town { day: 1, hour: 0, stage: Stage(), minds: Person.all.map(person => Mind(person)) }
+  town.live_hour(:inn)
+  town
+}
+
+pub fn Town.mind(self, person: Person) -> read Mind { @minds[Int(person)] }
+pub fn Town.stance(self, person: Person) -> Stance { heart.stance(@mind(person), @day) }
+pub fn Town.here(self) -> Place { @stage.place(:you) }
+
+// Lets two hours pass, with you at this place.
+pub fn Town.go(edit self, place: Place) {
+  require @hour < last_hour
+
+  @hour += 1
+  @live_hour(place)
+}
+
+pub fn Town.begin_again(edit self, chosen: Person?) {
+  @reset(chosen)
+  @live_hour(:inn)
+}
+
+fn Town.reset(edit self, chosen: Person?) {
+  @day += 1
+  @hour = 0
+  @stage = Stage()
+  for edit mind in @minds { mind.pass_midnight(chosen == mind.person) }
+}
+
+fn Town.live_hour(edit self, your_place: Place) {
+  @stage.send(:you, Step { place: your_place, reason: :own_choice })
+  for person in residents { @stage.send(person, sleeper.next_step(@mind(person), @hour)) }
+  for place in Place.all { @witness(place, @stage.sights(place)) }
+  for person in residents.sorted_by(person => turn(@stage.step(person).task)) {
+    @perform(person, @stage.step(person).task)
+  }
+}
+
+pub fn Town.perform(edit self, who: Person, task: Task) {
+  is_welcome = task is :hand(thing, to) and heart.accepts(to, @stance(to), thing)
+  events = @stage.perform(who, task, is_welcome)
+  @witness(@stage.place(who), events)
+}
+
+fn Town.witness(edit self, place: Place, events: [Event]) {
+  memories = events.map(event => Memory { day: @day, hour: @hour, place, event })
+  for edit mind in @minds {
+    if @stage.place(mind.person) == place { mind.remember(memories) }
+  }
+}
