@@ -1,0 +1,113 @@
+// The questions that a wakened person can ask of their own memories.
+import ./cast { Hour, Person, Place, Thing }
+import ./memory { Event, Memory }
+import ./mind { Mind }
+
+// One person thinking about one hour of today.
+pub data Recall { mind: read Mind, day: Int, hour: Hour }
+
+// Whether memory says where to go at this hour, says to wait, or has nothing to say.
+pub type Lead = now(Memory) | later(Memory) | cold
+
+pub fn Recall.me(self) -> Person { @mind.person }
+
+pub fn Recall.saw_today(self, event: Event) -> Bool {
+  @mind.memories.any(memory => memory.day == @day and memory.event == event)
+}
+
+pub fn Recall.is_holding(self, thing: Thing) -> Bool {
+  for memory in reverse @mind.memories {
+    if memory.day != @day or memory.is_hearsay { continue }
+    match memory.event {
+      :carried(who, it) | :took(who, it) | :gave(_, it, who) if it == thing => return who == @me()
+      :set_out(_, it) if it == thing => return false
+      else => {}
+    }
+  }
+
+  false
+}
+
+pub fn shows_thing(event: Event, thing: Thing) -> Bool {
+  event is :lay(it) | :set_out(_, it) | :uncovered(_, it) and it == thing
+}
+
+pub fn shows_person(event: Event, person: Person) -> Bool {
+  event is :present(who, _) and who == person
+}
+
+// Things reset every night, so one that has ever been somewhere may be there again. A hiding place
+// is good at any hour, and so is a place that they've never seen at this one.
+pub fn Recall.lead_to_thing(self, thing: Thing) -> Lead {
+  claim if result is :now(memory) | :later(memory) {
+    @mind.memories.has(memory) and shows_thing(memory.event, thing)
+  }
+
+  sightings = @mind.memories.filter(memory => shows_thing(memory.event, thing))
+  if sightings.any(memory => @has_failed_today(memory, thing)) { return :cold }
+  if sightings.last_where(it => it.hour == @hour or it.event is :uncovered(..)) is some(memory) {
+    return :now(memory)
+  }
+
+  if sightings.last_where(it => @last_look_at(it.place) == 0) is some(hunch) { return :now(hunch) }
+  if sightings.last_where(it => it.hour > @hour) is some(memory) { :later(memory) } else { :cold }
+}
+
+fn Recall.has_failed_today(self, sighting: Memory, thing: Thing) -> Bool {
+  due = if sighting.event is :uncovered(..) { 0 } else { sighting.hour }
+  @mind.memories.any(memory => {
+    memory.day == @day
+      and memory.place == sighting.place
+      and memory.hour >= due
+      and memory.event == :missed(@me(), thing)
+  })
+}
+
+// People change, so a sighting is dropped once that place has been seen without them.
+pub fn Recall.lead_to_person(self, person: Person) -> Lead {
+  claim if result is :now(memory) | :later(memory) {
+    @mind.memories.has(memory) and shows_person(memory.event, person)
+  }
+
+  for hour in @hour..=cast.last_hour {
+    sighting = @mind.memories
+        .filter(memory => memory.hour == hour and shows_person(memory.event, person))
+        .max_by(memory => memory.day)
+      else continue
+    if (Recall { ..self, hour }).last_look_at(sighting.place) > sighting.day { continue }
+    return if hour == @hour { :now(sighting) } else { :later(sighting) }
+  }
+
+  :cold
+}
+
+// Returns who has offered to swap this thing, and for what.
+pub fn Recall.swap_for(self, thing: Thing) -> (Person, Thing)? {
+  for memory in reverse @mind.memories {
+    if memory.event is :offered(owner, it, price) and it == thing { return (owner, price) }
+  }
+
+  none
+}
+
+// The last day on which they saw this place at this hour, or 0 if they never have.
+fn Recall.last_look_at(self, place: Place) -> Int {
+  @last_day(memory => memory.place == place and memory.hour == @hour and not memory.is_hearsay)
+}
+
+fn Recall.last_day(self, matches: fn(Memory) -> Bool) -> Int {
+  @mind.memories.last_where(matches)?.day else 0
+}
+
+pub fn Recall.least_seen_place(self) -> Place { @stalest(place => @last_look_at(place)) }
+
+pub fn Recall.least_searched_place(self, thing: Thing) -> Place {
+  @stalest(place => @last_day(it => it.place == place and it.event == :missed(@me(), thing)))
+}
+
+// Ties are broken differently for each person and hour, so that people spread out over the town.
+fn Recall.stalest(self, last_day: fn(Place) -> Int) -> Place {
+  start = Int(@me()) * 4 + @hour * 2
+  stalest = Place.all.min_by(place => (last_day(place), (Int(place) + start) % Place.all.size))
+  stalest else panic("the town has places")
+}

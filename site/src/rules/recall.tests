@@ -1,0 +1,61 @@
+import ./mind { saw, wakened }
+
+// Pip is thinking, on the fifth Tuesday.
+fn lead_to_oil(hour: Hour, memories: [Memory]) -> Lead {
+  mind = wakened(:pip, memories)
+  Recall { mind, day: 5, hour }.lead_to_thing(:oil)
+}
+
+fn lead_to_mara(hour: Hour, memories: [Memory]) -> Lead {
+  mind = wakened(:pip, memories)
+  Recall { mind, day: 5, hour }.lead_to_person(:mara)
+}
+
+const oil_lands = saw(2, 2, :quay, :set_out(:ines, :oil))
+
+fn pip_at(day: Int, hour: Hour, place: Place) -> Memory {
+  saw(day, hour, place, :present(:pip, :own_choice))
+}
+
+test "with no memory of a thing there's no lead to it" {
+  expect lead_to_oil(2, [saw(2, 2, :quay, :lay(:rod))]) == :cold
+}
+
+test "a thing is expected at the hour that it was seen, and guessed at for unseen hours" {
+  expect lead_to_oil(2, [oil_lands]) == :now(oil_lands)
+  expect lead_to_oil(1, [oil_lands]) == :now(oil_lands)
+  expect lead_to_oil(1, [pip_at(2, 1, :quay), oil_lands]) == :later(oil_lands)
+  expect lead_to_oil(5, [oil_lands, pip_at(2, 5, :quay)]) == :cold
+}
+
+test "a lead that has failed is dropped for the day, unless they only came too early" {
+  expect lead_to_oil(3, [oil_lands, saw(5, 2, :quay, :missed(:pip, :oil))]) == :cold
+  expect lead_to_oil(2, [oil_lands, saw(5, 1, :quay, :missed(:pip, :oil))]) == :now(oil_lands)
+  expect lead_to_oil(2, [oil_lands, saw(4, 2, :quay, :missed(:pip, :oil))]) == :now(oil_lands)
+}
+
+test "a hiding place is good at any hour" {
+  find = saw(1, 4, :beach, :uncovered(:felix, :oil))
+  expect lead_to_oil(1, [pip_at(1, 1, :beach), find]) == :now(find)
+}
+
+test "a person is expected where they last were, until they're seen not to be" {
+  baking = saw(1, 3, :bakery, :present(:mara, :own_choice))
+  reading = saw(2, 3, :beach, :present(:mara, :own_choice))
+  expect lead_to_mara(3, [reading, Memory { ..baking, is_hearsay: true }]) == :now(reading)
+  expect lead_to_mara(1, [baking]) == :later(baking)
+  expect lead_to_mara(3, [baking, pip_at(2, 3, :bakery)]) == :cold
+}
+
+test "a search goes round the whole town before it tries anywhere again" {
+  var mind = wakened(:pip, [])
+  var searched = Set<Place>()
+  for attempt in 0..9 {
+    (day, hour) = (1 + attempt / 4, attempt % 4)
+    place = Recall { mind, day, hour }.least_searched_place(:tin)
+    searched.add(place)
+    mind.remember([saw(day, hour, place, :missed(:pip, :tin))])
+  }
+
+  expect searched.size == 9
+}
