@@ -1,6 +1,6 @@
 // What can be witnessed, and so remembered.
 import ./cast { Hour, Person, Place, Thing }
-import ./step { Reason }
+import ./step { Favor, Reason }
 
 pub type Event =
   | present(Person, Reason)
@@ -15,6 +15,7 @@ pub type Event =
   | stood_up(Person, by: Person)
   | offered(Person, Thing, price: Thing)
   | enjoyed(Person, Thing)
+  | promised(Person, Favor)
 
 // Days count from 1, for the first Tuesday.
 pub data Memory { day: Int, hour: Hour, place: Place, event: Event, is_hearsay: Bool = false }

@@ -1,7 +1,13 @@
 // What one person does with one hour, and why.
-import ./cast { Person, Place, Thing }
+import ./cast { Person, Place, Station, Thing }
 
-pub data Step { place: Place, task: Task = :idle, reason: Reason }
+pub data Step {
+  place: Place,
+  task: Task = :idle,
+  reason: Reason,
+  // The day of the memory that a wakened person is acting on, if they have one.
+  remembered_day: Int? = none,
+}
 
 pub type Task =
   | idle
@@ -17,7 +23,23 @@ pub type Task =
   | offer_swap
   | enjoy(Thing)
 
-pub type Reason = habit(doing: Literal) | detour(doing: Literal) | own_choice
+pub type Reason =
+  | habit(doing: Literal)
+  | detour(doing: Literal)
+  // The rest are only for those who remember.
+  | own_choice
+  | breakfast
+  | sleeping_in
+  | favor
+  | post(Station)
+  | wish
+  | perfect_day(doing: Literal)
+  | mischief
+  | hoarding
+  | exploring
+
+// What you can ask of someone who remembers. A promise lasts until midnight.
+pub type Favor = keep(Station) | bring(Thing, to: Person) | usual_day
 
 // Within an hour, things are set out before they're taken, and handed over before they're missed.
 pub table turn(task: Task) -> Int {

@@ -3,6 +3,8 @@ import ./cast { Hour, Person, Place, last_hour, residents }
 import ./heart { Stance }
 import ./memory { Event, Memory }
 import ./mind { Mind }
+import ./planner
+import ./recall { Recall }
 import ./sleeper
 import ./stage { Stage }
 import ./step { Step, Task, turn }
@@ -48,10 +50,18 @@ fn Town.reset(edit self, chosen: Person?) {
 
 fn Town.live_hour(edit self, your_place: Place) {
   @stage.send(:you, Step { place: your_place, reason: :own_choice })
-  for person in residents { @stage.send(person, sleeper.next_step(@mind(person), @hour)) }
+  for person in residents { @stage.send(person, decide(@mind(person), @day, @hour)) }
   for place in Place.all { @witness(place, @stage.sights(place)) }
   for person in residents.sorted_by(person => turn(@stage.step(person).task)) {
     @perform(person, @stage.step(person).task)
+  }
+}
+
+fn decide(mind: Mind, day: Int, hour: Hour) -> Step {
+  if mind.is_awake {
+    planner.next_step(Recall { mind, day, hour })
+  } else {
+    sleeper.next_step(mind, hour)
   }
 }
 

@@ -82,3 +82,15 @@ test "a sleeper who's given what they long for enjoys it, and is ready for that 
   town.begin_again(none)
   expect not heart.is_ready(town.mind(:felix))
 }
+
+test "waking Ines leaves the oil aboard, and upsets the day of three sleepers" {
+  var town = Town()
+  town.wait_until(last_hour)
+  town.begin_again(:ines)
+  expect town.stage.place(:ines) == :inn
+  town.wait_until(5)
+  expect town.stage.holds(:ines, :oil)
+  expect town.stage.place(:felix) == :lighthouse
+  expect town.stage.place(:tobias) == :quay
+  expect town.stage.place(:bram) == :quay
+}

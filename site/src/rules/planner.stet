@@ -1,0 +1,129 @@
+// Where a wakened person goes next. A plan is made from a Recall and nothing else, so it can't
+// depend on anything that the person doesn't remember, and it's wrong when their memory is stale.
+import ./cast { Person, Station, Thing, last_hour }
+import ./heart { Wish, wish }
+import ./recall { Recall }
+import ./step { Favor, Reason, Step, Task }
+
+// How far someone will go for a goal. A search is what's left when memory gives no lead.
+type Effort = follow_leads | search
+
+pub fn next_step(recall: Recall) -> Step {
+  stance = heart.stance(recall.mind, recall.day)
+  if stance == :lingering { return step_to_keep_the_loop(recall) }
+  if recall.hour == 0 { return Step { place: :inn, reason: :breakfast } }
+
+  // Until they're ready for Wednesday, a clear chance at their own wish comes before a promise.
+  post(recall)
+    else (if stance == :restless { chase_wish(recall, :follow_leads) } else { none })
+    else do_favor(recall)
+    else chase_wish(recall, :search)
+    else (if stance == :restless { mischief(recall) } else { none })
+    else explore(recall)
+}
+
+fn step_to_keep_the_loop(recall: Recall) -> Step {
+  if recall.hour == 0 {
+    return Step { place: recall.mind.habits[0].place, reason: :sleeping_in }
+  }
+
+  chase_wish(recall, :search) else hoard(recall) else explore(recall)
+}
+
+pub fn promise(recall: Recall) -> Favor? {
+  for memory in reverse recall.mind.memories {
+    if memory.day == recall.day and memory.event is :promised(who, favor) and who == recall.me() {
+      return favor
+    }
+  }
+
+  none
+}
+
+fn post(recall: Recall) -> Step? {
+  :keep(station) = try promise(recall) else return none
+  if recall.hour < last_hour { return none }
+  Step { place: station.place, task: :fetch(station.thing), reason: :post(station) }
+}
+
+fn do_favor(recall: Recall) -> Step? {
+  match try promise(recall) {
+    :keep(station) => obtain(recall, station.thing, :favor, :search)
+    :bring(thing, to) => deliver(recall, thing, to, :favor, :search)
+    :usual_day => recall.mind.habits[recall.hour]
+  }
+}
+
+fn chase_wish(recall: Recall, effort: Effort) -> Step? {
+  Wish { thing, aim } = try wish(recall.me())
+  match aim {
+    :give(to) => deliver(recall, thing, to, :wish, effort)
+    :enjoy(place, hour, doing) => {
+      if recall.hour < hour { return obtain(recall, thing, :wish, effort) }
+      if recall.hour > hour or not recall.is_holding(thing) { return none }
+      Step { place, task: :enjoy(thing), reason: :perfect_day(doing) }
+    }
+  }
+}
+
+// The loop can't be ended with what's in the pocket of someone who wants it to go on.
+fn hoard(recall: Recall) -> Step? {
+  Station.all.filter_map(station => obtain(recall, station.thing, :hoarding, :follow_leads)).first()
+}
+
+// Once a day, they pocket something that they've never had, to see what comes of it.
+fn mischief(recall: Recall) -> Step? {
+  if recall.saw_today(:present(recall.me(), :mischief)) { return none }
+  for thing in Thing.all {
+    if Station.all.any(station => station.thing == thing) { continue }
+    if recall.mind.memories.any(memory => memory.event == :took(recall.me(), thing)) { continue }
+    if fetch(recall, thing, :mischief, :follow_leads) is some(step) { return step }
+  }
+
+  none
+}
+
+fn explore(recall: Recall) -> Step {
+  Step { place: recall.least_seen_place(), reason: :exploring }
+}
+
+fn deliver(recall: Recall, thing: Thing, to: Person, reason: Reason, effort: Effort) -> Step? {
+  if has_offered(recall, thing, to) { return none }
+  if not recall.is_holding(thing) { return obtain(recall, thing, reason, effort) }
+  carry(recall, thing, to, reason, effort)
+}
+
+fn has_offered(recall: Recall, thing: Thing, to: Person) -> Bool {
+  me = recall.me()
+  recall.saw_today(:gave(me, thing, to)) or recall.saw_today(:declined(to, thing, from: me))
+}
+
+fn obtain(recall: Recall, thing: Thing, reason: Reason, effort: Effort) -> Step? {
+  if recall.is_holding(thing) { return none }
+  (owner, price) = recall.swap_for(thing) else return fetch(recall, thing, reason, effort)
+  if has_offered(recall, price, owner) { return none }
+  if recall.is_holding(price) { return carry(recall, price, owner, reason, effort) }
+  fetch(recall, price, reason, effort)
+}
+
+fn fetch(recall: Recall, thing: Thing, reason: Reason, effort: Effort) -> Step? {
+  if recall.is_holding(thing) { return none }
+  task = Task.fetch(thing)
+  match recall.lead_to_thing(thing) {
+    :now(lead) => Step { place: lead.place, task, reason, remembered_day: lead.day }
+    :cold if effort == :search => Step { place: recall.least_searched_place(thing), task, reason }
+    else => none
+  }
+}
+
+fn carry(recall: Recall, thing: Thing, to: Person, reason: Reason, effort: Effort) -> Step? {
+  task = Task.hand(thing, to)
+  match recall.lead_to_person(to) {
+    :now(lead) => Step { place: lead.place, task, reason, remembered_day: lead.day }
+    else => if effort == :search {
+      Step { place: recall.least_seen_place(), task, reason }
+    } else {
+      none
+    }
+  }
+}
