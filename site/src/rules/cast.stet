@@ -1,4 +1,5 @@
 // The people, places and things of Port Tarry, and the hours of its one day.
+import json { Json }
 
 // The day passes two hours at a time, so hour 0 is 6 am and hour 8 is 10 pm.
 pub const last_hour = 8
@@ -52,6 +53,11 @@ pub table Station | place: Place | thing: Thing | job: Str {
   bell            | :chapel      | :clapper     | "ring the bell"
   gate            | :mill        | :crank       | "open the tide gate"
 }
+
+pub Person is Json
+pub Place is Json
+pub Thing is Json
+pub Station is Json
 
 pub fn clock(hour: Hour) -> Text {
   on_the_dial = 6 + 2 * hour

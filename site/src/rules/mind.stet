@@ -27,6 +27,16 @@ pub fn Mind.remember(edit self, memories: [Memory]) {
   @memories.extend(memories)
 }
 
+// Remembers being told whichever of these are news.
+pub fn Mind.hear(edit self, told: [Memory]) {
+  known = Set.of(@memories.map(as_hearsay))
+  @remember(told.map(as_hearsay).filter(memory => not known.has(memory)))
+}
+
+fn as_hearsay(memory: Memory) -> Memory { Memory { ..memory, is_hearsay: true } }
+
+pub fn Mind.notes(self) -> List<Memory> { @memories.filter(memory => memory.is_worth_telling()) }
+
 pub fn Mind.pass_midnight(edit self, is_chosen: Bool) {
   claim @person == old @person and @is_awake == (old @is_awake or is_chosen)
   claim if @is_awake { @memories == old @memories } else { self == Mind(@person) }

@@ -33,7 +33,7 @@ pub fn shows_thing(event: Event, thing: Thing) -> Bool {
 }
 
 pub fn shows_person(event: Event, person: Person) -> Bool {
-  event is :present(who, _) and who == person
+  event is :present(who, _) | :expected(who) and who == person
 }
 
 // Things reset every night, so one that has ever been somewhere may be there again. A hiding place

@@ -1,5 +1,5 @@
 // Where a sleeper goes next.
-import ./cast { Hour, Person }
+import ./cast { Hour, Person, last_hour }
 import ./detours { Surprise, detour, surprise_in }
 import ./heart { Wish, wish }
 import ./memory { Memory }
@@ -16,6 +16,21 @@ pub fn next_step(mind: Mind, hour: Hour) -> Step {
   }
 
   mind.habits[hour]
+}
+
+// Where they mean to be for the rest of the day, if nothing else surprises them.
+pub fn plans(mind: Mind, day: Int, now: Hour) -> List<Memory> {
+  var plans = List<Memory>()
+  for hour in now + 1..=last_hour {
+    plans.push(Memory {
+      day,
+      hour,
+      place: next_step(mind, hour).place,
+      event: :expected(mind.person),
+    })
+  }
+
+  plans
 }
 
 // Tobias is given his oil every Tuesday, so that's the one gift that surprises nobody.

@@ -1,4 +1,5 @@
 // What one person does with one hour, and why.
+import json { Json }
 import ./cast { Person, Place, Station, Thing }
 
 pub data Step {
@@ -40,6 +41,7 @@ pub type Reason =
 
 // What you can ask of someone who remembers. A promise lasts until midnight.
 pub type Favor = keep(Station) | bring(Thing, to: Person) | usual_day
+pub Favor is Json
 
 // Within an hour, things are set out before they're taken, and handed over before they're missed.
 pub table turn(task: Task) -> Int {

@@ -1,5 +1,5 @@
 // The whole town as the hours pass. This is the only place where events reach minds.
-import ./cast { Hour, Person, Place, last_hour, residents }
+import ./cast { Hour, Person, Place, Thing, last_hour, residents }
 import ./heart { Stance }
 import ./memory { Event, Memory }
 import ./mind { Mind }
@@ -7,7 +7,7 @@ import ./planner
 import ./recall { Recall }
 import ./sleeper
 import ./stage { Stage }
-import ./step { Step, Task, turn }
+import ./step { Favor, Step, Task, turn }
 
 pub type Town {
   pub readonly day: Int,
@@ -27,6 +27,23 @@ pub fn Town.new() -> Town {
 pub fn Town.mind(self, person: Person) -> read Mind { @minds[Int(person)] }
 pub fn Town.stance(self, person: Person) -> Stance { heart.stance(@mind(person), @day) }
 pub fn Town.here(self) -> Place { @stage.place(:you) }
+
+pub fn Town.is_awake(self, person: Person) -> Bool { @mind(person).is_awake }
+
+pub fn Town.is_with_you(self, person: Person) -> Bool {
+  person != :you and @stage.place(person) == @here()
+}
+
+pub fn Town.will_help(self, person: Person) -> Bool {
+  @is_with_you(person) and @stance(person).is_willing()
+}
+
+// You're a stranger here, so you only find a hidden thing if you know of its being found before.
+pub fn Town.is_within_reach(self, thing: Thing) -> Bool {
+  if @stage.spot(thing) == :lying(@here()) { return true }
+  @stage.spot(thing) == :hidden(@here())
+    and @mind(:you).memories.any(memory => memory.event is :uncovered(_, it) and it == thing)
+}
 
 // Lets two hours pass, with you at this place.
 pub fn Town.go(edit self, place: Place) {
@@ -69,6 +86,27 @@ pub fn Town.perform(edit self, who: Person, task: Task) {
   is_welcome = task is :hand(thing, to) and heart.accepts(to, @stance(to), thing)
   events = @stage.perform(who, task, is_welcome)
   @witness(@stage.place(who), events)
+}
+
+// A sleeper tells you how they mean to spend the day, and a helper compares notes with you.
+pub fn Town.talk_to(edit self, person: Person) {
+  stance = @stance(person)
+  @witness(@here(), [:talked(person, stance)])
+  if stance == :asleep {
+    @tell(:you, sleeper.plans(@mind(person), @day, @hour))
+    @perform(person, :offer_swap)
+  } else if stance.is_willing() {
+    @tell(:you, @mind(person).notes())
+    @tell(person, @mind(:you).notes())
+  }
+}
+
+pub fn Town.get_promise(edit self, person: Person, favor: Favor) {
+  @witness(@here(), [:promised(person, favor)])
+}
+
+fn Town.tell(edit self, listener: Person, take told: List<Memory>) {
+  @minds[Int(listener)].hear(told)
 }
 
 fn Town.witness(edit self, place: Place, events: [Event]) {

@@ -1,4 +1,3 @@
-import ./cast { Thing }
 import ./routines { routine }
 import ./stage { spot_at_dawn }
 

@@ -1,0 +1,20 @@
+// Whether midnight ends the loop.
+import ./cast { Person, Station }
+import ./town { Town }
+
+// Whoever does a station's job at midnight. They have to be there, with the right thing, and mean
+// to.
+pub fn keeper(town: Town, station: Station) -> Person? {
+  :held(person) = town.stage.spot(station.thing) else return none
+  step = town.stage.step(person)
+  means_to = person == :you or step.reason == :post(station)
+  if step.place == station.place and town.stance(person).is_willing() and means_to {
+    person
+  } else {
+    none
+  }
+}
+
+pub fn ends_the_loop(town: Town) -> Bool {
+  Station.all.all(station => keeper(town, station) is not none)
+}

@@ -1,0 +1,102 @@
+// A playthrough: the moves that you can make, and when.
+import json { Json }
+import ./cast { Person, Place, Thing, last_hour, residents }
+import ./finale
+import ./routines { routine }
+import ./stage { Stage }
+import ./step { Favor }
+import ./town { Town }
+
+pub type Move =
+  | go(Place)
+  | pick_up(Thing)
+  | give(Thing, to: Person)
+  | ask_for(Thing, from: Person)
+  | talk(Person)
+  | ask_favor(Person, Favor)
+  | await_midnight
+  | begin_again(waking: Person?)
+
+pub Move is Json
+
+pub type Phase = daytime | midnight | wednesday
+
+// How a finished Tuesday went. Each resident at each hour is one entry in the town's timetable.
+pub data Tuesday { wakened: Int, entries_as_usual: Int }
+
+pub type Game {
+  pub readonly town: Town,
+  pub readonly phase: Phase = :daytime,
+  // The town as it stood at the start of each hour so far today.
+  pub readonly trail: List<Stage>,
+  pub readonly tuesdays: List<Tuesday> = [],
+}
+
+pub fn Game.new() -> Game {
+  town = Town()
+  Game { trail: [town.stage], town }
+}
+
+// Nothing is left to chance, so the moves are all that has to be saved.
+pub fn replay(moves: [Move]) -> Game {
+  var game = Game()
+  for move in moves { _ = game.play(move) }
+  game
+}
+
+pub fn Game.allows(self, move: Move) -> Bool {
+  match move {
+    :begin_again(waking) => @phase == :midnight and not (waking is some(it) and @town.is_awake(it))
+    _ if @phase != :daytime => false
+    :go(_) => @town.hour < last_hour
+    :await_midnight => @town.hour == last_hour
+    :pick_up(thing) => @town.is_within_reach(thing)
+    :give(thing, to) => @town.is_with_you(to) and @town.stage.holds(:you, thing)
+    :ask_for(thing, from) => @town.will_help(from) and @town.stage.holds(from, thing)
+    :talk(person) => @town.is_with_you(person)
+    :ask_favor(person, favor) => {
+      @town.will_help(person)
+        and @town.hour < last_hour
+        and not (favor is :bring(_, to) and to == person)
+    }
+  }
+}
+
+// Returns false, and changes nothing, if the move can't be made now.
+pub fn Game.play(edit self, move: Move) -> Bool {
+  if not @allows(move) { return false }
+
+  match move {
+    :go(place) => {
+      @town.go(place)
+      @trail.push(@town.stage)
+    }
+    :pick_up(thing) => @town.perform(:you, :fetch(thing))
+    :give(thing, to) => @town.perform(:you, :hand(thing, to))
+    :ask_for(thing, from) => @town.perform(from, :hand(thing, to: :you))
+    :talk(person) => @town.talk_to(person)
+    :ask_favor(person, favor) => @town.get_promise(person, favor)
+    :await_midnight => {
+      @tuesdays.push(@summary())
+      @phase = if finale.ends_the_loop(@town) { :wednesday } else { :midnight }
+    }
+    :begin_again(waking) => {
+      @town.begin_again(waking)
+      @trail = [@town.stage]
+      @phase = :daytime
+    }
+  }
+
+  true
+}
+
+fn Game.summary(self) -> Tuesday {
+  var entries_as_usual = 0
+  for hour, stage in @trail {
+    entries_as_usual += residents.count(
+      person => stage.place(person) == routine(person)[hour].place
+    )
+  }
+
+  Tuesday { wakened: residents.count(person => @town.is_awake(person)), entries_as_usual }
+}

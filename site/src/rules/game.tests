@@ -1,0 +1,114 @@
+import ./cast { Hour }
+import ./memory { Event }
+
+// Makes each move, and fails the test if one isn't allowed.
+pub fn play_all(edit game: Game, moves: [Move]) {
+  for move in moves { expect game.play(move) }
+}
+
+pub fn stay_until(edit game: Game, hour: Hour) {
+  while game.town.hour < hour { play_all(edit game, [:go(game.town.here())]) }
+}
+
+pub fn finish_day(edit game: Game, waking: Person?) {
+  stay_until(edit game, last_hour)
+  play_all(edit game, [:await_midnight, :begin_again(waking)])
+}
+
+fn remembers(game: Game, person: Person, event: Event) -> Bool {
+  game.town.mind(person).memories.any(memory => memory.event == event)
+}
+
+const idle_day = List.filled(last_hour, Move.go(:inn)) + [:await_midnight]
+
+// Ines has the oil and Pip knows where the crank is, which leaves you the bell.
+pub const quickest_ending: List<Move> = idle_day
+  + [:begin_again(:ines)]
+  + idle_day
+  + [:begin_again(:pip)]
+  + [:ask_favor(:pip, :keep(:gate)), :ask_favor(:ines, :keep(:lamp))]
+  + [:go(:bakery), :pick_up(:loaf), :go(:yard), :give(:loaf, to: :bram)]
+  + List.filled(5, Move.go(:inn))
+  + [:go(:chapel), :await_midnight]
+
+test "three who remember can end the loop on the third Tuesday" {
+  var game = Game()
+  play_all(edit game, quickest_ending)
+  expect game.phase == :wednesday and game.town.day == 3
+  expect not game.play(:begin_again(none))
+}
+
+test "the loop goes on if any one part of the plan is left out" {
+  left_out = each<Move>(
+    :ask_favor(:pip, :keep(:gate)),
+    :ask_favor(:ines, :keep(:lamp)),
+    :pick_up(:loaf),
+    :give(:loaf, to: :bram),
+  )
+  expect replay(quickest_ending.filter(move => move != left_out)).phase == :midnight
+}
+
+test "the loop goes on if you're at the wrong place at midnight" {
+  expect replay(quickest_ending.map(move => if move == :go(:chapel) {
+    :go(:mill)
+  } else {
+    move
+  })).phase == :midnight
+}
+
+test "you can dig up a hidden thing once you've seen it found" {
+  var game = Game()
+  play_all(edit game, [:go(:beach)])
+  expect not game.play(:pick_up(:crank))
+  finish_day(edit game, none)
+  play_all(edit game, [:go(:beach), :pick_up(:crank)])
+  expect game.town.stage.holds(:you, :crank)
+}
+
+test "a sleeper won't promise anything, or part with what they carry" {
+  var game = Game()
+  play_all(edit game, [:go(:quay)])
+  expect not game.play(:ask_favor(:ines, :keep(:lamp)))
+  expect not game.play(:ask_for(:oil, from: :ines))
+  finish_day(edit game, :ines)
+  play_all(edit game, [:ask_for(:oil, from: :ines)])
+  expect game.town.stage.holds(:you, :oil)
+}
+
+test "what you know only reaches a helper when you compare notes, and it goes both ways" {
+  var game = Game()
+  play_all(edit game, [:go(:lighthouse), :go(:quay), :go(:lighthouse)])
+  finish_day(edit game, :pip)
+  expect not remembers(game, :pip, :set_out(:ines, :oil))
+  expect not remembers(game, :you, :uncovered(:pip, :crank))
+  play_all(edit game, [:talk(:pip)])
+  expect remembers(game, :pip, :set_out(:ines, :oil))
+  expect remembers(game, :you, :uncovered(:pip, :crank))
+}
+
+test "comparing notes again adds nothing but the talk itself" {
+  var game = Game()
+  finish_day(edit game, :pip)
+  play_all(edit game, [:talk(:pip)])
+  before = game.town.mind(:pip).memories.count(memory => memory.is_hearsay)
+  play_all(edit game, [:talk(:pip)])
+  expect game.town.mind(:pip).memories.count(memory => memory.is_hearsay) == before
+}
+
+test "nobody is woken twice, or before midnight" {
+  var game = Game()
+  expect not game.play(:begin_again(:pip)) and not game.play(:await_midnight)
+  finish_day(edit game, :pip)
+  stay_until(edit game, last_hour)
+  expect not game.play(:go(:quay))
+  play_all(edit game, [:await_midnight])
+  expect not game.play(:begin_again(each<Person>(:pip, :you)))
+}
+
+test "an untouched Tuesday runs wholly as usual, and one with a helper doesn't" {
+  var game = Game()
+  finish_day(edit game, :felix)
+  finish_day(edit game, none)
+  expect game.tuesdays[0] == Tuesday { wakened: 0, entries_as_usual: 63 }
+  expect game.tuesdays[1].wakened == 1 and game.tuesdays[1].entries_as_usual < 56
+}
