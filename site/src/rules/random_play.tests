@@ -1,0 +1,97 @@
+// The brief's rules, checked after every move of games that are played at random.
+import random
+import ./cast { Person, Place, Station, Thing, last_hour, residents }
+import ./game { Game, Move, play_all, stay_until }
+import ./memory { Memory }
+import ./recall { Recall }
+import ./routines { routine }
+
+fn every_move() -> List<Move> {
+  var moves: List<Move> = [:await_midnight, :begin_again(none)]
+  for place in Place.all { moves.push(:go(place)) }
+  for thing in Thing.all { moves.push(:pick_up(thing)) }
+  for person in residents {
+    moves.extend([:talk(person), :begin_again(person), :ask_favor(person, :usual_day)])
+    for station in Station.all { moves.push(:ask_favor(person, :keep(station))) }
+    for thing in Thing.all {
+      moves.extend([:give(thing, person), :ask_for(thing, person)])
+    }
+
+    moves.push(:ask_favor(person, :bring(Thing.all[Int(person)], to: :tobias)))
+  }
+
+  moves
+}
+
+// Plays ten Tuesdays, and shows `check` the game before and after each move.
+pub fn play_at_random(seed: u8, check: fn(Game, Game)) {
+  moves = every_move()
+  var game = Game(), rng = random.new(seed)
+  while game.town.day <= 10 and game.phase != :wednesday {
+    allowed = moves.filter(move => game.allows(move))
+    before = copy game
+    play_all(edit game, [allowed[rng.below(allowed.size)]])
+    check(before, game)
+  }
+}
+
+test "every morning, things and sleepers are just as they were on the first" (seed: u8) {
+  first = Game().town
+  play_at_random(seed, (before, after) => {
+    if after.town.day == before.town.day { return }
+    for thing in Thing.all {
+      expect after.town.stage.spot(thing) == first.stage.spot(thing)
+    }
+
+    for person in residents.filter(person => not after.town.is_awake(person)) {
+      expect after.town.stage.step(person) == first.stage.step(person)
+      expect after.town.mind(person).memories.all(it => it.day == after.town.day and it.hour == 0)
+    }
+  })
+}
+
+test "the wakened never forget, and witness only where they are" (seed: u8) {
+  play_at_random(seed, (before, after) => {
+    for person in Person.all.filter(person => after.town.is_awake(person)) {
+      (kept, memories) = (before.town.mind(person).memories, after.town.mind(person).memories)
+      expect memories[..kept.size] == kept
+      expect memories[kept.size..].all(
+        it => it.is_hearsay or it.place == after.town.stage.place(person)
+      )
+    }
+  })
+}
+
+// Merely seeing someone or something different isn't enough to divert a sleeper.
+fn happened_to(memory: Memory, person: Person) -> Bool {
+  memory.event is :gave(_, _, who) | :missed(who, _) | :stood_up(who, _) and who == person
+}
+
+test "a sleeper only leaves their routine after something that an untouched Tuesday lacks" (
+  seed: u8,
+) {
+  var untouched = Game()
+  stay_until(edit untouched, last_hour)
+  play_at_random(seed, (_, game) => {
+    for person in residents.filter(person => not game.town.is_awake(person)) {
+      if game.town.stage.step(person) == routine(person)[game.town.hour] { continue }
+      usual = untouched.town.mind(person).memories
+      expect game.town.mind(person).memories.any(memory => {
+        memory.hour < game.town.hour
+          and happened_to(memory, person)
+          and not usual.has(Memory { ..memory, day: 1 })
+      })
+    }
+  })
+}
+
+test "the wakened know from memory what's in their own pockets" (seed: u8) {
+  play_at_random(seed, (_, game) => {
+    for person in residents.filter(person => game.town.is_awake(person)) {
+      recall = Recall { mind: game.town.mind(person), day: game.town.day, hour: game.town.hour }
+      for thing in Thing.all {
+        expect recall.is_holding(thing) == game.town.stage.holds(person, thing)
+      }
+    }
+  })
+}
