@@ -28,7 +28,7 @@ fn to_enjoy(thing: Thing, place: Place, hour: Hour, doing: Literal) -> Wish {
 }
 
 // The gift that makes someone ready, where a gift can.
-table needed_gift(person: Person) -> Thing? {
+pub table needed_gift(person: Person) -> Thing? {
   :mara   => :flowers
   :tobias => :letter
   :pip    => :cake

@@ -15,17 +15,20 @@ pub fn Recall.saw_today(self, event: Event) -> Bool {
   @mind.memories.any(memory => memory.day == @day and memory.event == event)
 }
 
-pub fn Recall.is_holding(self, thing: Thing) -> Bool {
+pub fn Recall.is_holding(self, thing: Thing) -> Bool { @holder(thing) == @me() }
+
+// Whoever they last saw with this thing today.
+pub fn Recall.holder(self, thing: Thing) -> Person? {
   for memory in reverse @mind.memories {
     if memory.day != @day or memory.is_hearsay { continue }
     match memory.event {
-      :carried(who, it) | :took(who, it) | :gave(_, it, who) if it == thing => return who == @me()
-      :set_out(_, it) if it == thing => return false
+      :carried(who, it) | :took(who, it) | :gave(_, it, who) if it == thing => return who
+      :set_out(_, it) | :lay(it) if it == thing => return none
       else => {}
     }
   }
 
-  false
+  none
 }
 
 pub fn shows_thing(event: Event, thing: Thing) -> Bool {

@@ -59,3 +59,11 @@ test "a search goes round the whole town before it tries anywhere again" {
 
   expect searched.size == 9
 }
+
+test "who has a thing is only known for today, and until they put it down" {
+  var mind = wakened(:you, [saw(2, 2, :quay, :carried(:ines, :oil))])
+  expect Recall { mind, day: 2, hour: 3 }.holder(:oil) == :ines
+  expect Recall { mind, day: 3, hour: 3 }.holder(:oil) is none
+  mind.remember([oil_lands])
+  expect Recall { mind, day: 2, hour: 3 }.holder(:oil) is none
+}

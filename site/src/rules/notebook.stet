@@ -1,0 +1,63 @@
+// Your notebook. It's written from your memories alone, so it's only as good as they are.
+import ./cast { Hour, Person, Place, Station, Thing, residents }
+import ./heart
+import ./memory { Event, Memory }
+import ./mind { Mind }
+import ./recall { shows_person }
+
+// One cell of the timetable: the latest news of a person at an hour, and what that replaced.
+pub data Entry { latest: Memory, crossed_out: Place? }
+
+pub fn entry(mind: Mind, person: Person, hour: Hour) -> Entry? {
+  news = mind.memories.filter(memory => memory.hour == hour and shows_person(memory.event, person))
+  latest = try news.max_by(freshness)
+  Entry {
+    latest,
+    crossed_out: news.filter(it => it.place != latest.place).max_by(freshness)?.place,
+  }
+}
+
+// On the same day, a sighting beats what somebody said that they'd do, and your own eyes beat both.
+fn freshness(memory: Memory) -> (Int, Bool, Bool) {
+  (memory.day, memory.event is :present(..), not memory.is_hearsay)
+}
+
+pub fn expected_at(mind: Mind, hour: Hour) -> List<(Person, Place)> {
+  residents.filter_map(person => entry(mind, person, hour).map(it => (person, it.latest.place)))
+}
+
+pub fn has_talked_to(mind: Mind, person: Person) -> Bool {
+  mind.memories.any(memory => memory.event is :talked(who, _) and who == person)
+}
+
+// The things that you've seen, heard of, or know from the rhyme.
+pub fn known_things(mind: Mind) -> List<Thing> {
+  Thing.all.filter(thing => {
+    Station.all.any(station => station.thing == thing)
+      or best_clue(mind, thing) is not none
+      or residents.any(person => is_on_mind_of(person, thing) and has_talked_to(mind, person))
+  })
+}
+
+fn is_on_mind_of(person: Person, thing: Thing) -> Bool {
+  heart.needed_gift(person) == thing or heart.wish(person)?.thing == thing
+}
+
+// The most useful thing that you know about getting hold of something, as early as it can be had.
+pub fn best_clue(mind: Mind, thing: Thing) -> Memory? {
+  clues =
+    mind.memories.filter_map(memory => clue_rank(memory.event, thing).map(rank => (rank, memory)))
+  (_, clue) = try clues.min_by(((rank, memory)) => (rank, memory.hour, -memory.day))
+  clue
+}
+
+fn clue_rank(event: Event, thing: Thing) -> Int? {
+  match event {
+    :uncovered(_, it) if it == thing => 0
+    :offered(_, it, _) if it == thing => 1
+    :set_out(_, it) if it == thing => 2
+    :lay(it) if it == thing => 3
+    :carried(_, it) if it == thing => 4
+    else => none
+  }
+}

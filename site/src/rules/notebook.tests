@@ -1,0 +1,31 @@
+import ./mind { saw, wakened }
+
+fn told(memory: Memory) -> Memory { Memory { ..memory, is_hearsay: true } }
+
+test "the timetable shows the latest day, whenever you heard of it, and crosses out what changed" {
+  old_news = told(saw(1, 3, :bakery, :present(:mara, :own_choice)))
+  fresh = saw(2, 3, :beach, :present(:mara, :own_choice))
+  mind = wakened(:you, [fresh, old_news, saw(3, 4, :inn, :present(:mara, :own_choice))])
+  expect entry(mind, :mara, 3) == Entry { latest: fresh, crossed_out: :bakery }
+  expect entry(mind, :mara, 2) is none and entry(mind, :ines, 3) is none
+  expect expected_at(mind, 4) == [(:mara, :inn)]
+}
+
+test "where someone was beats where they meant to be" {
+  sighting = told(saw(1, 4, :yard, :present(:felix, :own_choice)))
+  plan = told(saw(1, 4, :lighthouse, :expected(:felix)))
+  expect entry(wakened(:you, [sighting, plan]), :felix, 4)?.latest == sighting
+}
+
+test "you know of the rhyme's three things, what you've seen, and what people have confided" {
+  expect known_things(wakened(:you, [])) == [:oil, :clapper, :crank]
+  mind = wakened(:you, [saw(1, 0, :inn, :lay(:novel)), saw(1, 1, :yard, :talked(:bram, :asleep))])
+  expect known_things(mind) == [:oil, :clapper, :crank, :tin, :novel, :rod]
+}
+
+test "a hiding place is a better clue than a sighting, and an early sighting than a late one" {
+  (early, late) = (saw(1, 5, :beach, :lay(:crank)), saw(2, 7, :beach, :lay(:crank)))
+  expect best_clue(wakened(:you, [early, late]), :crank) == early
+  find = saw(3, 6, :beach, :uncovered(:pip, :crank))
+  expect best_clue(wakened(:you, [early, late, find]), :crank) == find
+}
