@@ -1,6 +1,7 @@
 import ./rules/cast { Hour, clock, last_hour }
 import ./session
 import ./views/map { TownMap }
+import ./views/scene { Scene }
 
 view Page() {
   <div class="page">
@@ -9,7 +10,7 @@ view Page() {
       <Dial day={session.town.day} now={session.town.hour}/>
     </header>
     <main>
-      <div class="play"><TownMap/></div>
+      <div class="play"><TownMap/><Scene/></div>
     </main>
   </div>
 }

@@ -1,4 +1,4 @@
-import test_tabs { css, open_tab }
+import test_tabs { css, open_tab, role }
 
 with test_tabs
 
@@ -17,4 +17,42 @@ test "the map only draws the people who are with you" {
   tab.click("Bakery")
   expect tab.count(css(".figure")) == 3
   for name in ["you", "mara", "agnes"] { expect tab.count(css(".figure[data-person={name}]")) == 1 }
+}
+
+test "a sleeper tells you their day, and the map then expects them" {
+  tab = open_tab("/")
+  expect tab.count(css(".guess")) == 0
+  tab.click("Talk with Felix")
+  expect tab.has_text(css("[data-person=felix] q"), "I left my fiddle in the chapel")
+  expect tab.count(css(".guess")) == 1
+  expect tab.count(css("[data-place=post] .guess[data-person=felix]")) == 1
+  tab.click("Post office")
+  expect tab.texts(css(".doing"))
+    == ["Felix sorts the mail.", "Tobias asks whether there's anything for him."]
+  expect tab.count(css("q")) == 0
+  expect tab.count(css("[data-place=yard] .guess[data-person=felix]")) == 1
+}
+
+test "a loaf buys the clapper, and sends Bram off his routine" {
+  tab = open_tab("/")
+  tab.click("Bakery")
+  tab.click("Take the loaf")
+  expect tab.texts(css(".happenings li")) == ["Mara sets out the loaf.", "You take the loaf."]
+  expect not tab.is_visible("Take the loaf")
+  tab.click("Boatyard")
+  expect not tab.is_visible("Off routine")
+  tab.click("Give to Bram")
+  tab.click(role(:menuitem, "loaf"))
+  expect tab.texts(css(".pockets .thing")) == ["bell clapper"]
+  tab.click("Quay")
+  expect tab.texts(css("[data-person=bram] .badge")) == ["Off routine"]
+}
+
+test "a gift that isn't wanted stays in your pocket" {
+  tab = open_tab("/")
+  tab.click("Take the novel")
+  tab.click("Give to Pip")
+  tab.click(role(:menuitem, "novel"))
+  expect tab.texts(css("q")) == ["That's kind, but I've no use for it."]
+  expect tab.texts(css(".pockets .thing")) == ["novel"]
 }

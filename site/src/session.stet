@@ -1,9 +1,14 @@
 // The game that's being played on this page.
 import ./rules/game { Game, Move }
+import ./rules/notebook
 
 pub var game = Game()
 
 pub live town = @game.town
 pub live your_mind = @town.mind(:you)
+pub live pockets = @town.stage.things(:held(:you))
+
+// What you've witnessed this hour.
+pub live scene = notebook.events_at(@your_mind, @town.day, @town.hour)
 
 pub fn play(move: Move) { _ = @game.play(move) }

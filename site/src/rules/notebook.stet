@@ -26,6 +26,12 @@ pub fn expected_at(mind: Mind, hour: Hour) -> List<(Person, Place)> {
   residents.filter_map(person => entry(mind, person, hour).map(it => (person, it.latest.place)))
 }
 
+pub fn events_at(mind: Mind, day: Int, hour: Hour) -> List<Event> {
+  mind.memories
+    .filter(it => it.day == day and it.hour == hour and not it.is_hearsay)
+    .map(it => it.event)
+}
+
 pub fn has_talked_to(mind: Mind, person: Person) -> Bool {
   mind.memories.any(memory => memory.event is :talked(who, _) and who == person)
 }

@@ -1,0 +1,89 @@
+// Someone who's with you, and what you can do with them.
+import widgets/menus
+import ../art/faces { Portrait }
+import ../art/things { ThingLabel }
+import ../rules/cast { Person }
+import ../rules/heart { Stance }
+import ../session
+import ../words/narration { doing, stance_label }
+import ../words/speech
+
+pub view Neighbor(person: Person) {
+  stance = session.town.stance(person)
+  step = session.town.stage.step(person)
+  carried = session.town.stage.things(:held(person))
+
+  <article class="neighbor" data-person={person.name}>
+    <Portrait person={person} stance={stance}/>
+    <div>
+      <p class="doing"><b>{person.title}</b>" {doing(step)}"</p>
+      <p class="tags">
+        if stance != :asleep { <StanceBadge stance={stance}/> }
+        if step.reason is :detour(_) { <span class="badge warning">"Off routine"</span> }
+        for thing in carried { <ThingLabel thing={thing}/> }
+      </p>
+      if last_words(person) is some(words) { <q>{words}</q> }
+      <Actions person={person}/>
+    </div>
+  </article>
+}
+
+pub view StanceBadge(stance: Stance) {
+  <span
+    class="badge"
+    class.primary={stance == :restless}
+    class.danger={stance == :lingering}
+    class.success={stance == :ready}
+  >
+    {stance_label(stance)}
+  </span>
+}
+
+view Actions(person: Person) {
+  verb = if session.town.will_help(person) { "Compare notes" } else { "Talk" }
+
+  <div class="row actions">
+    <button
+      class="small"
+      aria-label="{verb} with {person.title}"
+      on.click={session.play(:talk(person))}
+    >
+      {verb}
+    </button>
+    if not session.pockets.is_empty() {
+      <menus.Menu class="small" aria-label="Give to {person.title}">
+        view label() { "Give…" }
+        for thing in session.pockets {
+          <menus.MenuItem on.click={session.play(:give(thing, to: person))}>
+            <ThingLabel thing={thing}/>
+          </menus.MenuItem>
+        }
+      </menus.Menu>
+    }
+    for thing in session.town.stage.things(:held(person))
+        if session.game.allows(:ask_for(thing, from: person)) {
+      <button class="small" on.click={session.play(:ask_for(thing, from: person))}>
+        "Ask for the {thing.title}"
+      </button>
+    }
+  </div>
+}
+
+// What they said in answer to the last thing that you did with them this hour.
+fn last_words(person: Person) -> Text? {
+  for event in reverse session.scene {
+    match event {
+      :talked(who, stance) if who == person => {
+        return speech.talk(
+          person,
+          if heart.is_ready(session.town.mind(person)) { :ready } else { stance },
+        )
+      }
+      :gave(:you, thing, to) if to == person => return speech.thanks(person, thing)
+      :declined(who, _, :you) if who == person => return speech.no_thanks
+      else => {}
+    }
+  }
+
+  none
+}

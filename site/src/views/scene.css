@@ -1,0 +1,33 @@
+/* Beside the map, this takes the map's height and scrolls within it. */
+.scene {
+  display: flex;
+  flex-direction: column;
+  contain: size;
+  border-radius: 14px;
+  background: var(--sheet);
+  box-shadow: var(--lift);
+}
+
+.scroll { flex: 1; overflow-y: auto; padding: 1rem 1.1rem; outline: none; scrollbar-width: thin }
+h2 { margin: 0; font-size: 1.45rem }
+.blurb, .alone { margin: 0.15rem 0 0.7rem; color: var(--muted-foreground) }
+.blurb { font: italic 1rem var(--font-heading) }
+.opening { margin: 0.3rem 0 0.5rem }
+
+blockquote {
+  margin: 0 0 0.8rem;
+  padding: 0.5rem;
+  border: 2px dashed var(--rule);
+  color: var(--gold);
+  font: italic 1.02rem / 1.4 var(--font-heading);
+  text-align: center;
+}
+
+.happenings { margin: 0; padding: 0; list-style: none }
+.happenings li { margin-top: 0.3rem; padding-left: 0.6rem; border-left: 3px solid #f2b92f }
+
+footer { display: grid; gap: 0.55rem; padding: 0.7rem 1.1rem; border-top: 1px solid var(--rule) }
+.within-reach { --gap: 0.4rem }
+.pockets { display: flex; flex-wrap: wrap; gap: 0.1rem 0.7rem; margin: 0; font-size: 0.9rem }
+
+@media (width < 60rem) { .scene { contain: none } }

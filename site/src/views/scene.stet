@@ -1,0 +1,67 @@
+// The place where you are: what happens there, and what you can pick up.
+import ../art/things { ThingIcon, ThingLabel }
+import ../rules/cast { Thing }
+import ../session
+import ../words/narration { blurb, capitalized, sentence }
+import ./neighbor { Neighbor }
+
+pub view Scene() {
+  town = session.town
+  company = town.stage.people_at(town.here()).filter(person => person != :you)
+
+  <section class="scene" aria-label="Where you are">
+    <div class="scroll" key={(town.day, town.hour)} tabindex="-1">
+      <h2>{capitalized(town.here().phrase)}</h2>
+      if town.day == 1 and town.hour == 0 {
+        <Opening/>
+      } else {
+        <p class="blurb">{blurb(town.here())}</p>
+      }
+      for person in company { <Neighbor person={person}/> }
+      if company.is_empty() { <p class="alone">"Nobody else is here."</p> }
+      <ul class="happenings" aria-live="polite">
+        for index, line in session.scene.filter_map(event => sentence(event)) key index {
+          <li>{line}</li>
+        }
+      </ul>
+    </div>
+    <footer>
+      <WithinReach/>
+      <Pockets/>
+    </footer>
+  </section>
+}
+
+view Opening() {
+  <p class="opening">
+    "You came to Port Tarry for one night. This is the morning when you notice that it's Tuesday "
+    "again, and that nobody else has. A sampler over the bar reads:"
+  </p>
+  <blockquote>
+    "Lamp, bell and gate, at the turn of the night:"<br/>"three who remember can set the day right."
+  </blockquote>
+}
+
+view WithinReach() {
+  things = Thing.all.filter(thing => session.game.allows(:pick_up(thing)))
+
+  if not things.is_empty() {
+    <div class="row within-reach">
+      for thing in things {
+        is_hidden = session.town.stage.spot(thing) is :hidden(_)
+        <button class="small" on.click={session.play(:pick_up(thing))}>
+          <ThingIcon thing={thing}/>
+          if is_hidden { "Uncover the {thing.title}" } else { "Take the {thing.title}" }
+        </button>
+      }
+    </div>
+  }
+}
+
+view Pockets() {
+  <p class="pockets">
+    <b>"Your pockets"</b>
+    for thing in session.pockets { <ThingLabel thing={thing}/> }
+    if session.pockets.is_empty() { <span class="muted">"are empty"</span> }
+  </p>
+}

@@ -1,0 +1,101 @@
+// What you see, in sentences.
+import ../rules/cast { Person, Place, Thing }
+import ../rules/heart { Stance }
+import ../rules/memory { Event }
+import ../rules/step { Favor, Reason, Step }
+
+pub table blurb(place: Place) -> Str {
+  :inn        => "The Slack Water. The calendar over the bar says Tuesday."
+  :bakery     => "It's warm in here, and every surface is slightly floury."
+  :post       => "One counter, one telephone, and a shelf of lost property."
+  :chapel     => "Sea pinks grow along the wall. The bell hangs with no tongue."
+  :quay       => "The ferry you came on nudges the pilings. Fog closes the harbor mouth."
+  :yard       => "Tar, shavings, and half a boat that nobody has paid for."
+  :mill       => "The tide gate is shut, and has a square hole where a crank should go."
+  :beach      => "The same wave seems to come in again and again."
+  :lighthouse => "A hundred and twelve steps lead up to a dark lamp."
+}
+
+pub table stance_label(stance: Stance) -> Str {
+  :asleep    => "Sleeper"
+  :restless  => "Remembers"
+  :lingering => "Prefers the loop"
+  :ready     => "Ready for Wednesday"
+}
+
+pub fn capitalized(text: Str) -> Text { text.first_bytes(1).upper_ascii() + text[1..] }
+
+fn object(person: Person) -> Str {
+  if person == :you { "you" } else { person.title }
+}
+
+// What someone is doing, as the rest of a sentence that starts with their name.
+pub fn doing(step: Step) -> Text {
+  match step.reason {
+    :habit(words) | :detour(words) | :perfect_day(words) => words
+    :breakfast => "has come to breakfast, to hear your plan."
+    :sleeping_in => "eats at another table, and won't meet your eye."
+    :post(station) => "has come to {station.job}, as promised."
+    :exploring | :own_choice => "is wandering, to see what happens here at this hour."
+    :favor | :wish | :mischief | :hoarding =>
+      "{errand(step)}, {motive(step.reason)}. {grounds(step)}"
+  }
+}
+
+fn errand(step: Step) -> Text {
+  match step.task {
+    :fetch(thing) => "came for the {thing.title}"
+    :hand(thing, to) => "came to give {object(to)} the {thing.title}"
+    else => "came by"
+  }
+}
+
+table motive(reason: Reason) -> Str {
+  :favor    => "as a favor to you"
+  :mischief => "just to see what would happen"
+  :hoarding => "so that Tuesday never ends"
+  else      => "for private reasons"
+}
+
+fn grounds(step: Step) -> Text {
+  day = step.remembered_day else return "It was a guess."
+  "It's a memory from Tuesday no. {day}."
+}
+
+// The favor, as it would follow "promises to".
+pub fn favor_words(favor: Favor) -> Text {
+  match favor {
+    :keep(station) => "{station.job} at midnight"
+    :bring(thing, to) => "take the {thing.title} to {object(to)}"
+    :usual_day => "go through the old routine"
+  }
+}
+
+// Mere sights and small talk get no sentence.
+pub fn sentence(event: Event) -> Text? {
+  match event {
+    :set_out(who, thing) => act(who, "set out", "sets out", thing)
+    :uncovered(who, thing) =>
+      act(who, "uncover the hiding place of", "uncovers the hiding place of", thing)
+    :took(who, thing) => act(who, "take", "takes", thing)
+    :missed(who, thing) => "{who.title} finds no {thing.title} here."
+    :gave(who, thing, to) => act(who, "give {object(to)}", "gives {object(to)}", thing)
+    :declined(who, thing, _) => "{who.title} won't take the {thing.title}."
+    :stood_up(who, by) => "{who.title} looks for {object(by)}, who isn't here."
+    :offered(who, thing, price) => "{who.title} would swap the {thing.title} for a {price.title}."
+    :enjoyed(who, _) => "{who.title} has never had a better Tuesday."
+    :promised(who, favor) => "{who.title} promises to {favor_words(favor)}."
+    :present(..) | :lay(_) | :carried(..) | :talked(..) | :expected(_) => none
+  }
+}
+
+fn act(who: Person, if_you: Str, if_they: Str, thing: Thing) -> Text {
+  "{who.title} {if who == :you { if_you } else { if_they }} the {thing.title}."
+}
+
+test sentence {
+  :took(:you, :oil)                => "You take the lamp oil."
+  :gave(:bram, :clapper, to: :you) => "Bram gives you the bell clapper."
+  :stood_up(:mara, by: :ines)      => "Mara looks for Ines, who isn't here."
+  :lay(:oil)                       => none
+}
