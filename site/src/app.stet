@@ -1,6 +1,7 @@
 import ./rules/cast { Hour, clock, last_hour }
 import ./session
 import ./views/map { TownMap }
+import ./views/midnight { Midnight }
 import ./views/scene { Scene }
 
 view Page() {
@@ -10,14 +11,23 @@ view Page() {
       <Dial day={session.town.day} now={session.town.hour}/>
     </header>
     <main>
-      <div class="play"><TownMap/><Scene/></div>
+      if session.game.phase == :daytime {
+        <div class="play"><TownMap/><Scene/></div>
+      } else {
+        <Midnight/>
+      }
     </main>
   </div>
 }
 
 view Dial(day: Int, now: Hour) {
   <div class="dial">
-    <p role="status">"Tuesday no. {day}, " <b>{clock(now)}</b></p>
+    <p role="status">
+      "Tuesday no. {day}, "
+      <b>
+        if session.game.phase == :daytime { {clock(now)} } else { "midnight" }
+      </b>
+    </p>
     <span class="hours" aria-hidden="true">
       for hour in 0..=last_hour { <i class.past={hour < now} class.now={hour == now}></i> }
     </span>

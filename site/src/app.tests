@@ -1,4 +1,5 @@
-import test_tabs { css, open_tab, role }
+import test_tabs { css, open_tab }
+import ./helpers { give }
 
 with test_tabs
 
@@ -41,8 +42,7 @@ test "a loaf buys the clapper, and sends Bram off his routine" {
   expect not tab.is_visible("Take the loaf")
   tab.click("Boatyard")
   expect not tab.is_visible("Off routine")
-  tab.click("Give to Bram")
-  tab.click(role(:menuitem, "loaf"))
+  give(tab, "loaf", "Bram")
   expect tab.texts(css(".pockets .thing")) == ["bell clapper"]
   tab.click("Quay")
   expect tab.texts(css("[data-person=bram] .badge")) == ["Off routine"]
@@ -51,8 +51,7 @@ test "a loaf buys the clapper, and sends Bram off his routine" {
 test "a gift that isn't wanted stays in your pocket" {
   tab = open_tab("/")
   tab.click("Take the novel")
-  tab.click("Give to Pip")
-  tab.click(role(:menuitem, "novel"))
+  give(tab, "novel", "Pip")
   expect tab.texts(css("q")) == ["That's kind, but I've no use for it."]
   expect tab.texts(css(".pockets .thing")) == ["novel"]
 }

@@ -22,6 +22,10 @@ fn freshness(memory: Memory) -> (Int, Bool, Bool) {
   (memory.day, memory.event is :present(..), not memory.is_hearsay)
 }
 
+pub fn entry_count(mind: Mind, person: Person) -> Int {
+  Set.of(mind.memories.filter(it => shows_person(it.event, person)).map(it => it.hour)).size
+}
+
 pub fn expected_at(mind: Mind, hour: Hour) -> List<(Person, Place)> {
   residents.filter_map(person => entry(mind, person, hour).map(it => (person, it.latest.place)))
 }

@@ -1,6 +1,7 @@
 // The place where you are: what happens there, and what you can pick up.
 import ../art/things { ThingIcon, ThingLabel }
-import ../rules/cast { Thing }
+import ../rules/cast { Station, Thing }
+import ../rules/finale
 import ../session
 import ../words/narration { blurb, capitalized, sentence }
 import ./neighbor { Neighbor }
@@ -28,6 +29,7 @@ pub view Scene() {
     <footer>
       <WithinReach/>
       <Pockets/>
+      if session.game.allows(:await_midnight) { <StayUp/> }
     </footer>
   </section>
 }
@@ -64,4 +66,16 @@ view Pockets() {
     for thing in session.pockets { <ThingLabel thing={thing}/> }
     if session.pockets.is_empty() { <span class="muted">"are empty"</span> }
   </p>
+}
+
+view StayUp() {
+  your_station = Station.all.first_where(station => finale.keeper(session.town, station) == :you)
+
+  <button class="primary" autofocus on.click={session.play(:await_midnight)}>
+    if your_station is some(station) {
+      "{capitalized(station.job)} at midnight"
+    } else {
+      "Wait for midnight"
+    }
+  </button>
 }
