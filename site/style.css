@@ -25,6 +25,7 @@ html, body { background: var(--paper) }
 .hours .past { background: var(--muted-foreground) }
 .hours .now { width: 15px; height: 15px; border-color: var(--gold); background: #f2b92f }
 
+.day { display: grid }
 .play { display: grid; grid-template-columns: minmax(0, 1fr) 25rem; gap: 1.25rem }
 
 @media (width < 60rem) {

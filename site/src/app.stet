@@ -2,6 +2,7 @@ import ./rules/cast { Hour, clock, last_hour }
 import ./session
 import ./views/map { TownMap }
 import ./views/midnight { Midnight }
+import ./views/plan { Plan }
 import ./views/scene { Scene }
 
 view Page() {
@@ -12,7 +13,7 @@ view Page() {
     </header>
     <main>
       if session.game.phase == :daytime {
-        <div class="play"><TownMap/><Scene/></div>
+        <div class="day"><Plan/><div class="play"><TownMap/><Scene/></div></div>
       } else {
         <Midnight/>
       }

@@ -1,5 +1,5 @@
 // Steps that the page tests share.
-import test_tabs { BrowserTab, role }
+import test_tabs { BrowserTab, css, role }
 
 pub fn spend(tab: BrowserTab, places: [Str]) {
   for place in places { tab.click(place) }
@@ -19,4 +19,9 @@ pub fn wake(tab: BrowserTab, name: Str) {
 pub fn give(tab: BrowserTab, thing: Str, name: Str) {
   tab.click("Give to {name}")
   tab.click(role(:menuitem, thing))
+}
+
+pub fn ask_to(tab: BrowserTab, name: Str, station: Str) {
+  tab.click("Ask {name} a favor")
+  tab.click(css("button[data-station={station}]"))
 }

@@ -3,7 +3,7 @@
 import ./cast { Person, Station, Thing, last_hour }
 import ./heart { Wish, wish }
 import ./recall { Recall }
-import ./step { Favor, Reason, Step, Task }
+import ./step { Reason, Step, Task }
 
 // How far someone will go for a goal. A search is what's left when memory gives no lead.
 type Effort = follow_leads | search
@@ -30,24 +30,14 @@ fn step_to_keep_the_loop(recall: Recall) -> Step {
   chase_wish(recall, :search) else hoard(recall) else explore(recall)
 }
 
-pub fn promise(recall: Recall) -> Favor? {
-  for memory in reverse recall.mind.memories {
-    if memory.day == recall.day and memory.event is :promised(who, favor) and who == recall.me() {
-      return favor
-    }
-  }
-
-  none
-}
-
 fn post(recall: Recall) -> Step? {
-  :keep(station) = try promise(recall) else return none
+  :keep(station) = try recall.promise_of(recall.me()) else return none
   if recall.hour < last_hour { return none }
   Step { place: station.place, task: :fetch(station.thing), reason: :post(station) }
 }
 
 fn do_favor(recall: Recall) -> Step? {
-  match try promise(recall) {
+  match try recall.promise_of(recall.me()) {
     :keep(station) => obtain(recall, station.thing, :favor, :search)
     :bring(thing, to) => deliver(recall, thing, to, :favor, :search)
     :usual_day => recall.mind.habits[recall.hour]

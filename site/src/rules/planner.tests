@@ -1,6 +1,7 @@
 import ./cast { Hour, Place }
 import ./memory { Memory }
 import ./mind { saw, wakened }
+import ./step { Favor }
 
 // What someone does on the fifth Tuesday, having these memories.
 fn plan(person: Person, hour: Hour, memories: [Memory]) -> (Place, Task, Reason) {

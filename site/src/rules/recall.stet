@@ -2,6 +2,7 @@
 import ./cast { Hour, Person, Place, Thing }
 import ./memory { Event, Memory }
 import ./mind { Mind }
+import ./step { Favor }
 
 // One person thinking about one hour of today.
 pub data Recall { mind: read Mind, day: Int, hour: Hour }
@@ -25,6 +26,17 @@ pub fn Recall.holder(self, thing: Thing) -> Person? {
       :carried(who, it) | :took(who, it) | :gave(_, it, who) if it == thing => return who
       :set_out(_, it) | :lay(it) if it == thing => return none
       else => {}
+    }
+  }
+
+  none
+}
+
+// The last promise that they heard this person make today.
+pub fn Recall.promise_of(self, person: Person) -> Favor? {
+  for memory in reverse @mind.memories {
+    if memory.day == @day and memory.event is :promised(who, favor) and who == person {
+      return favor
     }
   }
 

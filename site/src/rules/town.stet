@@ -30,6 +30,11 @@ pub fn Town.here(self) -> Place { @stage.place(:you) }
 
 pub fn Town.is_awake(self, person: Person) -> Bool { @mind(person).is_awake }
 
+// Someone's thoughts about the coming hour.
+pub fn Town.outlook(self, person: Person) -> Recall {
+  Recall { mind: @mind(person), day: @day, hour: min(@hour + 1, last_hour) }
+}
+
 pub fn Town.is_with_you(self, person: Person) -> Bool {
   person != :you and @stage.place(person) == @here()
 }

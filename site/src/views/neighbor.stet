@@ -6,7 +6,9 @@ import ../rules/cast { Person }
 import ../rules/heart { Stance }
 import ../session
 import ../words/narration { doing, stance_label }
+import ../words/replies { reply }
 import ../words/speech
+import ./favor { FavorDialog }
 
 pub view Neighbor(person: Person) {
   stance = session.town.stance(person)
@@ -40,6 +42,8 @@ pub view StanceBadge(stance: Stance) {
 }
 
 view Actions(person: Person) {
+  var is_asking = false
+
   verb = if session.town.will_help(person) { "Compare notes" } else { "Talk" }
 
   <div class="row actions">
@@ -50,6 +54,14 @@ view Actions(person: Person) {
     >
       {verb}
     </button>
+    if session.game.allows(:ask_favor(person, :usual_day)) {
+      <button class="small" aria-label="Ask {person.title} a favor" on.click={@is_asking = true}>
+        "Ask a favor…"
+      </button>
+      if @is_asking {
+        <FavorDialog ally={person} on.close={@is_asking = false}/>
+      }
+    }
     if not session.pockets.is_empty() {
       <menus.Menu class="small" aria-label="Give to {person.title}">
         view label() { "Give…" }
@@ -79,6 +91,7 @@ fn last_words(person: Person) -> Text? {
           if heart.is_ready(session.town.mind(person)) { :ready } else { stance },
         )
       }
+      :promised(who, favor) if who == person => return reply(session.town.outlook(person), favor)
       :gave(:you, thing, to) if to == person => return speech.thanks(person, thing)
       :declined(who, _, :you) if who == person => return speech.no_thanks
       else => {}

@@ -1,0 +1,62 @@
+import test_tabs { css, open_tab }
+import ../helpers { ask_to, spend, wake }
+
+with test_tabs
+
+test "a helper answers from their own memory, which changes when you compare notes" {
+  tab = open_tab("/")
+  spend(tab, ["Lighthouse", "Quay"])
+  wake(tab, "Pip")
+  tab.click("Ask Pip a favor")
+  expect tab.texts(css("button.choice q")) == [
+    "I don't know where to get the lamp oil, so I'd have to search.",
+    "Bram wants a loaf for it. I remember the loaf at the bakery at 10 am.",
+    "I know where the gate crank is hidden on the beach.",
+  ]
+  spend(tab, ["Never mind", "Compare notes with Pip", "Ask Pip a favor"])
+  expect tab.texts(css("button[data-station=lamp] q"))
+    == ["I remember the lamp oil on the quay at 10 am."]
+}
+
+test "the plan shows a promise until it's replaced, or the day ends" {
+  tab = open_tab("/")
+  wake(tab, "Ines")
+  ask_to(tab, "Ines", "lamp")
+  expect tab.texts(css(".plan small")) == [
+    "Ines promised",
+    "Needs the bell clapper at the chapel",
+    "Needs the gate crank at the tide mill",
+  ]
+  tab.click("Ask for the lamp oil")
+  expect tab.texts(css(".covered small")) == ["Ines promised, but you have the lamp oil"]
+  ask_to(tab, "Ines", "gate")
+  expect tab.texts(css(".covered small"))
+    == ["You have the lamp oil. Be at the lighthouse at 10 pm", "Ines promised"]
+  wake(tab, "Mara")
+  expect tab.count(css(".covered")) == 0
+}
+
+test "a delivery needs a recipient, and one that's left half filled promises nothing" {
+  tab = open_tab("/")
+  wake(tab, "Ines")
+  tab.click("Ask Ines a favor")
+  expect tab.is_disabled("Ask")
+  tab.type("Who to take it to", "Tobias")
+  tab.press("escape")
+  expect tab.count(css("dialog")) == 0 and tab.count(css(".happenings li")) == 0
+  tab.click("Ask Ines a favor")
+  tab.type("Who to take it to", "Tobias")
+  tab.click("Ask")
+  expect tab.texts(css(".happenings li")) == ["Ines promises to take the lamp oil to Tobias."]
+}
+
+test "someone who has come to prefer the loop can't be asked" {
+  tab = open_tab("/")
+  wake(tab, "Pip")
+  expect tab.is_visible("Ask Pip a favor")
+  wake(tab, "Ines")
+  expect tab.texts(css("[data-person=pip] .badge")) == ["Prefers the loop"]
+  expect not tab.is_visible("Ask Pip a favor") and not tab.is_visible("Compare notes with Pip")
+  tab.click("Talk with Pip")
+  expect tab.has_text(css("q"), "Nine is fine.")
+}
