@@ -3,6 +3,7 @@
 @palette { color: #1f6f80; gray: warm }
 
 :root {
+  --font-size: 0.9375rem;
   --font-heading: "Iowan Old Style", "Palatino Linotype", Palatino, Georgia, "Liberation Serif", serif;
   --paper: light-dark(#f4ecdc, #14202a);
   --sheet: light-dark(#fffbf2, #1d2c38);
@@ -10,6 +11,10 @@
   --gold: light-dark(#8a5d00, #f2c75c);
   --lift: 0 1px 2px #0002, 0 6px 20px #0001;
 }
+
+h2, h3 { font-family: var(--font-heading) }
+button.small { background: light-dark(#ece1c8, #314556) }
+button.small:enabled:hover { background: light-dark(#e0d0ab, #3f586d) }
 
 html, body { background: var(--paper) }
 

@@ -55,3 +55,12 @@ test "a gift that isn't wanted stays in your pocket" {
   expect tab.texts(css("q")) == ["That's kind, but I've no use for it."]
   expect tab.texts(css(".pockets .thing")) == ["novel"]
 }
+
+test "what happens is told beside whoever it happens to, and only once" {
+  tab = open_tab("/")
+  tab.click("Talk with Pip")
+  tab.click("Talk with Pip")
+  expect tab.texts(css("[data-person=pip] .happenings li"))
+    == ["You note Pip's plans in your timetable."]
+  expect tab.count(css("[data-person=felix] .happenings li")) == 0
+}

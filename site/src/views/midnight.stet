@@ -65,7 +65,7 @@ view Candidate(person: Person, is_chosen: Bool, on.choose) {
       <i>{person.trade}</i>
       if stance == :asleep {
         <span>{cost_of_waking(person)}</span>
-        <small>"{known_hours} of {last_hour + 1} in your timetable"</small>
+        <small>"{known_hours} of {last_hour + 1} whereabouts known"</small>
       } else {
         <span class="awake">{stance_label(stance)}</span>
       }

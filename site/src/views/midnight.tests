@@ -31,6 +31,6 @@ test "midnight says which jobs were done, and how well you know each sleeper" {
   tab.click("Ring the bell at midnight")
   expect tab.texts(css(".outcomes span"))
     == ["The lamp stays dark.", "The bell rings twelve.", "The tide gate stays shut."]
-  expect tab.texts(css("#about-agnes small")) == ["2 of 9 in your timetable"]
-  expect tab.texts(css("#about-tobias small")) == ["0 of 9 in your timetable"]
+  expect tab.texts(css("#about-agnes small")) == ["2 of 9 whereabouts known"]
+  expect tab.texts(css("#about-tobias small")) == ["0 of 9 whereabouts known"]
 }

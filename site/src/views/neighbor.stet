@@ -9,6 +9,7 @@ import ../words/narration { doing, stance_label }
 import ../words/replies { reply }
 import ../words/speech
 import ./favor { FavorDialog }
+import ./happenings { Happenings }
 
 pub view Neighbor(person: Person) {
   stance = session.town.stance(person)
@@ -25,6 +26,7 @@ pub view Neighbor(person: Person) {
         for thing in carried { <ThingLabel thing={thing}/> }
       </p>
       if last_words(person) is some(words) { <q>{words}</q> }
+      <Happenings person={person}/>
       <Actions person={person}/>
     </div>
   </article>

@@ -23,9 +23,6 @@ blockquote {
   text-align: center;
 }
 
-.happenings { margin: 0; padding: 0; list-style: none }
-.happenings li { margin-top: 0.3rem; padding-left: 0.6rem; border-left: 3px solid #f2b92f }
-
 footer { display: grid; gap: 0.55rem; padding: 0.7rem 1.1rem; border-top: 1px solid var(--rule) }
 .within-reach { --gap: 0.4rem }
 .pockets { display: flex; flex-wrap: wrap; gap: 0.1rem 0.7rem; margin: 0; font-size: 0.9rem }

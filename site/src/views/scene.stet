@@ -3,7 +3,8 @@ import ../art/things { ThingIcon, ThingLabel }
 import ../rules/cast { Station, Thing }
 import ../rules/finale
 import ../session
-import ../words/narration { blurb, capitalized, sentence }
+import ../words/narration { blurb, capitalized }
+import ./happenings { Happenings }
 import ./neighbor { Neighbor }
 
 pub view Scene() {
@@ -20,11 +21,7 @@ pub view Scene() {
       }
       for person in company { <Neighbor person={person}/> }
       if company.is_empty() { <p class="alone">"Nobody else is here."</p> }
-      <ul class="happenings" aria-live="polite">
-        for index, line in session.scene.filter_map(event => sentence(event)) key index {
-          <li>{line}</li>
-        }
-      </ul>
+      <Happenings person={:you}/>
     </div>
     <footer>
       <WithinReach/>

@@ -71,7 +71,23 @@ pub fn favor_words(favor: Favor) -> Text {
   }
 }
 
-// Mere sights and small talk get no sentence.
+// Who an event is about. If it's between you and a resident, that's the resident.
+pub fn subject(event: Event) -> Person? {
+  match event {
+    :gave(:you, _, who)
+      | :gave(who, ..)
+      | :declined(who, ..)
+      | :stood_up(who, _)
+      | :offered(who, ..) => who
+    :set_out(who, _) | :uncovered(who, _) | :took(who, _) | :missed(who, _) | :enjoyed(who, _) =>
+      who
+    :present(who, _) | :carried(who, _) | :promised(who, _) | :talked(who, _) | :expected(who) =>
+      who
+    :lay(_) => none
+  }
+}
+
+// Mere sights get no sentence.
 pub fn sentence(event: Event) -> Text? {
   match event {
     :set_out(who, thing) => act(who, "set out", "sets out", thing)
@@ -85,7 +101,10 @@ pub fn sentence(event: Event) -> Text? {
     :offered(who, thing, price) => "{who.title} would swap the {thing.title} for a {price.title}."
     :enjoyed(who, _) => "{who.title} has never had a better Tuesday."
     :promised(who, favor) => "{who.title} promises to {favor_words(favor)}."
-    :present(..) | :lay(_) | :carried(..) | :talked(..) | :expected(_) => none
+    :talked(who, :asleep) => "You note {who.title}'s plans in your timetable."
+    :talked(who, :lingering) => "{who.title} won't compare notes, or do you any favors."
+    :talked(who, _) => "You and {who.title} tell each other who and what you've seen."
+    :present(..) | :lay(_) | :carried(..) | :expected(_) => none
   }
 }
 
