@@ -37,3 +37,30 @@ html, body { background: var(--paper) }
   .page { padding-inline: 0.6rem }
   .play { grid-template-columns: minmax(0, 1fr); gap: 0.75rem }
 }
+
+/* Each place has a color of its own, wherever a timetable names it. */
+.place {
+  padding: 0.15rem 0.4rem;
+  border: 1.5px solid transparent;
+  border-radius: 6px;
+  background: color-mix(in srgb, var(--hue, #888) 26%, transparent);
+  color: var(--foreground);
+  font-size: 0.85rem;
+  white-space: nowrap;
+}
+
+.place.told { border-color: var(--hue, #888); background: none; font-style: italic }
+.place.doubtful { border: 1.5px dashed var(--hue, #888); background: none; color: var(--muted-foreground) }
+.place.doubtful::after { content: "?" }
+
+.place-inn { --hue: #c8553a }
+.place-bakery { --hue: #e07fa6 }
+.place-post { --hue: #8e62b5 }
+.place-chapel { --hue: #7c8794 }
+.place-quay { --hue: #3577c9 }
+.place-yard { --hue: #9a6a35 }
+.place-mill { --hue: #55a043 }
+.place-beach { --hue: #e2b020 }
+.place-lighthouse { --hue: #1fa7ad }
+
+.notebook { margin-top: 1.25rem; padding: 0.5rem 1.1rem 1.2rem; border-radius: 14px; background: var(--sheet); box-shadow: var(--lift) }

@@ -1,9 +1,11 @@
+import widgets/tooltips
 import ./rules/cast { Hour, clock, last_hour }
 import ./session
 import ./views/map { TownMap }
 import ./views/midnight { Midnight }
 import ./views/plan { Plan }
 import ./views/scene { Scene }
+import ./views/timetable { Timetable }
 
 view Page() {
   <div class="page">
@@ -17,7 +19,9 @@ view Page() {
       } else {
         <Midnight/>
       }
+      <section class="notebook" aria-label="Your notebook"><Timetable/></section>
     </main>
+    <tooltips.Tooltips/>
   </div>
 }
 

@@ -23,6 +23,7 @@ pub type Phase = daytime | midnight | wednesday
 
 // How a finished Tuesday went. Each resident at each hour is one entry in the town's timetable.
 pub data Tuesday { wakened: Int, entries_as_usual: Int }
+pub const entries_a_day = residents.size * (last_hour + 1)
 
 pub type Game {
   pub readonly town: Town,

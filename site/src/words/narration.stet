@@ -1,7 +1,7 @@
 // What you see, in sentences.
 import ../rules/cast { Person, Place, Thing }
 import ../rules/heart { Stance }
-import ../rules/memory { Event }
+import ../rules/memory { Event, Memory }
 import ../rules/step { Favor, Reason, Step }
 
 pub table blurb(place: Place) -> Str {
@@ -60,6 +60,19 @@ table motive(reason: Reason) -> Str {
 fn grounds(step: Step) -> Text {
   day = step.remembered_day else return "It was a guess."
   "It's a memory from Tuesday no. {day}."
+}
+
+// Where an entry in the timetable came from.
+pub fn provenance(person: Person, memory: Memory) -> Text {
+  :present(_, reason) =
+    memory.event else return "{person.title}'s plan on Tuesday no. {memory.day}."
+  source =
+    "{if memory.is_hearsay { "Seen by a helper" } else { "Seen" }} on Tuesday no. {memory.day}"
+  match reason {
+    :habit(words) | :perfect_day(words) => "{source}. {person.title} {words}"
+    :detour(words) => "{source}, off routine. {person.title} {words}"
+    else => "{source}. {person.title} chose to be there, and may not again."
+  }
 }
 
 // The favor, as it would follow "promises to".
