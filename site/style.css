@@ -62,5 +62,3 @@ html, body { background: var(--paper) }
 .place-mill { --hue: #55a043 }
 .place-beach { --hue: #e2b020 }
 .place-lighthouse { --hue: #1fa7ad }
-
-.notebook { margin-top: 1.25rem; padding: 0.5rem 1.1rem 1.2rem; border-radius: 14px; background: var(--sheet); box-shadow: var(--lift) }

@@ -3,9 +3,9 @@ import ./rules/cast { Hour, clock, last_hour }
 import ./session
 import ./views/map { TownMap }
 import ./views/midnight { Midnight }
+import ./views/notebook_pages { Notebook }
 import ./views/plan { Plan }
 import ./views/scene { Scene }
-import ./views/timetable { Timetable }
 
 view Page() {
   <div class="page">
@@ -19,7 +19,7 @@ view Page() {
       } else {
         <Midnight/>
       }
-      <section class="notebook" aria-label="Your notebook"><Timetable/></section>
+      <Notebook/>
     </main>
     <tooltips.Tooltips/>
   </div>

@@ -36,6 +36,15 @@ pub fn events_at(mind: Mind, day: Int, hour: Hour) -> List<Event> {
     .map(it => it.event)
 }
 
+pub data Scene { hour: Hour, place: Place, events: List<Event> }
+
+// You always see yourself, so each hour that you've lived has a scene.
+pub fn scenes_on(mind: Mind, day: Int) -> List<Scene> {
+  mind.memories
+    .filter(it => it.day == day and not it.is_hearsay and it.event is :present(:you, _))
+    .map(it => Scene { hour: it.hour, place: it.place, events: events_at(mind, day, it.hour) })
+}
+
 pub fn has_talked_to(mind: Mind, person: Person) -> Bool {
   mind.memories.any(memory => memory.event is :talked(who, _) and who == person)
 }

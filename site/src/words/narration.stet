@@ -62,6 +62,16 @@ fn grounds(step: Step) -> Text {
   "It's a memory from Tuesday no. {day}."
 }
 
+// A sighting, as it's written up afterward.
+pub fn sighting(event: Event) -> Text? {
+  match event {
+    :present(:you, _) => none
+    :present(who, :habit(words) | :detour(words) | :perfect_day(words)) => "{who.title} {words}"
+    :present(who, _) => "{who.title} is here."
+    else => none
+  }
+}
+
 // Where an entry in the timetable came from.
 pub fn provenance(person: Person, memory: Memory) -> Text {
   :present(_, reason) =

@@ -1,0 +1,113 @@
+// Your notebook, which is open under the map.
+import widgets/tabs
+import ../art/faces { Portrait }
+import ../art/things { ThingLabel }
+import ../rules/cast { Person, Thing, clock, residents }
+import ../rules/notebook
+import ../session
+import ../words/jottings { clue_words, longing, need }
+import ../words/narration { sighting, sentence }
+import ./neighbor { StanceBadge }
+import ./timetable { Timetable }
+
+table Leaf  | title: Str {
+  timetable | "Timetable"
+  people    | "People"
+  things    | "Things"
+  journal   | "Journal"
+}
+
+pub view Notebook() {
+  var leaf = Leaf.timetable
+
+  <section class="notebook" aria-label="Your notebook">
+    <tabs.Tabs
+      id="notebook"
+      aria-label="Your notebook"
+      items={Leaf.all}
+      selected={@leaf}
+      on.select={@leaf = value}
+    >
+      view label(leaf) { {leaf.title} }
+    </tabs.Tabs>
+    <tabs.Panel id="notebook">
+      match @leaf {
+        :timetable => <Timetable/>
+        :people => <People/>
+        :things => <Things/>
+        :journal => <Journal key={session.town.day}/>
+      }
+    </tabs.Panel>
+  </section>
+}
+
+view People() {
+  <p class="muted">
+    "Someone who remembers stays ready for Wednesday. A sleeper is only ready if it happens on the last Tuesday."
+  </p>
+  <div class="cards">
+    for person in residents { <Profile person={person}/> }
+  </div>
+}
+
+view Profile(person: Person) {
+  stance = session.town.stance(person)
+
+  <article class="profile" data-person={person.name}>
+    <Portrait person={person} stance={stance}/>
+    <div>
+      <h3>"{person.title}, {person.trade}"</h3>
+      <StanceBadge stance={stance}/>
+      if notebook.has_talked_to(session.your_mind, person) {
+        <p><i>"Wishes for"</i>{longing(person)}</p>
+        <p><i>"To be ready, needs"</i>{need(person)}</p>
+      } else {
+        <p class="muted">"You haven't talked yet."</p>
+      }
+    </div>
+  </article>
+}
+
+view Things() {
+  <div class="cards">
+    for thing in notebook.known_things(session.your_mind) { <Whereabouts thing={thing}/> }
+  </div>
+}
+
+view Whereabouts(thing: Thing) {
+  <article class="whereabouts" data-thing={thing.name}>
+    <h3><ThingLabel thing={thing}/></h3>
+    if notebook.best_clue(session.your_mind, thing) is some(clue) {
+      <p>{clue_words(clue)}</p>
+    } else {
+      <p class="muted">"You've only heard of it."</p>
+    }
+    if session.your_recall.holder(thing) is some(holder) {
+      <p class="today">
+        if holder == :you { "It's in your pocket." } else { "Last seen today with {holder.title}." }
+      </p>
+    }
+  </article>
+}
+
+view Journal() {
+  var day = session.town.day
+
+  <div class="row">
+    <button class="small" disabled={@day <= 1} on.click={@day -= 1}>"Earlier"</button>
+    <h3>"Tuesday no. {@day}"</h3>
+    <button class="small" disabled={@day >= session.town.day} on.click={@day += 1}>"Later"</button>
+  </div>
+  <ol class="journal">
+    for scene in notebook.scenes_on(session.your_mind, @day) key scene.hour {
+      lines = Set.of(scene.events.filter_map(event => sentence(event) else sighting(event)))
+      <li>
+        <b>{clock(scene.hour)}</b>
+        <span class="place place-{scene.place.name}">{scene.place.title}</span>
+        <p>
+          if lines.is_empty() { "Nobody else was there." } else { {lines.keys().join(" ")} }
+        </p>
+      </li>
+    }
+  </ol>
+}
