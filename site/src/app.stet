@@ -6,20 +6,21 @@ import ./views/midnight { Midnight }
 import ./views/notebook_pages { Notebook }
 import ./views/plan { Plan }
 import ./views/scene { Scene }
+import ./views/wednesday { Wednesday }
 
 view Page() {
   <div class="page">
     <header class="masthead">
       <h1>"Who Else Remembers"</h1>
-      <Dial day={session.town.day} now={session.town.hour}/>
+      if session.game.phase != :wednesday { <Dial day={session.town.day} now={session.town.hour}/> }
     </header>
     <main>
-      if session.game.phase == :daytime {
-        <div class="day"><Plan/><div class="play"><TownMap/><Scene/></div></div>
-      } else {
-        <Midnight/>
+      match session.game.phase {
+        :daytime => <div class="day"><Plan/><div class="play"><TownMap/><Scene/></div></div>
+        :midnight => <Midnight/>
+        :wednesday => <Wednesday/>
       }
-      <Notebook/>
+      if session.game.phase != :wednesday { <Notebook/> }
     </main>
     <tooltips.Tooltips/>
   </div>

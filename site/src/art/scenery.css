@@ -24,15 +24,22 @@
 .stars { stroke: #fff; stroke-width: 2.5; stroke-linecap: round; opacity: var(--night, 0) }
 .window { fill: var(--glass, #4d6b7c) }
 .lamp { fill: #5f7684 }
-.beam { display: none }
+.fog { opacity: 0.55; filter: blur(12px) }
+
+.wednesday { --sky: #9fd4f2 }
+.wednesday .lamp { fill: #ffe27a }
+.wednesday .gate { translate: 0 -16px }
+.beam { fill: #fff3b0; opacity: 0.6 }
 .clouds, .smoke, .waves { opacity: 0.7 }
 
 @media (prefers-reduced-motion: no-preference) {
   .clouds { animation: drift 40s ease-in-out infinite alternate }
   .waves { animation: lap 4s ease-in-out infinite alternate }
+  .wednesday .wheel { animation: turn 9s linear infinite }
   .ferry { animation: bob 3s ease-in-out infinite alternate }
 }
 
 @keyframes drift { to { translate: 60px 0 } }
 @keyframes lap { to { translate: 8px 2px } }
 @keyframes bob { to { translate: 0 3px } }
+@keyframes turn { to { rotate: 1turn } }

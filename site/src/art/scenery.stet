@@ -20,8 +20,8 @@ pub table doorstep(place: Place) -> Point {
   :quay       => Point { x: 545, y: 520 }
 }
 
-pub view Scenery(hour: Hour) {
-  <g class="scenery hour-{hour}">
+pub view Scenery(hour: Hour, is_wednesday: Bool = false) {
+  <g class="scenery hour-{hour}" class.wednesday={is_wednesday}>
     <Sky hour={hour}/>
     <Sea/>
     <Land/>
@@ -30,7 +30,11 @@ pub view Scenery(hour: Hour) {
         <Building place={place}/>
       </g>
     }
-    <path class="beam" d="M795 96 L430 20 L430 110 Z"/>
+    if is_wednesday {
+      <path class="beam" d="M795 97L380 6V120zM795 97L900 74V104z"/>
+    } else {
+      <Fog/>
+    }
   </g>
 }
 
@@ -59,6 +63,14 @@ view Sea() {
     ]
         key i {
       <path class="line" d="M{x} {y}q6 -6 12 0t12 0t12 0"/>
+    }
+  </g>
+}
+
+view Fog() {
+  <g class="fog" color="#fff">
+    for i, (x, y) in [(800, 596), (890, 560), (690, 622), (905, 480), (900, 610)] key i {
+      <ellipse cx={x} cy={y} rx="105" ry="26"/>
     }
   </g>
 }

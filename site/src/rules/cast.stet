@@ -48,10 +48,10 @@ pub table Thing | title: Str = name {
 }
 
 // The three jobs that end the loop, if they're all done on the stroke of midnight.
-pub table Station | place: Place | thing: Thing | job: Str {
-  lamp            | :lighthouse  | :oil         | "light the lamp"
-  bell            | :chapel      | :clapper     | "ring the bell"
-  gate            | :mill        | :crank       | "open the tide gate"
+pub table Station | place: Place | thing: Thing | job: Str             | job_done: Str {
+  lamp            | :lighthouse  | :oil         | "light the lamp"     | "lit the lamp"
+  bell            | :chapel      | :clapper     | "ring the bell"      | "rang the bell"
+  gate            | :mill        | :crank       | "open the tide gate" | "opened the gate"
 }
 
 pub Person is Json

@@ -45,6 +45,12 @@ pub fn replay(moves: [Move]) -> Game {
   game
 }
 
+// The moves that led up to the latest morning.
+pub fn until_morning(moves: [Move]) -> List<Move> {
+  last_night = moves.find_last_where(move => move is :begin_again(_)) else return []
+  moves[..=last_night]
+}
+
 pub fn Game.allows(self, move: Move) -> Bool {
   match move {
     :begin_again(waking) => @phase == :midnight and not (waking is some(it) and @town.is_awake(it))

@@ -7,7 +7,7 @@
 .who { --portrait: 2rem; display: flex; align-items: center; gap: 0.5rem; font-weight: 600 }
 .slot { display: grid; align-content: center; min-height: 3.1rem; padding: 0.15rem 0.2rem; text-align: center }
 .now { background: #f2b92f2b }
-del { color: var(--muted-foreground); font-size: 0.75rem; line-height: 1.2 }
+.slot :global(del), del { color: var(--muted-foreground); font-size: 0.75rem; line-height: 1.2 }
 
 .key { display: flex; flex-wrap: wrap; gap: 0.4rem 1.5rem; margin: 0.8rem 0 0; color: var(--muted-foreground); font-size: 0.85rem }
 

@@ -21,14 +21,16 @@ fn columns() -> List<data_table.Column> {
 }
 
 // A grid of residents and hours. The ending uses it too, with cells of its own.
-pub view HourGrid(label: Str, slot: view(Person, Hour)) {
+pub view HourGrid(label: Str, now: Hour? = none, slot: view(Person, Hour)) {
   live table =
     data_table.table(residents.map(person => Line { person }), line => line.person.name, columns())
 
   <data_table.Table table={@table} label={label} cards={false} class="hour-grid pin-first">
     view cell(line, field) {
       if Hour.of(field.to_int() else -1) is some(hour) {
-        slot(line.person, hour)
+        <div class="slot" class.now={hour == now} data-person={line.person.name} data-hour={hour}>
+          slot(line.person, hour)
+        </div>
       } else {
         <span class="who">
           <Portrait person={line.person} stance={session.town.stance(line.person)}/>
@@ -40,18 +42,11 @@ pub view HourGrid(label: Str, slot: view(Person, Hour)) {
 }
 
 pub view Timetable() {
-  <HourGrid label="Your timetable">
+  <HourGrid label="Your timetable" now={session.town.hour}>
     view slot(person, hour) {
-      <div
-        class="slot"
-        class.now={hour == session.town.hour}
-        data-person={person.name}
-        data-hour={hour}
-      >
-        if notebook.entry(session.your_mind, person, hour) is some(entry) {
-          <Note person={person} entry={entry}/>
-        }
-      </div>
+      if notebook.entry(session.your_mind, person, hour) is some(entry) {
+        <Note person={person} entry={entry}/>
+      }
     }
   </HourGrid>
   <p class="key">

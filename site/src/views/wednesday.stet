@@ -1,0 +1,112 @@
+// The ending.
+import ../art/faces { Figure, Portrait }
+import ../art/scenery { Scenery, height, width }
+import ../rules/cast { Person, Station, residents }
+import ../rules/ending { fate, ready_count }
+import ../rules/finale
+import ../rules/heart { Stance }
+import ../rules/routines { routine }
+import ../session
+import ../words/epilogue { epilogue, fate_label, verdict }
+import ./timetable { HourGrid }
+
+pub view Wednesday() {
+  ready = ready_count(session.town)
+
+  <section class="wednesday" aria-label="Wednesday">
+    <header>
+      <Morning/>
+      <div class="verdict">
+        <h2 tabindex="-1" autofocus>"Wednesday"</h2>
+        <p class="keepers">
+          "After {session.town.day} Tuesdays, {Station.all.map(credit).join(", ")}, and the tide went out."
+        </p>
+        <p class="score">
+          <b>"{ready} of {residents.size}"</b>
+          " {if ready == 1 { "was" } else { "were" }} ready for it."
+        </p>
+        <p>{verdict(ready)}</p>
+        <button class="primary" on.click={session.return_to_morning()}>
+          "Go back to the last Tuesday morning"
+        </button>
+      </div>
+    </header>
+    <div class="fates">
+      for person in residents { <Epilogue person={person}/> }
+    </div>
+    <TrueTimetable/>
+  </section>
+}
+
+fn credit(station: Station) -> Text {
+  keeper = finale.keeper(session.town, station) else panic("Wednesday needs every job done")
+  "{if keeper == :you { "you" } else { keeper.title }} {station.job_done}"
+}
+
+// Everyone's eyes are open on Wednesday.
+fn expression(person: Person) -> Stance {
+  match fate(session.town, person) {
+    :ready_asleep | :ready_awake => :ready
+    :unaware | :unfinished => :restless
+    :dragged => :lingering
+  }
+}
+
+// Those who were ready come down to the quay with you, and the rest stay on the beach.
+view Morning() {
+  leaving = [Person.you][..] + residents.filter(person => fate(session.town, person).is_ready())
+  staying = residents.filter(person => not leaving.has(person))
+
+  <svg
+    viewBox="0 0 {width} {height}"
+    role="img"
+    aria-label="Port Tarry on Wednesday morning, with the lamp lit"
+  >
+    <Scenery hour={1} is_wednesday={true}/>
+    for index, person in leaving key person {
+      <g
+        class="leaving"
+        transform="translate({495 + index % 4 * 30 + index / 4 * 12} {498 + index / 4 * 26})"
+      >
+        <Figure person={person} stance={expression(person)}/>
+      </g>
+    }
+    for index, person in staying key person {
+      <g class="staying" transform="translate({90 + index * 42} {568 - index % 2 * 10})">
+        <Figure person={person} stance={expression(person)}/>
+      </g>
+    }
+  </svg>
+}
+
+view Epilogue(person: Person) {
+  outcome = fate(session.town, person)
+
+  <article class="fate" class.is-ready={outcome.is_ready()} data-person={person.name}>
+    <Portrait person={person} stance={expression(person)}/>
+    <div>
+      <h3>{person.title}</h3>
+      <span class="badge" class.success={outcome.is_ready()} class.danger={outcome == :dragged}>
+        {fate_label(outcome)}
+      </span>
+      <p>{epilogue(person, outcome)}</p>
+    </div>
+  </article>
+}
+
+view TrueTimetable() {
+  <div class="truth">
+    <h3>"The Tuesday that counted"</h3>
+    <p class="muted">
+      "Where everyone really was, with the old timetable crossed out where it was wrong."
+    </p>
+    <HourGrid label="The last Tuesday">
+      view slot(person, hour) {
+        stage = session.game.trail.get(hour) else return
+        (place, usual) = (stage.place(person), routine(person)[hour].place)
+        <span class="place place-{place.name}">{place.title}</span>
+        if usual != place { <del>{usual.title}</del> }
+      }
+    </HourGrid>
+  </div>
+}

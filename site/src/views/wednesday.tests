@@ -1,0 +1,49 @@
+import test_tabs { BrowserTab, css, open_tab }
+import ../helpers { ask_to, give, spend, wake }
+
+with test_tabs
+
+// With Ines and Pip at their posts, you get the clapper, and stop at noon.
+fn start_the_last_day(tab: BrowserTab) {
+  wake(tab, "Ines")
+  wake(tab, "Pip")
+  ask_to(tab, "Ines", "lamp")
+  ask_to(tab, "Pip", "gate")
+  spend(tab, ["Bakery", "Take the loaf", "Boatyard"])
+  give(tab, "loaf", "Bram")
+  tab.click("Inn")
+}
+
+test "the ending credits the keepers, and says who was ready" {
+  tab = open_tab("/")
+  start_the_last_day(tab)
+  spend(tab, ["Inn", "Inn", "Post office", "Take the letter", "Inn"])
+  give(tab, "letter", "Tobias")
+  spend(tab, ["Chapel", "Ring the bell at midnight"])
+  expect tab.texts(css(".keepers")) == [
+    "After 3 Tuesdays, Ines lit the lamp, you rang the bell, Pip opened the gate, and the tide went out.",
+  ]
+
+  // Ines took Mara the posy of her own accord, and you saw to Tobias.
+  expect tab.texts(css(".score")) == ["3 of 7 were ready for it."]
+  expect tab.texts(css(".is-ready h3")) == ["Mara", "Ines", "Tobias"]
+  expect tab.texts(css(".is-ready .badge"))
+    == ["Ready, and never knew", "Ready, and remembers", "Ready, and never knew"]
+  expect tab.texts(css(".fate[data-person=pip] .badge")) == ["Not ready, and remembers"]
+  expect tab.has_text(css(".fate[data-person=bram]"), "four hundred and six pounds go on waiting")
+  expect tab.count(css(".leaving")) == 4 and tab.count(css(".staying")) == 4
+
+  // Tobias never got his oil, and then went to answer his letter.
+  expect tab.texts(css(".slot[data-person=tobias] .place"))[5..]
+    == ["Quay", "Tide mill", "Inn", "Post office"]
+  expect tab.texts(css(".slot[data-person=tobias] del")) == ["Lighthouse", "Beach", "Inn"]
+}
+
+test "you can go back from the ending to that morning, with no promises made" {
+  tab = open_tab("/")
+  start_the_last_day(tab)
+  spend(tab, ["Chapel"; 5])
+  spend(tab, ["Ring the bell at midnight", "Go back to the last Tuesday morning"])
+  expect tab.texts(css(".dial p")) == ["Tuesday no. 3, 6 am"]
+  expect tab.is_visible("Ask Pip a favor") and tab.count(css(".covered")) == 0
+}
