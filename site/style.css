@@ -22,6 +22,7 @@ html, body { background: var(--paper) }
 
 .masthead { display: flex; flex-wrap: wrap; align-items: center; gap: 0.25rem 2rem; padding: 0.7rem 0 }
 .masthead h1 { margin: 0; font-size: 1.6rem; font-style: italic }
+.tools { --gap: 0 }
 
 .dial { display: flex; flex: 1; align-items: center; gap: 1rem }
 .dial p { margin: 0; min-width: 11.5em; font: 1.15rem var(--font-heading); white-space: nowrap }

@@ -1,6 +1,8 @@
+import widgets/dialog
 import widgets/tooltips
 import ./rules/cast { Hour, clock, last_hour }
 import ./session
+import ./views/help { Help }
 import ./views/map { TownMap }
 import ./views/midnight { Midnight }
 import ./views/notebook_pages { Notebook }
@@ -8,11 +10,35 @@ import ./views/plan { Plan }
 import ./views/scene { Scene }
 import ./views/wednesday { Wednesday }
 
+// A game is only ever erased by someone who has said yes to that.
+claim before session.start_over() { dialog.confirm returned true }
+
+var shows_help = false
+
+action ask_to_start_over() {
+  skip if running
+
+  is_sure = await dialog.confirm(
+    "Start over?",
+    detail: "Everyone goes back to sleep, and your notebook is wiped.",
+    accept: "Forget everything",
+    decline: "Keep playing",
+    is_destructive: true,
+  )
+  if is_sure { session.start_over() }
+}
+
 view Page() {
   <div class="page">
     <header class="masthead">
       <h1>"Who Else Remembers"</h1>
       if session.game.phase != :wednesday { <Dial day={session.town.day} now={session.town.hour}/> }
+      <div class="row end tools">
+        <button class="ghost" on.click={@shows_help = true}>"How to play"</button>
+        <button class="ghost" disabled={not session.has_begun} on.click={ask_to_start_over()}>
+          "Start over"
+        </button>
+      </div>
     </header>
     <main>
       match session.game.phase {
@@ -22,6 +48,8 @@ view Page() {
       }
       if session.game.phase != :wednesday { <Notebook/> }
     </main>
+    if @shows_help { <Help on.close={@shows_help = false}/> }
+    <dialog.ConfirmDialog/>
     <tooltips.Tooltips/>
   </div>
 }

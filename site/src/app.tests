@@ -64,3 +64,12 @@ test "what happens is told beside whoever it happens to, and only once" {
     == ["You note Pip's plans in your timetable."]
   expect tab.count(css("[data-person=felix] .happenings li")) == 0
 }
+
+test "the help opens and closes without costing any time" {
+  tab = open_tab("/")
+  tab.click("How to play")
+  expect tab.is_visible("Sleepers are clockwork")
+  tab.click("Back to Tuesday")
+  expect not tab.is_visible("Sleepers are clockwork")
+  expect tab.texts(css(".dial p")) == ["Tuesday no. 1, 6 am"]
+}

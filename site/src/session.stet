@@ -1,11 +1,20 @@
-// The game that's being played on this page.
+// The game that's being played on this page, which is saved after every move.
+import json { Json }
+import storage
 import ./rules/game { Game, Move, replay, until_morning }
 import ./rules/notebook
 import ./rules/recall { Recall }
 
-pub var game = Game()
-var moves: List<Move> = []
+data Save { moves: List<Move> = [] }
+Save is Json
 
+live save = storage.slot("who-else-remembers", Save {}, on.outside_change: load())
+
+// Replaying every move would get slower by the day, so the game is kept beside them.
+var moves = @save.value.moves
+pub var game = replay(@moves)
+
+pub live has_begun = not @moves.is_empty()
 pub live town = @game.town
 pub live your_mind = @town.mind(:you)
 pub live your_recall = Recall { mind: @your_mind, day: @town.day, hour: @town.hour }
@@ -15,10 +24,22 @@ pub live pockets = @town.stage.things(:held(:you))
 pub live scene = notebook.events_at(@your_mind, @town.day, @town.hour)
 
 pub fn play(move: Move) {
-  if @game.play(move) { @moves.push(move) }
+  if not @game.play(move) { return }
+  @moves.push(move)
+  @save.set(Save { moves: @moves })
 }
 
-pub fn return_to_morning() {
-  @moves = until_morning(@moves)
-  @game = replay(@moves)
+pub fn return_to_morning() { rewind_to(until_morning(@moves)) }
+pub fn start_over() { rewind_to([]) }
+
+fn rewind_to(moves: [Move]) {
+  @save.set(Save { moves })
+  restore(moves)
+}
+
+fn load() { restore(@save.value.moves) }
+
+fn restore(moves: [Move]) {
+  @moves = moves
+  @game = replay(moves)
 }

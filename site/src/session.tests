@@ -1,0 +1,56 @@
+import test_tabs { css, open_tab }
+import ./helpers { spend, wake }
+
+with test_tabs
+
+test "a reload carries on from the same moment" {
+  tab = open_tab("/")
+  wake(tab, "Ines")
+  spend(tab, ["Compare notes with Ines", "Tide mill", "Take the kite"])
+  before = tab.screen()
+  tab.reload()
+  expect tab.screen() == before and tab.texts(css(".pockets .thing")) == ["kite"]
+}
+
+test "two tabs play the same game" {
+  (first, second) = (open_tab("/"), open_tab("/"))
+  first.click("Bakery")
+  second.click("Take the loaf")
+  first.click("Quay")
+  for tab in [first, second] {
+    expect tab.texts(css(".dial p")) == ["Tuesday no. 1, 10 am"]
+    expect tab.texts(css(".pockets .thing")) == ["loaf"]
+  }
+}
+
+test "starting over asks first" {
+  tab = open_tab("/")
+  wake(tab, "Ines")
+  spend(tab, ["Start over", "Keep playing"])
+  expect tab.texts(css(".dial p")) == ["Tuesday no. 2, 6 am"]
+  spend(tab, ["Start over", "Forget everything"])
+  tab.reload()
+  expect tab.texts(css(".dial p")) == ["Tuesday no. 1, 6 am"] and tab.is_disabled("Start over")
+}
+
+test "a damaged save starts a new game, and a move that isn't allowed is skipped" {
+  tab = open_tab("/")
+  tab.store(:local, "who-else-remembers", "not a game")
+  tab.reload()
+  expect tab.texts(css(".dial p")) == ["Tuesday no. 1, 6 am"]
+  tab.store(
+    :local,
+    "who-else-remembers",
+    `{"moves":["await_midnight",{"go":"quay"},{"pick_up":"oil"}]}`,
+  )
+  tab.reload()
+  expect tab.texts(css(".dial p")) == ["Tuesday no. 1, 8 am"]
+    and tab.count(css(".pockets .thing")) == 0
+}
+
+test "the game goes on when nothing can be saved" {
+  tab = open_tab("/")
+  tab.set_storage_full(true)
+  spend(tab, ["Bakery", "Quay"])
+  expect tab.texts(css(".dial p")) == ["Tuesday no. 1, 10 am"]
+}
