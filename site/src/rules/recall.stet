@@ -58,6 +58,7 @@ pub fn Recall.lead_to_thing(self, thing: Thing) -> Lead {
     @mind.memories.has(memory) and shows_thing(memory.event, thing)
   }
 
+  if @saw_taken_today(thing) { return :cold }
   sightings = @mind.memories.filter(memory => shows_thing(memory.event, thing))
   if sightings.any(memory => @has_failed_today(memory, thing)) { return :cold }
   if sightings.last_where(it => it.hour == @hour or it.event is :uncovered(..)) is some(memory) {
@@ -66,6 +67,10 @@ pub fn Recall.lead_to_thing(self, thing: Thing) -> Lead {
 
   if sightings.last_where(it => @last_look_at(it.place) == 0) is some(hunch) { return :now(hunch) }
   if sightings.last_where(it => it.hour > @hour) is some(memory) { :later(memory) } else { :cold }
+}
+
+fn Recall.saw_taken_today(self, thing: Thing) -> Bool {
+  @mind.memories.any(memory => memory.day == @day and memory.event is :took(_, it) and it == thing)
 }
 
 fn Recall.has_failed_today(self, sighting: Memory, thing: Thing) -> Bool {
@@ -96,10 +101,12 @@ pub fn Recall.lead_to_person(self, person: Person) -> Lead {
   :cold
 }
 
-// Returns who has offered to swap this thing, and for what.
+// Returns who else has offered to swap this thing, and for what.
 pub fn Recall.swap_for(self, thing: Thing) -> (Person, Thing)? {
   for memory in reverse @mind.memories {
-    if memory.event is :offered(owner, it, price) and it == thing { return (owner, price) }
+    if memory.event is :offered(owner, it, price) and it == thing and owner != @me() {
+      return (owner, price)
+    }
   }
 
   none

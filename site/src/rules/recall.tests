@@ -67,3 +67,15 @@ test "who has a thing is only known for today, and until they put it down" {
   mind.remember([oil_lands])
   expect Recall { mind, day: 2, hour: 3 }.holder(:oil) is none
 }
+
+test "nobody goes back for a thing that they saw taken today" {
+  expect lead_to_oil(3, [oil_lands, saw(5, 2, :quay, :took(:you, :oil))]) == :cold
+  expect lead_to_oil(2, [oil_lands, saw(2, 2, :quay, :took(:you, :oil))]) == :now(oil_lands)
+}
+
+test "Bram doesn't plan to swap with himself" {
+  offer = saw(1, 1, :yard, :offered(:bram, :clapper, price: :loaf))
+  (bram, pip) = (wakened(:bram, [offer]), wakened(:pip, [offer]))
+  expect Recall { mind: bram, day: 2, hour: 1 }.swap_for(:clapper) is none
+  expect Recall { mind: pip, day: 2, hour: 1 }.swap_for(:clapper) is some((:bram, :loaf))
+}

@@ -29,6 +29,8 @@ test "the plan shows a promise until it's replaced, or the day ends" {
   ]
   tab.click("Ask for the lamp oil")
   expect tab.texts(css(".covered small")) == ["Ines promised, but you have the lamp oil"]
+  ask_to(tab, "Ines", "lamp")
+  expect tab.has_text(css("[data-person=ines] q"), "You'd have to give me the lamp oil.")
   ask_to(tab, "Ines", "gate")
   expect tab.texts(css(".covered small"))
     == ["You have the lamp oil. Be at the lighthouse at 10 pm", "Ines promised"]

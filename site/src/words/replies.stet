@@ -18,6 +18,7 @@ pub fn reply(recall: Recall, favor: Favor) -> Text {
 
 pub fn recollection(recall: Recall, thing: Thing) -> Text {
   if recall.is_holding(thing) { return "I have the {thing.title} right here." }
+  if recall.holder(thing) == :you { return "You'd have to give me the {thing.title}." }
   (owner, price) = recall.swap_for(thing) else return whereabouts(recall, thing)
   if recall.is_holding(price) { return "I have a {price.title} to swap with {owner.title}." }
   "{owner.title} wants a {price.title} for it. {whereabouts(recall, price)}"
