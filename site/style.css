@@ -34,6 +34,14 @@ html, body { background: var(--paper) }
 .day { display: grid }
 .play { display: grid; grid-template-columns: minmax(0, 1fr) 25rem; gap: 1.25rem }
 
+@media (width < 40rem) {
+  .masthead { gap: 0 0.5rem; padding: 0.4rem 0 0.5rem }
+  .masthead h1 { font-size: 1.15rem }
+  .tools button { padding-inline: 0.35rem; font-size: 0.8rem }
+  .dial { flex-basis: 100%; order: 1; justify-content: space-between }
+  .dial p { min-width: 0; font-size: 1.05rem }
+}
+
 @media (width < 60rem) {
   .page { padding-inline: 0.6rem }
   .play { grid-template-columns: minmax(0, 1fr); gap: 0.75rem }

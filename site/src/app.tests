@@ -1,5 +1,5 @@
 import test_tabs { css, open_tab }
-import ./helpers { give }
+import ./helpers { give, stay_up, wake }
 
 with test_tabs
 
@@ -72,4 +72,19 @@ test "the help opens and closes without costing any time" {
   tab.click("Back to Tuesday")
   expect not tab.is_visible("Sleepers are clockwork")
   expect tab.texts(css(".dial p")) == ["Tuesday no. 1, 6 am"]
+}
+
+test "the page fits a phone" {
+  tab = open_tab("/")
+  tab.resize(360, 740)
+  tab.click("Talk with Felix")
+  expect not tab.overflows_horizontally(css("html"))
+  stay_up(tab)
+  expect not tab.overflows_horizontally(css("html"))
+}
+
+test "random clicking and reloading breaks nothing" {
+  tab = open_tab("/")
+  wake(tab, "Ines")
+  simulate(only: [], () => tab.run_random_steps(40))
 }

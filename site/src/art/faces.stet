@@ -26,11 +26,30 @@ pub view Portrait(person: Person, stance: Stance = :restless) {
 
 // A whole person, standing on the origin.
 pub view Figure(person: Person, stance: Stance) {
+  if person == :agnes { <Bosun/> }
   <ellipse rx="13" ry="4" fill="#0003"/>
   <path d="M-12 -1q0 -24 12 -24t12 24z" fill={looks(person).coat} stroke="#fff" stroke-width="1.5"/>
   <g transform="translate(0 -33)">
     <circle r="13.5" fill="#fff"/>
     <Head person={person} stance={stance}/>
+  </g>
+}
+
+// Agnes's old dog sits at her heel.
+view Bosun() {
+  <g transform="translate(19 3)" stroke="#fff" stroke-width="1">
+    <path d="M-7 0q-1 -14 5 -14q7 2 9 11q4 -1 4 -6q3 8 -4 9z" fill="#b98a52"/>
+    <circle cx="-1" cy="-16" r="6" fill="#b98a52"/>
+    <g stroke="none">
+      <path d="M-6 -20q-5 3 -2 9q3 -3 2 -9M4 -20q5 3 2 9q-3 -3 -2 -9" fill="#5c3a22"/>
+      <ellipse cx="-1" cy="-13.5" rx="3" ry="2.5" fill="#eeeae0"/>
+      <path
+        d="M-3.5 -17.5h0M1.5 -17.5h0M-1 -14.5h0"
+        stroke="#2b1d1a"
+        stroke-width="1.7"
+        stroke-linecap="round"
+      />
+    </g>
   </g>
 }
 

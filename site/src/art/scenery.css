@@ -29,7 +29,7 @@
 .wednesday { --sky: #9fd4f2 }
 .wednesday .lamp { fill: #ffe27a }
 .wednesday .gate { translate: 0 -16px }
-.beam { fill: #fff3b0; opacity: 0.6 }
+.beam { fill: #fff3b0; opacity: 0.5; filter: blur(5px) }
 .clouds, .smoke, .waves { opacity: 0.7 }
 
 @media (prefers-reduced-motion: no-preference) {

@@ -31,7 +31,7 @@ pub view Scenery(hour: Hour, is_wednesday: Bool = false) {
       </g>
     }
     if is_wednesday {
-      <path class="beam" d="M795 97L380 6V120zM795 97L900 74V104z"/>
+      <path class="beam" d="M795 97L0 -70V96zM795 97L900 74V104z"/>
     } else {
       <Fog/>
     }

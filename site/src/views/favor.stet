@@ -9,12 +9,7 @@ import ../session
 import ../words/narration { capitalized }
 import ../words/replies { recollection }
 
-pub view FavorDialog(ally: Person, on.close) {
-  fn ask(favor: Favor) {
-    session.play(:ask_favor(ally, favor))
-    on.close()
-  }
-
+pub view FavorDialog(ally: Person, on.ask: Favor, on.close) {
   <dialog.Dialog class="favors" aria-label="A favor from {ally.title}" on.close={on.close()}>
     <header>
       <Portrait person={ally} stance={session.town.stance(ally)}/>
@@ -24,16 +19,16 @@ pub view FavorDialog(ally: Person, on.close) {
       </div>
     </header>
     for station in Station.all {
-      <button class="plain choice" data-station={station.name} on.click={ask(:keep(station))}>
+      <button class="plain choice" data-station={station.name} on.click={on.ask(:keep(station))}>
         <b><ThingIcon thing={station.thing}/>"{capitalized(station.job)} at midnight"</b>
         <q>{recollection(session.town.outlook(ally), station.thing)}</q>
       </button>
     }
-    <button class="plain choice usual" on.click={ask(:usual_day)}>
+    <button class="plain choice usual" on.click={on.ask(:usual_day)}>
       <b>"Go through your old routine"</b>
       <span class="muted">"For the sleepers who count on it."</span>
     </button>
-    <Delivery ally={ally} on.ask={ask(value)}/>
+    <Delivery ally={ally} on.ask={on.ask(value)}/>
     <footer><button class="ghost" on.click={on.close()}>"Never mind"</button></footer>
   </dialog.Dialog>
 }

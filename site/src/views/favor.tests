@@ -1,5 +1,5 @@
 import test_tabs { css, open_tab }
-import ../helpers { ask_to, spend, wake }
+import ../helpers { ask_to, give, spend, wake }
 
 with test_tabs
 
@@ -61,4 +61,22 @@ test "someone who has come to prefer the loop can't be asked" {
   expect not tab.is_visible("Ask Pip a favor") and not tab.is_visible("Compare notes with Pip")
   tab.click("Talk with Pip")
   expect tab.has_text(css("q"), "Nine is fine.")
+}
+
+test "someone who prefers the loop leaves an empty chair, until they're won back" {
+  tab = open_tab("/")
+  spend(tab, ["Post office", "Take the spyglass"])
+  give(tab, "spyglass", "Tobias")
+  spend(tab, ["Post office"; 5])
+  wake(tab, "Tobias")
+  expect tab.texts(css(".empty-chair")) == ["Tobias's chair is empty. Tobias prefers the loop."]
+
+  spend(tab, ["Post office"])
+  expect tab.texts(css("[data-person=tobias] .doing"))
+    == ["Tobias came for the spyglass, for private reasons. It's a memory from Tuesday no. 1."]
+  tab.click("Uncover the letter")
+  give(tab, "letter", "Tobias")
+  expect tab.is_visible("Ask Tobias a favor")
+  wake(tab, "Mara")
+  expect tab.count(css(".empty-chair")) == 0
 }

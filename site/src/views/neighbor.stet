@@ -3,6 +3,7 @@ import widgets/menus
 import ../art/faces { Portrait }
 import ../art/things { ThingLabel }
 import ../rules/cast { Person }
+import ../rules/game { Move }
 import ../rules/heart { Stance }
 import ../session
 import ../words/narration { doing, stance_label }
@@ -16,7 +17,7 @@ pub view Neighbor(person: Person) {
   step = session.town.stage.step(person)
   carried = session.town.stage.things(:held(person))
 
-  <article class="neighbor" data-person={person.name}>
+  <article class="neighbor" id="neighbor-{person.name}" data-person={person.name}>
     <Portrait person={person} stance={stance}/>
     <div>
       <p class="doing"><b>{person.title}</b>" {doing(step)}"</p>
@@ -46,14 +47,20 @@ pub view StanceBadge(stance: Stance) {
 view Actions(person: Person) {
   var is_asking = false
 
+  // In a crowd, their answer may come below the fold.
+  action make(move: Move) {
+    restart if running
+
+    @is_asking = false
+    session.play(move)
+    await next_draw()
+    Window.scroll_into_view("neighbor-{person.name}")
+  }
+
   verb = if session.town.will_help(person) { "Compare notes" } else { "Talk" }
 
   <div class="row actions">
-    <button
-      class="small"
-      aria-label="{verb} with {person.title}"
-      on.click={session.play(:talk(person))}
-    >
+    <button class="small" aria-label="{verb} with {person.title}" on.click={make(:talk(person))}>
       {verb}
     </button>
     if session.game.allows(:ask_favor(person, :usual_day)) {
@@ -61,14 +68,18 @@ view Actions(person: Person) {
         "Ask a favor…"
       </button>
       if @is_asking {
-        <FavorDialog ally={person} on.close={@is_asking = false}/>
+        <FavorDialog
+          ally={person}
+          on.ask={make(:ask_favor(person, value))}
+          on.close={@is_asking = false}
+        />
       }
     }
     if not session.pockets.is_empty() {
       <menus.Menu class="small" aria-label="Give to {person.title}">
         view label() { "Give…" }
         for thing in session.pockets {
-          <menus.MenuItem on.click={session.play(:give(thing, to: person))}>
+          <menus.MenuItem on.click={make(:give(thing, to: person))}>
             <ThingLabel thing={thing}/>
           </menus.MenuItem>
         }
@@ -76,7 +87,7 @@ view Actions(person: Person) {
     }
     for thing in session.town.stage.things(:held(person))
         if session.game.allows(:ask_for(thing, from: person)) {
-      <button class="small" on.click={session.play(:ask_for(thing, from: person))}>
+      <button class="small" on.click={make(:ask_for(thing, from: person))}>
         "Ask for the {thing.title}"
       </button>
     }

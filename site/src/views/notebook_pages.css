@@ -1,4 +1,5 @@
 .notebook { margin-top: 1.25rem; padding: 0.5rem 1.1rem 1.2rem; border-radius: 14px; background: var(--sheet); box-shadow: var(--lift) }
+.notebook :global([role="tabpanel"]) { padding-top: 0.6rem }
 h3 { margin: 0; font-size: 1.05rem }
 p { margin: 0 }
 

@@ -8,10 +8,12 @@
   box-shadow: var(--lift);
 }
 
-.scroll { flex: 1; overflow-y: auto; padding: 1rem 1.1rem; outline: none; scrollbar-width: thin }
+.scroll { display: flex; flex: 1; flex-direction: column; overflow-y: auto; padding: 1rem 1.1rem; scrollbar-width: thin }
+.scene, h2 { outline: none }
 h2 { margin: 0; font-size: 1.45rem }
 .blurb, .alone { margin: 0.15rem 0 0.7rem; color: var(--muted-foreground) }
 .blurb { font: italic 1rem var(--font-heading) }
+.empty-chair { margin: 0 0 0.6rem; color: light-dark(#a8321f, #ff9d8a); font-weight: 600 }
 .opening { margin: 0.3rem 0 0.5rem }
 
 blockquote {
@@ -27,4 +29,5 @@ footer { display: grid; gap: 0.55rem; padding: 0.7rem 1.1rem; border-top: 1px so
 .within-reach { --gap: 0.4rem }
 .pockets { display: flex; flex-wrap: wrap; gap: 0.1rem 0.7rem; margin: 0; font-size: 0.9rem }
 
+@media (width < 40rem) { blockquote { font-size: 0.92rem } }
 @media (width < 60rem) { .scene { contain: none } }

@@ -1,9 +1,10 @@
 // The place where you are: what happens there, and what you can pick up.
 import ../art/things { ThingIcon, ThingLabel }
-import ../rules/cast { Station, Thing }
+import ../rules/cast { Station, Thing, residents }
 import ../rules/finale
 import ../session
 import ../words/narration { blurb, capitalized }
+import ./close_up { CloseUp }
 import ./happenings { Happenings }
 import ./neighbor { Neighbor }
 
@@ -11,17 +12,23 @@ pub view Scene() {
   town = session.town
   company = town.stage.people_at(town.here()).filter(person => person != :you)
 
-  <section class="scene" aria-label="Where you are">
-    <div class="scroll" key={(town.day, town.hour)} tabindex="-1">
-      <h2>{capitalized(town.here().phrase)}</h2>
+  <section class="scene" aria-label="Where you are" tabindex="-1">
+    <div class="scroll" key={(town.day, town.hour)}>
+      <h2 tabindex="-1" autofocus={town.day > 1 and town.hour == 0}>
+        {capitalized(town.here().phrase)}
+      </h2>
       if town.day == 1 and town.hour == 0 {
         <Opening/>
       } else {
         <p class="blurb">{blurb(town.here())}</p>
       }
-      for person in company { <Neighbor person={person}/> }
+      if town.hour == 0 { <EmptyChairs/> }
+      for person in company.sorted_by(person => not town.will_help(person)) {
+        <Neighbor person={person}/>
+      }
       if company.is_empty() { <p class="alone">"Nobody else is here."</p> }
       <Happenings person={:you}/>
+      if company.size <= 1 { <CloseUp/> }
     </div>
     <footer>
       <WithinReach/>
@@ -39,6 +46,13 @@ view Opening() {
   <blockquote>
     "Lamp, bell and gate, at the turn of the night:"<br/>"three who remember can set the day right."
   </blockquote>
+}
+
+view EmptyChairs() {
+  for person in residents
+      if session.town.is_awake(person) and not session.town.is_with_you(person) {
+    <p class="empty-chair">"{person.title}'s chair is empty. {person.title} prefers the loop."</p>
+  }
 }
 
 view WithinReach() {

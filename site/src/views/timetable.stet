@@ -62,7 +62,7 @@ view Note(person: Person, entry: Entry) {
   <span
     class="place place-{entry.latest.place.name}"
     class.told={entry.latest.is_hearsay}
-    class.doubtful={session.town.is_awake(person)}
+    class.doubtful={session.town.is_awake(person) and entry.latest.day < session.town.day}
     tabindex="0"
     data-tip={provenance(person, entry.latest)}
   >

@@ -36,7 +36,9 @@ test "waking someone puts their row in doubt, and makes the next day less depend
   tab.click("Talk with Felix")
   expect row(tab, "felix", ".doubtful").is_empty()
   wake(tab, "Felix")
-  expect row(tab, "felix", ".doubtful").size == 9 and row(tab, "pip", ".doubtful").is_empty()
+
+  // There's no doubt about 6 am, since he's sitting in front of you.
+  expect row(tab, "felix", ".doubtful").size == 8 and row(tab, "pip", ".doubtful").is_empty()
   stay_up(tab)
   expect tab.texts(css(".dependability small")) == ["0 woken", "1 woken"]
 

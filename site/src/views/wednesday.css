@@ -8,7 +8,7 @@ h2, h3, p { margin: 0 }
 h2 { font-size: 3rem; font-style: italic; outline: none }
 .score { font-size: 1.7rem }
 .score b { color: var(--gold) }
-button { font-family: var(--font-sans) }
+button { font: 600 0.95rem var(--font-sans) }
 
 .fates { display: grid; grid-template-columns: repeat(auto-fill, minmax(19rem, 1fr)); gap: 0.9rem }
 .fate { --portrait: 3.6rem; display: grid; grid-template-columns: auto 1fr; gap: 0.8rem; padding: 1rem; border-top: 4px solid var(--rule) }

@@ -66,7 +66,7 @@ view Morning() {
     for index, person in leaving key person {
       <g
         class="leaving"
-        transform="translate({495 + index % 4 * 30 + index / 4 * 12} {498 + index / 4 * 26})"
+        transform="translate({492 + index % 4 * 33 + index / 4 * 12} {496 + index / 4 * 32})"
       >
         <Figure person={person} stance={expression(person)}/>
       </g>
