@@ -84,7 +84,9 @@ test "the page fits a phone" {
 }
 
 test "random clicking and reloading breaks nothing" {
+  set_time_limit(120s)
   tab = open_tab("/")
   wake(tab, "Ines")
-  simulate(only: [], () => tab.run_random_steps(40))
+  if each(false, true) { stay_up(tab) }
+  tab.run_random_steps(60)
 }
