@@ -16,5 +16,16 @@ pub fn keeper(town: Town, station: Station) -> Person? {
 }
 
 pub fn ends_the_loop(town: Town) -> Bool {
+  // It takes three different people, who all remember, and none of whom prefers the loop.
+  claim if result {
+    keeper(town, :lamp) is some(a)
+      and keeper(town, :bell) is some(b)
+      and keeper(town, :gate) is some(c)
+      and a != b
+      and b != c
+      and a != c
+      and every person in [a, b, c] { town.is_awake(person) and town.stance(person) != :lingering }
+  }
+
   Station.all.all(station => keeper(town, station) is not none)
 }

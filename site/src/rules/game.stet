@@ -2,6 +2,7 @@
 import json { Json }
 import ./cast { Person, Place, Thing, last_hour, residents }
 import ./finale
+import ./mind { keeps }
 import ./routines { routine }
 import ./stage { Stage }
 import ./step { Favor }
@@ -32,6 +33,7 @@ pub type Game {
   pub readonly trail: List<Stage>,
   pub readonly tuesdays: List<Tuesday> = [],
 }
+  claim @phase != :wednesday or finale.ends_the_loop(@town)
 
 pub fn Game.new() -> Game {
   town = Town()
@@ -71,6 +73,20 @@ pub fn Game.allows(self, move: Move) -> Bool {
 
 // Returns false, and changes nothing, if the move can't be made now.
 pub fn Game.play(edit self, move: Move) -> Bool {
+  claim result == (old self).allows(move)
+  claim result or identical(self, old self)
+
+  // The one person whom you choose wakes, and only at midnight. Nobody falls asleep again.
+  claim every person: Person {
+    @town.is_awake(person)
+      == (old @town.is_awake(person) or (old @phase == :midnight and move == :begin_again(person)))
+  }
+
+  // Whoever remembers keeps everything that they've witnessed, whatever you do.
+  claim every person: Person {
+    if @town.is_awake(person) { keeps((old @town).mind(person), @town.mind(person)) }
+  }
+
   if not @allows(move) { return false }
 
   match move {

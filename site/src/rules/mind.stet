@@ -11,11 +11,19 @@ pub type Mind {
   // The oldest comes first.
   pub readonly memories: List<Memory>,
 }
+  claim @habits == routine(@person)
+  claim @is_awake or @person != :you
+
+// The later mind has every memory of the earlier one, in the same order.
+pub spec fn keeps(before: Mind, after: Mind) -> Bool {
+  before.memories.size <= after.memories.size
+    and every index, memory in before.memories { after.memories[index] == memory }
+}
 
 // A mind as it is before the first Tuesday, when only you are awake.
 pub fn Mind.new(person: Person) -> Mind {
   claim result.person == person and result.is_awake == (person == :you)
-  claim result.habits == routine(person) and result.memories.is_empty()
+  claim result.memories.is_empty()
 
   Mind { person, is_awake: person == :you, habits: routine(person), memories: [] }
 }
@@ -29,6 +37,8 @@ pub fn Mind.remember(edit self, memories: [Memory]) {
 
 // Remembers being told whichever of these are news.
 pub fn Mind.hear(edit self, told: [Memory]) {
+  claim @person == old @person and @is_awake == old @is_awake and keeps(old self, self)
+
   known = Set.of(@memories.map(as_hearsay))
   @remember(told.map(as_hearsay).filter(memory => not known.has(memory)))
 }

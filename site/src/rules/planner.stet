@@ -3,12 +3,18 @@
 import ./cast { Person, Station, Thing, last_hour }
 import ./heart { Wish, wish }
 import ./recall { Recall }
+import ./routines
+import ./stage
 import ./step { Reason, Step, Task }
 
 // How far someone will go for a goal. A search is what's left when memory gives no lead.
 type Effort = follow_leads | search
 
 pub fn next_step(recall: Recall) -> Step {
+  // A plan never peeks at anybody's routine, or at where things start the day.
+  claim never uses routines.routine
+  claim never uses stage.spot_at_dawn
+
   stance = heart.stance(recall.mind, recall.day)
   if stance == :lingering { return step_to_keep_the_loop(recall) }
   if recall.hour == 0 { return Step { place: :inn, reason: :breakfast } }

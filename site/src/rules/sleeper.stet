@@ -6,10 +6,13 @@ import ./memory { Memory }
 import ./mind { Mind }
 import ./step { Step }
 
+pub spec fn was_surprised_before(mind: Mind, hour: Hour) -> Bool {
+  any memory in mind.memories { memory.hour < hour and is_surprising(memory, mind.person) }
+}
+
 // The latest surprise that still has a hold on them wins.
 pub fn next_step(mind: Mind, hour: Hour) -> Step {
-  claim result == mind.habits[hour]
-    or any memory in mind.memories { memory.hour < hour and is_surprising(memory, mind.person) }
+  claim result == mind.habits[hour] or was_surprised_before(mind, hour)
 
   for memory in reverse mind.memories {
     if reaction(mind.person, memory, hour) is some(step) { return step }

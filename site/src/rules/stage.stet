@@ -22,14 +22,18 @@ pub table spot_at_dawn(thing: Thing) -> Spot {
 }
 
 // Each thing has just one spot, so nothing can be in two hands at once.
-pub type Stage { steps: [Step; 8], spots: [Spot; 14] }
+pub type Stage { pub readonly steps: Steps, spots: [Spot; 14] }
 
-pub fn Stage.new() -> Stage {
+// What everyone is doing, in the order of `Person.all`.
+pub type Steps = List<Step> where it.size == Person.all.size
+
+pub fn Stage.new(take steps: Steps) -> Stage {
+  claim result.steps == steps
   claim every thing: Thing { result.spot(thing) == spot_at_dawn(thing) }
 
   var spots: [Spot; 14] = [:unmade; 14]
   for index, thing in Thing.all { spots[index] = spot_at_dawn(thing) }
-  Stage { steps: [Step { place: :inn, reason: :own_choice }; 8], spots }
+  Stage { steps, spots }
 }
 
 pub fn Stage.step(self, person: Person) -> Step { @steps[Int(person)] }
@@ -45,7 +49,7 @@ pub fn Stage.things(self, spot: Spot) -> List<Thing> {
   Thing.all.filter(thing => @spot(thing) == spot)
 }
 
-pub fn Stage.send(edit self, person: Person, step: Step) { @steps[Int(person)] = step }
+pub fn Stage.send_everyone(edit self, take steps: Steps) { @steps = steps }
 
 fn Stage.put(edit self, thing: Thing, spot: Spot) { @spots[Int(thing)] = spot }
 
@@ -62,6 +66,8 @@ pub fn Stage.sights(self, place: Place) -> List<Event> {
 
 // Returns what those nearby see happen. `is_welcome` says whether a gift would be taken.
 pub fn Stage.perform(edit self, who: Person, task: Task, is_welcome: Bool) -> List<Event> {
+  claim @steps == old @steps
+
   match task {
     :idle => []
     :make(thing) => @set_out(who, thing, from: :unmade)

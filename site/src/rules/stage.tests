@@ -1,9 +1,10 @@
 import ./routines { routine }
 
 fn stage_with(people: [Person], place: Place) -> Stage {
-  var stage = Stage()
-  for person in people { stage.send(person, Step { place, reason: :own_choice }) }
-  stage
+  Stage(Person.all.map(person => Step {
+    place: if people.has(person) { place } else { :inn },
+    reason: :own_choice,
+  }))
 }
 
 fn Stage.act(edit self, who: Person, task: Task) -> List<Event> {
@@ -51,4 +52,8 @@ test "everyone whom a routine counts on is there" {
       expect routine(other)[hour].place == step.place
     }
   }
+}
+
+test "no routine has a task at 6 am, since none would be done" {
+  expect routine(each(Person.all))[0].task == :idle
 }

@@ -2,11 +2,12 @@
 import ./cast { Hour, Person, Place, Thing, last_hour, residents }
 import ./heart { Stance }
 import ./memory { Event, Memory }
-import ./mind { Mind }
+import ./mind { Mind, keeps }
 import ./planner
 import ./recall { Recall }
-import ./sleeper
-import ./stage { Stage }
+import ./routines { routine }
+import ./sleeper { was_surprised_before }
+import ./stage { Stage, spot_at_dawn }
 import ./step { Favor, Step, Task, turn }
 
 pub type Town {
@@ -16,19 +17,44 @@ pub type Town {
   minds: List<Mind>,
 }
   claim @minds.size == Person.all.size
-  claim every index, mind in @minds { Int(mind.person) == index }
+  claim every person: Person { @minds[Int(person)].person == person }
+  // A sleeper remembers nothing of any other day.
+  claim every mind in @minds {
+    mind.is_awake or every memory in mind.memories { memory.day == @day }
+  }
+  // A sleeper is on their routine, unless something surprised them at an earlier hour.
+  claim every mind in @minds {
+    mind.is_awake
+      or @stage.step(mind.person) == routine(mind.person)[@hour]
+      or was_surprised_before(mind, @hour)
+  }
+
+pub spec fn nobody_forgets(before: Town, after: Town) -> Bool {
+  every person: Person {
+    after.is_awake(person) == before.is_awake(person)
+      and keeps(before.mind(person), after.mind(person))
+  }
+}
+
+// Whatever happens within an hour, nobody forgets anything or leaves, and the clock stands still.
+spec fn is_later_that_hour(before: Town, after: Town) -> Bool {
+  after.day == before.day
+    and after.hour == before.hour
+    and after.stage.steps == before.stage.steps
+    and nobody_forgets(before, after)
+}
 
 pub fn Town.new() -> Town {
-  var town = Town { day: 1, hour: 0, stage: Stage(), minds: Person.all.map(person => Mind(person)) }
-  town.live_hour(:inn)
+  minds = Person.all.map(person => Mind(person))
+  var town = Town { day: 1, hour: 0, stage: Stage(choose_steps(minds, 1, 0, :inn)), minds }
+  town.look_around()
   town
 }
 
 pub fn Town.mind(self, person: Person) -> read Mind { @minds[Int(person)] }
+pub fn Town.is_awake(self, person: Person) -> Bool { @mind(person).is_awake }
 pub fn Town.stance(self, person: Person) -> Stance { heart.stance(@mind(person), @day) }
 pub fn Town.here(self) -> Place { @stage.place(:you) }
-
-pub fn Town.is_awake(self, person: Person) -> Bool { @mind(person).is_awake }
 
 // Someone's thoughts about the coming hour.
 pub fn Town.outlook(self, person: Person) -> Recall {
@@ -53,30 +79,46 @@ pub fn Town.is_within_reach(self, thing: Thing) -> Bool {
 // Lets two hours pass, with you at this place.
 pub fn Town.go(edit self, place: Place) {
   require @hour < last_hour
+  claim @day == old @day and @hour == old @hour + 1 and @here() == place
+  claim nobody_forgets(old self, self)
+
+  // What a resident does next depends on their own mind and the time, and on nothing else.
+  claim every person: Person {
+    person == :you or @stage.step(person) == decide((old self).mind(person), @day, @hour)
+  }
 
   @hour += 1
-  @live_hour(place)
+  @stage.send_everyone(choose_steps(@minds, @day, @hour, place))
+  @look_around()
+  @do_tasks()
 }
 
+// Nobody has a task at 6 am, so each day opens with every thing untouched.
 pub fn Town.begin_again(edit self, chosen: Person?) {
-  @reset(chosen)
-  @live_hour(:inn)
-}
+  claim @day == old @day + 1 and @hour == 0
+  claim every thing: Thing { @stage.spot(thing) == spot_at_dawn(thing) }
+  claim every person: Person {
+    @is_awake(person) == ((old self).is_awake(person) or chosen == person)
+  }
 
-fn Town.reset(edit self, chosen: Person?) {
+  claim every person: Person {
+    if @is_awake(person) {
+      keeps((old self).mind(person), @mind(person))
+    } else {
+      @stage.step(person) == routine(person)[0]
+    }
+  }
+
   @day += 1
   @hour = 0
-  @stage = Stage()
   for edit mind in @minds { mind.pass_midnight(chosen == mind.person) }
+  @stage = Stage(choose_steps(@minds, @day, @hour, :inn))
+  @look_around()
 }
 
-fn Town.live_hour(edit self, your_place: Place) {
-  @stage.send(:you, Step { place: your_place, reason: :own_choice })
-  for person in residents { @stage.send(person, decide(@mind(person), @day, @hour)) }
-  for place in Place.all { @witness(place, @stage.sights(place)) }
-  for person in residents.sorted_by(person => turn(@stage.step(person).task)) {
-    @perform(person, @stage.step(person).task)
-  }
+fn choose_steps(minds: [Mind], day: Int, hour: Hour, your_place: Place) -> List<Step> {
+  yours = Step { place: your_place, reason: :own_choice }
+  minds.map(mind => if mind.person == :you { yours } else { decide(mind, day, hour) })
 }
 
 fn decide(mind: Mind, day: Int, hour: Hour) -> Step {
@@ -87,7 +129,23 @@ fn decide(mind: Mind, day: Int, hour: Hour) -> Step {
   }
 }
 
+fn Town.look_around(edit self) {
+  claim is_later_that_hour(old self, self) and @stage == old @stage
+
+  for place in Place.all { @witness(place, @stage.sights(place)) }
+}
+
+fn Town.do_tasks(edit self) {
+  claim is_later_that_hour(old self, self)
+
+  for person in residents.sorted_by(person => turn(@stage.step(person).task)) {
+    @perform(person, @stage.step(person).task)
+  }
+}
+
 pub fn Town.perform(edit self, who: Person, task: Task) {
+  claim is_later_that_hour(old self, self)
+
   is_welcome = task is :hand(thing, to) and heart.accepts(to, @stance(to), thing)
   events = @stage.perform(who, task, is_welcome)
   @witness(@stage.place(who), events)
@@ -95,6 +153,8 @@ pub fn Town.perform(edit self, who: Person, task: Task) {
 
 // A sleeper tells you how they mean to spend the day, and a helper compares notes with you.
 pub fn Town.talk_to(edit self, person: Person) {
+  claim is_later_that_hour(old self, self)
+
   stance = @stance(person)
   @witness(@here(), [:talked(person, stance)])
   if stance == :asleep {
@@ -107,14 +167,32 @@ pub fn Town.talk_to(edit self, person: Person) {
 }
 
 pub fn Town.get_promise(edit self, person: Person, favor: Favor) {
+  claim is_later_that_hour(old self, self)
+
   @witness(@here(), [:promised(person, favor)])
 }
 
 fn Town.tell(edit self, listener: Person, take told: List<Memory>) {
+  proved require @is_awake(listener)
+  claim is_later_that_hour(old self, self)
+
   @minds[Int(listener)].hear(told)
 }
 
 fn Town.witness(edit self, place: Place, events: [Event]) {
+  claim is_later_that_hour(old self, self) and @stage == old @stage
+
+  // Everyone who's there remembers all of it, and nobody else learns anything.
+  claim every person: Person {
+    @mind(person).memories
+      == if @stage.place(person) == place {
+        (old self).mind(person).memories
+          + events.map(event => Memory { day: @day, hour: @hour, place, event })
+      } else {
+        (old self).mind(person).memories
+      }
+  }
+
   memories = events.map(event => Memory { day: @day, hour: @hour, place, event })
   for edit mind in @minds {
     if @stage.place(mind.person) == place { mind.remember(memories) }
