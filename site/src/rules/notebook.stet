@@ -9,12 +9,25 @@ import ./recall { shows_person }
 pub data Entry { latest: Memory, crossed_out: Place? }
 
 pub fn entry(mind: Mind, person: Person, hour: Hour) -> Entry? {
-  news = mind.memories.filter(memory => memory.hour == hour and shows_person(memory.event, person))
+  claim (result is none) == not mind.memories.any(it => is_news_of(it, person, hour))
+  claim if result is some(Entry { latest, .. }) {
+    mind.memories.has(latest)
+      and is_news_of(latest, person, hour)
+      and every memory in mind.memories {
+        not is_news_of(memory, person, hour) or memory.day <= latest.day
+      }
+  }
+
+  news = mind.memories.filter(memory => is_news_of(memory, person, hour))
   latest = try news.max_by(freshness)
   Entry {
     latest,
     crossed_out: news.filter(it => it.place != latest.place).max_by(freshness)?.place,
   }
+}
+
+fn is_news_of(memory: Memory, person: Person, hour: Hour) -> Bool {
+  memory.hour == hour and shows_person(memory.event, person)
 }
 
 // On the same day, a sighting beats what somebody said that they'd do, and your own eyes beat both.

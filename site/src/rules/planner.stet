@@ -15,6 +15,14 @@ pub fn next_step(recall: Recall) -> Step {
   claim never uses routines.routine
   claim never uses stage.spot_at_dawn
 
+  // Someone who prefers the loop is never the one to end it.
+  claim result.reason is not :post(_) or heart.stance(recall.mind, recall.day) != :lingering
+
+  // Someone who says that they're acting on a memory has one, of that place on that day.
+  claim if result.remembered_day is some(day) {
+    any memory in recall.mind.memories { memory.day == day and memory.place == result.place }
+  }
+
   stance = heart.stance(recall.mind, recall.day)
   if stance == :lingering { return step_to_keep_the_loop(recall) }
   if recall.hour == 0 { return Step { place: :inn, reason: :breakfast } }
