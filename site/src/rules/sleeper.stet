@@ -15,6 +15,7 @@ pub fn next_step(mind: Mind, hour: Hour) -> Step {
   claim result == mind.habits[hour] or was_surprised_before(mind, hour)
 
   for memory in reverse mind.memories {
+    if is_made_good(memory, mind) { continue }
     if reaction(mind.person, memory, hour) is some(step) { return step }
   }
 
@@ -40,6 +41,12 @@ pub fn plans(mind: Mind, day: Int, now: Hour) -> List<Memory> {
 pub fn is_surprising(memory: Memory, person: Person) -> Bool {
   surprise = surprise_in(memory.event, person) else return false
   (person, surprise) != (:tobias, :given(:oil))
+}
+
+// Nobody goes on fretting over a missing thing once it has been handed to them.
+fn is_made_good(memory: Memory, mind: Mind) -> Bool {
+  :missed(_, thing) = memory.event else return false
+  mind.memories.any(later => surprise_in(later.event, mind.person) == :given(thing))
 }
 
 fn reaction(person: Person, memory: Memory, hour: Hour) -> Step? {

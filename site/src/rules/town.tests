@@ -90,3 +90,14 @@ test "waking Ines leaves the oil aboard, and upsets the day of three sleepers" {
   expect town.stage.place(:tobias) == :quay
   expect town.stage.place(:bram) == :quay
 }
+
+test "a sleeper goes back to their routine if what was missing is handed to them" {
+  var town = Town()
+  town.go(:bakery)
+  town.perform(:you, :pick_up(:loaf))
+  town.walk([:bakery, :bakery])
+  expect town.stage.place(:pip) == :bakery
+  town.perform(:you, :hand(:loaf, to: :pip))
+  town.go(:inn)
+  expect town.stage.step(:pip) == routine(:pip)[4]
+}
