@@ -24,8 +24,8 @@ test "the plan shows a promise until it's replaced, or the day ends" {
   ask_to(tab, "Ines", "lamp")
   expect tab.texts(css(".plan small")) == [
     "Ines promised",
-    "Needs the bell clapper at the chapel",
-    "Needs the gate crank at the tide mill",
+    "Get the bell clapper to the chapel",
+    "Get the gate crank to the tide mill",
   ]
   tab.click("Ask for the lamp oil")
   expect tab.texts(css(".covered small")) == ["Ines promised, but you have the lamp oil"]

@@ -12,7 +12,9 @@ pub view Plan() {
         <span class="emblem"><ThingIcon thing={station.thing}/></span>
         <div>
           <b>"{capitalized(station.job)} at midnight"</b>
-          <small>{status else "Needs the {station.thing.title} {station.place.phrase}"}</small>
+          <small>
+            {status else "Get the {station.thing.title} to the {station.place.title.lower_ascii()}"}
+          </small>
         </div>
       </li>
     }
