@@ -31,7 +31,7 @@ everyone there remembers them and nobody else does. That the right events are re
 happened is only tested.
 
 **A wakened person plans only from their own memories.**
-Proved: what a resident does next is a function of their own mind and the time. A mind is a list of
+Proved: each step after 6 am is a function of the resident's own mind and the time. A mind is a list of
 memories, along with who that person is and how their own old day went. The planner never consults
 the town's routines or where things start the day, and a step that's said to rest on a memory has
 one, of that place on that day. That the plans are sensible is only tested.

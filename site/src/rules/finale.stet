@@ -5,6 +5,10 @@ import ./town { Town }
 // Whoever does a station's job at midnight. They have to be there, with the right thing, and mean
 // to.
 pub fn keeper(town: Town, station: Station) -> Person? {
+  claim if result is some(person) {
+    town.stage.holds(person, station.thing) and town.stage.place(person) == station.place
+  }
+
   :held(person) = town.stage.spot(station.thing) else return none
   step = town.stage.step(person)
   means_to = person == :you or step.reason == :post(station)

@@ -4,7 +4,7 @@ import ./cast { Person, Place, Thing, last_hour, residents }
 import ./finale
 import ./mind { keeps }
 import ./routines { routine }
-import ./stage { Stage }
+import ./stage { Stage, spot_at_dawn }
 import ./step { Favor }
 import ./town { Town }
 
@@ -75,6 +75,11 @@ pub fn Game.allows(self, move: Move) -> Bool {
 pub fn Game.play(edit self, move: Move) -> Bool {
   claim result == (old self).allows(move)
   claim result or identical(self, old self)
+
+  claim if old @phase == :midnight and result {
+    @town.day == old @town.day + 1
+      and every thing: Thing { @town.stage.spot(thing) == spot_at_dawn(thing) }
+  }
 
   // The one person whom you choose wakes, and only at midnight. Nobody falls asleep again.
   claim every person: Person {
