@@ -15,7 +15,7 @@ only been tried in Chromium.
 
     stet run --watch                  # serves it at http://127.0.0.1:8080
     stet prove --thorough
-    stet test --thorough --scripts    # two of the page tests need Chromium
+    stet test --thorough --scripts    # a few of the page tests need Chromium
     stet release                      # writes the site to site/dist
 
 ## The rules it keeps

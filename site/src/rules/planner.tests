@@ -1,5 +1,5 @@
 import ./cast { Hour, Place }
-import ./memory { Memory }
+import ./memory { Event, Memory }
 import ./mind { saw, wakened }
 import ./step { Favor }
 
@@ -68,4 +68,15 @@ test "the restless pocket one new thing a day" {
 test "asked to, someone goes through their old day" {
   (place, task, _) = plan(:mara, 5, [promised(:mara, :usual_day)])
   expect place == :bakery and task == :make(:cake)
+}
+
+test "a delivery is over once the thing has been handed over, or turned down" {
+  errand = [
+    kite_at_mill,
+    promised(:ines, :bring(:kite, to: :bram)),
+    saw(5, 2, :mill, :took(:ines, :kite)),
+  ]
+  expect plan(:ines, 4, errand).1 == :hand(:kite, to: :bram)
+  answer = each<Event>(:gave(:ines, :kite, to: :bram), :declined(:bram, :kite, from: :ines))
+  expect plan(:ines, 4, errand[..] + [saw(5, 3, :yard, answer)]).2 != :favor
 }

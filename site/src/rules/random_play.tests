@@ -1,6 +1,7 @@
 // The brief's rules, checked after every move of games that are played at random.
 import random
 import ./cast { Person, Place, Station, Thing, last_hour, residents }
+import ./finale
 import ./game { Game, Move, play_all, stay_until }
 import ./memory { Memory }
 import ./recall { Recall }
@@ -92,6 +93,15 @@ test "the wakened know from memory what's in their own pockets" (seed: u8) {
       for thing in Thing.all {
         expect recall.is_holding(thing) == game.town.stage.holds(person, thing)
       }
+    }
+  })
+}
+
+test "no resident does a job at midnight without having promised to" (seed: u8) {
+  play_at_random(seed, (_, game) => {
+    for station in Station.all {
+      keeper = finale.keeper(game.town, station) else continue
+      expect keeper == :you or game.town.outlook(keeper).promise_of(keeper) == :keep(station)
     }
   })
 }

@@ -80,3 +80,17 @@ test "someone who prefers the loop leaves an empty chair, until they're won back
   wake(tab, "Mara")
   expect tab.count(css(".empty-chair")) == 0
 }
+
+test "the oil only reaches the quay if Ines is asked to go through her old routine" {
+  tab = open_tab("/")
+  wake(tab, "Ines")
+  expect tab.texts(css("[data-person=ines] .tags .thing")) == ["lamp oil"]
+  is_asked = each(false, true)
+  if is_asked {
+    tab.click("Ask Ines a favor")
+    tab.click(css("button.usual"))
+  }
+
+  spend(tab, ["Quay", "Quay"])
+  expect tab.is_visible("Take the lamp oil") == is_asked
+}

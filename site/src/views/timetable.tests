@@ -10,6 +10,8 @@ fn row(tab: BrowserTab, name: Str, part: Str) -> List<Text> {
 test "the timetable starts with only what you can see, and fills in as you ask" {
   tab = open_tab("/")
   expect tab.texts(css(".slot .place")) == ["Inn", "Inn"]
+  expect tab.texts(css(".hour-grid thead th"))
+    == ["Resident", "6 am", "8 am", "10 am", "noon", "2 pm", "4 pm", "6 pm", "8 pm", "10 pm"]
   tab.click("Talk with Felix")
   expect row(tab, "felix", ".place") == [
     "Inn", "Post office", "Boatyard", "Quay", "Lighthouse", "Tide mill", "Post office",
@@ -44,4 +46,5 @@ test "waking someone puts their row in doubt, and makes the next day less depend
 
   // Felix strays for eight hours, and Tobias for four, which leaves 51 of the 63 entries.
   expect tab.texts(css(".dependability b")) == ["100%", "80%"]
+  expect tab.attribute(css(".dependability li:last-child .bar"), "style")?.contains("80px") == true
 }
