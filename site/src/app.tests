@@ -1,4 +1,4 @@
-import test_tabs { css, open_tab }
+import test_tabs { css, open_tab, wait }
 import ./helpers { give, stay_up, wake }
 
 with test_tabs
@@ -89,4 +89,14 @@ test "random clicking and reloading breaks nothing" {
   wake(tab, "Ines")
   if each(false, true) { stay_up(tab) }
   tab.run_random_steps(60)
+}
+
+test "in a crowd, an answer is scrolled into view" {
+  tab = open_tab("/")
+  tab.resize(1200, 800)
+  for name in ["Talk with Felix", "Talk with Pip"] { tab.click(name) }
+  wait(1s)
+  (answer, panel) =
+    (tab.bounding_box(css("#neighbor-pip")), tab.bounding_box(css(".scene .scroll")))
+  expect answer.y + answer.height <= panel.y + panel.height + 1.0
 }

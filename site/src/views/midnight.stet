@@ -42,7 +42,13 @@ pub view Midnight() {
       }
     </p>
     <button class="primary" on.click={session.play(:begin_again(@chosen))}>
-      if @chosen is some(person) { "Wake {person.title}" } else { "Wake nobody tonight" }
+      if @chosen is some(person) {
+        "Wake {person.title}"
+      } else if @has_sleepers {
+        "Wake nobody tonight"
+      } else {
+        "Begin Tuesday again"
+      }
     </button>
   </section>
 }

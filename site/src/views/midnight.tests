@@ -34,3 +34,12 @@ test "midnight says which jobs were done, and how well you know each sleeper" {
   expect tab.texts(css("#about-agnes small")) == ["2 of 9 whereabouts known"]
   expect tab.texts(css("#about-tobias small")) == ["0 of 9 whereabouts known"]
 }
+
+test "Tuesday can still begin again when the whole town is awake" {
+  tab = open_tab("/")
+  for name in ["Mara", "Ines", "Felix", "Tobias", "Agnes", "Pip", "Bram"] { wake(tab, name) }
+  stay_up(tab)
+  expect tab.is_visible("There's nobody left to wake.")
+  tab.click("Begin Tuesday again")
+  expect tab.texts(css(".dial p")) == ["Tuesday no. 9, 6 am"]
+}

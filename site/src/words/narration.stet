@@ -67,9 +67,19 @@ pub fn sighting(event: Event) -> Text? {
   match event {
     :present(:you, _) => none
     :present(who, :habit(words) | :detour(words) | :perfect_day(words)) => "{who.title} {words}"
-    :present(who, _) => "{who.title} is here."
+    :present(who, reason) => "{who.title} {business(reason)}."
     else => none
   }
+}
+
+table business(reason: Reason) -> Str {
+  :breakfast         => "comes to breakfast"
+  :sleeping_in       => "keeps away from you"
+  :favor or :post(_) => "is doing you a favor"
+  :wish              => "is chasing a wish"
+  :mischief          => "is up to something"
+  :hoarding          => "is out to keep Tuesday going"
+  else               => "is exploring"
 }
 
 // Where an entry in the timetable came from.
@@ -126,7 +136,7 @@ pub fn sentence(event: Event) -> Text? {
     :promised(who, favor) => "{who.title} promises to {favor_words(favor)}."
     :talked(who, :asleep) => "You note {who.title}'s plans in your timetable."
     :talked(who, :lingering) => "{who.title} won't compare notes, or do you any favors."
-    :talked(who, _) => "You and {who.title} tell each other who and what you've seen."
+    :talked(who, _) => "You and {who.title} trade what you've seen."
     :present(..) | :lay(_) | :carried(..) | :expected(_) => none
   }
 }
