@@ -94,3 +94,19 @@ test "the oil only reaches the quay if Ines is asked to go through her old routi
   spend(tab, ["Quay", "Quay"])
   expect tab.is_visible("Take the lamp oil") == is_asked
 }
+
+test "a helper who has heard two of a sleeper's plans delivers by the last one" {
+  tab = open_tab("/")
+  wake(tab, "Agnes")
+  tab.click("Ask Agnes a favor")
+  tab.click(css("button.usual"))
+  spend(tab, ["Talk with Pip", "Bakery", "Take the loaf", "Bakery", "Talk with Pip", "Inn"])
+  tab.click("Compare notes with Agnes")
+  give(tab, "loaf", "Agnes")
+  tab.click("Ask Agnes a favor")
+  tab.type("What to take", "loaf")
+  tab.type("Who to take it to", "Pip")
+  spend(tab, ["Ask", "Inn"])
+  expect tab.texts(css(".dial p")) == ["Tuesday no. 2, 2 pm"]
+  expect tab.texts(css("[data-person=agnes] .happenings li")) == ["Agnes gives Pip the loaf."]
+}

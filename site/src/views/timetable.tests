@@ -1,5 +1,5 @@
 import test_tabs { BrowserTab, css, open_tab }
-import ../helpers { spend, stay_up, wake }
+import ../helpers { give, spend, stay_up, wake }
 
 with test_tabs
 
@@ -47,4 +47,69 @@ test "waking someone puts their row in doubt, and makes the next day less depend
   // Felix strays for eight hours, and Tobias for four, which leaves 51 of the 63 entries.
   expect tab.texts(css(".dependability b")) == ["100%", "80%"]
   expect tab.attribute(css(".dependability li:last-child .bar"), "style")?.contains("80px") == true
+}
+
+// Someone's row from noon on, with each crossed-out place in brackets.
+fn from_noon(tab: BrowserTab, name: Str) -> List<Text> {
+  [3, 4, 5, 6, 7, 8].map(hour => {
+    cell = ".slot[data-person={name}][data-hour='{hour}']"
+    (tab.texts(css("{cell} .place")) + tab.texts(css("{cell} del")).map(it => "({it})")).join(" ")
+  })
+}
+
+// The places on the map that show someone's face.
+fn faces_of(tab: BrowserTab, name: Str) -> List<Text> {
+  tab.texts(css(".signpost:has(.guess[data-person={name}]) .name"))
+}
+
+const upset_pip: List<Str> = ["Bakery", "Take the loaf", "Bakery", "Talk with Pip"]
+
+const pip_with_no_loaf: List<Text> = [
+  "Bakery (Inn)", "Inn (Beach)", "Beach", "Beach (Boatyard)", "Inn", "Inn",
+]
+
+const pip_with_his_loaf_back: List<Text> = [
+  "Inn (Bakery)", "Beach (Inn)", "Beach", "Boatyard (Beach)", "Inn", "Inn",
+]
+
+test "a sleeper's new plan crosses out the old one, and stays if you ask again or reload" {
+  tab = open_tab("/")
+  tab.click("Talk with Pip")
+  spend(tab, upset_pip)
+  expect from_noon(tab, "pip") == pip_with_no_loaf and faces_of(tab, "pip") == ["Bakery"]
+  tab.click("Talk with Pip")
+  expect from_noon(tab, "pip") == pip_with_no_loaf and faces_of(tab, "pip") == ["Bakery"]
+  tab.reload()
+  expect from_noon(tab, "pip") == pip_with_no_loaf and faces_of(tab, "pip") == ["Bakery"]
+}
+
+test "a sleeper's return to their routine stands, whether or not you'd heard it before" {
+  tab = open_tab("/")
+  if each(true, false) { tab.click("Talk with Pip") }
+  spend(tab, upset_pip)
+  give(tab, "loaf", "Pip")
+  tab.click("Talk with Pip")
+  expect from_noon(tab, "pip") == pip_with_his_loaf_back and faces_of(tab, "pip") == ["Inn"]
+  tab.click("Inn")
+  expect tab.count(css(".neighbor[data-person=pip]")) == 1
+}
+
+test "a change of plan that you haven't been told of doesn't show, until you see it" {
+  tab = open_tab("/")
+  tab.click("Talk with Pip")
+  spend(tab, upset_pip)
+  give(tab, "loaf", "Pip")
+  expect from_noon(tab, "pip") == pip_with_no_loaf
+  tab.click("Inn")
+  expect from_noon(tab, "pip")[0] == "Inn (Bakery)"
+  expect tab.attribute(css(".slot[data-person=pip][data-hour='3'] .place"), "data-tip")
+    == "Seen on Tuesday no. 1. Pip dries glasses, and drops hints about tomorrow."
+}
+
+test "a plan that a gift changes within the hour is crossed out" {
+  tab = open_tab("/")
+  spend(tab, ["Bakery", "Take the loaf", "Boatyard", "Talk with Bram"])
+  give(tab, "loaf", "Bram")
+  tab.click("Talk with Bram")
+  expect from_noon(tab, "bram")[0] == "Quay (Boatyard)" and faces_of(tab, "bram") == ["Quay"]
 }
