@@ -3,6 +3,7 @@ import ./cast { Hour, Person, Place, Thing, last_hour, residents }
 import ./heart { Stance }
 import ./memory { Event, Memory }
 import ./mind { Mind, keeps }
+import ./notebook
 import ./planner
 import ./recall { Recall }
 import ./routines { routine }
@@ -154,6 +155,12 @@ pub fn Town.perform(edit self, who: Person, task: Task) {
 // A sleeper tells you how they mean to spend the day, and a helper compares notes with you.
 pub fn Town.talk_to(edit self, person: Person) {
   claim is_later_that_hour(old self, self)
+
+  // Whatever you'd heard before, your timetable now has the steps that the sleeper is set to take.
+  claim @is_awake(person) or every hour in @hour + 1..=last_hour {
+    notebook.entry(@mind(:you), person, hour)?.latest.place
+      == decide(@mind(person), @day, hour).place
+  }
 
   stance = @stance(person)
   @witness(@here(), [:talked(person, stance)])

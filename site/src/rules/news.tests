@@ -1,0 +1,171 @@
+// Who has heard what about whom, checked in games where you keep upsetting sleepers and asking
+// what they'll do now.
+import random
+import ./cast { Hour, Person, Place, Thing, last_hour, residents }
+import ./detours { surprise_in }
+import ./game { Game, Move, play_all }
+import ./notebook
+import ./recall { Recall }
+import ./sleeper
+
+// Plays three Tuesdays. On each you mostly trail one resident. That's often Pip, starting from the
+// bakery, since taking the loaf and handing it over changes his plan and then changes it back.
+fn play_nosily(seed: u8, check: fn(Game, Move)) {
+  var game = Game(), rng = random.new(seed)
+  for _ in 0..3 {
+    quarry = if rng.below(2) == 0 { Person.pip } else { residents[rng.below(residents.size)] }
+    for hour in 0..=last_hour {
+      for _ in 0..5 {
+        moves = meddling(game)
+        if moves.is_empty() { break }
+        move = moves[rng.below(moves.size)]
+        play_all(edit game, [move])
+        check(game, move)
+      }
+
+      if hour == last_hour { break }
+      place = match rng.below(4) {
+        0 => Place.all[rng.below(Place.all.size)]
+        _ if hour == 0 => :bakery
+        else => after_a_wait(game).town.stage.place(quarry)
+      }
+
+      play_all(edit game, [:go(place)])
+      check(game, :go(place))
+    }
+
+    sleepers = residents.filter(person => not game.town.is_awake(person))
+    night = Move.begin_again(sleepers[rng.below(sleepers.size)])
+    play_all(edit game, [:await_midnight, night])
+    check(game, night)
+  }
+}
+
+fn meddling(game: Game) -> List<Move> {
+  var moves = Thing.all.map(thing => Move.pick_up(thing))
+  for person in residents {
+    moves.extend([:talk(person), :talk(person)])
+    for thing in Thing.all { moves.push(:give(thing, person)) }
+  }
+
+  moves.filter(move => game.allows(move))
+}
+
+fn after_a_wait(game: Game) -> Game {
+  var later = copy game
+  play_all(edit later, [:go(game.town.here())])
+  later
+}
+
+// The model keeps the news of each person at each hour in the order that it really arose. So the
+// newest is simply the last, however and whenever anyone came to hear of it.
+data News { place: Place, is_plan: Bool, day: Int, known_to: List<Person> }
+type Grapevine { news: Map<(Person, Hour), List<News>> = Map() }
+
+fn Grapevine.follow(edit self, game: Game, move: Move) {
+  town = game.town
+  match move {
+    :go(_) => @look_around(game)
+    :begin_again(_) => {
+      @revise(known_to => known_to.filter(person => town.is_awake(person)))
+      @look_around(game)
+    }
+    :talk(person) if not town.is_awake(person) => for hour in town.hour + 1..=last_hour {
+      place = sleeper.next_step(town.mind(person), hour).place
+      @add(person, hour, News { place, is_plan: true, day: town.day, known_to: [:you] })
+    }
+    :talk(helper) if town.will_help(helper) => @revise(known_to => {
+      if known_to.has(:you) != known_to.has(helper) { known_to + [:you, helper] } else { known_to }
+    })
+    else => {}
+  }
+}
+
+fn Grapevine.look_around(edit self, game: Game) {
+  for person in residents {
+    place = game.town.stage.place(person)
+    known_to = game.town.stage.people_at(place)
+    @add(person, game.town.hour, News { place, is_plan: false, day: game.town.day, known_to })
+  }
+}
+
+fn Grapevine.add(edit self, person: Person, hour: Hour, take news: News) {
+  @news.get_or_insert((person, hour), []).push(news)
+}
+
+fn Grapevine.revise(edit self, who_knows: fn([Person]) -> List<Person>) {
+  for _, edit list in @news {
+    for edit news in list { news.known_to = who_knows(news.known_to) }
+  }
+}
+
+// Shows `check` all that a wakened person has heard of one resident at one hour, oldest first. It
+// does so for each of them, after each move.
+fn check_news(seed: u8, knowers: [Person], check: fn(Recall, Person, [News])) {
+  var grapevine = Grapevine {}
+  grapevine.look_around(Game())
+  play_nosily(seed, (game, move) => {
+    grapevine.follow(game, move)
+    for knower in knowers.filter(person => game.town.is_awake(person)) {
+      for about, news in grapevine.news {
+        (person, hour) = about
+        recall = Recall { mind: game.town.mind(knower), day: game.town.day, hour }
+        check(recall, person, news.filter(it => it.known_to.has(knower)))
+      }
+    }
+  })
+}
+
+test "the timetable shows your newest news, and crosses out the newest that differs" (seed: u8) {
+  set_time_limit(120s)
+  check_news(seed, [:you], (recall, person, news) => {
+    entry = notebook.entry(recall.mind, person, recall.hour)
+    newest = news.last()?.place
+    expect entry?.latest.place == newest
+    expect entry?.crossed_out == news.last_where(it => it.place != newest)?.place
+  })
+}
+
+test "a helper looks for someone by the newest news that has reached them" (seed: u8) {
+  set_time_limit(120s)
+  check_news(seed, residents, (recall, person, news) => {
+    lead = if recall.lead_to_person(person) is :now(memory) { some(memory.place) } else { none }
+
+    // News of an earlier day is dropped once they've seen that place without the person.
+    if lead is not none or news.last()?.day == recall.day { expect lead == news.last()?.place }
+  })
+}
+
+fn has_been_reached(before: Game, after: Game, person: Person) -> Bool {
+  after.town.mind(person).memories[before.town.mind(person).memories.size..]
+    .any(memory => surprise_in(memory.event, person) is not none)
+}
+
+test "after a talk, a sleeper goes where your timetable says, until something reaches them" (
+  seed: u8,
+) {
+  set_time_limit(120s)
+  play_nosily(seed, (game, move) => {
+    :talk(person) = move else return
+    if game.town.is_awake(person) { return }
+    var later = copy game
+    while later.town.hour < last_hour and not has_been_reached(game, later, person) {
+      later = after_a_wait(later)
+      expect notebook.entry(game.town.mind(:you), person, later.town.hour)?.latest.place
+        == later.town.stage.place(person)
+    }
+  })
+}
+
+test "asking again when nothing has changed leaves your notes as they were" (seed: u8) {
+  play_nosily(seed, (game, move) => {
+    :talk(person) = move else return
+    if game.town.is_awake(person) { return }
+    var again = copy game
+    play_all(edit again, [move])
+    for hour in 0..=last_hour {
+      expect notebook.entry(again.town.mind(:you), person, hour)
+        == notebook.entry(game.town.mind(:you), person, hour)
+    }
+  })
+}
