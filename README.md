@@ -47,8 +47,18 @@ Proved: Wednesday comes only if three different people do the three jobs, all of
 none of whom prefers the loop. That it can come at all is tested: in three days, and with everyone
 ready after waking the whole town in each of 150 shuffled orders.
 
-It's also proved that a refused move changes nothing, that the timetable's entry for a person and an
-hour comes from the latest day that you have news of, and that "Start over" erases a game only after
+**Right after you talk with a sleeper, your timetable shows where they'll really be, unless something
+else reaches them.**
+Proved: for each later hour that day, the timetable has the place that the sleeper is then set to go
+to, whatever you'd heard before. That they do go there, with the town carrying on around them, is
+tested in random games.
+
+**A place is never crossed out in favor of older news.**
+Proved: the timetable shows the newest news that you have of a person at an hour, and crosses out the
+newest that differs. A helper who goes by news of someone has none that's newer for that hour. That
+comparing notes passes on the right news, and that asking again changes nothing, are only tested.
+
+It's also proved that a refused move changes nothing, and that "Start over" erases a game only after
 you've said yes. Who is ready, who prefers the loop, saving, and everything that's drawn or said are
 only tested. The wording of the residents' lines and the look of the pictures were checked by eye.
 
@@ -57,6 +67,10 @@ only tested. The wording of the residents' lines and the look of the pictures we
 - Someone you wake keeps the Tuesday that's just ending, so what you show them that day matters.
 - Being told something makes a memory too. Comparing notes passes on who and what was where, in both
   directions, and can lead a helper to their wish or a holdout to what you need.
+- News of a person counts by when it arose, and not by when it was heard, for you and for helpers. A
+  later day beats an earlier one. Within a day, a sighting beats a plan, and the last plan that a
+  sleeper told you beats their others, even if they'd told it before and dropped it in between. A
+  change of plan that nobody has told you of doesn't show.
 - Until they're ready for Wednesday, a helper puts a clear chance at their wish before a promise, and
   pockets one new thing a day to see what happens. A promise lasts until midnight.
 - Someone prefers the loop from the morning after their perfect day, until they're ready. Meanwhile

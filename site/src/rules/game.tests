@@ -1,5 +1,7 @@
 import ./cast { Hour }
 import ./memory { Event }
+import ./notebook
+import ./recall { Recall }
 
 // Makes each move, and fails the test if one isn't allowed.
 pub fn play_all(edit game: Game, moves: [Move]) {
@@ -111,4 +113,26 @@ test "an untouched Tuesday runs wholly as usual, and one with a helper doesn't" 
   finish_day(edit game, none)
   expect game.tuesdays[0] == Tuesday { wakened: 0, entries_as_usual: 63 }
   expect game.tuesdays[1].wakened == 1 and game.tuesdays[1].entries_as_usual < 56
+}
+
+test "a helper's old notes don't bring back a plan, and yours pass on a return to an earlier one" {
+  var game = Game()
+  finish_day(edit game, :agnes)
+  play_all(edit game, [:ask_favor(:agnes, :usual_day), :talk(:pip), :talk(:agnes)])
+  play_all(edit game, [:go(:bakery), :pick_up(:loaf), :go(:bakery), :talk(:pip)])
+  play_all(edit game, [:go(:inn), :talk(:agnes)])
+  expect notebook.entry(game.town.mind(:you), :pip, 6)?.latest.place == :beach
+
+  // Agnes last heard that Pip would be on the beach at 6 pm, and still thinks so.
+  play_all(edit game, [:go(:inn), :give(:loaf, to: :pip), :talk(:pip), :go(:beach)])
+  expect lead_to_pip(game, :agnes, 6) == :beach
+  play_all(edit game, [:talk(:agnes)])
+  expect lead_to_pip(game, :agnes, 6) == :yard
+  entry = notebook.entry(game.town.mind(:you), :pip, 6)
+  expect entry?.latest.place == :yard and entry?.crossed_out == :beach
+}
+
+fn lead_to_pip(game: Game, helper: Person, hour: Hour) -> Place? {
+  recall = Recall { ..game.town.outlook(helper), hour }
+  if recall.lead_to_person(:pip) is :now(lead) { lead.place } else { none }
 }

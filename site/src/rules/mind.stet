@@ -38,6 +38,13 @@ pub fn Mind.remember(edit self, memories: [Memory]) {
 // Remembers being told whichever of these are news.
 pub fn Mind.hear(edit self, told: [Memory]) {
   claim @person == old @person and @is_awake == old @is_awake and keeps(old self, self)
+  claim every memory in @memories {
+    (old @memories).has(memory) or any it in told { as_hearsay(it) == memory }
+  }
+
+  claim every it in told {
+    any memory in @memories { as_hearsay(it) == as_hearsay(memory) }
+  }
 
   known = Set.of(@memories.map(as_hearsay))
   @remember(told.map(as_hearsay).filter(memory => not known.has(memory)))

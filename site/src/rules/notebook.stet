@@ -1,7 +1,7 @@
 // Your notebook. It's written from your memories alone, so it's only as good as they are.
 import ./cast { Hour, Person, Place, Station, Thing, residents }
 import ./heart
-import ./memory { Event, Memory }
+import ./memory { Event, Memory, freshness, is_newer }
 import ./mind { Mind }
 import ./recall { shows_person }
 
@@ -14,8 +14,17 @@ pub fn entry(mind: Mind, person: Person, hour: Hour) -> Entry? {
     mind.memories.has(latest)
       and is_news_of(latest, person, hour)
       and every memory in mind.memories {
-        not is_news_of(memory, person, hour) or memory.day <= latest.day
+        not is_news_of(memory, person, hour) or not is_newer(memory, latest)
       }
+  }
+
+  // The place that's crossed out comes from the newest news that differs, if any does.
+  claim if result is some(Entry { latest, crossed_out }) {
+    differing =
+      mind.memories.filter(it => is_news_of(it, person, hour) and it.place != latest.place)
+    (crossed_out is none) == differing.is_empty() and every memory in differing {
+      any other in differing { other.place == crossed_out and not is_newer(memory, other) }
+    }
   }
 
   news = mind.memories.filter(memory => is_news_of(memory, person, hour))
@@ -28,11 +37,6 @@ pub fn entry(mind: Mind, person: Person, hour: Hour) -> Entry? {
 
 fn is_news_of(memory: Memory, person: Person, hour: Hour) -> Bool {
   memory.hour == hour and shows_person(memory.event, person)
-}
-
-// On the same day, a sighting beats what somebody said that they'd do, and your own eyes beat both.
-fn freshness(memory: Memory) -> (Int, Bool, Bool) {
-  (memory.day, memory.event is :present(..), not memory.is_hearsay)
 }
 
 pub fn entry_count(mind: Mind, person: Person) -> Int {

@@ -13,7 +13,7 @@ test "the timetable shows the latest day, whenever you heard of it, and crosses 
 
 test "where someone was beats where they meant to be" {
   sighting = told(saw(1, 4, :yard, :present(:felix, :own_choice)))
-  plan = told(saw(1, 4, :lighthouse, :expected(:felix)))
+  plan = told(saw(1, 4, :lighthouse, :expected(:felix, revision: 2)))
   expect entry(wakened(:you, [sighting, plan]), :felix, 4)?.latest == sighting
 }
 

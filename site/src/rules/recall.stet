@@ -1,6 +1,6 @@
 // The questions that a wakened person can ask of their own memories.
 import ./cast { Hour, Person, Place, Thing }
-import ./memory { Event, Memory }
+import ./memory { Event, Memory, freshness, is_newer }
 import ./mind { Mind }
 import ./step { Favor }
 
@@ -48,7 +48,7 @@ pub fn shows_thing(event: Event, thing: Thing) -> Bool {
 }
 
 pub fn shows_person(event: Event, person: Person) -> Bool {
-  event is :present(who, _) | :expected(who) and who == person
+  event is :present(who, _) | :expected(who, _) and who == person
 }
 
 // Things reset every night, so one that has ever been somewhere may be there again. A hiding place
@@ -89,10 +89,19 @@ pub fn Recall.lead_to_person(self, person: Person) -> Lead {
     @mind.memories.has(memory) and shows_person(memory.event, person)
   }
 
+  // Nobody follows a lead when they have newer news of that hour.
+  claim if result is :now(lead) | :later(lead) {
+    every memory in @mind.memories {
+      if memory.hour == lead.hour and shows_person(memory.event, person) {
+        not is_newer(memory, lead)
+      }
+    }
+  }
+
   for hour in @hour..=cast.last_hour {
     sighting = @mind.memories
         .filter(memory => memory.hour == hour and shows_person(memory.event, person))
-        .max_by(memory => memory.day)
+        .max_by(freshness)
       else continue
     if (Recall { ..self, hour }).last_look_at(sighting.place) > sighting.day { continue }
     return if hour == @hour { :now(sighting) } else { :later(sighting) }

@@ -47,6 +47,13 @@ test "a person is expected where they last were, until they're seen not to be" {
   expect lead_to_mara(3, [baking, pip_at(2, 3, :bakery)]) == :cold
 }
 
+test "where someone was seen beats where they meant to be that day, whichever was heard first" {
+  plan = Memory { ..saw(1, 3, :bakery, :expected(:mara, revision: 1)), is_hearsay: true }
+  sighting = saw(1, 3, :quay, :present(:mara, :own_choice))
+  expect lead_to_mara(3, [plan, sighting]) == :now(sighting)
+  expect lead_to_mara(3, [sighting, plan]) == :now(sighting)
+}
+
 test "a search goes round the whole town before it tries anywhere again" {
   var mind = wakened(:pip, [])
   var searched = Set<Place>()

@@ -10,32 +10,54 @@ pub spec fn was_surprised_before(mind: Mind, hour: Hour) -> Bool {
   any memory in mind.memories { memory.hour < hour and is_surprising(memory, mind.person) }
 }
 
-// The latest surprise that still has a hold on them wins.
 pub fn next_step(mind: Mind, hour: Hour) -> Step {
   claim result == mind.habits[hour] or was_surprised_before(mind, hour)
 
-  for memory in reverse mind.memories {
-    if is_made_good(memory, mind) { continue }
-    if reaction(mind.person, memory, hour) is some(step) { return step }
+  departure(mind.person, surprises(mind), hour) else mind.habits[hour]
+}
+
+fn surprises(mind: Mind) -> List<Memory> {
+  mind.memories.filter(memory => surprise_in(memory.event, mind.person) is not none)
+}
+
+// The latest surprise that still has a hold on them wins.
+fn departure(person: Person, surprises: [Memory], hour: Hour) -> Step? {
+  claim result is none
+    or any memory in surprises { memory.hour < hour and is_surprising(memory, person) }
+
+  for memory in reverse surprises {
+    if is_made_good(memory, person, surprises) { continue }
+    if reaction(person, memory, hour) is some(step) { return step }
   }
 
-  mind.habits[hour]
+  none
 }
 
 // Where they mean to be for the rest of the day, if nothing else surprises them.
 pub fn plans(mind: Mind, day: Int, now: Hour) -> List<Memory> {
+  claim result.size == last_hour - now
+  claim every index, plan in result {
+    plan.day == day
+      and plan.hour == now + 1 + index
+      and plan.place == next_step(mind, plan.hour).place
+      and plan.event == :expected(mind.person, revision(mind))
+  }
+
   var plans = List<Memory>()
   for hour in now + 1..=last_hour {
     plans.push(Memory {
       day,
       hour,
       place: next_step(mind, hour).place,
-      event: :expected(mind.person),
+      event: :expected(mind.person, revision(mind)),
     })
   }
 
   plans
 }
+
+// Only a surprise changes a sleeper's plans, so a count of surprises puts the day's plans in order.
+pub fn revision(mind: Mind) -> Int { surprises(mind).size }
 
 // Tobias is given his oil every Tuesday, so that's the one gift that surprises nobody.
 pub fn is_surprising(memory: Memory, person: Person) -> Bool {
@@ -44,9 +66,9 @@ pub fn is_surprising(memory: Memory, person: Person) -> Bool {
 }
 
 // Nobody goes on fretting over a missing thing once it has been handed to them.
-fn is_made_good(memory: Memory, mind: Mind) -> Bool {
+fn is_made_good(memory: Memory, person: Person, surprises: [Memory]) -> Bool {
   :missed(_, thing) = memory.event else return false
-  mind.memories.any(later => surprise_in(later.event, mind.person) == :given(thing))
+  surprises.any(later => surprise_in(later.event, person) == :given(thing))
 }
 
 fn reaction(person: Person, memory: Memory, hour: Hour) -> Step? {

@@ -29,6 +29,20 @@ pub type Town {
       or @stage.step(mind.person) == routine(mind.person)[@hour]
       or was_surprised_before(mind, @hour)
   }
+  // Nobody has news that could outrank what a sleeper would tell you now.
+  claim every mind in @minds {
+    every memory in mind.memories { has_arisen(memory, @minds, @day, @hour) }
+  }
+
+// Only a plan is about a later hour, and one of today's is either current or of a lower revision.
+spec fn has_arisen(memory: Memory, minds: [Mind], day: Int, hour: Hour) -> Bool {
+  if memory.day != day { return memory.day < day }
+  :expected(person, revision) = memory.event else return memory.hour <= hour
+  mind = minds[Int(person)]
+  revision < sleeper.revision(mind)
+    or (revision == sleeper.revision(mind)
+      and memory.place == sleeper.next_step(mind, memory.hour).place)
+}
 
 pub spec fn nobody_forgets(before: Town, after: Town) -> Bool {
   every person: Person {
@@ -165,8 +179,22 @@ pub fn Town.talk_to(edit self, person: Person) {
   stance = @stance(person)
   @witness(@here(), [:talked(person, stance)])
   if stance == :asleep {
-    @tell(:you, sleeper.plans(@mind(person), @day, @hour))
     @perform(person, :offer_swap)
+    @tell(:you, sleeper.plans(@mind(person), @day, @hour))
+
+    // You now have the current revision for each hour, and nothing that you'd heard outranks it.
+    prove every hour in @hour + 1..=last_hour {
+      any memory in @mind(:you).memories {
+        memory.day == @day
+          and memory.hour == hour
+          and memory.event == :expected(person, sleeper.revision(@mind(person)))
+      }
+    }
+
+    prove every hour in @hour + 1..=last_hour {
+      notebook.entry(@mind(:you), person, hour)?.latest.place
+        == sleeper.next_step(@mind(person), hour).place
+    }
   } else if stance.is_willing() {
     @tell(:you, @mind(person).notes())
     @tell(person, @mind(:you).notes())
@@ -181,12 +209,21 @@ pub fn Town.get_promise(edit self, person: Person, favor: Favor) {
 
 fn Town.tell(edit self, listener: Person, take told: List<Memory>) {
   proved require @is_awake(listener)
+  proved require every memory in told { has_arisen(memory, @minds, @day, @hour) }
   claim is_later_that_hour(old self, self)
+  claim every person: Person {
+    person == listener or @mind(person) == (old self).mind(person)
+  }
+
+  claim every it in told {
+    any memory in @mind(listener).memories { Memory { ..memory, is_hearsay: it.is_hearsay } == it }
+  }
 
   @minds[Int(listener)].hear(told)
 }
 
 fn Town.witness(edit self, place: Place, events: [Event]) {
+  proved require every event in events { event is not :expected(..) }
   claim is_later_that_hour(old self, self) and @stage == old @stage
 
   // Everyone who's there remembers all of it, and nobody else learns anything.

@@ -114,7 +114,7 @@ pub fn subject(event: Event) -> Person? {
       | :offered(who, ..) => who
     :set_out(who, _) | :uncovered(who, _) | :took(who, _) | :missed(who, _) | :enjoyed(who, _) =>
       who
-    :present(who, _) | :carried(who, _) | :promised(who, _) | :talked(who, _) | :expected(who) =>
+    :present(who, _) | :carried(who, _) | :promised(who, _) | :talked(who, _) | :expected(who, _) =>
       who
     :lay(_) => none
   }
@@ -137,7 +137,7 @@ pub fn sentence(event: Event) -> Text? {
     :talked(who, :asleep) => "You note {who.title}'s plans in your timetable."
     :talked(who, :lingering) => "{who.title} won't compare notes, or do you any favors."
     :talked(who, _) => "You and {who.title} trade what you've seen."
-    :present(..) | :lay(_) | :carried(..) | :expected(_) => none
+    :present(..) | :lay(_) | :carried(..) | :expected(..) => none
   }
 }
 
