@@ -180,25 +180,28 @@ pub fn Town.talk_to(edit self, person: Person) {
   @witness(@here(), [:talked(person, stance)])
   if stance == :asleep {
     @perform(person, :offer_swap)
+    spec plans = sleeper.plans(@mind(person), @day, @hour)
     @tell(:you, sleeper.plans(@mind(person), @day, @hour))
-
-    // You now have the current revision for each hour, and nothing that you'd heard outranks it.
     prove every hour in @hour + 1..=last_hour {
-      any memory in @mind(:you).memories {
-        memory.day == @day
-          and memory.hour == hour
-          and memory.event == :expected(person, sleeper.revision(@mind(person)))
-      }
-    }
-
-    prove every hour in @hour + 1..=last_hour {
-      notebook.entry(@mind(:you), person, hour)?.latest.place
-        == sleeper.next_step(@mind(person), hour).place
+      notebook.entry(@mind(:you), person, hour)?.latest.place == plans[hour - @hour - 1].place
+    } by {
+      current_plan_stands(self, person, plans[hour - @hour - 1])
     }
   } else if stance.is_willing() {
     @tell(:you, @mind(person).notes())
     @tell(person, @mind(:you).notes())
   }
+}
+
+// Once you've heard a sleeper's current plan for a later hour, nothing that you know outranks it.
+proof fn current_plan_stands(town: Town, person: Person, plan: Memory) {
+  require plan.day == town.day and plan.hour > town.hour
+  require plan.event == :expected(person, sleeper.revision(town.mind(person)))
+  require any memory in town.mind(:you).memories {
+    Memory { ..memory, is_hearsay: plan.is_hearsay } == plan
+  }
+
+  claim notebook.entry(town.mind(:you), person, plan.hour)?.latest.place == plan.place
 }
 
 pub fn Town.get_promise(edit self, person: Person, favor: Favor) {
