@@ -1,0 +1,261 @@
+# Mistakes for plant_mistakes.py. Each has a file of site/src and what goes wrong, then the text
+# that's taken out (-) and the text that replaces it (+).
+
+# What tasks do to things, and what's reported
+
+rules/stage.stet: Bram's half of the swap isn't reported
+-     events.push(:gave(to, reward, to: who))
++     events.reverse()
+
+rules/stage.stet: Bram swaps the clapper for a kite too
+- is some((reward, price)) and price == thing {
++ is some((reward, price)) and (price == thing or thing == :kite) {
+
+rules/stage.stet: a thing is set out by someone who hasn't got it
+-   if @spot(thing) != from { return [] }
++   if @spot(thing) != from and @spot(thing) != :held(:you) { return [] }
+
+rules/stage.stet: someone enjoys a thing that they haven't got
+- if @holds(who, thing) { [:enjoyed(who, thing)] } else { [] }
++ [:enjoyed(who, thing)]
+
+rules/stage.stet: a thing is picked up from another place
+-   if @spot(thing) != :lying(@place(who)) { return [:missed(who, thing)] }
++   if @spot(thing) != :lying(@place(who)) and (thing != :cake or @spot(thing) is not :lying(_)) {
++     return [:missed(who, thing)]
++   }
+
+rules/stage.stet: finding a hiding place empty isn't reported
+-   if @spot(thing) != :hidden(@place(who)) { return [:missed(who, thing)] }
++   if @spot(thing) != :hidden(@place(who)) { return [] }
+
+rules/stage.stet: nobody sees a cake that's lying there
+- @things(:lying(place)).map(thing => Event.lay(thing))
++ @things(:lying(place)).filter(it => it != :cake).map(thing => Event.lay(thing))
+
+rules/stage.stet: nobody sees what you carry
+- for thing in @things(:held(person))
++ for thing in @things(:held(person)).filter(_ => person != :you)
+
+rules/town.stet: what you do goes unwitnessed if it's two events
+-   @witness(@stage.place(who), events)
++   if events.size == 1 or who != :you { @witness(@stage.place(who), events) }
+
+rules/town.stet: nothing is witnessed of what's done at 10 pm
+-   @witness(@stage.place(who), events)
++   if @hour < last_hour or who == :you { @witness(@stage.place(who), events) }
+
+rules/town.stet: nobody does their task at 10 pm
+-   @do_tasks()
++   if @hour < last_hour { @do_tasks() }
+
+rules/step.stet: sleepers pick things up before the wakened fetch them
+-   :fetch(_)                            => 1
++   :fetch(_)                            => 3
+
+# Comparing notes
+
+rules/town.stet: comparing notes reaches a helper who isn't there
+-     @tell(person, @mind(:you).notes())
++     @tell(person, @mind(:you).notes())
++     if @is_awake(:tobias) { @tell(:tobias, @mind(:you).notes().filter(it => it.event is :lay(_))) }
+
+rules/town.stet: a helper learns what neither of you knew
+-     @tell(person, @mind(:you).notes())
++     @tell(person, @mind(:you).notes())
++     @tell(person, @mind(:bram).notes().filter(it => it.event is :lay(:kite)))
+
+rules/town.stet: someone who prefers the loop hears your notes
+-   stance = @stance(person)
++   stance = @stance(person)
++   if stance == :lingering { @tell(person, @mind(:you).notes().filter(it => it.event is :lay(_))) }
+
+rules/memory.stet: what someone carried isn't passed on
+-     | :carried(..)
+-     | :set_out(..)
+-     | :uncovered(..)
+-     | :offered(..)
+- }
++     | :set_out(..)
++     | :uncovered(..)
++     | :offered(..)
++ }
+
+rules/memory.stet: promises are passed on with the notes
+-     | :offered(..)
+- }
++     | :offered(..)
++     | :promised(..)
++ }
+
+rules/town.stet: a promise is heard at the inn, wherever it's made
+-   @witness(@here(), [:promised(person, favor)])
++   @witness(@here(), [:promised(person, favor)])
++   if @here() != :inn { @witness(:inn, [:promised(person, favor)]) }
+
+# Planning from memory
+
+rules/town.stet: after a week, the 6 am step of the wakened ignores last night
+-   @stage = Stage(choose_steps(@minds, @day, @hour, :inn))
++   @stage = Stage(choose_steps(@minds, if @day > 6 { @day - 2 } else { @day }, @hour, :inn))
+
+rules/town.stet: the first Tuesday's sights are seen twice
+-   town.look_around()
++   town.look_around()
++   town.look_around()
+
+rules/town.stet: the wakened lose count of the days after thirty
+-     planner.next_step(Recall { mind, day, hour })
++     planner.next_step(Recall { mind, day: min(day, 30), hour })
+
+rules/planner.stet: mischief takes what the three jobs need
+-     if Station.all.any(station => station.thing == thing) { continue }
++     if thing == :oil { continue }
+
+rules/planner.stet: a keeper gives up the search at 8 pm to go to their post
+-   if recall.hour < last_hour { return none }
++   if recall.hour < last_hour - 1 { return none }
+
+rules/recall.stet: the first promise of the day stands, and not the last
+- Favor? {
+-   for memory in reverse @mind.memories {
++ Favor? {
++   for memory in @mind.memories {
+
+# Sleepers
+
+rules/detours.stet: seeing someone else stood up is a surprise
+-     :stood_up(who, by) if who == person => :stood_up_by(by)
++     :stood_up(who, by) if who == person or person == :agnes => :stood_up_by(by)
+
+rules/detours.stet: seeing someone else given flowers is a surprise
+-     :gave(_, thing, to) if to == person => :given(thing)
++     :gave(_, thing, to) if to == person or thing == :flowers => :given(thing)
+
+rules/detours.stet: seeing you carry the letter is as good as being given it
+-     :missed(who, thing) if who == person => :missing(thing)
++     :missed(who, thing) if who == person => :missing(thing)
++     :carried(:you, :letter) => :given(:letter)
+
+rules/sleeper.stet: the earliest surprise wins
+-   for memory in reverse surprises {
++   for memory in surprises {
+
+rules/sleeper.stet: a kite makes up for any missing thing
+- surprise_in(later.event, person) == :given(thing))
++ surprise_in(later.event, person) is some(:given(it)) and (it == thing or it == :kite))
+
+# Readiness, preferring the loop, and the ending
+
+rules/heart.stet: Bram is ready for seeing someone else given his tin
+-   event is :gave(_, thing, to) and to == person and needed_gift(person) == thing
++   event is :gave(_, thing, to) and (to == person or person == :bram) and needed_gift(person) == thing
+
+rules/heart.stet: Ines is ready whoever she gives the flowers to
+- mind.memories.any(memory => memory.event == :gave(:ines, :flowers, to: :mara))
++ mind.memories.any(memory => memory.event is :gave(:ines, :flowers, _))
+
+rules/heart.stet: anyone will do as Felix's audience
+-     memory.event is :present(:you, _) and memory.is_same_scene(moment)
++     memory.event is :present(:you | :tobias, _) and memory.is_same_scene(moment)
+
+rules/memory.stet: Felix's audience can be anywhere in town
+-   @day == other.day and @hour == other.hour and @place == other.place
++   @day == other.day and @hour == other.hour
+
+rules/heart.stet: Agnes stops being ready on a fourth afternoon
+- wishes_granted(mind).size >= good_days_for_agnes
++ wishes_granted(mind).size == good_days_for_agnes
+
+rules/heart.stet: someone forgets to prefer the loop after a week
+- .any(memory => memory.day < today)
++ .any(memory => today - 7 < memory.day < today)
+
+rules/ending.stet: a sleeper's readiness is left out of the count
+- residents.count(person => fate(town, person).is_ready())
++ residents.count(person => fate(town, person).is_ready() and (person != :bram or town.is_awake(person)))
+
+rules/finale.stet: a helper who's there by chance does the job
+-   means_to = person == :you or step.reason == :post(station)
++   means_to = person == :you or step.reason is :post(_) | :exploring
+
+rules/game.stet: Wednesday doesn't come for a town that has waited too long
+-       @phase = if finale.ends_the_loop(@town) { :wednesday } else { :midnight }
++       @phase = if finale.ends_the_loop(@town) and @town.day < 30 { :wednesday } else { :midnight }
+
+# Moves
+
+rules/game.stet: you can talk with someone who isn't there
+-     :talk(person) => @town.is_with_you(person)
++     :talk(person) => @town.is_with_you(person) or (person == :bram and @town.stance(:bram) == :lingering)
+
+rules/game.stet: someone who prefers the loop hands over what they hoard
+-     :ask_for(thing, from) => @town.will_help(from) and
++     :ask_for(thing, from) => @town.is_with_you(from) and @town.is_awake(from) and
+
+rules/game.stet: a favor can be asked at 10 pm
+-         and @town.hour < last_hour
+-         and not
++         and not
+
+rules/town.stet: any thing that you've seen found tells you every hiding place
+- memory.event is :uncovered(_, it) and it == thing)
++ memory.event is :uncovered(..))
+
+rules/game.stet: going back from the ending goes to the first night
+- moves.find_last_where(move
++ moves.find_where(move
+
+# The page
+
+session.stet: going back from the ending isn't saved
+-   @save.set(Save { moves })
+-   restore(moves)
++   if moves.is_empty() { @save.set(Save { moves }) }
++   restore(moves)
+
+views/map.stet: the map draws everyone as a sleeper
+-       <Figure person={person} stance={session.town.stance(person)}/>
++       <Figure person={person} stance={:asleep}/>
+
+views/map.stet: the map expects people by this hour, and not the next
+- notebook.expected_at(session.your_mind, @next_hour)
++ notebook.expected_at(session.your_mind, session.town.hour)
+
+views/timetable.stet: the timetable's headers are an hour out
+- clock(hour), sortable
++ clock(min(hour + 1, last_hour)), sortable
+
+views/midnight.stet: midnight reports only the job that you did
+-         is_done = finale.keeper(session.town, station) is not none
++         is_done = finale.keeper(session.town, station) == :you
+
+views/scene.stet: the tin is offered before you know where it's hidden
+-   things = Thing.all.filter(thing => session.game.allows(:pick_up(thing)))
++   things = Thing.all.filter(thing => {
++     session.game.allows(:pick_up(thing)) or session.town.stage.spot(thing) == :hidden(:mill)
++   })
+
+views/neighbor.stet: someone who remembers is marked as off routine
+-         if step.reason is :detour(_) {
++         if step.reason is :detour(_) | :mischief {
+
+views/wednesday.stet: those who wanted to stay come down to the quay
+- residents.filter(person => fate(session.town, person).is_ready())
++ residents.filter(person => fate(session.town, person) is not :unaware | :unfinished)
+
+words/epilogue.stet: someone who wanted to stay is said to be merely not ready
+-   :dragged      => "Wanted to stay"
++   :dragged      => "Not ready, and remembers"
+
+words/epilogue.stet: six of seven gets the verdict for all seven
+-   4..=6 =>
++   4..=5 =>
+
+words/jottings.stet: the notebook gives the wrong hour for Bram's wish
+- at the tide mill at 4 pm."
++ at the tide mill at 2 pm."
+
+words/narration.stet: a hoarder says that it's a favor
+-   :hoarding => "so that Tuesday never ends"
++   :hoarding => "as a favor to you"
