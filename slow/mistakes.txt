@@ -34,8 +34,8 @@ rules/stage.stet: nobody sees a cake that's lying there
 + @things(:lying(place)).filter(it => it != :cake).map(thing => Event.lay(thing))
 
 rules/stage.stet: nobody sees what you carry
-- for thing in @things(:held(person))
-+ for thing in @things(:held(person)).filter(_ => person != :you)
+- @things(:held(person)).map(
++ @things(:held(person)).filter(_ => person != :you).map(
 
 rules/town.stet: what you do goes unwitnessed if it's two events
 -   @witness(@stage.place(who), events)

@@ -1,5 +1,6 @@
 // The physical town: where everybody and everything is, and what a task does to that.
 import ./cast { Person, Place, Thing }
+import ./facts { comes_of, destination, is_in_sight, whereabouts }
 import ./memory { Event }
 import ./step { Step, Task }
 
@@ -42,10 +43,14 @@ pub fn Stage.spot(self, thing: Thing) -> Spot { @spots[Int(thing)] }
 pub fn Stage.holds(self, person: Person, thing: Thing) -> Bool { @spot(thing) == :held(person) }
 
 pub fn Stage.people_at(self, place: Place) -> List<Person> {
+  claim every person: Person { result.has(person) == (@place(person) == place) }
+
   Person.all.filter(person => @place(person) == place)
 }
 
 pub fn Stage.things(self, spot: Spot) -> List<Thing> {
+  claim every thing: Thing { result.has(thing) == (@spot(thing) == spot) }
+
   Thing.all.filter(thing => @spot(thing) == spot)
 }
 
@@ -55,18 +60,63 @@ fn Stage.put(edit self, thing: Thing, spot: Spot) { @spots[Int(thing)] = spot }
 
 // What anyone notices on arriving at a place.
 pub fn Stage.sights(self, place: Place) -> List<Event> {
+  claim every event in result { is_in_sight(event, place, self) }
+  claim every event: Event { result.has(event) or not is_in_sight(event, place, self) }
+
   var events = @things(:lying(place)).map(thing => Event.lay(thing))
-  for person in @people_at(place) {
-    events.push(:present(person, @step(person).reason))
-    for thing in @things(:held(person)) { events.push(:carried(person, thing)) }
+  company = @people_at(place)
+  for index, person in company {
+    invariant every event in events { is_in_sight(event, place, self) }
+    invariant every thing: Thing { @spot(thing) != :lying(place) or events.has(:lay(thing)) }
+    invariant every seen in company[..index] { events.has(:present(seen, @step(seen).reason)) }
+    invariant every thing: Thing {
+      if @spot(thing) is :held(seen) and company[..index].has(seen) {
+        events.has(:carried(seen, thing))
+      }
+    }
+
+    events.extend(@looks_of(person))
   }
 
+  events
+}
+
+fn Stage.looks_of(self, person: Person) -> List<Event> {
+  claim every event in result { is_in_sight(event, @place(person), self) }
+  claim result.has(:present(person, @step(person).reason))
+  claim every thing: Thing {
+    not @holds(person, thing) or result.has(:carried(person, thing))
+  }
+
+  var events = @things(:held(person)).map(thing => Event.carried(person, thing))
+  events.insert(0, :present(person, @step(person).reason))
   events
 }
 
 // Returns what those nearby see happen. `is_welcome` says whether a gift would be taken.
 pub fn Stage.perform(edit self, who: Person, task: Task, is_welcome: Bool) -> List<Event> {
   claim @steps == old @steps
+
+  // All that comes of the task is reported, and nothing else is.
+  claim every event: Event {
+    result.has(event) == comes_of(event, who, task, is_welcome, old self)
+  }
+
+  // Each thing ends up where the last report of it says, and stays put if there's none.
+  claim every thing: Thing {
+    moves = result.filter_map(event => destination(event, @place(who), thing))
+    @spot(thing) == (moves.last() else (old self).spot(thing))
+  }
+
+  // Nothing is lost or hidden away, or taken out of another's hands, or moved across the town.
+  claim every thing: Thing {
+    before = (old self).spot(thing)
+    @spot(thing) == before
+      or (@spot(thing) is :lying(_) | :held(_)
+        and whereabouts(thing, self) == @place(who)
+        and (whereabouts(thing, old self) == @place(who) or task == :make(thing))
+        and (before is not :held(_) or before == :held(who) or task == :hand(:loaf, to: :bram)))
+  }
 
   match task {
     :idle => []
