@@ -96,3 +96,24 @@ pub spec fn whereabouts(thing: Thing, stage: Stage) -> Place? {
     :held(person) => stage.place(person)
   }
 }
+
+// Whether the town looks as it would if this had just happened at a place.
+pub spec fn fits(event: Event, place: Place, stage: Stage) -> Bool {
+  match event {
+    :present(..) | :lay(_) | :carried(..) => is_in_sight(event, place, stage)
+    :set_out(who, thing) => stage.place(who) == place and stage.spot(thing) == :lying(place)
+    :uncovered(who, thing) => {
+      stage.place(who) == place and (stage.spot(thing) == :lying(place) or stage.holds(who, thing))
+    }
+    :took(who, thing) | :offered(who, thing, _) | :enjoyed(who, thing) => {
+      stage.place(who) == place and stage.holds(who, thing)
+    }
+    :gave(other, thing, holder) | :declined(other, thing, holder) => {
+      stage.place(other) == place and stage.place(holder) == place and stage.holds(holder, thing)
+    }
+    :stood_up(who, by) => stage.place(who) == place and stage.place(by) != place
+    :missed(who, _) | :promised(who, _) | :talked(who, _) => stage.place(who) == place
+    // A plan is only ever told.
+    :expected(..) => false
+  }
+}

@@ -7,6 +7,7 @@ import ./routines { routine }
 import ./stage { Stage, spot_at_dawn }
 import ./step { Favor }
 import ./town { Town }
+import ./witnesses { all_is_firsthand, everyone_has_noticed, nothing_moves_unseen }
 
 pub type Move =
   | go(Place)
@@ -34,6 +35,7 @@ pub type Game {
   pub readonly tuesdays: List<Tuesday> = [],
 }
   claim @phase != :wednesday or finale.ends_the_loop(@town)
+  claim everyone_has_noticed(@town)
 
 pub fn Game.new() -> Game {
   town = Town()
@@ -91,6 +93,10 @@ pub fn Game.play(edit self, move: Move) -> Bool {
   claim every person: Person {
     if @town.is_awake(person) { keeps((old @town).mind(person), @town.mind(person)) }
   }
+
+  // Until midnight, a thing only moves in front of everyone who's there, and they remember it.
+  claim old @phase == :midnight or nothing_moves_unseen(old @town, @town)
+  claim move is :talk(_) or all_is_firsthand(old @town, @town)
 
   if not @allows(move) { return false }
 

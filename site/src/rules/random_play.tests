@@ -3,9 +3,10 @@ import random
 import ./cast { Person, Place, Station, Thing, last_hour, residents }
 import ./finale
 import ./game { Game, Move, play_all, stay_until }
-import ./memory { Memory }
+import ./memory { Event, Memory }
 import ./recall { Recall }
 import ./routines { routine }
+import ./stage { spot_at_dawn }
 
 fn every_move() -> List<Move> {
   var moves: List<Move> = [:await_midnight, :begin_again(none)]
@@ -104,4 +105,37 @@ test "no resident does a job at midnight without having promised to" (seed: u8) 
       expect keeper == :you or game.town.outlook(keeper).promise_of(keeper) == :keep(station)
     }
   })
+}
+
+test "from what people saw for themselves, you can tell where every thing is" (seed: u8) {
+  var spots = Thing.all.map(spot_at_dawn)
+  play_at_random(seed, (before, after) => {
+    if after.town.day > before.town.day {
+      spots = Thing.all.map(spot_at_dawn)
+      return
+    }
+
+    for place in Place.all {
+      accounts = after.town.stage.people_at(place).map(person => newly_seen(before, after, person))
+      account = accounts.first() else continue
+      expect accounts.all(other => other == account)
+      for event in account {
+        match event {
+          :lay(thing) => expect spots[Int(thing)] == :lying(place)
+          :carried(who, thing) => expect spots[Int(thing)] == :held(who)
+          :set_out(_, thing) | :uncovered(_, thing) => spots[Int(thing)] = :lying(place)
+          :took(who, thing) | :gave(_, thing, who) => spots[Int(thing)] = :held(who)
+          else => {}
+        }
+      }
+    }
+
+    expect spots == Thing.all.map(thing => after.town.stage.spot(thing))
+  })
+}
+
+fn newly_seen(before: Game, after: Game, person: Person) -> List<Event> {
+  after.town.mind(person).memories[before.town.mind(person).memories.size..]
+    .filter(memory => not memory.is_hearsay)
+    .map(memory => memory.event)
 }

@@ -1,6 +1,6 @@
 // The physical town: where everybody and everything is, and what a task does to that.
 import ./cast { Person, Place, Thing }
-import ./facts { comes_of, destination, is_in_sight, whereabouts }
+import ./facts { comes_of, destination, fits, is_in_sight, whereabouts }
 import ./memory { Event }
 import ./step { Step, Task }
 
@@ -101,6 +101,8 @@ pub fn Stage.perform(edit self, who: Person, task: Task, is_welcome: Bool) -> Li
   claim every event: Event {
     result.has(event) == comes_of(event, who, task, is_welcome, old self)
   }
+
+  claim every event in result { fits(event, @place(who), self) }
 
   // Each thing ends up where the last report of it says, and stays put if there's none.
   claim every thing: Thing {

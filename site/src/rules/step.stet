@@ -50,3 +50,10 @@ pub table turn(task: Task) -> Int {
   :pick_up(_) or :hand(..)             => 2
   else                                 => 3
 }
+
+test "a thing is set out, then fetched, then picked up or handed over, and only then waited for" {
+  set_out = each<Task>(:make(:loaf), :leave(:oil), :uncover(:crank))
+  moved = each<Task>(:pick_up(:loaf), :hand(:oil, to: :tobias))
+  needed = each<Task>(:wait_for(:oil), :enjoy(:ball), :offer_swap)
+  expect turn(set_out) < turn(:fetch(:loaf)) < turn(moved) < turn(needed)
+}

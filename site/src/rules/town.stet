@@ -1,5 +1,6 @@
 // The whole town as the hours pass. This is the only place where events reach minds.
 import ./cast { Hour, Person, Place, Thing, last_hour, residents }
+import ./facts { comes_of, destination, fits, is_in_sight }
 import ./heart { Stance }
 import ./memory { Event, Memory }
 import ./mind { Mind, keeps }
@@ -10,6 +11,10 @@ import ./routines { routine }
 import ./sleeper { was_surprised_before }
 import ./stage { Stage, spot_at_dawn }
 import ./step { Favor, Step, Task, turn }
+import ./witnesses {
+  all_is_firsthand, everyone_has_noticed, firsthand, has_seen_the_sights, is_firsthand,
+  nothing_moves_unseen,
+}
 
 pub type Town {
   pub readonly day: Int,
@@ -60,6 +65,8 @@ spec fn is_later_that_hour(before: Town, after: Town) -> Bool {
 }
 
 pub fn Town.new() -> Town {
+  claim everyone_has_noticed(result)
+
   minds = Person.all.map(person => Mind(person))
   var town = Town { day: 1, hour: 0, stage: Stage(choose_steps(minds, 1, 0, :inn)), minds }
   town.look_around()
@@ -95,12 +102,20 @@ pub fn Town.is_within_reach(self, thing: Thing) -> Bool {
 pub fn Town.go(edit self, place: Place) {
   require @hour < last_hour
   claim @day == old @day and @hour == old @hour + 1 and @here() == place
-  claim nobody_forgets(old self, self)
+  claim nobody_forgets(old self, self) and all_is_firsthand(old self, self)
+  claim everyone_has_noticed(self) and nothing_moves_unseen(old self, self)
 
   // What a resident does next depends on their own mind and the time, and on nothing else.
   claim every person: Person {
     person == :you or @stage.step(person) == decide((old self).mind(person), @day, @hour)
   }
+
+  // Each of them then does the task that they came for.
+  claim every person in residents {
+    Town.perform(who: person, task: @stage.step(person).task) called
+  }
+
+  claim Town.perform.calls.size == residents.size
 
   @hour += 1
   @stage.send_everyone(choose_steps(@minds, @day, @hour, place))
@@ -111,6 +126,7 @@ pub fn Town.go(edit self, place: Place) {
 // Nobody has a task at 6 am, so each day opens with every thing untouched.
 pub fn Town.begin_again(edit self, chosen: Person?) {
   claim @day == old @day + 1 and @hour == 0
+  claim all_is_firsthand(old self, self) and everyone_has_noticed(self)
   claim every thing: Thing { @stage.spot(thing) == spot_at_dawn(thing) }
   claim every person: Person {
     @is_awake(person) == ((old self).is_awake(person) or chosen == person)
@@ -146,12 +162,26 @@ fn decide(mind: Mind, day: Int, hour: Hour) -> Step {
 
 fn Town.look_around(edit self) {
   claim is_later_that_hour(old self, self) and @stage == old @stage
+  claim all_is_firsthand(old self, self) and everyone_has_noticed(self)
 
-  for place in Place.all { @witness(place, @stage.sights(place)) }
+  for index, place in Place.all {
+    invariant every person: Person {
+      if Int(@stage.place(person)) < index { has_seen_the_sights(person, self) }
+    }
+
+    @witness(place, @stage.sights(place))
+  }
 }
 
 fn Town.do_tasks(edit self) {
   claim is_later_that_hour(old self, self)
+  claim all_is_firsthand(old self, self) and nothing_moves_unseen(old self, self)
+
+  claim every person in residents {
+    Town.perform(who: person, task: @stage.step(person).task) called
+  }
+
+  claim Town.perform.calls.size == residents.size
 
   for person in residents.sorted_by(person => turn(@stage.step(person).task)) {
     @perform(person, @stage.step(person).task)
@@ -160,6 +190,18 @@ fn Town.do_tasks(edit self) {
 
 pub fn Town.perform(edit self, who: Person, task: Task) {
   claim is_later_that_hour(old self, self)
+  claim all_is_firsthand(old self, self) and nothing_moves_unseen(old self, self)
+
+  // Those who are there gain a memory of all that comes of the task, and of nothing else.
+  claim every person: Person {
+    gained = @mind(person).memories[(old self).mind(person).memories.size..]
+    is_taken = task is :hand(thing, to) and heart.accepts(to, (old self).stance(to), thing)
+    every event: Event {
+      gained.has(firsthand(event, person, self))
+        == (@stage.place(person) == @stage.place(who)
+          and comes_of(event, who, task, is_taken, old @stage))
+    }
+  }
 
   is_welcome = task is :hand(thing, to) and heart.accepts(to, @stance(to), thing)
   events = @stage.perform(who, task, is_welcome)
@@ -168,7 +210,8 @@ pub fn Town.perform(edit self, who: Person, task: Task) {
 
 // A sleeper tells you how they mean to spend the day, and a helper compares notes with you.
 pub fn Town.talk_to(edit self, person: Person) {
-  claim is_later_that_hour(old self, self)
+  proved require @is_with_you(person)
+  claim is_later_that_hour(old self, self) and nothing_moves_unseen(old self, self)
 
   // Whatever you'd heard before, your timetable now has the steps that the sleeper is set to take.
   claim @is_awake(person) or every hour in @hour + 1..=last_hour {
@@ -205,7 +248,16 @@ proof fn current_plan_stands(town: Town, person: Person, plan: Memory) {
 }
 
 pub fn Town.get_promise(edit self, person: Person, favor: Favor) {
-  claim is_later_that_hour(old self, self)
+  proved require @is_with_you(person)
+  claim is_later_that_hour(old self, self) and @stage == old @stage
+  claim all_is_firsthand(old self, self)
+
+  // Everyone who's there hears the promise, and nobody else does.
+  claim every other: Person {
+    heard = firsthand(:promised(person, favor), other, self)
+    @mind(other).memories
+      == (old self).mind(other).memories + if @stage.place(other) == @here() { [heard] } else { [] }
+  }
 
   @witness(@here(), [:promised(person, favor)])
 }
@@ -213,7 +265,7 @@ pub fn Town.get_promise(edit self, person: Person, favor: Favor) {
 fn Town.tell(edit self, listener: Person, take told: List<Memory>) {
   proved require @is_awake(listener)
   proved require every memory in told { has_arisen(memory, @minds, @day, @hour) }
-  claim is_later_that_hour(old self, self)
+  claim is_later_that_hour(old self, self) and @stage == old @stage
   claim every person: Person {
     person == listener or @mind(person) == (old self).mind(person)
   }
@@ -226,7 +278,8 @@ fn Town.tell(edit self, listener: Person, take told: List<Memory>) {
 }
 
 fn Town.witness(edit self, place: Place, events: [Event]) {
-  proved require every event in events { event is not :expected(..) }
+  // Whoever reports something has to show that it fits what's there.
+  proved require every event in events { fits(event, place, @stage) }
   claim is_later_that_hour(old self, self) and @stage == old @stage
 
   // Everyone who's there remembers all of it, and nobody else learns anything.

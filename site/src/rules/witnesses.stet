@@ -1,0 +1,61 @@
+// What people should remember of what went on around them. Only claims use this.
+import ./cast { Person, Thing }
+import ./facts { destination, is_in_sight, whereabouts }
+import ./memory { Event, Memory }
+import ./town { Town }
+
+// The memory that someone would have of an event, if they saw it now with their own eyes.
+pub spec fn firsthand(event: Event, person: Person, town: Town) -> Memory {
+  Memory { day: town.day, hour: town.hour, place: town.stage.place(person), event }
+}
+
+pub spec fn is_firsthand(memory: Memory, person: Person, town: Town) -> Bool {
+  memory == firsthand(memory.event, person, town)
+}
+
+// Whether they saw, this hour, how a thing came to be where it is now.
+pub spec fn saw_it_move(person: Person, thing: Thing, town: Town) -> Bool {
+  any memory in town.mind(person).memories {
+    is_firsthand(memory, person, town)
+      and destination(memory.event, memory.place, thing) == town.stage.spot(thing)
+  }
+}
+
+// No thing has moved, unless everyone who's where it is remembers that.
+pub spec fn nothing_moves_unseen(before: Town, after: Town) -> Bool {
+  every thing: Thing {
+    after.stage.spot(thing) == before.stage.spot(thing)
+      or (after.stage.spot(thing) is :lying(_) | :held(_) and every person: Person {
+        whereabouts(thing, after.stage) != after.stage.place(person)
+          or saw_it_move(person, thing, after)
+      })
+  }
+}
+
+pub spec fn has_seen_the_sights(person: Person, town: Town) -> Bool {
+  every event: Event {
+    not is_in_sight(event, town.stage.place(person), town.stage)
+      or town.mind(person).memories.has(firsthand(event, person, town))
+  }
+}
+
+// Everyone remembers each person and thing that's in front of them, from arriving or from seeing it
+// move.
+pub spec fn everyone_has_noticed(town: Town) -> Bool {
+  every person: Person {
+    every event: Event {
+      not is_in_sight(event, town.stage.place(person), town.stage)
+        or town.mind(person).memories.has(firsthand(event, person, town))
+        or (event is :lay(thing) | :carried(_, thing) and saw_it_move(person, thing, town))
+    }
+  }
+}
+
+// Whatever anyone has learned, they've seen for themselves, where they are now.
+pub spec fn all_is_firsthand(before: Town, after: Town) -> Bool {
+  every person: Person {
+    every memory in after.mind(person).memories {
+      before.mind(person).memories.has(memory) or is_firsthand(memory, person, after)
+    }
+  }
+}
