@@ -7,7 +7,9 @@ import ./routines { routine }
 import ./stage { Stage, spot_at_dawn }
 import ./step { Favor }
 import ./town { Town }
-import ./witnesses { all_is_firsthand, everyone_has_noticed, nothing_moves_unseen }
+import ./witnesses {
+  all_is_firsthand, all_is_firsthand_or_told, everyone_has_noticed, nothing_moves_unseen,
+}
 
 pub type Move =
   | go(Place)
@@ -96,7 +98,13 @@ pub fn Game.play(edit self, move: Move) -> Bool {
 
   // Until midnight, a thing only moves in front of everyone who's there, and they remember it.
   claim old @phase == :midnight or nothing_moves_unseen(old @town, @town)
-  claim move is :talk(_) or all_is_firsthand(old @town, @town)
+
+  // People learn only what they see, and what's said when you talk with someone who's there.
+  claim if move is :talk(person) and (old @town).is_with_you(person) {
+    all_is_firsthand_or_told(person, old @town, @town)
+  } else {
+    all_is_firsthand(old @town, @town)
+  }
 
   if not @allows(move) { return false }
 

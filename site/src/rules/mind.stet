@@ -2,6 +2,7 @@
 import ./cast { Person }
 import ./memory { Memory }
 import ./routines { Routine, routine }
+import ./witnesses { belongs_in_notes }
 
 pub type Mind {
   pub readonly person: Person,
@@ -18,6 +19,11 @@ pub type Mind {
 pub spec fn keeps(before: Mind, after: Mind) -> Bool {
   before.memories.size <= after.memories.size
     and every index, memory in before.memories { after.memories[index] == memory }
+}
+
+// Whether they've seen this, or been told of it.
+pub spec fn knows(mind: Mind, memory: Memory) -> Bool {
+  any it in mind.memories { as_hearsay(it) == as_hearsay(memory) }
 }
 
 // A mind as it is before the first Tuesday, when only you are awake.
@@ -39,12 +45,11 @@ pub fn Mind.remember(edit self, memories: [Memory]) {
 pub fn Mind.hear(edit self, told: [Memory]) {
   claim @person == old @person and @is_awake == old @is_awake and keeps(old self, self)
   claim every memory in @memories {
-    (old @memories).has(memory) or any it in told { as_hearsay(it) == memory }
+    (old @memories).has(memory)
+      or (not knows(old self, memory) and any it in told { as_hearsay(it) == memory })
   }
 
-  claim every it in told {
-    any memory in @memories { as_hearsay(it) == as_hearsay(memory) }
-  }
+  claim every it in told { knows(self, it) }
 
   known = Set.of(@memories.map(as_hearsay))
   @remember(told.map(as_hearsay).filter(memory => not known.has(memory)))
@@ -52,7 +57,12 @@ pub fn Mind.hear(edit self, told: [Memory]) {
 
 fn as_hearsay(memory: Memory) -> Memory { Memory { ..memory, is_hearsay: true } }
 
-pub fn Mind.notes(self) -> List<Memory> { @memories.filter(memory => memory.is_worth_telling()) }
+pub fn Mind.notes(self) -> List<Memory> {
+  claim every memory in result { @memories.has(memory) and belongs_in_notes(memory.event) }
+  claim every memory in @memories { result.has(memory) or not belongs_in_notes(memory.event) }
+
+  @memories.filter(memory => memory.is_worth_telling())
+}
 
 pub fn Mind.pass_midnight(edit self, is_chosen: Bool) {
   claim @person == old @person and @is_awake == (old @is_awake or is_chosen)

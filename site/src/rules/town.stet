@@ -3,7 +3,7 @@ import ./cast { Hour, Person, Place, Thing, last_hour, residents }
 import ./facts { comes_of, destination, fits, is_in_sight }
 import ./heart { Stance }
 import ./memory { Event, Memory }
-import ./mind { Mind, keeps }
+import ./mind { Mind, keeps, knows }
 import ./notebook
 import ./planner
 import ./recall { Recall }
@@ -12,8 +12,8 @@ import ./sleeper { was_surprised_before }
 import ./stage { Stage, spot_at_dawn }
 import ./step { Favor, Step, Task, turn }
 import ./witnesses {
-  all_is_firsthand, everyone_has_noticed, firsthand, has_seen_the_sights, is_firsthand,
-  nothing_moves_unseen,
+  all_is_firsthand, all_is_firsthand_or_told, has_the_notes, everyone_has_noticed, firsthand,
+  has_seen_the_sights, is_firsthand, nothing_moves_unseen,
 }
 
 pub type Town {
@@ -24,9 +24,9 @@ pub type Town {
 }
   claim @minds.size == Person.all.size
   claim every person: Person { @minds[Int(person)].person == person }
-  // A sleeper remembers nothing of any other day.
+  // A sleeper remembers nothing of any other day, and is never told anything.
   claim every mind in @minds {
-    mind.is_awake or every memory in mind.memories { memory.day == @day }
+    mind.is_awake or every memory in mind.memories { memory.day == @day and not memory.is_hearsay }
   }
   // A sleeper is on their routine, unless something surprised them at an earlier hour.
   claim every mind in @minds {
@@ -213,6 +213,13 @@ pub fn Town.talk_to(edit self, person: Person) {
   proved require @is_with_you(person)
   claim is_later_that_hour(old self, self) and nothing_moves_unseen(old self, self)
 
+  // Nobody but the two of you is told anything, and each hears only what the other knew.
+  claim all_is_firsthand_or_told(person, old self, self)
+  claim if (old self).will_help(person) {
+    has_the_notes(@mind(:you), (old self).mind(person))
+      and has_the_notes(@mind(person), (old self).mind(:you))
+  }
+
   // Whatever you'd heard before, your timetable now has the steps that the sleeper is set to take.
   claim @is_awake(person) or every hour in @hour + 1..=last_hour {
     notebook.entry(@mind(:you), person, hour)?.latest.place
@@ -240,9 +247,7 @@ pub fn Town.talk_to(edit self, person: Person) {
 proof fn current_plan_stands(town: Town, person: Person, plan: Memory) {
   require plan.day == town.day and plan.hour > town.hour
   require plan.event == :expected(person, sleeper.revision(town.mind(person)))
-  require any memory in town.mind(:you).memories {
-    Memory { ..memory, is_hearsay: plan.is_hearsay } == plan
-  }
+  require knows(town.mind(:you), plan)
 
   claim notebook.entry(town.mind(:you), person, plan.hour)?.latest.place == plan.place
 }
@@ -270,8 +275,11 @@ fn Town.tell(edit self, listener: Person, take told: List<Memory>) {
     person == listener or @mind(person) == (old self).mind(person)
   }
 
-  claim every it in told {
-    any memory in @mind(listener).memories { Memory { ..memory, is_hearsay: it.is_hearsay } == it }
+  claim every it in told { knows(@mind(listener), it) }
+  claim every memory in @mind(listener).memories {
+    (old self).mind(listener).memories.has(memory)
+      or (not knows((old self).mind(listener), memory)
+        and any it in told { Memory { ..it, is_hearsay: true } == memory })
   }
 
   @minds[Int(listener)].hear(told)

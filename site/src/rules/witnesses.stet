@@ -2,6 +2,7 @@
 import ./cast { Person, Thing }
 import ./facts { destination, is_in_sight, whereabouts }
 import ./memory { Event, Memory }
+import ./mind { Mind, knows }
 import ./town { Town }
 
 // The memory that someone would have of an event, if they saw it now with their own eyes.
@@ -57,5 +58,47 @@ pub spec fn all_is_firsthand(before: Town, after: Town) -> Bool {
     every memory in after.mind(person).memories {
       before.mind(person).memories.has(memory) or is_firsthand(memory, person, after)
     }
+  }
+}
+
+// Notes are about who and what was where. A gift, a promise or a perfect day isn't passed on.
+pub spec fn belongs_in_notes(event: Event) -> Bool {
+  match event {
+    :present(..) | :expected(..) => true
+    :lay(_) | :carried(..) | :set_out(..) | :uncovered(..) | :offered(..) => true
+    :took(..) | :missed(..) | :gave(..) | :declined(..) | :stood_up(..) => false
+    :enjoyed(..) | :promised(..) | :talked(..) => false
+  }
+}
+
+// Whether your talk with a person could tell a listener this.
+spec fn could_be_told(memory: Memory, listener: Person, person: Person, town: Town) -> Bool {
+  match town.stance(person) {
+    :asleep => listener == :you and memory.event is :expected(who, _) and who == person
+    :lingering => false
+    :restless | :ready => {
+      belongs_in_notes(memory.event)
+        and ((listener == :you and knows(town.mind(person), memory))
+          or (listener == person and knows(town.mind(:you), memory)))
+    }
+  }
+}
+
+// Whatever anyone has learned, they've seen for themselves, or have been told as news in this talk.
+pub spec fn all_is_firsthand_or_told(person: Person, before: Town, after: Town) -> Bool {
+  every listener: Person {
+    every memory in after.mind(listener).memories {
+      before.mind(listener).memories.has(memory)
+        or is_firsthand(memory, listener, after)
+        or (memory.is_hearsay
+          and could_be_told(memory, listener, person, before)
+          and not knows(before.mind(listener), memory))
+    }
+  }
+}
+
+pub spec fn has_the_notes(listener: Mind, speaker: Mind) -> Bool {
+  every memory in speaker.memories {
+    not belongs_in_notes(memory.event) or knows(listener, memory)
   }
 }
