@@ -4,9 +4,9 @@ import ./cast { Person, Place, Thing, last_hour, residents }
 import ./finale
 import ./mind { keeps }
 import ./routines { routine }
-import ./stage { Stage, spot_at_dawn }
+import ./stage { Stage }
 import ./step { Favor }
-import ./town { Town }
+import ./town { Town, is_dawn, nobody_forgets }
 import ./witnesses {
   all_is_firsthand, all_is_firsthand_or_told, everyone_has_noticed, nothing_moves_unseen,
 }
@@ -80,9 +80,11 @@ pub fn Game.play(edit self, move: Move) -> Bool {
   claim result == (old self).allows(move)
   claim result or identical(self, old self)
 
+  // The day begins again at midnight, and at no other time.
   claim if old @phase == :midnight and result {
-    @town.day == old @town.day + 1
-      and every thing: Thing { @town.stage.spot(thing) == spot_at_dawn(thing) }
+    @town.day == old @town.day + 1 and is_dawn(@town)
+  } else {
+    @town.day == old @town.day and nobody_forgets(old @town, @town)
   }
 
   // The one person whom you choose wakes, and only at midnight. Nobody falls asleep again.

@@ -64,6 +64,9 @@ pub fn Mind.notes(self) -> List<Memory> {
   @memories.filter(memory => memory.is_worth_telling())
 }
 
+// The same mind on a morning when it's awake.
+pub spec fn woken(mind: Mind) -> Mind { Mind { ..mind, is_awake: true } }
+
 pub fn Mind.pass_midnight(edit self, is_chosen: Bool) {
   claim @person == old @person and @is_awake == (old @is_awake or is_chosen)
   claim if @is_awake { @memories == old @memories } else { self == Mind(@person) }

@@ -1,7 +1,9 @@
 // Where a wakened person goes next. A plan is made from a Recall and nothing else, so it can't
 // depend on anything that the person doesn't remember, and it's wrong when their memory is stale.
 import ./cast { Person, Station, Thing, last_hour }
+import ./detours
 import ./heart { Wish, wish }
+import ./memory { Event }
 import ./recall { Recall }
 import ./routines
 import ./stage
@@ -11,16 +13,37 @@ import ./step { Reason, Step, Task }
 type Effort = follow_leads | search
 
 pub fn next_step(recall: Recall) -> Step {
-  // A plan never peeks at anybody's routine, or at where things start the day.
+  // A plan never peeks at anybody's routine or detours, at where things start the day, or at
+  // anybody else's wish.
   claim never uses routines.routine
+  claim never uses detours.detour
   claim never uses stage.spot_at_dawn
+  claim before wish(person) { person == recall.mind.person }
+
+  // At 6 am the willing come to breakfast and the rest stay at home, with no task to leave undone.
+  claim if recall.hour == 0 {
+    is_lingering = heart.stance(recall.mind, recall.day) == :lingering
+    result.task == :idle
+      and result.place == if is_lingering { recall.mind.habits[0].place } else { :inn }
+  }
 
   // Someone who prefers the loop is never the one to end it.
   claim result.reason is not :post(_) or heart.stance(recall.mind, recall.day) != :lingering
 
-  // Someone who says that they're acting on a memory has one, of that place on that day.
+  // Someone who says that they're acting on a memory has one, of what they came for, at that place
+  // on that day.
   claim if result.remembered_day is some(day) {
-    any memory in recall.mind.memories { memory.day == day and memory.place == result.place }
+    any memory in recall.mind.memories {
+      memory.day == day and memory.place == result.place and is_a_lead(memory.event, result.task)
+    }
+  }
+
+  // With no such memory, an errand goes wherever they've searched or seen least.
+  claim if result.reason is :favor | :wish | :mischief | :hoarding
+      and result.remembered_day is none {
+    (result.task is :fetch(thing) and result.place == recall.least_searched_place(thing))
+      or (result.task is :hand(..) and result.place == recall.least_seen_place())
+      or result == recall.mind.habits[recall.hour]
   }
 
   stance = heart.stance(recall.mind, recall.day)
@@ -34,6 +57,14 @@ pub fn next_step(recall: Recall) -> Step {
     else chase_wish(recall, :search)
     else (if stance == :restless { mischief(recall) } else { none })
     else explore(recall)
+}
+
+spec fn is_a_lead(event: Event, task: Task) -> Bool {
+  match event {
+    :lay(thing) | :set_out(_, thing) | :uncovered(_, thing) => task == :fetch(thing)
+    :present(person, _) | :expected(person, _) => task is :hand(_, to) and to == person
+    else => false
+  }
 }
 
 fn step_to_keep_the_loop(recall: Recall) -> Step {

@@ -3,7 +3,7 @@ import ./cast { Hour, Person, Place, Thing, last_hour, residents }
 import ./facts { comes_of, destination, fits, is_in_sight }
 import ./heart { Stance }
 import ./memory { Event, Memory }
-import ./mind { Mind, keeps, knows }
+import ./mind { Mind, keeps, knows, woken }
 import ./notebook
 import ./planner
 import ./recall { Recall }
@@ -56,6 +56,21 @@ pub spec fn nobody_forgets(before: Town, after: Town) -> Bool {
   }
 }
 
+// Every thing and sleeper is as on any other morning, and a sleeper knows only what's in sight.
+pub spec fn is_dawn(town: Town) -> Bool {
+  town.hour == 0
+    and town.here() == :inn
+    and (every thing: Thing { town.stage.spot(thing) == spot_at_dawn(thing) })
+    and every person: Person {
+      town.is_awake(person)
+        or (town.stage.step(person) == routine(person)[0]
+          and every memory in town.mind(person).memories {
+            is_firsthand(memory, person, town)
+              and is_in_sight(memory.event, memory.place, town.stage)
+          })
+    }
+}
+
 // Whatever happens within an hour, nobody forgets anything or leaves, and the clock stands still.
 spec fn is_later_that_hour(before: Town, after: Town) -> Bool {
   after.day == before.day
@@ -64,8 +79,16 @@ spec fn is_later_that_hour(before: Town, after: Town) -> Bool {
     and nobody_forgets(before, after)
 }
 
+// Whether a step is the one that this mind comes to by itself.
+spec fn is_their_own(step: Step, mind: Mind, day: Int, hour: Hour) -> Bool {
+  (mind.is_awake and step == planner.next_step(Recall { mind, day, hour }))
+    or (not mind.is_awake and step == sleeper.next_step(mind, hour))
+}
+
 pub fn Town.new() -> Town {
   claim everyone_has_noticed(result)
+  claim result.day == 1 and is_dawn(result)
+  claim every person: Person { result.is_awake(person) == (person == :you) }
 
   minds = Person.all.map(person => Mind(person))
   var town = Town { day: 1, hour: 0, stage: Stage(choose_steps(minds, 1, 0, :inn)), minds }
@@ -107,7 +130,7 @@ pub fn Town.go(edit self, place: Place) {
 
   // What a resident does next depends on their own mind and the time, and on nothing else.
   claim every person: Person {
-    person == :you or @stage.step(person) == decide((old self).mind(person), @day, @hour)
+    person == :you or is_their_own(@stage.step(person), (old self).mind(person), @day, @hour)
   }
 
   // Each of them then does the task that they came for.
@@ -125,18 +148,18 @@ pub fn Town.go(edit self, place: Place) {
 
 // Nobody has a task at 6 am, so each day opens with every thing untouched.
 pub fn Town.begin_again(edit self, chosen: Person?) {
-  claim @day == old @day + 1 and @hour == 0
+  claim @day == old @day + 1 and is_dawn(self)
   claim all_is_firsthand(old self, self) and everyone_has_noticed(self)
-  claim every thing: Thing { @stage.spot(thing) == spot_at_dawn(thing) }
   claim every person: Person {
     @is_awake(person) == ((old self).is_awake(person) or chosen == person)
   }
 
+  // The wakened keep their memories, and the day's first step comes from those alone.
   claim every person: Person {
+    last_night = (old self).mind(person)
     if @is_awake(person) {
-      keeps((old self).mind(person), @mind(person))
-    } else {
-      @stage.step(person) == routine(person)[0]
+      keeps(last_night, @mind(person))
+        and (person == :you or is_their_own(@stage.step(person), woken(last_night), @day, 0))
     }
   }
 
@@ -163,6 +186,12 @@ fn decide(mind: Mind, day: Int, hour: Hour) -> Step {
 fn Town.look_around(edit self) {
   claim is_later_that_hour(old self, self) and @stage == old @stage
   claim all_is_firsthand(old self, self) and everyone_has_noticed(self)
+  claim every person: Person {
+    every memory in @mind(person).memories {
+      (old self).mind(person).memories.has(memory)
+        or is_in_sight(memory.event, memory.place, @stage)
+    }
+  }
 
   for index, place in Place.all {
     invariant every person: Person {
@@ -223,7 +252,7 @@ pub fn Town.talk_to(edit self, person: Person) {
   // Whatever you'd heard before, your timetable now has the steps that the sleeper is set to take.
   claim @is_awake(person) or every hour in @hour + 1..=last_hour {
     notebook.entry(@mind(:you), person, hour)?.latest.place
-      == decide(@mind(person), @day, hour).place
+      == sleeper.next_step(@mind(person), hour).place
   }
 
   stance = @stance(person)
