@@ -7,6 +7,7 @@ import ./routines { routine }
 import ./stage { Stage }
 import ./step { Favor }
 import ./town { Town, is_dawn, nobody_forgets }
+import ./untouched { only_the_disturbed_stray }
 import ./witnesses {
   all_is_firsthand, all_is_firsthand_or_told, everyone_has_noticed, nothing_moves_unseen,
 }
@@ -38,6 +39,7 @@ pub type Game {
 }
   claim @phase != :wednesday or finale.ends_the_loop(@town)
   claim everyone_has_noticed(@town)
+  claim only_the_disturbed_stray(@town)
 
 pub fn Game.new() -> Game {
   town = Town()
