@@ -2,6 +2,7 @@
 import json { Json }
 import ./cast { Person, Place, Thing, last_hour, residents }
 import ./finale
+import ./heart { has_what_they_need, prefers_the_loop }
 import ./mind { keeps }
 import ./routines { routine }
 import ./stage { Stage }
@@ -98,6 +99,26 @@ pub fn Game.play(edit self, move: Move) -> Bool {
   // Whoever remembers keeps everything that they've witnessed, whatever you do.
   claim every person: Person {
     if @town.is_awake(person) { keeps((old @town).mind(person), @town.mind(person)) }
+  }
+
+  // Someone who remembers stays ready. They only come to prefer the loop overnight, and only stop
+  // by becoming ready.
+  claim every person: Person {
+    (before, after) = ((old @town).mind(person), @town.mind(person))
+    if after.is_awake and has_what_they_need(before) { has_what_they_need(after) }
+  } by {
+    heart.readiness_lasts((old @town).mind(person), @town.mind(person))
+  }
+
+  claim every person: Person {
+    (before, after) = ((old @town).mind(person), @town.mind(person))
+    if prefers_the_loop(before, old @town.day) {
+      prefers_the_loop(after, @town.day) or has_what_they_need(after)
+    } else {
+      old @phase == :midnight or not prefers_the_loop(after, @town.day)
+    }
+  } by {
+    heart.readiness_lasts((old @town).mind(person), @town.mind(person))
   }
 
   // Until midnight, a thing only moves in front of everyone who's there, and they remember it.

@@ -2,7 +2,7 @@
 // judged from that person's own memories, so a sleeper is only ready on the day that it happens.
 import ./cast { Hour, Person, Place, Thing }
 import ./memory { Event, Memory }
-import ./mind { Mind }
+import ./mind { Mind, keeps }
 
 pub const good_days_for_agnes = 3
 
@@ -36,7 +36,41 @@ pub table needed_gift(person: Person) -> Thing? {
   else    => none
 }
 
+// What the notebook says that each person needs. It's spelled out apart from the code below.
+pub spec fn has_what_they_need(mind: Mind) -> Bool {
+  match mind.person {
+    :you => true
+    :mara | :ines => any it in mind.memories { it.event is :gave(:ines, :flowers, :mara) }
+    :tobias => any it in mind.memories { it.event is :gave(_, :letter, :tobias) }
+    :pip => any it in mind.memories { it.event is :gave(_, :cake, :pip) }
+    :bram => any it in mind.memories { it.event is :gave(_, :tin, :bram) }
+    :agnes => mind.memories.count(it => it.event is :enjoyed(:agnes, _)) >= 3
+    :felix => any concert in mind.memories {
+      concert.event is :enjoyed(:felix, _) and any it in mind.memories {
+        it.event is :present(:you, _)
+          and (it.day, it.hour, it.place) == (concert.day, concert.hour, concert.place)
+      }
+    }
+  }
+}
+
+// They've slept on a perfect day of their own, and have nothing to look forward to.
+pub spec fn prefers_the_loop(mind: Mind, today: Int) -> Bool {
+  mind.is_awake and not has_what_they_need(mind) and any it in mind.memories {
+    it.day < today and it.event is :enjoyed(who, _) and who == mind.person
+  }
+}
+
+// Nothing that someone goes on to learn can undo their readiness.
+pub proof fn readiness_lasts(before: Mind, after: Mind) {
+  claim if before.person == after.person and keeps(before, after) and has_what_they_need(before) {
+    has_what_they_need(after)
+  }
+}
+
 pub fn is_ready(mind: Mind) -> Bool {
+  claim result == has_what_they_need(mind)
+
   match mind.person {
     :you => true
     :mara | :ines => mind.memories.any(memory => memory.event == :gave(:ines, :flowers, to: :mara))
@@ -63,6 +97,8 @@ pub fn wishes_granted(mind: Mind) -> List<Memory> {
 // Someone comes to prefer the loop by sleeping on a perfect day, with nothing to look forward to.
 pub fn stance(mind: Mind, today: Int) -> Stance {
   claim (result == :asleep) == not mind.is_awake
+  claim (result == :ready) == (mind.is_awake and has_what_they_need(mind))
+  claim (result == :lingering) == prefers_the_loop(mind, today)
 
   if not mind.is_awake { return :asleep }
   if is_ready(mind) { return :ready }
@@ -72,6 +108,14 @@ pub fn stance(mind: Mind, today: Int) -> Stance {
 pub fn Stance.is_willing(self) -> Bool { self is :restless | :ready }
 
 pub fn accepts(person: Person, stance: Stance, thing: Thing) -> Bool {
+  // Nobody turns down what would make them ready, so a holdout can be won back.
+  claim if (person, thing) is (:mara, :flowers)
+      | (:tobias, :letter)
+      | (:pip, :cake)
+      | (:bram, :tin) {
+    result
+  }
+
   if stance.is_willing() or needed_gift(person) == thing { return true }
   if wish(person)?.thing == thing { return true }
   stance == :asleep and (person, thing) is (:bram | :pip, :loaf) | (:tobias, :oil)

@@ -82,3 +82,17 @@ test "whatever order you wake the whole town in, everyone can reach Wednesday re
   rng.shuffle(edit order)
   expect play_until_everyone_is_ready(order).phase == :wednesday
 }
+
+test "a wish comes true at most once a day, at its own place and hour" {
+  game = play_until_everyone_is_ready(each(residents, residents.reversed()))
+  for person in residents {
+    granted = heart.wishes_granted(game.town.mind(person))
+    expect not granted.is_empty() or person is not :agnes | :felix
+    for memory in granted {
+      expect heart.wish(person)?.aim is some(:enjoy(place, hour, _))
+        and (place, hour) == (memory.place, memory.hour)
+    }
+
+    expect Set.of(granted.map(memory => memory.day)).size == granted.size
+  }
+}
