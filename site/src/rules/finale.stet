@@ -1,6 +1,19 @@
 // Whether midnight ends the loop.
 import ./cast { Person, Station }
+import ./heart { prefers_the_loop }
 import ./town { Town }
+
+// Someone who remembers, and doesn't prefer the loop, has come to this job with what it takes.
+pub spec fn does_the_job(person: Person, station: Station, town: Town) -> Bool {
+  town.is_awake(person)
+    and not prefers_the_loop(town.mind(person), town.day)
+    and (person == :you or town.stage.step(person).reason == :post(station))
+    and match station {
+      :lamp => town.stage.place(person) == :lighthouse and town.stage.holds(person, :oil)
+      :bell => town.stage.place(person) == :chapel and town.stage.holds(person, :clapper)
+      :gate => town.stage.place(person) == :mill and town.stage.holds(person, :crank)
+    }
+}
 
 // Whoever does a station's job at midnight. They have to be there, with the right thing, and mean
 // to.
@@ -8,6 +21,8 @@ pub fn keeper(town: Town, station: Station) -> Person? {
   claim if result is some(person) {
     town.stage.holds(person, station.thing) and town.stage.place(person) == station.place
   }
+
+  claim every person: Person { (result == person) == does_the_job(person, station, town) }
 
   :held(person) = town.stage.spot(station.thing) else return none
   step = town.stage.step(person)
@@ -29,6 +44,11 @@ pub fn ends_the_loop(town: Town) -> Bool {
       and b != c
       and a != c
       and every person in [a, b, c] { town.is_awake(person) and town.stance(person) != :lingering }
+  }
+
+  // And nothing more is asked.
+  claim result == every station: Station {
+    any person: Person { does_the_job(person, station, town) }
   }
 
   Station.all.all(station => keeper(town, station) is not none)

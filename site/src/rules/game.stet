@@ -10,7 +10,8 @@ import ./step { Favor }
 import ./town { Town, is_dawn, nobody_forgets }
 import ./untouched { only_the_disturbed_stray }
 import ./witnesses {
-  all_is_firsthand, all_is_firsthand_or_told, everyone_has_noticed, nothing_moves_unseen,
+  all_is_firsthand, all_is_firsthand_or_told, everyone_has_noticed, has_the_notes,
+  nothing_moves_unseen,
 }
 
 pub type Move =
@@ -39,6 +40,7 @@ pub type Game {
   pub readonly tuesdays: List<Tuesday> = [],
 }
   claim @phase != :wednesday or finale.ends_the_loop(@town)
+  claim @phase == :daytime or @town.hour == last_hour
   claim everyone_has_noticed(@town)
   claim only_the_disturbed_stray(@town)
 
@@ -61,6 +63,37 @@ pub fn until_morning(moves: [Move]) -> List<Move> {
 }
 
 pub fn Game.allows(self, move: Move) -> Bool {
+  // Nobody deals with you from across town, and a sleeper or a holdout does nothing that you ask.
+  claim if result
+      and move is :talk(person) | :give(_, person) | :ask_for(_, person) | :ask_favor(person, _) {
+    person != :you and @town.stage.place(person) == @town.stage.place(:you)
+  }
+
+  claim if result and move is :ask_for(_, person) | :ask_favor(person, _) {
+    @town.is_awake(person) and not prefers_the_loop(@town.mind(person), @town.day)
+  }
+
+  // You can take what lies here, and what's hidden here if you know of that thing's being found.
+  claim if @phase == :daytime and move is :pick_up(thing) {
+    is_known = any it in @town.mind(:you).memories {
+      it.event is :uncovered(_, found) and found == thing
+    }
+
+    spot = @town.stage.spot(thing)
+    result == (spot == :lying(@town.here()) or (spot == :hidden(@town.here()) and is_known))
+  }
+
+  // The clock can always be moved on, any sleeper can be woken, and only Wednesday is the end.
+  claim if move is :go(_) { result == (@phase == :daytime and @town.hour < last_hour) }
+  claim if move == :await_midnight { result == (@phase == :daytime and @town.hour == last_hour) }
+  claim if move is :begin_again(waking) {
+    result
+      == (@phase == :midnight
+        and every person: Person { waking != person or not @town.is_awake(person) })
+  }
+
+  claim @phase != :wednesday or not result
+
   match move {
     :begin_again(waking) => @phase == :midnight and not (waking is some(it) and @town.is_awake(it))
     _ if @phase != :daytime => false
@@ -82,6 +115,23 @@ pub fn Game.allows(self, move: Move) -> Bool {
 pub fn Game.play(edit self, move: Move) -> Bool {
   claim result == (old self).allows(move)
   claim result or identical(self, old self)
+
+  // A move that's allowed does what it says.
+  claim if result {
+    match move {
+      :go(place) => @town.here() == place and @town.hour == old @town.hour + 1
+      :pick_up(thing) | :ask_for(thing, _) => @town.stage.holds(:you, thing)
+      :give(thing, to) => @town.stage.holds(
+        if heart.accepts(to, (old @town).stance(to), thing) { to } else { :you },
+        thing,
+      )
+      :talk(person) => not (old @town).will_help(person)
+        or has_the_notes(@town.mind(person), (old @town).mind(:you))
+      :ask_favor(person, favor) => @town.outlook(person).promise_of(person) == favor
+      :await_midnight => @phase == if finale.ends_the_loop(@town) { :wednesday } else { :midnight }
+      :begin_again(_) => @phase == :daytime
+    }
+  }
 
   // The day begins again at midnight, and at no other time.
   claim if old @phase == :midnight and result {

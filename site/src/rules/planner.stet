@@ -30,6 +30,11 @@ pub fn next_step(recall: Recall) -> Step {
   // Someone who prefers the loop is never the one to end it.
   claim result.reason is not :post(_) or heart.stance(recall.mind, recall.day) != :lingering
 
+  // Nobody goes to a post without having promised to, that day.
+  claim if result.reason is :post(station) {
+    recall.saw_today(:promised(recall.me(), :keep(station)))
+  }
+
   // Someone who says that they're acting on a memory has one, of what they came for, at that place
   // on that day.
   claim if result.remembered_day is some(day) {

@@ -80,3 +80,9 @@ test "a delivery is over once the thing has been handed over, or turned down" {
   answer = each<Event>(:gave(:ines, :kite, to: :bram), :declined(:bram, :kite, from: :ines))
   expect plan(:ines, 4, errand[..] + [saw(5, 3, :yard, answer)]).2 != :favor
 }
+
+test "mischief leaves alone what the three jobs need" {
+  thing = each<Thing>(:oil, :clapper, :crank, :loaf)
+  expect plan(:pip, 6, [saw(1, 6, :inn, :lay(thing))]).2
+    == if thing == :loaf { :mischief } else { :exploring }
+}

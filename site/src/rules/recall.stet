@@ -34,6 +34,15 @@ pub fn Recall.holder(self, thing: Thing) -> Person? {
 
 // The last promise that they heard this person make today.
 pub fn Recall.promise_of(self, person: Person) -> Favor? {
+  claim if result is some(favor) { @saw_today(:promised(person, favor)) }
+  claim every favor: Favor {
+    result is not none or not @saw_today(:promised(person, favor))
+  }
+
+  claim if @mind.memories.last() is some(Memory { day, event: :promised(who, favor), .. }) {
+    day != @day or who != person or result == favor
+  }
+
   for memory in reverse @mind.memories {
     if memory.day == @day and memory.event is :promised(who, favor) and who == person {
       return favor

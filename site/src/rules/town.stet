@@ -34,6 +34,14 @@ pub type Town {
       or @stage.step(mind.person) == routine(mind.person)[@hour]
       or was_surprised_before(mind, @hour)
   }
+  // Nobody is at a post without having promised to be, today.
+  claim every mind in @minds {
+    if mind.is_awake and @stage.step(mind.person).reason is :post(station) {
+      any memory in mind.memories {
+        memory.day == @day and memory.event == :promised(mind.person, :keep(station))
+      }
+    }
+  }
   // Nobody has news that could outrank what a sleeper would tell you now.
   claim every mind in @minds {
     every memory in mind.memories { has_arisen(memory, @minds, @day, @hour) }
