@@ -203,8 +203,8 @@ rules/town.stet: any thing that you've seen found tells you every hiding place
 + memory.event is :uncovered(..))
 
 rules/game.stet: going back from the ending goes to the first night
-- moves.find_last_where(move
-+ moves.find_where(move
+- move is :begin_again(_) { kept
++ move is :begin_again(_) and kept == 0 { kept
 
 # The page
 

@@ -56,10 +56,15 @@ pub fn replay(moves: [Move]) -> Game {
   game
 }
 
-// The moves that led up to the latest morning.
+// The moves that led up to the latest morning. An old save may have nights that no longer come, so
+// only playing it shows which was the last.
 pub fn until_morning(moves: [Move]) -> List<Move> {
-  last_night = moves.find_last_where(move => move is :begin_again(_)) else return []
-  moves[..=last_night]
+  var game = Game(), kept = 0
+  for index, move in moves {
+    if game.play(move) and move is :begin_again(_) { kept = index + 1 }
+  }
+
+  moves[..kept]
 }
 
 pub fn Game.allows(self, move: Move) -> Bool {

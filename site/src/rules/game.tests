@@ -136,3 +136,12 @@ fn lead_to_pip(game: Game, helper: Person, hour: Hour) -> Place? {
   recall = Recall { ..game.town.outlook(helper), hour }
   if recall.lead_to_person(:pip) is :now(lead) { lead.place } else { none }
 }
+
+// A save from before a change of rules can hold moves that are no longer allowed.
+test "going back goes to the last morning that dawned, past any night that's skipped" {
+  morning = quickest_ending[..2 * (idle_day.size + 1)]
+  expect until_morning(quickest_ending) == morning
+  expect until_morning(quickest_ending + [:begin_again(:mara), :go(:quay)]) == morning
+  expect until_morning(morning + [:go(:quay), :begin_again(none)]) == morning
+  expect until_morning([:go(:quay), :begin_again(none)]).is_empty()
+}

@@ -1,5 +1,7 @@
+import json
 import test_tabs { BrowserTab, css, open_tab }
 import ../helpers { ask_to, give, spend, wake }
+import ../rules/game { quickest_ending }
 
 with test_tabs
 
@@ -46,4 +48,14 @@ test "you can go back from the ending to that morning, with no promises made" {
   spend(tab, ["Ring the bell at midnight", "Go back to the last Tuesday morning"])
   expect tab.texts(css(".dial p")) == ["Tuesday no. 3, 6 am"]
   expect tab.is_visible("Ask Pip a favor") and tab.count(css(".covered")) == 0
+}
+
+test "you can go back from the ending of a save that plays on past it, and that's saved too" {
+  tab = open_tab("/")
+  moves = quickest_ending + [:begin_again(none), :go(:quay)]
+  tab.store(:local, "who-else-remembers", `{"moves":` + json.encode(moves) + "}")
+  tab.click("Go back to the last Tuesday morning")
+  expect tab.texts(css(".dial p")) == ["Tuesday no. 3, 6 am"]
+  tab.reload()
+  expect tab.texts(css(".dial p")) == ["Tuesday no. 3, 6 am"]
 }
