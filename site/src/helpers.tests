@@ -1,5 +1,16 @@
 // Steps that the page tests share.
-import test_tabs { BrowserTab, css, role }
+import json
+import test_tabs { BrowserTab, css, open_tab, role }
+import ./rules/game { Move }
+
+// Opens the page on a saved game.
+pub fn open_game(moves: [Move]) -> BrowserTab {
+  tab = open_tab("/")
+  tab.store(:local, "who-else-remembers", save_of(moves))
+  tab
+}
+
+pub fn save_of(moves: [Move]) -> Text { `{"moves":` + json.encode<List<Move>>(moves) + "}" }
 
 pub fn spend(tab: BrowserTab, places: [Str]) {
   for place in places { tab.click(place) }

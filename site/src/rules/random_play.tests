@@ -8,7 +8,7 @@ import ./recall { Recall }
 import ./routines { routine }
 import ./stage { spot_at_dawn }
 
-fn every_move() -> List<Move> {
+pub fn every_move() -> List<Move> {
   var moves: List<Move> = [:await_midnight, :begin_again(none)]
   for place in Place.all { moves.push(:go(place)) }
   for thing in Thing.all { moves.push(:pick_up(thing)) }

@@ -1,6 +1,5 @@
-import json
 import test_tabs { BrowserTab, css, open_tab }
-import ../helpers { ask_to, give, spend, wake }
+import ../helpers { ask_to, give, open_game, spend, wake }
 import ../rules/game { quickest_ending }
 
 with test_tabs
@@ -51,9 +50,7 @@ test "you can go back from the ending to that morning, with no promises made" {
 }
 
 test "you can go back from the ending of a save that plays on past it, and that's saved too" {
-  tab = open_tab("/")
-  moves = quickest_ending + [:begin_again(none), :go(:quay)]
-  tab.store(:local, "who-else-remembers", `{"moves":` + json.encode(moves) + "}")
+  tab = open_game(quickest_ending + [:begin_again(none), :go(:quay)])
   tab.click("Go back to the last Tuesday morning")
   expect tab.texts(css(".dial p")) == ["Tuesday no. 3, 6 am"]
   tab.reload()

@@ -1,0 +1,151 @@
+// Games that are played at random through the page's own controls, with the rules played beside it
+// to say what it should show.
+import random
+import test_tabs { BrowserTab, css, open_tab }
+import ./helpers { ask_to, give, open_game, save_of, spend }
+import ./rules/cast { Person, Place, Station, Thing, clock, last_hour, residents }
+import ./rules/finale
+import ./rules/game { Game, Move, play_all }
+import ./rules/notebook
+import ./rules/random_play { every_move }
+import ./rules/routines { routine }
+import ./words/midnight_words { outcome }
+import ./words/narration { stance_label }
+
+with test_tabs
+
+test "after any click, in either of two tabs, the page shows the game and has saved it" {
+  set_time_limit(120s)
+  var rng = random.new(each(0..16)), game = Game(), moves = List<Move>()
+
+  // Begin somewhere in the first week, so that there are helpers and holdouts to meet.
+  for _ in 0..rng.below(120) {
+    move = choose_move(game, edit rng) else break
+    play_all(edit game, [move])
+    moves.push(move)
+  }
+
+  tabs = [open_game(moves), open_tab("/")]
+  for _ in 0..20 {
+    move = choose_move(game, edit rng) else break
+    make(tabs[rng.below(2)], game, move)
+    play_all(edit game, [move])
+    moves.push(move)
+
+    tab = tabs[rng.below(2)]
+    if rng.below(10) == 0 { tab.reload() }
+    expect tab.stored(:local, "who-else-remembers") == save_of(moves)
+    match game.phase {
+      :daytime => {
+        check_scene(tab, game)
+        check_map(tab, game)
+      }
+      :midnight => check_midnight(tab, game)
+      :wednesday => {}  // The ending has tests of its own.
+    }
+  }
+}
+
+// The page only offers to deliver things that you know of. Half of the moves pass the time.
+fn choose_move(game: Game, edit rng: random.Rng) -> Move? {
+  known = notebook.known_things(game.town.mind(:you))
+  var moves = every_move().filter(move => game.allows(move))
+  moves.retain(move => not (move is :ask_favor(_, :bring(thing, _)) and not known.has(thing)))
+  if rng.below(2) == 0 {
+    moves.retain(move => move is :go(_) | :await_midnight | :begin_again(_))
+  }
+
+  if moves.is_empty() { none } else { moves[rng.below(moves.size)] }
+}
+
+fn make(tab: BrowserTab, game: Game, move: Move) {
+  match move {
+    :go(place) => tab.click(place.title)
+    :pick_up(thing) => tab.click(label_to_take(game, thing))
+    :give(thing, to) => give(tab, thing.title, to.title)
+    :ask_for(thing, _) => tab.click("Ask for the {thing.title}")
+    :talk(person) => tab.click(css("#neighbor-{person.name} .actions > button:first-child"))
+    :ask_favor(person, :keep(station)) => ask_to(tab, person.title, station.name)
+    :ask_favor(person, :usual_day) =>
+      spend(tab, ["Ask {person.title} a favor", css("button.usual")])
+    :ask_favor(person, :bring(thing, to)) => {
+      tab.click("Ask {person.title} a favor")
+      tab.type("What to take", thing.title)
+      tab.type("Who to take it to", to.title)
+      tab.click("Ask")
+    }
+    :await_midnight => tab.click(css(".scene footer > .primary"))
+    :begin_again(some(person)) => spend(tab, ["Choose {person.title}", "Wake {person.title}"])
+    :begin_again(none) => tab.click(css(".midnight > .primary"))
+  }
+}
+
+fn label_to_take(game: Game, thing: Thing) -> Text {
+  "{if game.town.stage.spot(thing) is :hidden(_) { "Uncover" } else { "Take" }} the {thing.title}"
+}
+
+fn titles_held_by(game: Game, person: Person) -> List<Text> {
+  Thing.all.filter(thing => game.town.stage.holds(person, thing)).map(thing => "{thing.title}")
+}
+
+fn check_scene(tab: BrowserTab, game: Game) {
+  town = game.town
+  expect tab.texts(css(".dial p")) == ["Tuesday no. {town.day}, {clock(town.hour)}"]
+  expect tab.texts(css(".pockets .thing")) == titles_held_by(game, :you)
+  expect tab.texts(css(".within-reach button"))
+    == Thing.all.filter(it => game.allows(:pick_up(it))).map(it => label_to_take(game, it))
+
+  company = residents.filter(person => town.stage.place(person) == town.here())
+  expect tab.count(css(".neighbor")) == company.size
+  for person in company { check_neighbor(tab, game, person) }
+
+  // An empty chair says that someone prefers the loop.
+  holdouts =
+    residents.filter(person => town.stance(person) == :lingering and not company.has(person))
+  expect tab.count(css(".empty-chair")) == if town.hour == 0 { holdouts.size } else { 0 }
+}
+
+fn check_neighbor(tab: BrowserTab, game: Game, person: Person) {
+  (card, stance) = ("#neighbor-{person.name}", game.town.stance(person))
+  is_off_routine = game.town.stage.step(person) != routine(person)[game.town.hour]
+  badges: List<Text> = match stance {
+    :asleep => if is_off_routine { ["Off routine"] } else { [] }
+    else => [stance_label(stance)]
+  }
+
+  expect tab.texts(css("{card} .badge")) == badges
+  held = titles_held_by(game, person)
+  expect tab.texts(css("{card} .tags .thing")) == held
+
+  will_help = stance is :restless | :ready
+  expect tab.is_visible("Compare notes with {person.title}") == will_help
+  expect tab.is_visible("Ask {person.title} a favor") == (will_help and game.town.hour < last_hour)
+  for title in held { expect tab.is_visible("Ask for the {title}") == will_help }
+
+  // The figure on the map has the same face as the portrait.
+  mouth = "g[stroke-linecap] > path:last-child"
+  expect tab.count(css("{card} > .portrait.{stance.name}")) == 1
+  expect tab.attribute(css(".figure[data-person={person.name}] {mouth}"), "d")
+    == tab.attribute(css("{card} > .portrait {mouth}"), "d")
+}
+
+fn check_map(tab: BrowserTab, game: Game) {
+  expect tab.texts(css(".signpost.here .name")) == [game.town.here().title]
+  for person in residents {
+    row = List.filled_by(last_hour + 1, hour => notebook.entry(game.town.mind(:you), person, hour))
+    expect tab.texts(css(".slot[data-person={person.name}] .place"))
+      == row.filter_map(entry => entry.map(it => "{it.latest.place.title}"))
+    expect tab.texts(css(".signpost:has(.guess[data-person={person.name}]) .name"))
+      == row[game.town.hour + 1..min(game.town.hour + 2, row.size)].filter_map(
+        entry => entry.map(it => "{it.latest.place.title}")
+      )
+  }
+}
+
+fn check_midnight(tab: BrowserTab, game: Game) {
+  expect tab.texts(css(".outcomes span"))
+    == Station.all.map(it => "{outcome(it, finale.keeper(game.town, it) is not none)}")
+  for person in residents {
+    expect tab.is_disabled("Choose {person.title}") == game.town.is_awake(person)
+  }
+}
