@@ -1,5 +1,6 @@
 import test_tabs { css, open_tab, wait }
-import ./helpers { give, stay_up, wake }
+import ./helpers { give, open_game, stay_up, wake }
+import ./rules/game { quickest_ending }
 
 with test_tabs
 
@@ -89,6 +90,14 @@ test "random clicking and reloading breaks nothing" {
   wake(tab, "Ines")
   if each(false, true) { stay_up(tab) }
   tab.run_random_steps(60)
+}
+
+// The twenty starts take in the first morning, a midnight, breakfast with two helpers and
+// Wednesday.
+test "random clicking breaks nothing, from anywhere on the way to the ending" {
+  set_time_limit(120s)
+  tab = open_game(quickest_ending[..each(0..20) * quickest_ending.size / 19])
+  tab.run_random_steps(40)
 }
 
 test "in a crowd, an answer is scrolled into view" {
