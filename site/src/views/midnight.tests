@@ -1,5 +1,6 @@
 import test_tabs { css, open_tab }
-import ../helpers { give, spend, stay_up, wake }
+import ../helpers { give, open_game, spend, stay_up, wake }
+import ../rules/game { quickest_ending }
 
 with test_tabs
 
@@ -42,4 +43,14 @@ test "Tuesday can still begin again when the whole town is awake" {
   expect tab.is_visible("There's nobody left to wake.")
   tab.click("Begin Tuesday again")
   expect tab.texts(css(".dial p")) == ["Tuesday no. 9, 6 am"]
+}
+
+test "midnight credits the helpers' jobs, even if yours is left undone" {
+  tab = open_game(quickest_ending[..quickest_ending.size - 2])
+  spend(tab, ["Lighthouse"])
+  expect tab.texts(css("[data-person=ines] .doing"))
+    == ["Ines has come to light the lamp, as promised."]
+  tab.click("Wait for midnight")
+  expect tab.texts(css(".outcomes span"))
+    == ["The lamp blazes out.", "The bell is silent.", "The tide gate groans open."]
 }

@@ -1,6 +1,6 @@
 import test_tabs { BrowserTab, css, open_tab }
 import ../helpers { ask_to, give, open_game, spend, wake }
-import ../rules/game { quickest_ending }
+import ../rules/game { Move, quickest_ending }
 
 with test_tabs
 
@@ -55,4 +55,18 @@ test "you can go back from the ending of a save that plays on past it, and that'
   expect tab.texts(css(".dial p")) == ["Tuesday no. 3, 6 am"]
   tab.reload()
   expect tab.texts(css(".dial p")) == ["Tuesday no. 3, 6 am"]
+}
+
+test "someone who wanted to stay is named as such, and stays on the beach" {
+  sunset: List<Move> = [:go(:post), :pick_up(:spyglass), :give(:spyglass, to: :tobias)]
+  night: List<Move> = [:await_midnight, :begin_again(:tobias)]
+  tab = open_game(sunset + List.filled(7, Move.go(:inn)) + night + quickest_ending)
+  expect tab.texts(css(".fate .badge")) == [
+    "Ready, and never knew", "Ready, and remembers", "Not ready, and never knew", "Wanted to stay",
+    "Not ready, and never knew", "Not ready, and remembers", "Not ready, and never knew",
+  ]
+  expect tab.texts(css(".score")) == ["2 of 7 were ready for it."]
+  expect tab.is_visible("The fog lifts on a town that's mostly where you found it.")
+  expect tab.has_text(css(".fate[data-person=tobias]"), "He'd have kept that light forever.")
+  expect tab.count(css(".leaving")) == 3 and tab.count(css(".staying")) == 5
 }

@@ -151,3 +151,11 @@ test sentence {
   :stood_up(:mara, by: :ines)      => "Mara looks for Ines, who isn't here."
   :lay(:oil)                       => none
 }
+
+test "someone on an errand says why they came, and whether they're going by a memory" {
+  step = Step { place: :quay, task: :fetch(:oil), reason: :hoarding, remembered_day: 2 }
+  expect doing(step)
+    == "came for the lamp oil, so that Tuesday never ends. It's a memory from Tuesday no. 2."
+  expect doing(Step { place: :quay, task: :hand(:kite, to: :pip), reason: :favor })
+    == "came to give Pip the kite, as a favor to you. It was a guess."
+}
