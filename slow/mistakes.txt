@@ -117,10 +117,10 @@ rules/planner.stet: a keeper gives up the search at 8 pm to go to their post
 +   if recall.hour < last_hour - 1 { return none }
 
 rules/recall.stet: the first promise of the day stands, and not the last
-- Favor? {
--   for memory in reverse @mind.memories {
-+ Favor? {
-+   for memory in @mind.memories {
+- reverse @mind.memories {
+-     if memory.day == @day and memory.event is :promised
++ @mind.memories {
++     if memory.day == @day and memory.event is :promised
 
 # Sleepers
 

@@ -13,7 +13,7 @@ from pathlib import Path
 # The quickest come first, and the first to fail ends the search.
 CHECKS = [
     ("the rules' tests", ["test", "site/src/rules"]),
-    ("the page's tests", ["test", "site/src/views", "site/src/session.tests"]),
+    ("the page's tests", ["test", "site/src/views", "site/src/words", "site/src/session.tests"]),
     ("a proof", ["prove"]),
     ("the thorough tests", ["test", "--thorough"]),
 ]
