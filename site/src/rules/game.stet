@@ -78,6 +78,23 @@ pub fn Game.allows(self, move: Move) -> Bool {
     @town.is_awake(person) and not prefers_the_loop(@town.mind(person), @town.day)
   }
 
+  // By day, you can deal with whoever is here, and ask things of them unless they're one of those.
+  claim every person in residents {
+    is_here = @phase == :daytime and @town.stage.place(person) == @town.stage.place(:you)
+    is_helper = @town.is_awake(person) and not prefers_the_loop(@town.mind(person), @town.day)
+    match move {
+      :talk(it) if it == person => result == is_here
+      :give(thing, to) if to == person => result == (is_here and @town.stage.holds(:you, thing))
+      :ask_for(thing, from) if from == person =>
+        result == (is_here and is_helper and @town.stage.holds(person, thing))
+      :ask_favor(it, favor) if it == person => {
+        is_for_themselves = favor is :bring(_, to) and to == person
+        result == (is_here and is_helper and @town.hour < last_hour and not is_for_themselves)
+      }
+      else => true
+    }
+  }
+
   // You can take what lies here, and what's hidden here if you know of that thing's being found.
   claim if @phase == :daytime and move is :pick_up(thing) {
     is_known = any it in @town.mind(:you).memories {

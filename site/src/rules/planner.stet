@@ -51,6 +51,8 @@ pub fn next_step(recall: Recall) -> Step {
       or result == recall.mind.habits[recall.hour]
   }
 
+  claim result.reason != :exploring or result.place == recall.least_seen_place()
+
   stance = heart.stance(recall.mind, recall.day)
   if stance == :lingering { return step_to_keep_the_loop(recall) }
   if recall.hour == 0 { return Step { place: :inn, reason: :breakfast } }

@@ -57,6 +57,13 @@ pub fn shows_thing(event: Event, thing: Thing) -> Bool {
 }
 
 pub fn shows_person(event: Event, person: Person) -> Bool {
+  // The claims about news of a person share this with their code, so it has its own.
+  claim match event {
+    :present(who, _) => result == (who == person)
+    :expected(who, _) => result == (who == person)
+    else => not result
+  }
+
   event is :present(who, _) | :expected(who, _) and who == person
 }
 

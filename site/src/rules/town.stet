@@ -1,6 +1,6 @@
 // The whole town as the hours pass. This is the only place where events reach minds.
 import ./cast { Hour, Person, Place, Thing, last_hour, residents }
-import ./facts { comes_of, destination, fits, is_in_sight }
+import ./facts { comes_of, fits, is_in_sight }
 import ./heart { Stance }
 import ./memory { Event, Memory }
 import ./mind { Mind, keeps, knows, woken }
@@ -12,8 +12,8 @@ import ./sleeper { was_surprised_before }
 import ./stage { Stage, spot_at_dawn }
 import ./step { Favor, Step, Task, turn }
 import ./witnesses {
-  all_is_firsthand, all_is_firsthand_or_told, has_the_notes, everyone_has_noticed, firsthand,
-  has_seen_the_sights, is_firsthand, nothing_moves_unseen,
+  all_is_firsthand, all_is_firsthand_or_told, everyone_has_noticed, firsthand, has_seen_the_sights,
+  has_the_notes, is_firsthand, nothing_moves_unseen,
 }
 
 pub type Town {
@@ -248,7 +248,8 @@ pub fn Town.perform(edit self, who: Person, task: Task) {
 // A sleeper tells you how they mean to spend the day, and a helper compares notes with you.
 pub fn Town.talk_to(edit self, person: Person) {
   proved require @is_with_you(person)
-  claim is_later_that_hour(old self, self) and nothing_moves_unseen(old self, self)
+  claim is_later_that_hour(old self, self)
+  claim every thing: Thing { @stage.spot(thing) == (old @stage).spot(thing) }
 
   // Nobody but the two of you is told anything, and each hears only what the other knew.
   claim all_is_firsthand_or_told(person, old self, self)
