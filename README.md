@@ -20,32 +20,63 @@ only been tried in Chromium.
 
 ## The rules it keeps
 
+The proofs are about the game in site/src/rules, for every move in every state. They stop at the
+page: that it shows the game, and makes the move that you clicked, is only tested. They take the
+routines, detours, wishes and dawn spots as they're written, and don't rule out a panic.
+
 **Things and sleepers reset exactly at midnight.**
-Proved: each new day opens with every thing in its dawn spot, and every sleeper at the first step of
-their routine. A sleeper never has a memory of another day.
+Proved: every day, the first included, opens with each thing in its dawn spot and each sleeper at the
+first step of their routine, remembering only what's in front of them. No other move turns the day,
+hides a thing again or takes away a memory.
+
+**A task does what it should to things, and is reported truly.**
+Proved: every hour after 6 am, each resident does the task that they came for. A task reports all
+that comes of it and nothing else, and each thing ends up where the last report says, or stays put.
+No task loses a thing or moves it across town, and nothing leaves a hand unless it's set out, given
+or swapped. The order of the tasks within an hour is only tested. So is which gifts people accept,
+except that nobody turns down the one that they need.
 
 **The wakened keep everything that they witnessed.**
-Proved: no move removes or alters a memory of someone who's awake, and nobody goes back to sleep.
-Only the person you choose wakes, and only at midnight. When events are witnessed at a place,
-everyone there remembers them and nobody else does. That the right events are reported for what
-happened is only tested.
+Proved: everyone remembers each person and thing in front of them, all that comes of a task done
+where they are, and each promise made there. No thing moves before midnight without everyone at that
+place remembering it. No move removes or alters a memory of someone who's awake, and nobody goes back
+to sleep. Only the person you choose wakes, and only at midnight.
+
+**People know only what they've seen or been told.**
+Proved: each new memory is either of the here and now, and fits what's really there, or was told in
+a talk between you and someone who's with you. When you compare notes, each of you hears all that the
+other knew of who and what was where, and is told nothing else. Nobody else overhears it. A sleeper
+tells you only their own plans, and is told nothing. Someone who prefers the loop neither tells nor
+hears.
 
 **A wakened person plans only from their own memories.**
-Proved: each step after 6 am is a function of the resident's own mind and the time. A mind is a list of
-memories, along with who that person is and how their own old day went. The planner never consults
-the town's routines or where things start the day, and a step that's said to rest on a memory has
-one, of that place on that day. That the plans are sensible is only tested.
+Proved: each step, the one at 6 am included, is a function of the resident's own mind and the time. A
+mind is a list of memories, along with who that person is and how their own old day went. The planner
+never calls on the town's routines or detours, where things start the day, or anyone else's wish. A
+step that's said to rest on a memory has one, of what they came for, at that place on that day. Any
+other errand goes where they reckon that they've searched or seen least. That reckoning, and that the
+plans are sensible, are only tested.
 
 **A sleeper departs from routine only when something different reaches them.**
-Proved: a sleeper is always on their routine, unless at an earlier hour that day they were given
-something, found something missing or were stood up. Tested: none of those surprises happens on an
-untouched Tuesday, and in random games every departure follows an event that an untouched Tuesday
-lacks.
+Proved: a sleeper is on their routine, unless at an earlier hour that day they themselves were given
+something, found something missing or were stood up, in a way that doesn't happen on an untouched
+Tuesday. The build plays that Tuesday to find out what does. Which detour they take, and for how
+long, is only tested.
 
 **It takes several people to end it.**
-Proved: Wednesday comes only if three different people do the three jobs, all of whom remember and
-none of whom prefers the loop. That it can come at all is tested: in three days, and with everyone
-ready after waking the whole town in each of 150 shuffled orders.
+Proved: Wednesday comes at midnight just when each job has someone at its place with its thing, who
+remembers, doesn't prefer the loop, and came to do it. Those are three different people, and a
+resident only comes having promised that day. Until then you can always move the clock on. That a game
+can get there at all is tested: in three days, and with everyone ready after waking the whole town in
+each of 150 shuffled orders.
+
+**The ending says who was ready.**
+Proved: each resident is ready just when they remember what they need. For Mara and Ines that's Ines
+giving Mara the posy, for Tobias, Pip and Bram it's being given the letter, the cake or the tin, for
+Felix it's playing with you there, and for Agnes it's three good afternoons. Someone who remembers
+stays ready. They prefer the loop just when they've slept on a perfect day and aren't ready, and then
+you can ask nothing of them. Each resident's fate, and the count of those who were ready, follow from
+that. That a wish comes true only at its place and hour, and so once a day at most, is only tested.
 
 **Right after you talk with a sleeper, your timetable shows where they'll really be, unless something
 else reaches them.**
@@ -56,11 +87,16 @@ tested in random games.
 **A place is never crossed out in favor of older news.**
 Proved: the timetable shows the newest news that you have of a person at an hour, and crosses out the
 newest that differs. A helper who goes by news of someone has none that's newer for that hour. That
-comparing notes passes on the right news, and that asking again changes nothing, are only tested.
+asking again changes nothing is only tested.
 
-It's also proved that a refused move changes nothing, and that "Start over" erases a game only after
-you've said yes. Who is ready, who prefers the loop, saving, and everything that's drawn or said are
-only tested. The wording of the residents' lines and the look of the pictures were checked by eye.
+It's also proved just when each move is allowed, that a refused one changes nothing, and that "Start
+over" erases a game only after you've said yes. Saving, going back from the ending, the dependability
+chart, and everything that's drawn or said are only tested. Sixteen random games are played through
+the page's controls and compared with the rules after each move, and 22 sessions of random clicking
+run in Chromium. Most of the residents' lines, and the look of the pictures, were checked only by eye.
+
+To try the checks themselves, `slow/plant_mistakes.py` plants each mistake in slow/mistakes.txt, and
+fails if one gets past both the tests and the proofs. It's too slow for the gate.
 
 ## Where the brief was silent
 
@@ -77,7 +113,8 @@ only tested. The wording of the residents' lines and the look of the pictures we
   they refuse favors, and hoard the oil, the clapper and the crank if they know where to get them.
 - Readiness is a memory. So the wakened keep it, and a sleeper has it only on the day it happens.
 - Nothing is left to chance, so a save is just the list of your moves. If the rules change, an old
-  save replays under the new ones, and skips any move that's no longer allowed.
+  save replays under the new ones, and skips any move that's no longer allowed. Going back from the
+  ending goes to the last morning that dawned in that replay.
 
 ## The code
 
@@ -85,7 +122,7 @@ Everything is in site/src.
 
 | | |
 |-|-|
-| rules/ | The game, with no page in it. Start at town.stet. routines.stet and detours.stet script the sleepers, recall.stet and planner.stet think for the wakened, and heart.stet has their wishes. |
+| rules/ | The game, with no page in it. Start at town.stet. routines.stet and detours.stet script the sleepers, recall.stet and planner.stet think for the wakened, and heart.stet has their wishes. facts.stet, witnesses.stet and untouched.stet say what the claims mean, and the game never runs them. |
 | words/ | What's said and narrated |
 | art/ | The town and its people, in SVG |
 | views/ | The map, the scene, the notebook, midnight and Wednesday |
