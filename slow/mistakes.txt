@@ -259,3 +259,25 @@ words/jottings.stet: the notebook gives the wrong hour for Bram's wish
 words/narration.stet: a hoarder says that it's a favor
 -   :hoarding => "so that Tuesday never ends"
 +   :hoarding => "as a favor to you"
+
+# These got through when operators were flipped at random
+
+rules/notebook.stet: a thing that's carried is a clue to every other
+-     :carried(_, it) if it == thing => 4
++     :carried(_, it) if it != thing => 4
+
+rules/recall.stet: the oldest lead for this hour is followed
+- sightings.last_where(it => it.hour == @hour
++ sightings.first_where(it => it.hour == @hour
+
+rules/recall.stet: the oldest lead for a later hour is followed
+- sightings.last_where(it => it.hour > @hour)
++ sightings.first_where(it => it.hour > @hour)
+
+rules/planner.stet: a helper keeps offering a swap that's been turned down
+-   if has_offered(recall, price, owner) { return none }
++   // Nothing stops them.
+
+rules/planner.stet: a keeper with no lead doesn't search
+- obtain(recall, station.thing, :favor, :search)
++ obtain(recall, station.thing, :favor, :follow_leads)

@@ -29,3 +29,15 @@ test "a hiding place is a better clue than a sighting, and an early sighting tha
   find = saw(3, 6, :beach, :uncovered(:pip, :crank))
   expect best_clue(wakened(:you, [early, late, find]), :crank) == find
 }
+
+test "a clue is to its own thing, and to no other" {
+  event = each<Event>(
+    :uncovered(:pip, :tin),
+    :offered(:bram, :tin, price: :loaf),
+    :set_out(:pip, :tin),
+    :lay(:tin),
+    :carried(:pip, :tin),
+  )
+  mind = wakened(:you, [saw(1, 2, :mill, event)])
+  expect Thing.all.filter(thing => best_clue(mind, thing) is not none) == [:tin]
+}

@@ -86,3 +86,20 @@ test "mischief leaves alone what the three jobs need" {
   expect plan(:pip, 6, [saw(1, 6, :inn, :lay(thing))]).2
     == if thing == :loaf { :mischief } else { :exploring }
 }
+
+test "a helper gives up on a swap for the day, once Bram has turned it down" {
+  errand = [
+    saw(1, 2, :yard, :offered(:bram, :clapper, price: :loaf)),
+    promised(:pip, :keep(:bell)),
+    saw(5, 1, :bakery, :took(:pip, :loaf)),
+  ]
+  expect plan(:pip, 5, errand).1 == :hand(:loaf, to: :bram)
+  expect plan(:pip, 5, errand[..] + [saw(5, 2, :yard, :declined(:bram, :loaf, from: :pip))]).2
+    != :favor
+}
+
+test "a helper with no lead searches for what they promised" {
+  favor = each<Favor>(:keep(:gate), :bring(:crank, to: :bram))
+  (_, task, reason) = plan(:pip, 3, [promised(:pip, favor)])
+  expect task == :fetch(:crank) and reason == :favor
+}

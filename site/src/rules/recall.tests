@@ -86,3 +86,11 @@ test "Bram doesn't plan to swap with himself" {
   expect Recall { mind: bram, day: 2, hour: 1 }.swap_for(:clapper) is none
   expect Recall { mind: pip, day: 2, hour: 1 }.swap_for(:clapper) is some((:bram, :loaf))
 }
+
+test "of two leads to a thing, the one that they came by last is followed" {
+  moved = saw(3, 2, :chapel, :lay(:oil))
+  expect lead_to_oil(2, [oil_lands, moved]) == :now(moved)
+  expect lead_to_oil(1, [oil_lands, moved]) == :now(moved)
+  expect lead_to_oil(1, [pip_at(2, 1, :quay), oil_lands, pip_at(3, 1, :chapel), moved])
+    == :later(moved)
+}
