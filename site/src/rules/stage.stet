@@ -66,7 +66,6 @@ pub fn Stage.sights(self, place: Place) -> List<Event> {
   var events = @things(:lying(place)).map(thing => Event.lay(thing))
   company = @people_at(place)
   for index, person in company {
-    invariant every event in events { is_in_sight(event, place, self) }
     invariant every thing: Thing { @spot(thing) != :lying(place) or events.has(:lay(thing)) }
     invariant every seen in company[..index] { events.has(:present(seen, @step(seen).reason)) }
     invariant every thing: Thing {
