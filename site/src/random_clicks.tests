@@ -5,7 +5,7 @@ import test_tabs { BrowserTab, css, open_tab }
 import ./helpers { ask_to, give, open_game, save_of, spend }
 import ./rules/cast { Person, Place, Station, Thing, clock, last_hour, residents }
 import ./rules/finale
-import ./rules/game { Game, Move, play_all }
+import ./rules/game { Game, Move, play_all, replay }
 import ./rules/notebook
 import ./rules/random_play { every_move }
 import ./rules/routines { routine }
@@ -44,6 +44,23 @@ test "after any click, in either of two tabs, the page shows the game and has sa
       :wednesday => {}  // The ending has tests of its own.
     }
   }
+}
+
+// Random games seldom run into a helper who's up to something.
+test "the page shows a helper as they are, all through a day of trailing them" {
+  var moves = List.filled(last_hour, Move.go(:inn)) + [:await_midnight, :begin_again(:mara)]
+  var game = replay(moves), has_seen_mischief = false
+  tab = open_game(moves)
+  for _ in 0..last_hour {
+    place = replay(moves + [:go(:inn)]).town.stage.place(:mara)
+    tab.click(place.title)
+    play_all(edit game, [:go(place)])
+    moves.push(:go(place))
+    check_scene(tab, game)
+    if game.town.stage.step(:mara).reason == :mischief { has_seen_mischief = true }
+  }
+
+  expect has_seen_mischief
 }
 
 // The page only offers to deliver things that you know of. Half of the moves pass the time.
