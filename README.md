@@ -53,9 +53,9 @@ hears.
 Proved: each step, the one at 6 am included, is a function of the resident's own mind and the time. A
 mind is a list of memories, along with who that person is and how their own old day went. The planner
 never calls on the town's routines or detours, where things start the day, or anyone else's wish. A
-step that's said to rest on a memory has one, of what they came for, at that place on that day. Any
-other errand goes where they reckon that they've searched or seen least. That reckoning, and that the
-plans are sensible, are only tested.
+step that's said to rest on a memory has one, of what they came for, at that place on that day. A
+guess goes where they reckon that they've searched or seen least. That reckoning, and that the plans
+are sensible, are only tested.
 
 **A sleeper departs from routine only when something different reaches them.**
 Proved: a sleeper is on their routine, unless at an earlier hour that day they themselves were given

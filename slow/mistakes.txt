@@ -53,6 +53,11 @@ rules/step.stet: sleepers pick things up before the wakened fetch them
 -   :fetch(_)                            => 1
 +   :fetch(_)                            => 3
 
+rules/town.stet: you remember a sight that wasn't there
+-   @do_tasks()
++   @do_tasks()
++   if @day > 60 { @minds[0].remember([Memory { day: @day, hour: @hour, place, event: :lay(:tin) }]) }
+
 # Comparing notes
 
 rules/town.stet: comparing notes reaches a helper who isn't there

@@ -43,8 +43,11 @@ def plant(folder, file, right, wrong):
 
     (folder / file).write_text(source.replace(right, wrong))
     try:
-        if not passes(folder, ["check"]):
-            return "STALE, as it doesn't compile"
+        # A `never uses` claim is the compiler's to check, and stops the build too.
+        check = subprocess.run(["stet", "check"], cwd=folder, capture_output=True, text=True)
+        if check.returncode != 0:
+            is_claim = "never uses" in check.stdout + check.stderr
+            return "caught by the compiler" if is_claim else "STALE, as it doesn't compile"
         catcher = first_to_fail(folder)
         return f"caught by {catcher}" if catcher else "MISSED"
     finally:

@@ -3,7 +3,7 @@ import json { Json }
 import ./cast { Person, Place, Thing, last_hour, residents }
 import ./finale
 import ./heart { has_what_they_need, prefers_the_loop }
-import ./mind { keeps }
+import ./mind { Mind, keeps }
 import ./routines { routine }
 import ./stage { Stage }
 import ./step { Favor }
@@ -202,6 +202,9 @@ pub fn Game.play(edit self, move: Move) -> Bool {
   } else {
     all_is_firsthand(old @town, @town)
   }
+
+  // Nothing gets into a mind by a back door, around the checks on what's witnessed and told.
+  claim never uses Mind.remember except [Town.witness, Town.tell]
 
   if not @allows(move) { return false }
 
