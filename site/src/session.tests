@@ -1,5 +1,6 @@
 import test_tabs { css, open_tab }
-import ./helpers { spend, wake }
+import ./helpers { save_of, spend, wake }
+import ./rules/game { quickest_ending }
 
 with test_tabs
 
@@ -21,6 +22,16 @@ test "two tabs play the same game" {
     expect tab.texts(css(".dial p")) == ["Tuesday no. 1, 10 am"]
     expect tab.texts(css(".pockets .thing")) == ["loaf"]
   }
+}
+
+// A tab misses what others save while it's frozen, or in the browser's back/forward cache.
+test "a tab that missed two days of play elsewhere doesn't save its old game over them" {
+  tab = open_tab("/")
+  tab.click("Inn")
+  tab.store(:local, "who-else-remembers", save_of(quickest_ending[..20]), is_heard: false)
+  tab.click("Quay")
+  expect tab.stored(:local, "who-else-remembers") == save_of(quickest_ending[..20])
+  expect tab.texts(css(".dial p")) == ["Tuesday no. 3, 6 am"]
 }
 
 test "starting over asks first" {
