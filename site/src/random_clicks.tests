@@ -75,7 +75,7 @@ fn choose_move(game: Game, edit rng: random.Rng) -> Move? {
   if moves.is_empty() { none } else { moves[rng.below(moves.size)] }
 }
 
-fn make(tab: BrowserTab, game: Game, move: Move) {
+pub fn make(tab: BrowserTab, game: Game, move: Move) {
   match move {
     :go(place) => tab.click(place.title)
     :pick_up(thing) => tab.click(label_to_take(game, thing))

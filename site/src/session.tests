@@ -1,6 +1,7 @@
 import test_tabs { css, open_tab }
-import ./helpers { save_of, spend, wake }
-import ./rules/game { quickest_ending }
+import ./helpers { open_game, save_of, spend, wake }
+import ./random_clicks { make }
+import ./rules/game { quickest_ending, replay }
 
 with test_tabs
 
@@ -32,6 +33,25 @@ test "a tab that missed two days of play elsewhere doesn't save its old game ove
   tab.click("Quay")
   expect tab.stored(:local, "who-else-remembers") == save_of(quickest_ending[..20])
   expect tab.texts(css(".dial p")) == ["Tuesday no. 3, 6 am"]
+}
+
+// The other tab may be behind too, if it has gone back a morning or started over.
+test "whatever you click in a tab that's out of date, it keeps the saved game and shows that" {
+  set_time_limit(120s)
+  shown = quickest_ending[..each(0..=quickest_ending.size)]
+  saved = quickest_ending[..each(0, 19, quickest_ending.size)]
+  if shown == saved { return }
+
+  tab = open_game(shown)
+  tab.store(:local, "who-else-remembers", save_of(saved), is_heard: false)
+  if quickest_ending.get(shown.size) is some(move) {
+    make(tab, replay(shown), move)
+  } else {
+    tab.click("Go back to the last Tuesday morning")
+  }
+
+  expect tab.stored(:local, "who-else-remembers") == save_of(saved)
+  expect tab.screen() == open_tab("/").screen()
 }
 
 test "starting over asks first" {
