@@ -43,7 +43,7 @@ view Page() {
     <main>
       match session.game.phase {
         :daytime => <div class="day"><Plan/><div class="play"><TownMap/><Scene/></div></div>
-        :midnight => <Midnight/>
+        :midnight => <Midnight key={session.town.day}/>
         :wednesday => <Wednesday/>
       }
       if session.game.phase != :wednesday { <Notebook/> }

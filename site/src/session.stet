@@ -24,17 +24,28 @@ pub live pockets = @town.stage.things(:held(:you))
 pub live scene = notebook.events_at(@your_mind, @town.day, @town.hour)
 
 pub fn play(move: Move) {
-  if not @game.play(move) { return }
+  if catch_up() or not @game.play(move) { return }
   @moves.push(move)
   @save.set(Save { moves: @moves })
 }
 
-pub fn return_to_morning() { rewind_to(until_morning(@moves)) }
+pub fn return_to_morning() {
+  if not catch_up() { rewind_to(until_morning(@moves)) }
+}
+
 pub fn start_over() { rewind_to([]) }
 
 fn rewind_to(moves: [Move]) {
   @save.set(Save { moves })
   restore(moves)
+}
+
+// A tab misses what others save while it's frozen. Returns true if it had, since a click that was
+// meant for the old game mustn't be saved over the new one.
+fn catch_up() -> Bool {
+  shown = copy @moves
+  @save.read_again()
+  @moves != shown
 }
 
 fn load() { restore(@save.value.moves) }

@@ -85,3 +85,14 @@ test "the game goes on when nothing can be saved" {
   spend(tab, ["Bakery", "Quay"])
   expect tab.texts(css(".dial p")) == ["Tuesday no. 1, 10 am"]
 }
+
+test "moves that couldn't be saved aren't undone by the older save, and are saved with the next" {
+  tab = open_tab("/")
+  tab.click("Bakery")
+  tab.set_storage_full(true)
+  spend(tab, ["Quay", "Beach"])
+  tab.set_storage_full(false)
+  tab.click("Inn")
+  expect tab.stored(:local, "who-else-remembers")
+    == save_of([:go(:bakery), :go(:quay), :go(:beach), :go(:inn)])
+}
