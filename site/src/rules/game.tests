@@ -132,6 +132,19 @@ test "a helper's old notes don't bring back a plan, and yours pass on a return t
   expect entry?.latest.place == :yard and entry?.crossed_out == :beach
 }
 
+test "a helper drops a plan that they saw come to nothing on its own day" {
+  var game = Game()
+  finish_day(edit game, :agnes)
+  play_all(edit game, [:ask_favor(:agnes, :usual_day), :talk(:pip), :talk(:agnes)])
+  expect lead_to_pip(game, :agnes, 3) == :inn
+
+  // With no loaf to take home, Pip stays away from the inn at noon, where Agnes has her lunch.
+  play_all(edit game, [:go(:bakery), :pick_up(:loaf), :go(:quay), :go(:quay)])
+  expect game.town.stage.place(:agnes) == :inn and game.town.stage.place(:pip) == :bakery
+  finish_day(edit game, :pip)
+  expect lead_to_pip(game, :agnes, 3) is none
+}
+
 fn lead_to_pip(game: Game, helper: Person, hour: Hour) -> Place? {
   recall = Recall { ..game.town.outlook(helper), hour }
   if recall.lead_to_person(:pip) is :now(lead) { lead.place } else { none }
