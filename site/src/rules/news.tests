@@ -59,7 +59,13 @@ fn after_a_wait(game: Game) -> Game {
 
 // The model keeps the news of each person at each hour in the order that it really arose. So the
 // newest is simply the last, however and whenever anyone came to hear of it.
-data News { place: Place, is_plan: Bool, day: Int, known_to: List<Person> }
+data News {
+  place: Place,
+  known_to: List<Person>,
+  // Those who have since been at that place at that hour, and found that the person wasn't.
+  doubted_by: List<Person> = [],
+}
+
 type Grapevine { news: Map<(Person, Hour), List<News>> = Map() }
 
 fn Grapevine.follow(edit self, game: Game, move: Move) {
@@ -67,15 +73,19 @@ fn Grapevine.follow(edit self, game: Game, move: Move) {
   match move {
     :go(_) => @look_around(game)
     :begin_again(_) => {
-      @revise(known_to => known_to.filter(person => town.is_awake(person)))
+      @revise(news => {
+        news.known_to.retain(person => town.is_awake(person))
+        news.doubted_by.retain(person => town.is_awake(person))
+      })
+
       @look_around(game)
     }
     :talk(person) if not town.is_awake(person) => for hour in town.hour + 1..=last_hour {
       place = sleeper.next_step(town.mind(person), hour).place
-      @add(person, hour, News { place, is_plan: true, day: town.day, known_to: [:you] })
+      @add(person, hour, News { place, known_to: [:you] })
     }
-    :talk(helper) if town.will_help(helper) => @revise(known_to => {
-      if known_to.has(:you) != known_to.has(helper) { known_to + [:you, helper] } else { known_to }
+    :talk(helper) if town.will_help(helper) => @revise(news => {
+      if news.known_to.has(:you) != news.known_to.has(helper) { news.known_to += [:you, helper] }
     })
     else => {}
   }
@@ -84,8 +94,11 @@ fn Grapevine.follow(edit self, game: Game, move: Move) {
 fn Grapevine.look_around(edit self, game: Game) {
   for person in residents {
     place = game.town.stage.place(person)
-    known_to = game.town.stage.people_at(place)
-    @add(person, game.town.hour, News { place, is_plan: false, day: game.town.day, known_to })
+    for edit news in @news.get_or_insert((person, game.town.hour), []) {
+      if news.place != place { news.doubted_by += game.town.stage.people_at(news.place) }
+    }
+
+    @add(person, game.town.hour, News { place, known_to: game.town.stage.people_at(place) })
   }
 }
 
@@ -93,9 +106,9 @@ fn Grapevine.add(edit self, person: Person, hour: Hour, take news: News) {
   @news.get_or_insert((person, hour), []).push(news)
 }
 
-fn Grapevine.revise(edit self, who_knows: fn([Person]) -> List<Person>) {
+fn Grapevine.revise(edit self, change: fn(edit News)) {
   for _, edit list in @news {
-    for edit news in list { news.known_to = who_knows(news.known_to) }
+    for edit news in list { change(edit news) }
   }
 }
 
@@ -126,13 +139,14 @@ test "the timetable shows your newest news, and crosses out the newest that diff
   })
 }
 
-test "a helper looks for someone by the newest news that has reached them" (seed: u8) {
+test "a helper goes by their newest news of someone, unless they've seen it to be wrong" (
+  seed: u8,
+) {
   set_time_limit(120s)
   check_news(seed, residents, (recall, person, news) => {
     lead = if recall.lead_to_person(person) is :now(memory) { some(memory.place) } else { none }
-
-    // News of an earlier day is dropped once they've seen that place without the person.
-    if lead is not none or news.last()?.day == recall.day { expect lead == news.last()?.place }
+    is_doubted = news.last() is some(newest) and newest.doubted_by.has(recall.me())
+    expect lead == if is_doubted { none } else { news.last()?.place }
   })
 }
 
