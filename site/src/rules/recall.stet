@@ -99,7 +99,7 @@ fn Recall.has_failed_today(self, sighting: Memory, thing: Thing) -> Bool {
   })
 }
 
-// People change, so a sighting is dropped once that place has been seen without them.
+// People change, so news of one is dropped once that place has been seen without them.
 pub fn Recall.lead_to_person(self, person: Person) -> Lead {
   claim if result is :now(memory) | :later(memory) {
     @mind.memories.has(memory) and shows_person(memory.event, person)
@@ -119,11 +119,18 @@ pub fn Recall.lead_to_person(self, person: Person) -> Lead {
         .filter(memory => memory.hour == hour and shows_person(memory.event, person))
         .max_by(freshness)
       else continue
-    if (Recall { ..self, hour }).last_look_at(sighting.place) > sighting.day { continue }
+    if @has_seen_otherwise(sighting) { continue }
     return if hour == @hour { :now(sighting) } else { :later(sighting) }
   }
 
   :cold
+}
+
+// Whether they've been at that place at that hour since their newest news of someone arose. Had the
+// person been there, they'd have newer. A plan comes before its hour, so its own day counts too.
+fn Recall.has_seen_otherwise(self, news: Memory) -> Bool {
+  last_look = Recall { ..self, hour: news.hour }.last_look_at(news.place)
+  if news.event is :expected(..) { last_look >= news.day } else { last_look > news.day }
 }
 
 // Returns who else has offered to swap this thing, and for what.
