@@ -145,6 +145,17 @@ test "a helper drops a plan that they saw come to nothing on its own day" {
   expect lead_to_pip(game, :agnes, 3) is none
 }
 
+test "a helper who's asked to make the same delivery again makes it again" {
+  var game = Game()
+  finish_day(edit game, :ines)
+  finish_day(edit game, :mara)
+  errand = Move.ask_favor(:ines, :bring(:oil, to: :mara))
+  play_all(edit game, [:talk(:mara), :talk(:ines), :ask_favor(:mara, :usual_day)])
+  play_all(edit game, [errand, :go(:bakery), :ask_for(:oil, from: :mara), :give(:oil, to: :ines)])
+  play_all(edit game, [errand, :go(:bakery)])
+  expect game.town.stage.holds(:mara, :oil)
+}
+
 fn lead_to_pip(game: Game, helper: Person, hour: Hour) -> Place? {
   recall = Recall { ..game.town.outlook(helper), hour }
   if recall.lead_to_person(:pip) is :now(lead) { lead.place } else { none }
