@@ -135,9 +135,14 @@ fn deliver(recall: Recall, thing: Thing, to: Person, reason: Reason, effort: Eff
   carry(recall, thing, to, reason, effort)
 }
 
+// One try settles it for the day, unless they've been asked again and have the thing to offer.
 fn has_offered(recall: Recall, thing: Thing, to: Person) -> Bool {
-  me = recall.me()
-  recall.saw_today(:gave(me, thing, to)) or recall.saw_today(:declined(to, thing, from: me))
+  answers: List<Event> = [:gave(recall.me(), thing, to), :declined(to, thing, from: recall.me())]
+  if recall.is_holding(thing) {
+    return answers.any(answer => recall.saw_since_promising(answer))
+  }
+
+  answers.any(answer => recall.saw_today(answer))
 }
 
 fn obtain(recall: Recall, thing: Thing, reason: Reason, effort: Effort) -> Step? {

@@ -16,6 +16,16 @@ pub fn Recall.saw_today(self, event: Event) -> Bool {
   @mind.memories.any(memory => memory.day == @day and memory.event == event)
 }
 
+// Whether they've seen this today, and have made no promise since.
+pub fn Recall.saw_since_promising(self, event: Event) -> Bool {
+  latest = @mind.memories.last_where(memory => {
+    memory.day == @day
+      and (memory.event == event or (memory.event is :promised(who, _) and who == @me()))
+  })
+
+  latest?.event == event
+}
+
 pub fn Recall.is_holding(self, thing: Thing) -> Bool { @holder(thing) == @me() }
 
 // Whoever they last saw with this thing today.
