@@ -38,6 +38,18 @@ test "the plan shows a promise until it's replaced, or the day ends" {
   expect tab.count(css(".covered")) == 0
 }
 
+test "going back to an earlier promise, or taking a gift back, is the last thing that's told" {
+  tab = open_tab("/")
+  wake(tab, "Ines")
+  for station in ["lamp", "gate", "lamp"] { ask_to(tab, "Ines", station) }
+  expect tab.texts(css(".happenings li")).last() == "Ines promises to light the lamp at midnight."
+  tab.click("Ask for the lamp oil")
+  give(tab, "lamp oil", "Ines")
+  tab.click("Ask for the lamp oil")
+  expect tab.texts(css(".happenings li")).last() == "Ines gives you the lamp oil."
+  expect not tab.is_visible("Thank you. I'll keep it safe.")
+}
+
 test "a delivery needs a recipient, and one that's left half filled promises nothing" {
   tab = open_tab("/")
   wake(tab, "Ines")
