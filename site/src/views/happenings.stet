@@ -1,11 +1,10 @@
 // What someone has been seen to do this hour.
 import ../rules/cast { Person }
 import ../session
-import ../words/narration { sentence, subject }
+import ../words/narration { sentence, subject, without_repeats }
 
 pub view Happenings(person: Person) {
-  // Doing the same thing twice only gets one line.
-  lines = Set.of(
+  lines = without_repeats(
     session.scene.filter(event => subject(event) == person).filter_map(event => sentence(event))
   )
 

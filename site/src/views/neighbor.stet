@@ -105,7 +105,10 @@ fn last_words(person: Person) -> Text? {
         )
       }
       :promised(who, favor) if who == person => return reply(session.town.outlook(person), favor)
-      :gave(:you, thing, to) if to == person => return speech.thanks(person, thing)
+      :gave(:you, thing, to) if to == person => {
+        is_kept = session.town.stage.holds(person, thing)
+        return if is_kept { speech.thanks(person, thing) } else { none }
+      }
       :declined(who, _, :you) if who == person => return speech.no_thanks
       else => {}
     }

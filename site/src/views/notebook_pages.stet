@@ -6,7 +6,7 @@ import ../rules/cast { Person, Thing, clock, residents }
 import ../rules/notebook
 import ../session
 import ../words/jottings { clue_words, longing, need }
-import ../words/narration { sighting, sentence }
+import ../words/narration { sighting, sentence, without_repeats }
 import ./neighbor { StanceBadge }
 import ./timetable { Timetable }
 
@@ -100,12 +100,13 @@ view Journal() {
   </div>
   <ol class="journal">
     for scene in notebook.scenes_on(session.your_mind, @day) key scene.hour {
-      lines = Set.of(scene.events.filter_map(event => sentence(event) else sighting(event)))
+      lines =
+        without_repeats(scene.events.filter_map(event => sentence(event) else sighting(event)))
       <li>
         <b>{clock(scene.hour)}</b>
         <span class="place place-{scene.place.name}">{scene.place.title}</span>
         <p>
-          if lines.is_empty() { "Nobody else was there." } else { {lines.keys().join(" ")} }
+          if lines.is_empty() { "Nobody else was there." } else { {lines.join(" ")} }
         </p>
       </li>
     }

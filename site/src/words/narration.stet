@@ -141,6 +141,9 @@ pub fn sentence(event: Event) -> Text? {
   }
 }
 
+// A line that comes twice is told where it came last, so that the story ends as things stand.
+pub fn without_repeats(lines: [Text]) -> List<Text> { Set.of(lines.reversed()).keys().reversed() }
+
 fn act(who: Person, if_you: Str, if_they: Str, thing: Thing) -> Text {
   "{who.title} {if who == :you { if_you } else { if_they }} the {thing.title}."
 }
