@@ -29,6 +29,18 @@ test "things are listed with your best clue, and with whoever had them today" {
   expect tab.texts(css("[data-thing=crank] .today")) == ["It's in your pocket."]
 }
 
+test "once Bram has named his price, the loaf is listed, and a helper can be sent for it" {
+  tab = open_tab("/")
+  spend(tab, ["Boatyard", "Things"])
+  expect tab.texts(css("[data-thing=loaf] p")) == ["You've only heard of it."]
+  wake(tab, "Ines")
+  tab.click("Ask Ines a favor")
+  tab.type("What to take", "loaf")
+  tab.type("Who to take it to", "Bram")
+  tab.click("Ask")
+  expect tab.texts(css(".happenings li")) == ["Ines promises to take the loaf to Bram."]
+}
+
 test "the journal keeps every Tuesday" {
   tab = open_tab("/")
   spend(tab, ["Journal", "Tide mill", "Take the kite", "Chapel", "Chapel"])
