@@ -1,5 +1,8 @@
-import ../rules/cast { residents }
+import ../rules/cast { Thing, residents }
 import ../rules/heart
+import ../rules/notebook
+import ../rules/random_play { play_at_random }
+import ./narration { sentence }
 
 test "the notebook names the thing, the place and the hour that each wish really takes" {
   person = each(residents)
@@ -14,4 +17,14 @@ test "the notebook names the thing, the place and the hour that each wish really
 test "the notebook names the gift that would make someone ready" {
   person = each<Person>(:mara, :tobias, :pip, :bram)
   expect heart.needed_gift(person) is some(gift) and need(person).contains(gift.title)
+}
+
+test "every thing that your journal names is in your notebook" (seed: u8) {
+  play_at_random(seed, (_, game) => {
+    mind = game.town.mind(:you)
+    lines = notebook.events_at(mind, game.town.day, game.town.hour).filter_map(sentence)
+    for thing in Thing.all.filter(thing => lines.any(line => line.contains(" {thing.title}"))) {
+      expect notebook.known_things(mind).has(thing)
+    }
+  })
 }
