@@ -71,8 +71,14 @@ pub fn known_things(mind: Mind) -> List<Thing> {
   Thing.all.filter(thing => {
     Station.all.any(station => station.thing == thing)
       or best_clue(mind, thing) is not none
+      or mind.memories.any(memory => is_asked_after(memory.event, thing))
       or residents.any(person => is_on_mind_of(person, thing) and has_talked_to(mind, person))
   })
+}
+
+// These tell you that there's such a thing, with no clue to where it is.
+fn is_asked_after(event: Event, thing: Thing) -> Bool {
+  event is :offered(_, _, it) | :missed(_, it) | :promised(_, :bring(it, _)) and it == thing
 }
 
 fn is_on_mind_of(person: Person, thing: Thing) -> Bool {
