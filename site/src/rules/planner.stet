@@ -35,6 +35,20 @@ pub fn next_step(recall: Recall) -> Step {
     recall.saw_today(:promised(recall.me(), :keep(station)))
   }
 
+  // A helper whose last promise is to do a job is there for it at 10 pm, whatever else tempts them.
+  claim if recall.hour == last_hour and recall.promise_of(recall.me()) is some(:keep(station)) {
+    heart.stance(recall.mind, recall.day) == :lingering or result.reason == :post(station)
+  }
+
+  // No step escapes the claims below by giving another reason. Any but an errand or a wander is to
+  // their own old routine, a post, or their own wish at its place and hour.
+  claim recall.hour == 0 or result == recall.mind.habits[recall.hour] or match result.reason {
+    :favor | :wish | :mischief | :hoarding | :exploring => true
+    :post(station) => result.place == station.place
+    :perfect_day(doing) => wish(recall.me())?.aim == :enjoy(result.place, recall.hour, doing)
+    else => false
+  }
+
   // Someone who says that they're acting on a memory has one, of what they came for, at that place
   // on that day.
   claim if result.remembered_day is some(day) {
