@@ -206,6 +206,18 @@ pub fn Game.play(edit self, move: Move) -> Bool {
   // Nothing gets into a mind by a back door, around the checks on what's witnessed and told.
   claim never uses Mind.remember except [Town.witness, Town.tell]
 
+  // Nobody witnesses what didn't happen. Each of these claims just what's seen, and a promise is
+  // only made when you ask for it.
+  claim never uses Town.witness except [
+    Town.look_around,
+    Town.perform,
+    Town.talk_to,
+    Town.get_promise,
+  ]
+  claim before Town.get_promise(person: asked, favor: promised) {
+    move == :ask_favor(asked, promised)
+  }
+
   if not @allows(move) { return false }
 
   match move {

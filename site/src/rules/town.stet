@@ -258,6 +258,15 @@ pub fn Town.talk_to(edit self, person: Person) {
       and has_the_notes(@mind(person), (old self).mind(:you))
   }
 
+  // All that anyone sees of it is the talk itself, and a sleeper's offer of a swap.
+  claim every listener: Person {
+    every memory in @mind(listener).memories {
+      (old self).mind(listener).memories.has(memory)
+        or memory.is_hearsay
+        or (memory.event is :talked(who, _) | :offered(who, ..) and who == person)
+    }
+  }
+
   // Whatever you'd heard before, your timetable now has the steps that the sleeper is set to take.
   claim @is_awake(person) or every hour in @hour + 1..=last_hour {
     notebook.entry(@mind(:you), person, hour)?.latest.place
