@@ -286,3 +286,25 @@ rules/planner.stet: a helper keeps offering a swap that's been turned down
 rules/planner.stet: a keeper with no lead doesn't search
 - obtain(recall, station.thing, :favor, :search)
 + obtain(recall, station.thing, :favor, :follow_leads)
+
+# These got past the proofs in review, and need a longer game than any test plays
+
+rules/planner.stet: a helper looks up Mara's routine in a constant
+- fn carry(recall: Recall, thing: Thing, to: Person, reason: Reason, effort: Effort) -> Step? {
++ const maras_day = routines.routine(:mara)
++ fn carry(recall: Recall, thing: Thing, to: Person, reason: Reason, effort: Effort) -> Step? {
++   if recall.day > 40 { return Step { place: maras_day[recall.hour].place, reason: :breakfast } }
+
+rules/planner.stet: after forty days, nobody turns up at a post
+-   if recall.hour < last_hour { return none }
++   if recall.hour < last_hour or recall.day > 40 { return none }
+
+rules/town.stet: after forty days, Pip misses a loaf that he never went for
+-   @do_tasks()
++   @do_tasks()
++   if @day > 40 { @witness(@stage.place(:pip), [:missed(:pip, :loaf)]) }
+
+rules/town.stet: after forty days, a talk counts as a promise
+-     @tell(person, @mind(:you).notes())
++     @tell(person, @mind(:you).notes())
++     if @day > 40 { @witness(@here(), [:promised(person, :keep(:lamp))]) }
