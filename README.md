@@ -18,6 +18,26 @@ only been tried in Chromium.
     stet test --thorough --scripts    # a few of the page tests need Chromium
     stet release                      # writes the site to site/dist
 
+## Questions for the owner
+
+The brief doesn't settle these, so each is as it was built.
+
+- **Should a change of rules leave old saves alone?** A save is replayed under today's rules, so a
+  change to how helpers think can alter what they remember, or undo a win. The alternative is to save
+  the memories themselves. That would also speed up long games: 50 Tuesdays load in about a second,
+  and 150 in over ten.
+- **Should "Go back to the last Tuesday morning" ask first?** One click erases the winning day.
+- **Should a save that can't be read be mentioned?** A new game starts without a word. The old text
+  is kept in the browser's storage, but the page can't bring it back.
+- **Should the timetable strike out a place that you've seen to be empty?** A helper drops such news,
+  but your timetable and map keep it until there's news of where the person was instead.
+- **Should the notebook know only what you do?** It shows that a helper is ready, or prefers the
+  loop, as soon as that's so, even if you weren't there.
+- **Should Felix take back the oil, and Pip the crank?** Each hunts for it, and then has "no use for
+  it". Pip with his loaf and Tobias with his oil do go back to their routines.
+- **Should Ines give up waiting at the inn?** Asleep, with the posy and no Mara, she's stood up afresh
+  each hour. So she can stay all evening, while telling you that she's off to the chapel next.
+
 ## The rules it keeps
 
 The proofs are about the game in site/src/rules, for every move in every state. They stop at the
@@ -44,7 +64,8 @@ to sleep. Only the person you choose wakes, and only at midnight.
 
 **People know only what they've seen or been told.**
 Proved: each new memory is either of the here and now, and fits what's really there, or was told in
-a talk between you and someone who's with you. When you compare notes, each of you hears all that the
+a talk between you and someone who's with you. Nothing is seen to happen but what comes of a task or
+a talk, and a promise that you asked for. When you compare notes, each of you hears all that the
 other knew of who and what was where, and is told nothing else. Nobody else overhears it. A sleeper
 tells you only their own plans, and is told nothing. Someone who prefers the loop neither tells nor
 hears.
@@ -54,8 +75,10 @@ Proved: each step, the one at 6 am included, is a function of the resident's own
 mind is a list of memories, along with who that person is and how their own old day went. The planner
 never calls on the town's routines or detours, where things start the day, or anyone else's wish. A
 step that's said to rest on a memory has one, of what they came for, at that place on that day. A
-guess goes where they reckon that they've searched or seen least. That reckoning, and that the plans
-are sensible, are only tested.
+guess goes where they reckon that they've searched or seen least. After 6 am, any other step is to
+their own old routine, a job's place, or their own wish at its place and hour. That reckoning, and
+that the plans are sensible, are only tested. So is that a helper follows a lead when they have one,
+drops news of a person that they've seen to be wrong, and tries a delivery until it's answered.
 
 **A sleeper departs from routine only when something different reaches them.**
 Proved: a sleeper is on their routine, unless at an earlier hour that day they themselves were given
@@ -66,9 +89,10 @@ long, is only tested.
 **It takes several people to end it.**
 Proved: Wednesday comes at midnight just when each job has someone at its place with its thing, who
 remembers, doesn't prefer the loop, and came to do it. Those are three different people, and a
-resident only comes having promised that day. Until then you can always move the clock on. That a game
-can get there at all is tested: in three days, and with everyone ready after waking the whole town in
-each of 150 shuffled orders.
+resident only comes having promised that day. A helper who has promised a job is at its place at 10 pm,
+though it's only tested that the last of several promises is the one that counts. Until Wednesday you
+can always move the clock on. That a game can get there at all is tested: in three days, and with
+everyone ready after waking the whole town in each of 150 shuffled orders.
 
 **The ending says who was ready.**
 Proved: each resident is ready just when they remember what they need. For Mara and Ines that's Ines
@@ -106,15 +130,19 @@ fails if one gets past both the tests and the proofs. It's too slow for the gate
 - News of a person counts by when it arose, and not by when it was heard, for you and for helpers. A
   later day beats an earlier one. Within a day, a sighting beats a plan, and the last plan that a
   sleeper told you beats their others, even if they'd told it before and dropped it in between. A
-  change of plan that nobody has told you of doesn't show.
+  change of plan that nobody has told you of doesn't show. A helper drops news of someone once
+  they've been at that place at that hour, and found them absent.
 - Until they're ready for Wednesday, a helper puts a clear chance at their wish before a promise, and
-  pockets one new thing a day to see what happens. A promise lasts until midnight.
+  tries to pocket one new thing a day to see what happens. A promise lasts until midnight. A delivery
+  is over once it's taken or refused, unless you ask again and the helper has the thing.
 - Someone prefers the loop from the morning after their perfect day, until they're ready. Meanwhile
   they refuse favors, and hoard the oil, the clapper and the crank if they know where to get them.
 - Readiness is a memory. So the wakened keep it, and a sleeper has it only on the day it happens.
 - Nothing is left to chance, so a save is just the list of your moves. If the rules change, an old
   save replays under the new ones, and skips any move that's no longer allowed. Going back from the
   ending goes to the last morning that dawned in that replay.
+- All tabs play one game. A tab that has missed another's moves catches up at your next move, and
+  doesn't make that move.
 
 ## The code
 

@@ -10,7 +10,7 @@ import ./views/plan { Plan }
 import ./views/scene { Scene }
 import ./views/wednesday { Wednesday }
 
-// A game is only ever erased by someone who has said yes to that.
+// "Start over" only erases a game for someone who has said yes to that.
 claim before session.start_over() { dialog.confirm returned true }
 
 var shows_help = false
