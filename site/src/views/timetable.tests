@@ -113,3 +113,18 @@ test "a plan that a gift changes within the hour is crossed out" {
   tab.click("Talk with Bram")
   expect from_noon(tab, "bram")[0] == "Quay (Boatyard)" and faces_of(tab, "bram") == ["Quay"]
 }
+
+test "Ines, with the posy and no Mara, tries the inn once, then the chapel, and gives up" {
+  tab = open_tab("/")
+  spend(tab, ["Chapel", "Take the posy", "Chapel", "Bakery"])
+  give(tab, "posy", "Ines")
+  spend(tab, ["Bakery", "Inn", "Talk with Ines"])
+  expect from_noon(tab, "ines")[3..] == ["Chapel", "Inn", "Quay"]
+  spend(tab, ["Chapel"])
+  expect tab.has_text(css("#neighbor-ines .doing"), "has started to worry")
+  spend(tab, ["Inn"])
+  expect tab.texts(css("#neighbor-ines .doing")) == ["Ines plays dominoes badly."]
+  expect tab.count(css("#neighbor-ines .badge")) == 0
+  spend(tab, ["Quay"])
+  expect tab.texts(css("#neighbor-ines .doing")) == ["Ines turns in aboard the ferry."]
+}
