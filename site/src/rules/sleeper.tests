@@ -40,3 +40,42 @@ test "a sleeper pays no heed to what befalls someone else" {
       == routine(person).map(step => step.place)
   }
 }
+
+// A sleeper's steps from 6 am to 10 pm, in a town where nobody that they look for ever turns up.
+fn lonely_day(person: Person, first_surprise: Memory) -> List<Step> {
+  var mind = Mind(person), steps = List<Step>()
+  for hour in 0..=last_hour {
+    step = next_step(mind, hour)
+    steps.push(step)
+    if step.reason is :detour(_) and step.task is :meet(other) | :hand(_, other) {
+      mind.remember([saw(1, hour, step.place, :stood_up(person, by: other))])
+    }
+
+    if hour == first_surprise.hour { mind.remember([first_surprise]) }
+  }
+
+  steps
+}
+
+test "however often they're stood up on a detour, a sleeper takes each step once, and it ends" {
+  person = each(residents)
+  var causes = residents.map(by => Event.stood_up(person, by))
+  for thing in Thing.all {
+    causes.extend([:gave(:you, thing, to: person), :missed(person, thing)])
+  }
+
+  for cause in causes {
+    for hour in 0..last_hour {
+      steps = lonely_day(person, saw(1, hour, routine(person)[hour].place, cause))
+      strays = steps.filter(step => step.reason is :detour(_))
+      expect strays.all(step => strays.count(it => it == step) == 1)
+
+      // Being stood up has just the detour that's written for it, and then the routine resumes.
+      :stood_up(_, by) = cause else continue
+      written = detour(person, :stood_up_by(by))
+      for later in hour + 1..=last_hour {
+        expect steps[later] == (written.get(later - hour - 1) else routine(person)[later])
+      }
+    }
+  }
+}
