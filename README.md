@@ -35,8 +35,6 @@ The brief doesn't settle these, so each is as it was built.
   loop, as soon as that's so, even if you weren't there.
 - **Should Felix take back the oil, and Pip the crank?** Each hunts for it, and then has "no use for
   it". Pip with his loaf and Tobias with his oil do go back to their routines.
-- **Should Ines give up waiting at the inn?** Asleep, with the posy and no Mara, she's stood up afresh
-  each hour. So she can stay all evening, while telling you that she's off to the chapel next.
 
 ## The rules it keeps
 
@@ -137,6 +135,9 @@ fails if one gets past both the tests and the proofs. It's too slow for the gate
   is over once it's taken or refused, unless you ask again and the helper has the thing.
 - Someone prefers the loop from the morning after their perfect day, until they're ready. Meanwhile
   they refuse favors, and hoard the oil, the clapper and the crank if they know where to get them.
+- Being stood up again by the same person, on the detour that this caused, doesn't start it again.
+  So Ines tries the inn once, then the chapel, and goes back to her routine. If it happens on another
+  errand, as when you hand her the posy and she goes back to the bakery, the detour does start afresh.
 - Readiness is a memory. So the wakened keep it, and a sleeper has it only on the day it happens.
 - Nothing is left to chance, so a save is just the list of your moves. If the rules change, an old
   save replays under the new ones, and skips any move that's no longer allowed. Going back from the

@@ -26,7 +26,7 @@ fn departure(person: Person, surprises: [Memory], hour: Hour) -> Step? {
     or any memory in surprises { memory.hour < hour and is_surprising(memory, person) }
 
   for memory in reverse surprises {
-    if is_made_good(memory, person, surprises) { continue }
+    if is_made_good(memory, person, surprises) or is_repeat(memory, person, surprises) { continue }
     if reaction(person, memory, hour) is some(step) { return step }
   }
 
@@ -69,6 +69,13 @@ pub fn is_surprising(memory: Memory, person: Person) -> Bool {
 fn is_made_good(memory: Memory, person: Person, surprises: [Memory]) -> Bool {
   :missed(_, thing) = memory.event else return false
   surprises.any(later => surprise_in(later.event, person) == :given(thing))
+}
+
+// Being stood up again, at the very place where they'd gone to look for that person, is no news.
+fn is_repeat(memory: Memory, person: Person, surprises: [Memory]) -> Bool {
+  memory.event is :stood_up(..) and surprises.any(earlier => {
+    earlier.event == memory.event and reaction(person, earlier, memory.hour)?.place == memory.place
+  })
 }
 
 fn reaction(person: Person, memory: Memory, hour: Hour) -> Step? {

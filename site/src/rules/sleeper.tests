@@ -22,6 +22,14 @@ test "a later surprise cuts in on a detour, which then carries on" {
   expect day_of(:pip, [no_loaf, cake])[3..=6] == [:bakery, :inn, :inn, :beach]
 }
 
+test "being stood up on another errand starts the detour afresh, during the first or after it" {
+  no_bun = saw(1, 3, :bakery, :stood_up(:ines, by: :mara))
+  hour = each(3, 4, 5)
+  posy = saw(1, hour, :inn, :gave(:you, :flowers, to: :ines))
+  day = day_of(:ines, [no_bun, posy, Memory { ..no_bun, hour: hour + 1 }])
+  expect day[hour + 1..=hour + 3] == [:bakery, :inn, :chapel]
+}
+
 test "only the missing thing itself makes up for its loss" {
   gift = each(Thing.all)
   day = day_of(:pip, [no_loaf, saw(1, 2, :bakery, :gave(:you, gift, to: :pip))])
