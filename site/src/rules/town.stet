@@ -240,6 +240,13 @@ pub fn Town.perform(edit self, who: Person, task: Task) {
     }
   }
 
+  // A sleeper never refuses a thing that they've found missing today, whoever offers it.
+  claim if task is :hand(thing, to) and not (old self).is_awake(to) {
+    gained = @mind(who).memories[(old self).mind(who).memories.size..]
+    not gained.has(firsthand(:declined(to, thing, from: who), who, self))
+      or every memory in (old self).mind(to).memories { memory.event != :missed(to, thing) }
+  }
+
   is_welcome = task is :hand(thing, to) and heart.accepts(to, @stance(to), thing)
   events = @stage.perform(who, task, is_welcome)
   @witness(@stage.place(who), events)

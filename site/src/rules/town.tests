@@ -101,3 +101,46 @@ test "a sleeper goes back to their routine if what was missing is handed to them
   town.go(:inn)
   expect town.stage.step(:pip) == routine(:pip)[4]
 }
+
+// The morning is spent at two places, pocketing all that's there. `check` is then shown each later
+// hour, with you beside each resident in turn.
+fn after_each_theft(check: fn(Town, Person)) {
+  var town = Town()
+  for place in [each(Place.all), each(Place.all)] {
+    town.go(place)
+    for thing in town.stage.things(:lying(place)) + town.stage.things(:hidden(place)) {
+      town.perform(:you, :fetch(thing))
+    }
+  }
+
+  for person in residents.filter(person => town.is_with_you(person)) { check(town, person) }
+  while town.hour < last_hour {
+    before = copy town
+    town.go(:inn)
+    for person in residents {
+      var beside = copy before
+      beside.go(town.stage.place(person))
+      check(beside, person)
+    }
+  }
+}
+
+test "a sleeper takes what they've missed, and goes on as if they never had" {
+  after_each_theft((town, person) => {
+    for thing in town.stage.things(:held(:you)) {
+      var later = copy town
+      later.perform(:you, :hand(thing, to: person))
+      memories = town.mind(person).memories
+      if not memories.any(memory => memory.event == :missed(person, thing)) {
+        expect later.stage.holds(person, thing) == heart.accepts(person, :asleep, thing)
+        continue
+      }
+
+      expect later.stage.holds(person, thing)
+      var untroubled = Mind(person)
+      untroubled.remember(memories.filter(memory => memory.event != :missed(person, thing)))
+      expect sleeper.plans(later.mind(person), 1, town.hour).map(plan => plan.place)
+        == sleeper.plans(untroubled, 1, town.hour).map(plan => plan.place)
+    }
+  })
+}
