@@ -33,8 +33,6 @@ The brief doesn't settle these, so each is as it was built.
   but your timetable and map keep it until there's news of where the person was instead.
 - **Should the notebook know only what you do?** It shows that a helper is ready, or prefers the
   loop, as soon as that's so, even if you weren't there.
-- **Should Felix take back the oil, and Pip the crank?** Each hunts for it, and then has "no use for
-  it". Pip with his loaf and Tobias with his oil do go back to their routines.
 
 ## The rules it keeps
 
@@ -52,7 +50,8 @@ Proved: every hour after 6 am, each resident does the task that they came for. A
 that comes of it and nothing else, and each thing ends up where the last report says, or stays put.
 No task loses a thing or moves it across town, and nothing leaves a hand unless it's set out, given
 or swapped. The order of the tasks within an hour is only tested. So is which gifts people accept,
-except that nobody turns down the one that they need.
+except that nobody turns down the one that they need, and a sleeper never refuses a thing that
+they've found missing that day.
 
 **The wakened keep everything that they witnessed.**
 Proved: everyone remembers each person and thing in front of them, all that comes of a task done
@@ -138,6 +137,10 @@ fails if one gets past both the tests and the proofs. It's too slow for the gate
 - Being stood up again by the same person, on the detour that this caused, doesn't start it again.
   So Ines tries the inn once, then the chapel, and goes back to her routine. If it happens on another
   errand, as when you hand her the posy and she goes back to the bakery, the detour does start afresh.
+- A sleeper accepts any thing that they themselves have found missing that day, this hour included.
+  From the next hour they go on as if they'd never missed it, and if the hour for handing it on has
+  passed, they keep it. Until they've missed it, they answer as usual. So a helper who gets their
+  offer in just before the sleeper looks, in the same hour, can still be refused.
 - Readiness is a memory. So the wakened keep it, and a sleeper has it only on the day it happens.
 - Nothing is left to chance, so a save is just the list of your moves. If the rules change, an old
   save replays under the new ones, and skips any move that's no longer allowed. Going back from the

@@ -143,10 +143,8 @@ pub fn Game.play(edit self, move: Move) -> Bool {
     match move {
       :go(place) => @town.here() == place and @town.hour == old @town.hour + 1
       :pick_up(thing) | :ask_for(thing, _) => @town.stage.holds(:you, thing)
-      :give(thing, to) => @town.stage.holds(
-        if heart.accepts(to, (old @town).stance(to), thing) { to } else { :you },
-        thing,
-      )
+      :give(thing, to) =>
+        @town.stage.holds(if (old @town).would_take(to, thing) { to } else { :you }, thing)
       :talk(person) => not (old @town).will_help(person)
         or has_the_notes(@town.mind(person), (old @town).mind(:you))
       :ask_favor(person, favor) => @town.outlook(person).promise_of(person) == favor

@@ -169,3 +169,17 @@ test "going back goes to the last morning that dawned, past any night that's ski
   expect until_morning(morning + [:go(:quay), :begin_again(none)]) == morning
   expect until_morning([:go(:quay), :begin_again(none)]).is_empty()
 }
+
+// Within an hour, Mara's turn comes before Felix's, and Agnes's comes after.
+test "Felix takes the oil from a helper at noon, if he's looked for it first" {
+  helper = each<Person>(:mara, :agnes)
+  var game = Game()
+  play_all(edit game, [:talk(:felix), :go(:quay), :go(:quay), :go(:quay)])
+  finish_day(edit game, helper)
+  play_all(edit game, [:pick_up(:novel), :talk(helper)])
+  play_all(edit game, [:ask_favor(helper, :bring(:oil, to: :felix)), :go(:quay)])
+  stay_until(edit game, 3)
+  expect game.town.stage.step(helper).task == :hand(:oil, to: :felix)
+  expect remembers(game, :felix, :missed(:felix, :oil))
+  expect game.town.stage.holds(if helper == :agnes { :felix } else { helper }, :oil)
+}

@@ -1,5 +1,5 @@
 // Where a sleeper goes next.
-import ./cast { Hour, Person, last_hour }
+import ./cast { Hour, Person, Thing, last_hour }
 import ./detours { Surprise, detour, surprise_in }
 import ./heart { Wish, wish }
 import ./memory { Memory }
@@ -63,6 +63,11 @@ pub fn revision(mind: Mind) -> Int { surprises(mind).size }
 pub fn is_surprising(memory: Memory, person: Person) -> Bool {
   surprise = surprise_in(memory.event, person) else return false
   (person, surprise) != (:tobias, :given(:oil))
+}
+
+// Whether this is a sleeper who has found the thing missing. Their memories are all of today.
+pub fn has_missed(mind: Mind, thing: Thing) -> Bool {
+  not mind.is_awake and mind.memories.any(memory => memory.event == :missed(mind.person, thing))
 }
 
 // Nobody goes on fretting over a missing thing once it has been handed to them.

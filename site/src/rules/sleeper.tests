@@ -87,3 +87,11 @@ test "however often they're stood up on a detour, a sleeper takes each step once
     }
   }
 }
+
+test "only a sleeper's own loss counts as missed, and only while they sleep" {
+  var mind = Mind(:pip)
+  mind.remember([no_loaf, saw(1, 3, :quay, :missed(:felix, :oil))])
+  expect Thing.all.filter(thing => has_missed(mind, thing)) == [:loaf]
+  mind.pass_midnight(true)
+  expect not has_missed(mind, :loaf)
+}

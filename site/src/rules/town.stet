@@ -122,6 +122,10 @@ pub fn Town.will_help(self, person: Person) -> Bool {
   @is_with_you(person) and @stance(person).is_willing()
 }
 
+pub fn Town.would_take(self, person: Person, thing: Thing) -> Bool {
+  heart.accepts(person, @stance(person), thing) or sleeper.has_missed(@mind(person), thing)
+}
+
 // You're a stranger here, so you only find a hidden thing if you know of its being found before.
 pub fn Town.is_within_reach(self, thing: Thing) -> Bool {
   if @stage.spot(thing) == :lying(@here()) { return true }
@@ -232,7 +236,7 @@ pub fn Town.perform(edit self, who: Person, task: Task) {
   // Those who are there gain a memory of all that comes of the task, and of nothing else.
   claim every person: Person {
     gained = @mind(person).memories[(old self).mind(person).memories.size..]
-    is_taken = task is :hand(thing, to) and heart.accepts(to, (old self).stance(to), thing)
+    is_taken = task is :hand(thing, to) and (old self).would_take(to, thing)
     every event: Event {
       gained.has(firsthand(event, person, self))
         == (@stage.place(person) == @stage.place(who)
@@ -247,7 +251,7 @@ pub fn Town.perform(edit self, who: Person, task: Task) {
       or every memory in (old self).mind(to).memories { memory.event != :missed(to, thing) }
   }
 
-  is_welcome = task is :hand(thing, to) and heart.accepts(to, @stance(to), thing)
+  is_welcome = task is :hand(thing, to) and @would_take(to, thing)
   events = @stage.perform(who, task, is_welcome)
   @witness(@stage.place(who), events)
 }

@@ -5,6 +5,7 @@ import ../art/things { ThingLabel }
 import ../rules/cast { Person }
 import ../rules/game { Move }
 import ../rules/heart { Stance }
+import ../rules/sleeper
 import ../session
 import ../words/narration { doing, stance_label }
 import ../words/replies { reply }
@@ -106,8 +107,9 @@ fn last_words(person: Person) -> Text? {
       }
       :promised(who, favor) if who == person => return reply(session.town.outlook(person), favor)
       :gave(:you, thing, to) if to == person => {
-        is_kept = session.town.stage.holds(person, thing)
-        return if is_kept { speech.thanks(person, thing) } else { none }
+        if not session.town.stage.holds(person, thing) { return none }
+        was_missed = sleeper.has_missed(session.town.mind(person), thing)
+        return if was_missed { speech.relief(person, thing) } else { speech.thanks(person, thing) }
       }
       :declined(who, _, :you) if who == person => return speech.no_thanks
       else => {}

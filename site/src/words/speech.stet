@@ -56,4 +56,13 @@ pub table thanks(person: Person, thing: Thing) -> Str {
   else                => "Thank you. I'll keep it safe."
 }
 
+// What a sleeper says on being handed a thing that they'd found missing, at whatever hour.
+pub table relief(person: Person, thing: Thing) -> Str {
+  :felix  | :oil   => "There it is! I've never lost a parcel yet."
+  :tobias | :oil   => "My oil, at last. I'd begun to think that they'd switched me off a day early."
+  :pip    | :loaf  => "The bread! Now nobody can tell me off."
+  :pip    | :crank => "My TREASURE! Did you have to fight the pirates for it?"
+  else             => "So that's where it went. Thank you."
+}
+
 pub const no_thanks = "That's kind, but I've no use for it."
