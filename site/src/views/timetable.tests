@@ -128,3 +128,48 @@ test "Ines, with the posy and no Mara, tries the inn once, then the chapel, and 
   spend(tab, ["Quay"])
   expect tab.texts(css("#neighbor-ines .doing")) == ["Ines turns in aboard the ferry."]
 }
+
+// A cell's places, as in `from_noon`, and then its tips.
+fn cell_of(tab: BrowserTab, name: Str, hour: Int) -> (List<Text>, Text?) {
+  cell = ".slot[data-person={name}][data-hour='{hour}']"
+  places = tab.texts(css("{cell} .place")) + tab.texts(css("{cell} del")).map(it => "({it})")
+  (places, tab.attribute(css("{cell} [data-tip]"), "data-tip"))
+}
+
+test "a plan that you've seen fail is crossed out, until you hear a newer one" {
+  tab = open_tab("/")
+  spend(tab, ["Talk with Pip", "Bakery", "Take the loaf", "Quay", "Inn"])
+  expect cell_of(tab, "pip", 3) == (["(Inn)"], "Not there on Tuesday no. 1.")
+  expect cell_of(tab, "pip", 4) == (["Beach"], "Pip's plan on Tuesday no. 1.")
+  spend(tab, ["Quay"; 5])
+  spend(tab, ["Wait for midnight", "Wake nobody tonight", "Talk with Pip"])
+  expect cell_of(tab, "pip", 3) == (["Inn"], "Pip's plan on Tuesday no. 2.")
+  expect tab.count(css(".slot[data-person=pip][data-hour='3'] .told")) == 1
+}
+
+test "the map doesn't send you back to a place that you found empty, and the tip has the last look" {
+  tab = open_tab("/")
+  spend(tab, ["Quay", "Talk with Ines"])
+  wake(tab, "Ines")
+  tab.click("Inn")
+  expect faces_of(tab, "ines") == ["Quay"]
+  for day in [2, 3] {
+    tab.click("Quay")
+    stay_up(tab)
+    tab.click("Wake nobody tonight")
+    expect cell_of(tab, "ines", 2) == (["(Quay)"], "Not there on Tuesday no. {day}.")
+    tab.click("Inn")
+    expect faces_of(tab, "ines").is_empty()
+  }
+}
+
+test "a cell that you've found empty shows no older place beside it, and the key says why" {
+  tab = open_tab("/")
+  tab.click("Talk with Pip")
+  spend(tab, upset_pip)
+  give(tab, "loaf", "Pip")
+  tab.click("Bakery")
+  expect cell_of(tab, "pip", 3) == (["(Bakery)"], "Not there on Tuesday no. 1.")
+  expect tab.texts(css(".key > span")).last()
+    == "Crossed out alone if you looked, and they weren't there"
+}
