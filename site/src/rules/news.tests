@@ -139,6 +139,15 @@ test "the timetable shows your newest news, and crosses out the newest that diff
   })
 }
 
+test "the map goes by your newest news of someone, unless you've seen it to be wrong" (seed: u8) {
+  set_time_limit(120s)
+  check_news(seed, [:you], (recall, person, news) => {
+    guess = notebook.expected_at(recall.mind, recall.hour).first_where(it => it.0 == person)
+    is_doubted = news.last() is some(newest) and newest.doubted_by.has(:you)
+    expect guess.map(it => it.1) == if is_doubted { none } else { news.last()?.place }
+  })
+}
+
 test "a helper goes by their newest news of someone, unless they've seen it to be wrong" (
   seed: u8,
 ) {

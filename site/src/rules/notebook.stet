@@ -44,6 +44,21 @@ pub fn entry_count(mind: Mind, person: Person) -> Int {
 }
 
 pub fn expected_at(mind: Mind, hour: Hour) -> List<(Person, Place)> {
+  // If you've been at that place at that hour, you saw them there, or have a later day's news of
+  // it.
+  claim every guess in result {
+    every look in mind.memories {
+      was_you = look.event is :present(:you, _) and not look.is_hearsay
+      if was_you and look.hour == hour and look.place == guess.1 {
+        any news in mind.memories {
+          is_news_of(news, guess.0, hour)
+            and news.place == guess.1
+            and (news.day > look.day or (news.day == look.day and news.event is :present(..)))
+        }
+      }
+    }
+  }
+
   residents.filter_map(person => entry(mind, person, hour).map(it => (person, it.latest.place)))
 }
 
