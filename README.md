@@ -29,8 +29,6 @@ The brief doesn't settle these, so each is as it was built.
 - **Should "Go back to the last Tuesday morning" ask first?** One click erases the winning day.
 - **Should a save that can't be read be mentioned?** A new game starts without a word. The old text
   is kept in the browser's storage, but the page can't bring it back.
-- **Should the timetable strike out a place that you've seen to be empty?** A helper drops such news,
-  but your timetable and map keep it until there's news of where the person was instead.
 - **Should the notebook know only what you do?** It shows that a helper is ready, or prefers the
   loop, as soon as that's so, even if you weren't there.
 
@@ -110,6 +108,12 @@ Proved: the timetable shows the newest news that you have of a person at an hour
 newest that differs. A helper who goes by news of someone has none that's newer for that hour. That
 asking again changes nothing is only tested.
 
+**The map never expects someone where you've seen that they weren't, unless you have newer news.**
+Proved: if the map has someone's face at a place, then each time that you've been there at that hour,
+you know of their being there then, or have news that puts them there on a later day. A cell is only
+marked as empty by your own last look, with no fresher news of that person. That the map has a face
+for every other cell is only tested, except right after a talk with a sleeper.
+
 It's also proved just when each move is allowed, that a refused one changes nothing, and that "Start
 over" erases a game only after you've said yes. Saving, going back from the ending, the dependability
 chart, and everything that's drawn or said are only tested. Sixteen random games are played through
@@ -129,6 +133,10 @@ fails if one gets past both the tests and the proofs. It's too slow for the gate
   sleeper told you beats their others, even if they'd told it before and dropped it in between. A
   change of plan that nobody has told you of doesn't show. A helper drops news of someone once
   they've been at that place at that hour, and found them absent.
+- If you've stood at a cell's place at its hour since its news arose, and the person wasn't there, the
+  cell shows only that place, crossed out, and the map has no face for it. Its tip gives your latest
+  such look. Only your own looks count. Older news never takes its place, whenever you hear it, and
+  news that's newer than the cell's fills it as usual. Midnight's "whereabouts known" still counts it.
 - Until they're ready for Wednesday, a helper puts a clear chance at their wish before a promise, and
   tries to pocket one new thing a day to see what happens. A promise lasts until midnight. A delivery
   is over once it's taken or refused, unless you ask again and the helper has the thing.

@@ -149,12 +149,13 @@ fn check_neighbor(tab: BrowserTab, game: Game, person: Person) {
 fn check_map(tab: BrowserTab, game: Game) {
   expect tab.texts(css(".signpost.here .name")) == [game.town.here().title]
   for person in residents {
-    row = List.filled_by(last_hour + 1, hour => notebook.entry(game.town.mind(:you), person, hour))
+    mind = game.town.mind(:you)
+    row = List.filled_by(last_hour + 1, hour => notebook.expected_place(mind, person, hour))
     expect tab.texts(css(".slot[data-person={person.name}] .place"))
-      == row.filter_map(entry => entry.map(it => "{it.latest.place.title}"))
+      == row.filter_map(place => place.map(it => "{it.title}"))
     expect tab.texts(css(".signpost:has(.guess[data-person={person.name}]) .name"))
       == row[game.town.hour + 1..min(game.town.hour + 2, row.size)].filter_map(
-        entry => entry.map(it => "{it.latest.place.title}")
+        place => place.map(it => "{it.title}")
       )
   }
 }

@@ -46,6 +46,16 @@ pub fn freshness(memory: Memory) -> (Int, Bool, Int, Bool) {
   (memory.day, memory.event is :present(..), revision, not memory.is_hearsay)
 }
 
+// Whether this is a look at who was at the place and hour of some news of a person, since that news
+// arose. A plan comes before its hour, so its own day counts too.
+pub fn Memory.is_look_since(self, news: Memory) -> Bool {
+  @event is :present(..)
+    and not @is_hearsay
+    and @place == news.place
+    and @hour == news.hour
+    and if news.event is :expected(..) { @day >= news.day } else { @day > news.day }
+}
+
 // People who compare notes pass on who and what was where, and keep the rest to themselves.
 pub fn Memory.is_worth_telling(self) -> Bool {
   @event is :present(..)

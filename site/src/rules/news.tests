@@ -64,6 +64,8 @@ data News {
   known_to: List<Person>,
   // Those who have since been at that place at that hour, and found that the person wasn't.
   doubted_by: List<Person> = [],
+  // The last day on which you did so.
+  last_doubted_on: Int? = none,
 }
 
 type Grapevine { news: Map<(Person, Hour), List<News>> = Map() }
@@ -95,7 +97,9 @@ fn Grapevine.look_around(edit self, game: Game) {
   for person in residents {
     place = game.town.stage.place(person)
     for edit news in @news.get_or_insert((person, game.town.hour), []) {
-      if news.place != place { news.doubted_by += game.town.stage.people_at(news.place) }
+      if news.place == place { continue }
+      news.doubted_by += game.town.stage.people_at(news.place)
+      if news.place == game.town.here() { news.last_doubted_on = game.town.day }
     }
 
     @add(person, game.town.hour, News { place, known_to: game.town.stage.people_at(place) })
@@ -136,6 +140,7 @@ test "the timetable shows your newest news, and crosses out the newest that diff
     newest = news.last()?.place
     expect entry?.latest.place == newest
     expect entry?.crossed_out == news.last_where(it => it.place != newest)?.place
+    expect entry?.seen_empty_on == news.last()?.last_doubted_on
   })
 }
 
@@ -174,7 +179,7 @@ test "after a talk, a sleeper goes where your timetable says, until something re
     var later = copy game
     while later.town.hour < last_hour and not has_been_reached(game, later, person) {
       later = after_a_wait(later)
-      expect notebook.entry(game.town.mind(:you), person, later.town.hour)?.latest.place
+      expect notebook.expected_place(game.town.mind(:you), person, later.town.hour)
         == later.town.stage.place(person)
     }
   })

@@ -6,7 +6,12 @@ import ./mind { Mind }
 import ./recall { shows_person }
 
 // One cell of the timetable: the latest news of a person at an hour, and what that replaced.
-pub data Entry { latest: Memory, crossed_out: Place? }
+pub data Entry {
+  latest: Memory,
+  crossed_out: Place?,
+  // The last day on which you were there at that hour and they weren't, since that news arose.
+  seen_empty_on: Int? = none,
+}
 
 pub fn entry(mind: Mind, person: Person, hour: Hour) -> Entry? {
   claim (result is none) == not mind.memories.any(it => is_news_of(it, person, hour))
@@ -19,7 +24,7 @@ pub fn entry(mind: Mind, person: Person, hour: Hour) -> Entry? {
   }
 
   // The place that's crossed out comes from the newest news that differs, if any does.
-  claim if result is some(Entry { latest, crossed_out }) {
+  claim if result is some(Entry { latest, crossed_out, .. }) {
     differing =
       mind.memories.filter(it => is_news_of(it, person, hour) and it.place != latest.place)
     (crossed_out is none) == differing.is_empty() and every memory in differing {
@@ -27,12 +32,38 @@ pub fn entry(mind: Mind, person: Person, hour: Hour) -> Entry? {
     }
   }
 
+  // A place is only said to be empty by your own last look at it. No news of them is as fresh as
+  // that look, unless it's a plan that they'd made earlier in the day.
+  claim if result is some(Entry { latest, seen_empty_on: some(day), .. }) {
+    looks = mind.memories.filter(it => {
+      it.event is :present(..)
+        and not it.is_hearsay
+        and it.hour == hour
+        and it.place == latest.place
+    })
+
+    (any look in looks { look.day == day })
+      and (every look in looks { look.day <= day })
+      and every memory in mind.memories {
+        not is_news_of(memory, person, hour)
+          or memory.day < day
+          or (memory.day == day and memory.event is :expected(..))
+      }
+  }
+
   news = mind.memories.filter(memory => is_news_of(memory, person, hour))
   latest = try news.max_by(freshness)
   Entry {
     latest,
     crossed_out: news.filter(it => it.place != latest.place).max_by(freshness)?.place,
+    seen_empty_on: mind.memories.filter(it => it.is_look_since(latest)).max_by(it => it.day)?.day,
   }
+}
+
+// Where the timetable still says to find someone.
+pub fn expected_place(mind: Mind, person: Person, hour: Hour) -> Place? {
+  Entry { latest, seen_empty_on, .. } = try entry(mind, person, hour)
+  if seen_empty_on is none { latest.place } else { none }
 }
 
 fn is_news_of(memory: Memory, person: Person, hour: Hour) -> Bool {
@@ -59,7 +90,7 @@ pub fn expected_at(mind: Mind, hour: Hour) -> List<(Person, Place)> {
     }
   }
 
-  residents.filter_map(person => entry(mind, person, hour).map(it => (person, it.latest.place)))
+  residents.filter_map(person => expected_place(mind, person, hour).map(place => (person, place)))
 }
 
 pub fn events_at(mind: Mind, day: Int, hour: Hour) -> List<Event> {

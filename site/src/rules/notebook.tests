@@ -41,3 +41,32 @@ test "a clue is to its own thing, and to no other" {
   mind = wakened(:you, [saw(1, 2, :mill, event)])
   expect Thing.all.filter(thing => best_clue(mind, thing) is not none) == [:tin]
 }
+
+const baking = saw(2, 3, :bakery, :present(:mara, :own_choice))
+const empty_bakery = saw(4, 3, :bakery, :present(:you, :own_choice))
+
+test "only your own look, at that place and hour and since the news, finds a place empty" {
+  expect entry(wakened(:you, [baking, empty_bakery]), :mara, 3)?.seen_empty_on == 4
+  look = each(
+    told(saw(4, 3, :bakery, :present(:pip, :own_choice))),
+    Memory { ..empty_bakery, hour: 4 },
+    Memory { ..empty_bakery, place: :inn },
+    Memory { ..empty_bakery, day: 1 },
+    Memory { ..empty_bakery, day: 2 },
+  )
+  expect expected_place(wakened(:you, [baking, look]), :mara, 3) == :bakery
+}
+
+fn expected_once_told(day: Int, place: Place) -> Place? {
+  news = told(saw(day, 3, place, :present(:mara, :own_choice)))
+  expected_place(wakened(:you, [baking, empty_bakery, news]), :mara, 3)
+}
+
+// Once you've found a place empty, only newer news fills the cell.
+test expected_once_told {
+  1, :beach  => none
+  3, :bakery => none
+  3, :beach  => :beach
+  4, :beach  => :beach
+  5, :bakery => :bakery
+}

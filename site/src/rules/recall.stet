@@ -129,18 +129,13 @@ pub fn Recall.lead_to_person(self, person: Person) -> Lead {
         .filter(memory => memory.hour == hour and shows_person(memory.event, person))
         .max_by(freshness)
       else continue
-    if @has_seen_otherwise(sighting) { continue }
+
+    // Had the person been there at a later look, that would be the newest news.
+    if @mind.memories.any(memory => memory.is_look_since(sighting)) { continue }
     return if hour == @hour { :now(sighting) } else { :later(sighting) }
   }
 
   :cold
-}
-
-// Whether they've been at that place at that hour since their newest news of someone arose. Had the
-// person been there, they'd have newer. A plan comes before its hour, so its own day counts too.
-fn Recall.has_seen_otherwise(self, news: Memory) -> Bool {
-  last_look = Recall { ..self, hour: news.hour }.last_look_at(news.place)
-  if news.event is :expected(..) { last_look >= news.day } else { last_look > news.day }
 }
 
 // Returns who else has offered to swap this thing, and for what.

@@ -280,7 +280,7 @@ pub fn Town.talk_to(edit self, person: Person) {
 
   // Whatever you'd heard before, your timetable now has the steps that the sleeper is set to take.
   claim @is_awake(person) or every hour in @hour + 1..=last_hour {
-    notebook.entry(@mind(:you), person, hour)?.latest.place
+    notebook.expected_place(@mind(:you), person, hour)
       == sleeper.next_step(@mind(person), hour).place
   }
 
@@ -291,7 +291,7 @@ pub fn Town.talk_to(edit self, person: Person) {
     spec plans = sleeper.plans(@mind(person), @day, @hour)
     @tell(:you, sleeper.plans(@mind(person), @day, @hour))
     prove every hour in @hour + 1..=last_hour {
-      notebook.entry(@mind(:you), person, hour)?.latest.place == plans[hour - @hour - 1].place
+      notebook.expected_place(@mind(:you), person, hour) == plans[hour - @hour - 1].place
     } by {
       current_plan_stands(self, person, plans[hour - @hour - 1])
     }
@@ -307,7 +307,7 @@ proof fn current_plan_stands(town: Town, person: Person, plan: Memory) {
   require plan.event == :expected(person, sleeper.revision(town.mind(person)))
   require knows(town.mind(:you), plan)
 
-  claim notebook.entry(town.mind(:you), person, plan.hour)?.latest.place == plan.place
+  claim notebook.expected_place(town.mind(:you), person, plan.hour) == plan.place
 }
 
 pub fn Town.get_promise(edit self, person: Person, favor: Favor) {

@@ -54,11 +54,17 @@ pub view Timetable() {
     <span><span class="place told">"Told"</span>" to you"</span>
     <span><span class="place doubtful">"Doubtful"</span>" now that they remember"</span>
     <span><del>"Crossed out"</del>" by later news"</span>
+    <span><del>"Crossed out"</del>" alone if you looked, and they weren't there"</span>
   </p>
   if not session.game.tuesdays.is_empty() { <Dependability tuesdays={session.game.tuesdays}/> }
 }
 
 view Note(person: Person, entry: Entry) {
+  if entry.seen_empty_on is some(day) {
+    <del tabindex="0" data-tip="Not there on Tuesday no. {day}.">{entry.latest.place.title}</del>
+    return
+  }
+
   <span
     class="place place-{entry.latest.place.name}"
     class.told={entry.latest.is_hearsay}
