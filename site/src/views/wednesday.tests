@@ -1,5 +1,5 @@
 import test_tabs { BrowserTab, css, open_tab }
-import ../helpers { ask_to, give, open_game, spend, wake }
+import ../helpers { ask_to, give, open_game, save_of, spend, wake }
 import ../rules/game { Move, quickest_ending }
 
 with test_tabs
@@ -69,4 +69,21 @@ test "someone who wanted to stay is named as such, and stays on the beach" {
   expect tab.is_visible("The fog lifts on a town that's mostly where you found it.")
   expect tab.has_text(css(".fate[data-person=tobias]"), "He'd have kept that light forever.")
   expect tab.count(css(".leaving")) == 3 and tab.count(css(".staying")) == 5
+}
+
+test "going back asks first, and declining leaves the ending and the save as they were" {
+  tab = open_game(quickest_ending)
+  ending = tab.screen()
+  tab.click("Go back to the last Tuesday morning")
+  expect tab.stored(:local, "who-else-remembers") == save_of(quickest_ending)
+  expect tab.is_visible(
+    "This ending, and all that happened after 6 am on Tuesday no. 3, will be lost."
+  )
+  if each(true, false) { tab.click("Stay in Wednesday") } else { tab.press("escape") }
+  expect tab.stored(:local, "who-else-remembers") == save_of(quickest_ending)
+  expect tab.screen() == ending
+  tab.reload()
+  expect tab.screen() == ending
+  spend(tab, ["Go back to the last Tuesday morning", "Erase that day"])
+  expect tab.texts(css(".dial p")) == ["Tuesday no. 3, 6 am"]
 }
