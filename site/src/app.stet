@@ -10,8 +10,9 @@ import ./views/plan { Plan }
 import ./views/scene { Scene }
 import ./views/wednesday { Wednesday }
 
-// "Start over" only erases a game for someone who has said yes to that.
-claim before session.start_over() { dialog.confirm returned true }
+// No button erases any of a game until you've said yes. Any other save only adds a move to it.
+claim before session.rewind_to(_) { dialog.confirm returned true }
+claim never uses Storage.set except [session.play, session.rewind_to]
 
 var shows_help = false
 
