@@ -26,7 +26,6 @@ The brief doesn't settle these, so each is as it was built.
   change to how helpers think can alter what they remember, or undo a win. The alternative is to save
   the memories themselves. That would also speed up long games: 50 Tuesdays load in about a second,
   and 150 in over ten.
-- **Should "Go back to the last Tuesday morning" ask first?** One click erases the winning day.
 - **Should a save that can't be read be mentioned?** A new game starts without a word. The old text
   is kept in the browser's storage, but the page can't bring it back.
 - **Should the notebook know only what you do?** It shows that a helper is ready, or prefers the
@@ -34,8 +33,8 @@ The brief doesn't settle these, so each is as it was built.
 
 ## The rules it keeps
 
-The proofs are about the game in site/src/rules, for every move in every state. They stop at the
-page: that it shows the game, and makes the move that you clicked, is only tested. They take the
+The proofs are about the game in site/src/rules, for every move in every state. Except for erasing,
+they stop at the page: that it shows the game, and makes the move that you clicked, is only tested. They take the
 routines, detours, wishes and dawn spots as they're written, and don't rule out a panic.
 
 **Things and sleepers reset exactly at midnight.**
@@ -114,8 +113,12 @@ you know of their being there then, or have news that puts them there on a later
 marked as empty by your own last look, with no fresher news of that person. That the map has a face
 for every other cell is only tested, except right after a talk with a sleeper.
 
-It's also proved just when each move is allowed, that a refused one changes nothing, and that "Start
-over" erases a game only after you've said yes. Saving, going back from the ending, the dependability
+**No button erases any of your game until you've said yes.**
+Proved: the code that cuts a game short, for "Start over" or for going back from the ending, only runs
+after a yes to a question. Nothing else writes the save but a move. That a move only adds to it, and
+what each question says, are only tested.
+
+It's also proved just when each move is allowed, and that a refused one changes nothing. Saving, going back from the ending, the dependability
 chart, and everything that's drawn or said are only tested. Sixteen random games are played through
 the page's controls and compared with the rules after each move, and 22 sessions of random clicking
 run in Chromium. Most of the residents' lines, and the look of the pictures, were checked only by eye.
@@ -154,7 +157,8 @@ fails if one gets past both the tests and the proofs. It's too slow for the gate
   save replays under the new ones, and skips any move that's no longer allowed. Going back from the
   ending goes to the last morning that dawned in that replay.
 - All tabs play one game. A tab that has missed another's moves catches up at your next move, and
-  doesn't make that move.
+  doesn't make that move. A yes to going back does nothing if another tab has changed the game since
+  the question.
 
 ## The code
 

@@ -11,7 +11,7 @@ Save is Json
 live save = storage.slot("who-else-remembers", Save {}, on.outside_change: load())
 
 // Replaying every move would get slower by the day, so the game is kept beside them.
-var moves = @save.value.moves
+pub var moves = @save.value.moves
 pub var game = replay(@moves)
 
 pub live has_begun = not @moves.is_empty()
@@ -42,7 +42,7 @@ fn rewind_to(moves: [Move]) {
 
 // A tab misses what others save while it's frozen. Returns true if it had, since a click that was
 // meant for the old game mustn't be saved over the new one.
-fn catch_up() -> Bool {
+pub fn catch_up() -> Bool {
   shown = copy @moves
   @save.read_again()
   @moves != shown

@@ -96,3 +96,14 @@ test "moves that couldn't be saved aren't undone by the older save, and are save
   expect tab.stored(:local, "who-else-remembers")
     == save_of([:go(:bakery), :go(:quay), :go(:beach), :go(:inn)])
 }
+
+test "a yes to going back doesn't erase what another tab has played since the question" {
+  tab = open_game(quickest_ending)
+  tab.click("Go back to the last Tuesday morning")
+  another_ending = quickest_ending[..20] + [:talk(:felix)] + quickest_ending[20..]
+  saved = each(quickest_ending[..25], another_ending)
+  tab.store(:local, "who-else-remembers", save_of(saved), is_heard: each(true, false))
+  if tab.is_visible("Erase that day") { tab.click("Erase that day") }
+  expect tab.stored(:local, "who-else-remembers") == save_of(saved)
+  expect tab.screen() == open_tab("/").screen()
+}

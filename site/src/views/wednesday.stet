@@ -1,4 +1,5 @@
 // The ending.
+import widgets/dialog
 import ../art/faces { Figure, Portrait }
 import ../art/scenery { Scenery, height, width }
 import ../rules/cast { Person, Station, residents }
@@ -11,6 +12,22 @@ import ../words/epilogue { epilogue, fate_label, verdict }
 import ./timetable { HourGrid }
 
 pub view Wednesday() {
+  // The answer is only about this ending, and another tab may change the game before it comes.
+  action ask_to_go_back() {
+    skip if running
+
+    if session.catch_up() { return }
+    asked_about = copy session.moves
+    is_sure = await dialog.confirm(
+      "Go back to that morning?",
+      detail: "This ending, and all that happened after 6 am on Tuesday no. {session.town.day}, will be lost.",
+      accept: "Erase that day",
+      decline: "Stay in Wednesday",
+      is_destructive: true,
+    )
+    if is_sure and session.moves == asked_about { session.return_to_morning() }
+  }
+
   ready = ready_count(session.town)
 
   <section class="wednesday" aria-label="Wednesday">
@@ -26,7 +43,7 @@ pub view Wednesday() {
           " {if ready == 1 { "was" } else { "were" }} ready for it."
         </p>
         <p>{verdict(ready)}</p>
-        <button class="primary" on.click={session.return_to_morning()}>
+        <button class="primary" on.click={ask_to_go_back()}>
           "Go back to the last Tuesday morning"
         </button>
       </div>

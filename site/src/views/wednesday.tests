@@ -44,14 +44,14 @@ test "you can go back from the ending to that morning, with no promises made" {
   tab = open_tab("/")
   start_the_last_day(tab)
   spend(tab, ["Chapel"; 5])
-  spend(tab, ["Ring the bell at midnight", "Go back to the last Tuesday morning"])
+  spend(tab, ["Ring the bell at midnight", "Go back to the last Tuesday morning", "Erase that day"])
   expect tab.texts(css(".dial p")) == ["Tuesday no. 3, 6 am"]
   expect tab.is_visible("Ask Pip a favor") and tab.count(css(".covered")) == 0
 }
 
 test "you can go back from the ending of a save that plays on past it, and that's saved too" {
   tab = open_game(quickest_ending + [:begin_again(none), :go(:quay)])
-  tab.click("Go back to the last Tuesday morning")
+  spend(tab, ["Go back to the last Tuesday morning", "Erase that day"])
   expect tab.texts(css(".dial p")) == ["Tuesday no. 3, 6 am"]
   tab.reload()
   expect tab.texts(css(".dial p")) == ["Tuesday no. 3, 6 am"]
