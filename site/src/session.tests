@@ -1,4 +1,4 @@
-import test_tabs { css, open_tab }
+import test_tabs { BrowserTab, css, open_tab }
 import ./helpers { open_game, save_of, spend, wake }
 import ./random_clicks { make }
 import ./rules/game { quickest_ending, replay }
@@ -106,4 +106,27 @@ test "a yes to going back doesn't erase what another tab has played since the qu
   if tab.is_visible("Erase that day") { tab.click("Erase that day") }
   expect tab.stored(:local, "who-else-remembers") == save_of(saved)
   expect tab.screen() == open_tab("/").screen()
+}
+
+const notice = "Your saved game couldn't be read, so this is a new one."
+
+fn open_with_save(text: Str) -> BrowserTab {
+  tab = open_tab("/")
+  tab.store(:local, "who-else-remembers", text)
+  tab.reload()
+  tab
+}
+
+test "a save that can't be read is mentioned, until your first move" {
+  tab = open_with_save(`{"moves":[{"go":"quay"},{"go":"in`)
+  expect tab.texts(css(".dial p")) == ["Tuesday no. 1, 6 am"] and tab.is_visible(notice)
+  tab.click("Bakery")
+  expect not tab.is_visible(notice)
+  tab.reload()
+  expect tab.texts(css(".dial p")) == ["Tuesday no. 1, 8 am"] and not tab.is_visible(notice)
+}
+
+test "a first visit says nothing of a save, and nor does one with a move to skip" {
+  expect not open_tab("/").is_visible(notice)
+  expect not open_with_save(`{"moves":["await_midnight",{"go":"quay"}]}`).is_visible(notice)
 }
