@@ -130,3 +130,27 @@ test "a first visit says nothing of a save, and nor does one with a move to skip
   expect not open_tab("/").is_visible(notice)
   expect not open_with_save(`{"moves":["await_midnight",{"go":"quay"}]}`).is_visible(notice)
 }
+
+test "whatever is saved, the page either carries on from it or says that it can't" {
+  whole = save_of(quickest_ending[..10])
+  readable = [whole, save_of([]), save_of([:await_midnight])]
+  cut_short = List.filled_by(8, eighths => "{whole[..whole.size * eighths / 8]}")
+  text = each(readable + cut_short + ["null", `{"moves":7}`, whole.replace("ines", "nobody")])
+  tab = open_game(quickest_ending[..3])
+  tab.store(:local, "who-else-remembers", text)
+  if each(true, false) { tab.reload() }
+  expect tab.is_visible(notice) == not readable.has(text)
+  expect tab.texts(css(".dial p")) == ["Tuesday no. {if text == whole { 2 } else { 1 }}, 6 am"]
+  expect tab.stored(:local, "who-else-remembers") == text
+
+  // Any move dismisses it for good, even one that takes no time or can't be saved.
+  is_full = each(false, true)
+  tab.set_storage_full(is_full)
+  tab.click("Talk with Pip")
+  expect not tab.is_visible(notice)
+  spend(tab, ["Start over", "Forget everything"])
+  expect not tab.is_visible(notice)
+  if not is_full and not readable.has(text) {
+    expect tab.stored(:local, "who-else-remembers.unread") == text
+  }
+}
