@@ -26,8 +26,6 @@ The brief doesn't settle these, so each is as it was built.
   change to how helpers think can alter what they remember, or undo a win. The alternative is to save
   the memories themselves. That would also speed up long games: 50 Tuesdays load in about a second,
   and 150 in over ten.
-- **Should a save that can't be read be mentioned?** A new game starts without a word. The old text
-  is kept in the browser's storage, but the page can't bring it back.
 - **Should the notebook know only what you do?** It shows that a helper is ready, or prefers the
   loop, as soon as that's so, even if you weren't there.
 
@@ -156,6 +154,8 @@ fails if one gets past both the tests and the proofs. It's too slow for the gate
 - Nothing is left to chance, so a save is just the list of your moves. If the rules change, an old
   save replays under the new ones, and skips any move that's no longer allowed. Going back from the
   ending goes to the last morning that dawned in that replay.
+- If the save can't be read, a new game starts, and the page says so until your first move. The old
+  text is kept in the browser's storage, but the page can't bring it back.
 - All tabs play one game. A tab that has missed another's moves catches up at your next move, and
   doesn't make that move. A yes to going back does nothing if another tab has changed the game since
   the question.

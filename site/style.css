@@ -31,6 +31,8 @@ html, body { background: var(--paper) }
 .hours .past { background: var(--muted-foreground) }
 .hours .now { width: 15px; height: 15px; border-color: var(--gold); background: #f2b92f }
 
+.lost-save { margin: 0 0 0.75rem }
+
 .day { display: grid }
 .play { display: grid; grid-template-columns: minmax(0, 1fr) 25rem; gap: 1.25rem }
 

@@ -42,6 +42,11 @@ view Page() {
       </div>
     </header>
     <main>
+      if session.has_lost_the_save {
+        <p class="alert warning lost-save" role="alert">
+          "Your saved game couldn't be read, so this is a new one."
+        </p>
+      }
       match session.game.phase {
         :daytime => <div class="day"><Plan/><div class="play"><TownMap/><Scene/></div></div>
         :midnight => <Midnight key={session.town.day}/>

@@ -14,6 +14,9 @@ live save = storage.slot("who-else-remembers", Save {}, on.outside_change: load(
 pub var moves = @save.value.moves
 pub var game = replay(@moves)
 
+// The page opened on a save that it couldn't read, and nothing has been played since.
+pub var has_lost_the_save = @save.is_unreadable
+
 pub live has_begun = not @moves.is_empty()
 pub live town = @game.town
 pub live your_mind = @town.mind(:you)
@@ -25,6 +28,7 @@ pub live scene = notebook.events_at(@your_mind, @town.day, @town.hour)
 
 pub fn play(move: Move) {
   if catch_up() or not @game.play(move) { return }
+  @has_lost_the_save = false
   @moves.push(move)
   @save.set(Save { moves: @moves })
 }
@@ -51,6 +55,7 @@ pub fn catch_up() -> Bool {
 fn load() { restore(@save.value.moves) }
 
 fn restore(moves: [Move]) {
+  @has_lost_the_save = false
   @moves = moves
   @game = replay(moves)
 }

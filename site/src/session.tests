@@ -136,9 +136,7 @@ test "whatever is saved, the page either carries on from it or says that it can'
   readable = [whole, save_of([]), save_of([:await_midnight])]
   cut_short = List.filled_by(8, eighths => "{whole[..whole.size * eighths / 8]}")
   text = each(readable + cut_short + ["null", `{"moves":7}`, whole.replace("ines", "nobody")])
-  tab = open_game(quickest_ending[..3])
-  tab.store(:local, "who-else-remembers", text)
-  if each(true, false) { tab.reload() }
+  tab = open_with_save(text)
   expect tab.is_visible(notice) == not readable.has(text)
   expect tab.texts(css(".dial p")) == ["Tuesday no. {if text == whole { 2 } else { 1 }}, 6 am"]
   expect tab.stored(:local, "who-else-remembers") == text
@@ -153,4 +151,20 @@ test "whatever is saved, the page either carries on from it or says that it can'
   if not is_full and not readable.has(text) {
     expect tab.stored(:local, "who-else-remembers.unread") == text
   }
+}
+
+test "a save that goes bad while you play loses nothing, and isn't mentioned" {
+  tab = open_game([:go(:quay)])
+  tab.store(:local, "who-else-remembers", "not a game", is_heard: each(true, false))
+  expect tab.texts(css(".dial p")) == ["Tuesday no. 1, 8 am"] and not tab.is_visible(notice)
+  tab.click("Beach")
+  expect tab.stored(:local, "who-else-remembers") == save_of([:go(:quay), :go(:beach)])
+  expect not tab.is_visible(notice)
+}
+
+test "a first move in another tab dismisses the notice too" {
+  tab = open_with_save("not a game")
+  expect tab.is_visible(notice)
+  open_tab("/").click("Bakery")
+  expect not tab.is_visible(notice)
 }
