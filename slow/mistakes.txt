@@ -308,3 +308,42 @@ rules/town.stet: after forty days, a talk counts as a promise
 -     @tell(person, @mind(:you).notes())
 +     @tell(person, @mind(:you).notes())
 +     if @day > 40 { @witness(@here(), [:promised(person, :keep(:lamp))]) }
+
+# A step of a detour loses its task
+
+rules/detours.stet: on a detour, Agnes leaves the fiddle hidden
+- , task: :uncover(:fiddle))
++ )
+
+rules/detours.stet: on a detour, Mara makes no cake
+- , task: :make(:cake))
++ )
+
+rules/detours.stet: on a detour, Ines keeps the posy at the inn
+- looking here.", task: :hand(:flowers, to: :mara))
++ looking here.")
+
+rules/detours.stet: on a detour, Ines keeps the posy at the bakery
+- out of excuses.",
+-       task: :hand(:flowers, to: :mara),
++ out of excuses.",
+
+rules/detours.stet: on a detour, Felix leaves the letter hidden
+- , task: :uncover(:letter))
++ )
+
+rules/detours.stet: on a detour, Tobias leaves the tin hidden
+- , task: :uncover(:tin))
++ )
+
+rules/detours.stet: on a detour, Pip leaves the crank hidden
+- , task: :uncover(:crank))
++ )
+
+rules/detours.stet: on a detour, Pip leaves the crank lying
+- , task: :pick_up(:crank))
++ )
+
+rules/sleeper.stet: on a detour, nobody enjoys what they long for
+- place, task: :enjoy(thing), reason
++ place, reason

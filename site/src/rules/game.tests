@@ -21,7 +21,7 @@ fn remembers(game: Game, person: Person, event: Event) -> Bool {
   game.town.mind(person).memories.any(memory => memory.event == event)
 }
 
-const idle_day = List.filled(last_hour, Move.go(:inn)) + [:await_midnight]
+pub const idle_day = List.filled(last_hour, Move.go(:inn)) + [:await_midnight]
 
 // Ines has the oil and Pip knows where the crank is, which leaves you the bell.
 pub const quickest_ending: List<Move> = idle_day

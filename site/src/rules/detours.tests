@@ -1,0 +1,83 @@
+// Each step of a detour that's for something, played in a real game to see that it comes off.
+import ./cast { residents }
+import ./game { Game, Move, idle_day, play_all, replay }
+import ./notebook
+
+// After these moves, you're with this sleeper on a detour, and have just seen this.
+data Errand { moves: List<Move>, person: Person, outcome: Event }
+
+fn walk(places: [Place]) -> List<Move> { places.map(place => Move.go(place)) }
+fn waking(person: Person) -> List<Move> { idle_day + [:begin_again(person)] }
+
+const posy_for_ines: List<Move> = [
+  :go(:chapel),
+  :pick_up(:flowers),
+  :go(:quay),
+  :give(:flowers, to: :ines),
+]
+
+const no_loaf: List<Move> = [:go(:bakery), :pick_up(:loaf)] + walk([:inn, :inn, :inn])
+const no_oil: List<Move> = walk([:quay, :quay]) + [:pick_up(:oil)]
+
+const agnes_comes_late = Errand {
+  moves: waking(:mara) + walk([:inn, :inn, :chapel]),
+  person: :agnes,
+  outcome: :uncovered(:agnes, :fiddle),
+}
+
+const errands: List<Errand> = [
+  agnes_comes_late,
+  // Once she's given Mara the posy, Ines puts a favor before her noon bun.
+  Errand {
+    moves: waking(:ines)
+      + idle_day
+      + [:begin_again(none), :ask_favor(:ines, :bring(:tin, to: :bram))]
+      + walk([:bakery; 6]),
+    person: :mara,
+    outcome: :set_out(:mara, :cake),
+  },
+  Errand {
+    moves: posy_for_ines + [:go(:bakery)],
+    person: :ines,
+    outcome: :gave(:ines, :flowers, to: :mara),
+  },
+  // Mara spends noon on the beach, and then takes her rolls to the inn.
+  Errand {
+    moves: waking(:mara) + [:ask_favor(:mara, :usual_day)] + posy_for_ines + walk([:inn, :inn]),
+    person: :ines,
+    outcome: :gave(:ines, :flowers, to: :mara),
+  },
+  Errand {
+    moves: waking(:tobias) + walk([:post; 7]),
+    person: :felix,
+    outcome: :uncovered(:felix, :letter),
+  },
+  Errand { moves: no_oil + walk([:mill; 4]), person: :tobias, outcome: :uncovered(:tobias, :tin) },
+  Errand { moves: no_loaf + [:go(:beach)], person: :pip, outcome: :uncovered(:pip, :crank) },
+  Errand { moves: no_loaf + walk([:beach; 2]), person: :pip, outcome: :took(:pip, :crank) },
+]
+
+test "a sleeper on a detour does what that step is for" {
+  Errand { moves, person, outcome } = each(errands)
+  var game = Game()
+  play_all(edit game, moves)
+  expect game.town.stage.step(person).reason is :detour(_)
+  expect notebook.events_at(game.town.mind(:you), game.town.day, game.town.hour).has(outcome)
+}
+
+test "every step of a detour that has a task is among those that are played here" {
+  person = each(residents)
+  played =
+    errands.filter(it => it.person == person).map(it => replay(it.moves).town.stage.step(person))
+  var surprises = Person.all.map(by => Surprise.stood_up_by(by))
+  for thing in Thing.all { surprises.extend([:given(thing), :missing(thing)]) }
+  for surprise in surprises {
+    for step in detour(person, surprise) { expect step.task == :idle or played.has(step) }
+  }
+}
+
+test "you can take the fiddle that Agnes turns out late" {
+  var game = replay(agnes_comes_late.moves)
+  expect game.town.stage.spot(:fiddle) == :lying(:chapel)
+  expect game.play(:pick_up(:fiddle)) and game.town.stage.holds(:you, :fiddle)
+}
