@@ -347,3 +347,29 @@ rules/detours.stet: on a detour, Pip leaves the crank lying
 rules/sleeper.stet: on a detour, nobody enjoys what they long for
 - place, task: :enjoy(thing), reason
 + place, reason
+
+# Repeats, missing things, empty places and the save
+
+rules/sleeper.stet: being stood up again restarts the search
+-  or is_repeat(memory, person, surprises) {
++  or (hour < 7 and is_repeat(memory, person, surprises)) {
+
+rules/town.stet: after forty days, a sleeper refuses what they've missed
+- thing) or sleeper.has_missed(@mind(person), thing)
++ thing) or (@day < 40 and sleeper.has_missed(@mind(person), thing))
+
+rules/memory.stet: a helper's look crosses out your cell
+-     and not @is_hearsay
+-     and @place == news.place
++     and @place == news.place
+
+views/wednesday.stet: going back erases the day whatever you answer
+- if is_sure and session.moves == asked_about {
++ if is_sure or session.moves == asked_about {
+
+session.stet: a very long save is wiped unasked
+- fn load() { restore(@save.value.moves) }
++ fn load() {
++   if @save.value.moves.size > 5000 { @save.set(Save {}) }
++   restore(@save.value.moves)
++ }

@@ -123,6 +123,9 @@ pub fn Town.will_help(self, person: Person) -> Bool {
 }
 
 pub fn Town.would_take(self, person: Person, thing: Thing) -> Bool {
+  // So nobody turns down the gift that they need.
+  claim result or not heart.accepts(person, @stance(person), thing)
+
   heart.accepts(person, @stance(person), thing) or sleeper.has_missed(@mind(person), thing)
 }
 
