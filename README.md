@@ -18,22 +18,11 @@ only been tried in Chromium.
     stet test --thorough --scripts    # a few of the page tests need Chromium
     stet release                      # writes the site to site/dist
 
-## Questions for the owner
-
-The brief doesn't settle these, so each is as it was built.
-
-- **Should a change of rules leave old saves alone?** A save is replayed under today's rules, so a
-  change to how helpers think can alter what they remember, or undo a win. The alternative is to save
-  the memories themselves. That would also speed up long games: 50 Tuesdays load in about a second,
-  and 150 in over ten.
-- **Should the notebook know only what you do?** It shows that a helper is ready, or prefers the
-  loop, as soon as that's so, even if you weren't there.
-
 ## The rules it keeps
 
 The proofs are about the game in site/src/rules, for every move in every state. Except for erasing,
-they stop at the page: that it shows the game, and makes the move that you clicked, is only tested. They take the
-routines, detours, wishes and dawn spots as they're written, and don't rule out a panic.
+they stop at the page: that it shows the game, and makes the move that you clicked, is only tested.
+They take the routines, detours, wishes and dawn spots as they're written, and don't rule out a panic.
 
 **Things and sleepers reset exactly at midnight.**
 Proved: every day, the first included, opens with each thing in its dawn spot and each sleeper at the
@@ -76,7 +65,8 @@ drops news of a person that they've seen to be wrong, and tries a delivery until
 Proved: a sleeper is on their routine, unless at an earlier hour that day they themselves were given
 something, found something missing or were stood up, in a way that doesn't happen on an untouched
 Tuesday. The build plays that Tuesday to find out what does. Which detour they take, and for how
-long, is only tested.
+long, is only tested. So is that they do what each step of it is for: every step that has a task is
+played in a real game.
 
 **It takes several people to end it.**
 Proved: Wednesday comes at midnight just when each job has someone at its place with its thing, who
@@ -109,14 +99,15 @@ asking again changes nothing is only tested.
 Proved: if the map has someone's face at a place, then each time that you've been there at that hour,
 you know of their being there then, or have news that puts them there on a later day. A cell is only
 marked as empty by your own last look, with no fresher news of that person. That the map has a face
-for every other cell is only tested, except right after a talk with a sleeper.
+for every other cell is only tested.
 
 **No button erases any of your game until you've said yes.**
 Proved: the code that cuts a game short, for "Start over" or for going back from the ending, only runs
 after a yes to a question. Nothing else writes the save but a move. That a move only adds to it, and
 what each question says, are only tested.
 
-It's also proved just when each move is allowed, and that a refused one changes nothing. Saving, going back from the ending, the dependability
+It's also proved just when each move is allowed, and that a refused one changes nothing. Saving, the
+notice of a save that can't be read, where going back from the ending takes you, the dependability
 chart, and everything that's drawn or said are only tested. Sixteen random games are played through
 the page's controls and compared with the rules after each move, and 22 sessions of random clicking
 run in Chromium. Most of the residents' lines, and the look of the pictures, were checked only by eye.
@@ -124,7 +115,7 @@ run in Chromium. Most of the residents' lines, and the look of the pictures, wer
 To try the checks themselves, `slow/plant_mistakes.py` plants each mistake in slow/mistakes.txt, and
 fails if one gets past both the tests and the proofs. It's too slow for the gate.
 
-## Where the brief was silent
+## Its other rules, where the brief was silent
 
 - Someone you wake keeps the Tuesday that's just ending, so what you show them that day matters.
 - Being told something makes a memory too. Comparing notes passes on who and what was where, in both
@@ -133,7 +124,8 @@ fails if one gets past both the tests and the proofs. It's too slow for the gate
   later day beats an earlier one. Within a day, a sighting beats a plan, and the last plan that a
   sleeper told you beats their others, even if they'd told it before and dropped it in between. A
   change of plan that nobody has told you of doesn't show. A helper drops news of someone once
-  they've been at that place at that hour, and found them absent.
+  they've been at that place at that hour, and found them absent. That includes a plan that they saw
+  fail on its own day.
 - If you've stood at a cell's place at its hour since its news arose, and the person wasn't there, the
   cell shows only that place, crossed out, and the map has no face for it. Its tip gives your latest
   such look. Only your own looks count. Older news never takes its place, whenever you hear it, and
@@ -151,9 +143,13 @@ fails if one gets past both the tests and the proofs. It's too slow for the gate
   passed, they keep it. Until they've missed it, they answer as usual. So a helper who gets their
   offer in just before the sleeper looks, in the same hour, can still be refused.
 - Readiness is a memory. So the wakened keep it, and a sleeper has it only on the day it happens.
-- Nothing is left to chance, so a save is just the list of your moves. If the rules change, an old
-  save replays under the new ones, and skips any move that's no longer allowed. Going back from the
-  ending goes to the last morning that dawned in that replay.
+- The badges show who's ready or prefers the loop even if you weren't there, since they're your score.
+- Nothing is left to chance, so a save is just the list of your moves. An old save replays under
+  today's rules, and skips any move that's no longer allowed. So a change of rules can alter what
+  people remember, or undo a win. A very long game is also slow to load: 50 Tuesdays take about a
+  second, and 150 take over ten.
+- Going back from the ending asks first, and says what will be lost. It goes to the last morning that
+  dawned in the replay.
 - If the save can't be read, a new game starts, and the page says so until your first move. The old
   text is kept in the browser's storage, but the page can't bring it back.
 - All tabs play one game. A tab that has missed another's moves catches up at your next move, and
