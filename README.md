@@ -6,9 +6,9 @@ Each night you may wake one of its seven residents. You gain a helper, and lose 
 movements you could predict. The ending tells who was ready for Wednesday.
 
 Choose a place on the map, and two hours pass. Talk to whoever is there, pick things up, give them
-away, and ask favors of those who remember. Your notebook, under the map, fills in as you go. You
-can be out in three Tuesdays, but getting all seven ready takes longer. The game is saved in the
-browser after each move.
+away, and ask favors of those who remember. If a favor fails, hear their story to find out why. Your
+notebook, under the map, fills in as you go. You can be out in three Tuesdays, but getting all seven
+ready takes longer. The game is saved in the browser after each move.
 
 It's written in Stet, whose pages are experimental. It needs Node 22.15 or later to build, and has
 only been tried in Chromium.
@@ -115,6 +115,26 @@ run in Chromium. Most of the residents' lines, and the look of the pictures, wer
 To try the checks themselves, `slow/plant_mistakes.py` plants each mistake in slow/mistakes.txt, and
 fails if one gets past both the tests and the proofs. It's too slow for the gate.
 
+## Stories
+
+- Anyone with you who remembers will tell their story. It takes no time, they learn nothing, and
+  nobody overhears. It has each hour that they've witnessed, from 6 am on the Tuesday that they kept,
+  and nothing that they were only told.
+- Someone who prefers the loop stops at the end of their first perfect day, and says "The rest is my
+  own business." Anyone else who has had their perfect day today, and isn't ready, warns you.
+- A story stays as it was told until you ask again, even if more happens in the same hour. So a day
+  that wasn't over when they told it has no verdict until then.
+- A finished day has a verdict if its last promise was a job or a delivery. It's the first of these
+  that fits what they saw that day: "Kept.", "Refused by Bram.", "Never found Felix.", "Last saw the
+  lamp oil with Tobias, at the inn at 8 pm." (or "with you," or "lying,") and "Never saw the bell
+  clapper." All but "Kept." list the hours after that promise that went on their wish.
+- Only the last promise is judged, even if it repeats an earlier one, and only their own handing over
+  keeps it. So a delivery that was made before you asked again doesn't count.
+- For the rest of the hour, their card has the verdict on the last finished day that they told, and
+  offers to open that day in the Journal, with a verdict or without. Their remark goes once they're
+  ready. The Journal goes back to your own today each morning, and when you turn to another leaf.
+- The people and things in a story become news that you've been told, as from comparing notes.
+
 ## Its other rules, where the brief was silent
 
 - Someone you wake keeps the Tuesday that's just ending, so what you show them that day matters.
@@ -143,6 +163,7 @@ fails if one gets past both the tests and the proofs. It's too slow for the gate
   passed, they keep it. Until they've missed it, they answer as usual. So a helper who gets their
   offer in just before the sleeper looks, in the same hour, can still be refused.
 - Readiness is a memory. So the wakened keep it, and a sleeper has it only on the day it happens.
+- At breakfast, one sentence names all the empty chairs. The scene says when it has more people below.
 - The badges show who's ready or prefers the loop even if you weren't there, since they're your score.
 - Nothing is left to chance, so a save is just the list of your moves. An old save replays under
   today's rules, and skips any move that's no longer allowed. So a change of rules can alter what
