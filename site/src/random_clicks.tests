@@ -82,6 +82,7 @@ pub fn make(tab: BrowserTab, game: Game, move: Move) {
     :give(thing, to) => give(tab, thing.title, to.title)
     :ask_for(thing, _) => tab.click("Ask for the {thing.title}")
     :talk(person) => tab.click(css("#neighbor-{person.name} .actions > button:first-child"))
+    :hear_story(person) => tab.click("Hear their story: {person.title}")
     :ask_favor(person, :keep(station)) => ask_to(tab, person.title, station.name)
     :ask_favor(person, :usual_day) =>
       spend(tab, ["Ask {person.title} a favor", css("button.usual")])

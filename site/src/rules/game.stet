@@ -7,6 +7,7 @@ import ./mind { Mind, keeps }
 import ./routines { routine }
 import ./stage { Stage }
 import ./step { Favor }
+import ./story { Story }
 import ./town { Town, is_dawn, nobody_forgets }
 import ./untouched { only_the_disturbed_stray }
 import ./witnesses {
@@ -23,6 +24,7 @@ pub type Move =
   | ask_favor(Person, Favor)
   | await_midnight
   | begin_again(waking: Person?)
+  | hear_story(Person)
 
 pub Move is Json
 
@@ -38,6 +40,8 @@ pub type Game {
   // The town as it stood at the start of each hour so far today.
   pub readonly trail: List<Stage>,
   pub readonly tuesdays: List<Tuesday> = [],
+  // Each person's story, as they last told it.
+  pub readonly stories: Map<Person, Story> = Map(),
 }
   claim @phase != :wednesday or finale.ends_the_loop(@town)
   claim @phase == :daytime or @town.hour == last_hour
@@ -125,6 +129,7 @@ pub fn Game.allows(self, move: Move) -> Bool {
     :give(thing, to) => @town.is_with_you(to) and @town.stage.holds(:you, thing)
     :ask_for(thing, from) => @town.will_help(from) and @town.stage.holds(from, thing)
     :talk(person) => @town.is_with_you(person)
+    :hear_story(person) => @town.is_with_you(person) and @town.is_awake(person)
     :ask_favor(person, favor) => {
       @town.will_help(person)
         and @town.hour < last_hour
@@ -147,6 +152,7 @@ pub fn Game.play(edit self, move: Move) -> Bool {
         @town.stage.holds(if (old @town).would_take(to, thing) { to } else { :you }, thing)
       :talk(person) => not (old @town).will_help(person)
         or has_the_notes(@town.mind(person), (old @town).mind(:you))
+      :hear_story(person) => @stories.has(person)
       :ask_favor(person, favor) => @town.outlook(person).promise_of(person) == favor
       :await_midnight => @phase == if finale.ends_the_loop(@town) { :wednesday } else { :midnight }
       :begin_again(_) => @phase == :daytime
@@ -227,6 +233,7 @@ pub fn Game.play(edit self, move: Move) -> Bool {
     :give(thing, to) => @town.perform(:you, :hand(thing, to))
     :ask_for(thing, from) => @town.perform(from, :hand(thing, to: :you))
     :talk(person) => @town.talk_to(person)
+    :hear_story(person) => @stories[person] = @town.hear_story(person)
     :ask_favor(person, favor) => @town.get_promise(person, favor)
     :await_midnight => {
       @tuesdays.push(@summary())

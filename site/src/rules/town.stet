@@ -11,6 +11,7 @@ import ./routines { routine }
 import ./sleeper { was_surprised_before }
 import ./stage { Stage, spot_at_dawn }
 import ./step { Favor, Step, Task, turn }
+import ./story { Story }
 import ./witnesses {
   all_is_firsthand, all_is_firsthand_or_told, everyone_has_noticed, firsthand, has_seen_the_sights,
   has_the_notes, is_firsthand, nothing_moves_unseen,
@@ -311,6 +312,15 @@ proof fn current_plan_stands(town: Town, person: Person, plan: Memory) {
   require knows(town.mind(:you), plan)
 
   claim notebook.expected_place(town.mind(:you), person, plan.hour) == plan.place
+}
+
+// Nobody witnesses the telling, so no mind changes but yours.
+pub fn Town.hear_story(edit self, person: Person) -> Story {
+  proved require @is_with_you(person) and @is_awake(person)
+
+  story = Story(@mind(person), @day, @hour)
+  @tell(:you, story.news())
+  story
 }
 
 pub fn Town.get_promise(edit self, person: Person, favor: Favor) {

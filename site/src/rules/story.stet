@@ -1,0 +1,31 @@
+// What someone who remembers has told you of their days.
+import ./cast { Hour, Person }
+import ./heart
+import ./memory { Memory }
+import ./mind { Mind }
+
+// A story is a copy of what was told, so reading it can't reach the rest of the teller's mind.
+pub type Story {
+  pub readonly teller: Person,
+  // The oldest comes first.
+  pub readonly memories: List<Memory>,
+  pub readonly told_on: Int,
+  pub readonly told_at: Hour,
+}
+
+pub fn Story.new(mind: Mind, today: Int, now: Hour) -> Story {
+  last_day = last_day_to_tell(mind, today)
+  memories = mind.memories.filter(memory => not memory.is_hearsay and memory.day <= last_day)
+  Story { teller: mind.person, memories, told_on: today, told_at: now }
+}
+
+// Someone who prefers the loop stops at the end of their first perfect day.
+fn last_day_to_tell(mind: Mind, today: Int) -> Int {
+  if heart.stance(mind, today) != :lingering { return today }
+  first = heart.wishes_granted(mind).min_by(memory => memory.day)
+    else panic("nobody prefers the loop without a perfect day")
+  first.day
+}
+
+// The people and things that they saw.
+pub fn Story.news(self) -> List<Memory> { @memories.filter(memory => memory.is_worth_telling()) }
