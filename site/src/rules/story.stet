@@ -3,6 +3,7 @@ import ./cast { Hour, Person }
 import ./heart
 import ./memory { Memory }
 import ./mind { Mind }
+import ./verdict { Verdict, verdict }
 
 // A story is a copy of what was told, so reading it can't reach the rest of the teller's mind.
 pub type Story {
@@ -29,3 +30,9 @@ fn last_day_to_tell(mind: Mind, today: Int) -> Int {
 
 // The people and things that they saw.
 pub fn Story.news(self) -> List<Memory> { @memories.filter(memory => memory.is_worth_telling()) }
+
+// A day that wasn't over when they told it has no verdict.
+pub fn Story.verdict(self, day: Int) -> Verdict? {
+  if day >= @told_on { return none }
+  verdict(@teller, @memories.filter(memory => memory.day == day))
+}

@@ -25,7 +25,12 @@ pub table stance_label(stance: Stance) -> Str {
 
 pub fn capitalized(text: Str) -> Text { text.first_bytes(1).upper_ascii() + text[1..] }
 
-fn object(person: Person) -> Str {
+pub fn listed(items: [Text]) -> Text {
+  if items.size <= 1 { return items.join("") }
+  "{items[..items.size - 1].join(", ")} and {items[items.size - 1]}"
+}
+
+pub fn object(person: Person) -> Str {
   if person == :you { "you" } else { person.title }
 }
 
@@ -146,6 +151,12 @@ pub fn without_repeats(lines: [Text]) -> List<Text> { Set.of(lines.reversed()).k
 
 fn act(who: Person, if_you: Str, if_they: Str, thing: Thing) -> Text {
   "{who.title} {if who == :you { if_you } else { if_they }} the {thing.title}."
+}
+
+test listed {
+  ["noon"]                  => "noon"
+  ["8 am", "noon"]          => "8 am and noon"
+  ["8 am", "10 am", "noon"] => "8 am, 10 am and noon"
 }
 
 test sentence {

@@ -1,0 +1,31 @@
+// What's said of a story.
+import ../rules/cast { clock }
+import ../rules/verdict { Setback, Verdict }
+import ./narration { listed, object }
+
+pub fn verdict_words(verdict: Verdict) -> Text {
+  :broken(setback, wish_hours) = verdict else return "Kept."
+  if wish_hours.is_empty() { return setback_words(setback) }
+  "{setback_words(setback)} Went after a wish at {listed(wish_hours.map(clock))}."
+}
+
+fn setback_words(setback: Setback) -> Text {
+  match setback {
+    :refused(by) => "Refused by {object(by)}."
+    :never_found(person) => "Never found {object(person)}."
+    :last_saw(thing, holder, place, hour) => {
+      how = if holder is some(person) { "with {object(person)}" } else { "lying" }
+      "Last saw the {thing.title} {how}, {place.phrase} at {clock(hour)}."
+    }
+    :never_saw(thing) => "Never saw the {thing.title}."
+  }
+}
+
+test verdict_words {
+  :kept                                        => "Kept."
+  :broken(:refused(:bram), [3])                => "Refused by Bram. Went after a wish at noon."
+  :broken(:never_found(:felix), [])            => "Never found Felix."
+  :broken(:last_saw(:oil, :you, :inn, 7), [])  => "Last saw the lamp oil with you, at the inn at 8 pm."
+  :broken(:last_saw(:oil, none, :quay, 2), []) => "Last saw the lamp oil lying, on the quay at 10 am."
+  :broken(:never_saw(:crank), [])              => "Never saw the gate crank."
+}
