@@ -36,3 +36,5 @@ pub fn ask_to(tab: BrowserTab, name: Str, station: Str) {
   tab.click("Ask {name} a favor")
   tab.click(css("button[data-station={station}]"))
 }
+
+pub fn hear(tab: BrowserTab, name: Str) { tab.click("Hear their story: {name}") }

@@ -36,3 +36,18 @@ pub fn Story.verdict(self, day: Int) -> Verdict? {
   if day >= @told_on { return none }
   verdict(@teller, @memories.filter(memory => memory.day == day))
 }
+
+pub fn Story.first_day(self) -> Int { @memories.first()?.day else panic("they kept a day") }
+pub fn Story.last_day(self) -> Int { @memories.last()?.day else panic("they kept a day") }
+pub fn Story.last_finished_day(self) -> Int { min(@last_day(), @told_on - 1) }
+
+pub type Remark = keeps_the_rest | could_stay
+
+// What someone adds to their story, if a perfect day has a hold on them.
+pub fn remark(mind: Mind, today: Int) -> Remark? {
+  match heart.stance(mind, today) {
+    :lingering => :keeps_the_rest
+    :restless if heart.wishes_granted(mind).any(memory => memory.day == today) => :could_stay
+    else => none
+  }
+}

@@ -13,3 +13,6 @@ q {
   background: var(--paper);
   font: 1rem / 1.35 var(--font-heading);
 }
+
+.just-told small { display: block; margin-top: 0.4rem; color: var(--muted-foreground); font-size: 0.82rem }
+.verdict { margin-top: 0.1rem }

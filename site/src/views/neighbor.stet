@@ -6,10 +6,12 @@ import ../rules/cast { Person }
 import ../rules/game { Move }
 import ../rules/heart { Stance }
 import ../rules/sleeper
+import ../rules/story { remark }
 import ../session
 import ../words/narration { doing, stance_label }
 import ../words/replies { reply }
 import ../words/speech
+import ../words/story_words { remark_words, verdict_words }
 import ./favor { FavorDialog }
 import ./happenings { Happenings }
 
@@ -29,6 +31,7 @@ pub view Neighbor(person: Person) {
       </p>
       if last_words(person) is some(words) { <q>{words}</q> }
       <Happenings person={person}/>
+      <div aria-live="polite"><JustTold person={person}/></div>
       <Actions person={person}/>
     </div>
   </article>
@@ -43,6 +46,23 @@ pub view StanceBadge(stance: Stance) {
   >
     {stance_label(stance)}
   </span>
+}
+
+// The upshot of a story that they've told you this hour.
+view JustTold(person: Person) {
+  story = session.game.stories.get(person) else return
+  if (story.told_on, story.told_at) != (session.town.day, session.town.hour) { return }
+  day = story.last_finished_day()
+
+  <div class="just-told">
+    if story.verdict(day) is some(verdict) {
+      <small>"Of Tuesday no. {day}:"</small>
+      <q class="verdict">{verdict_words(verdict)}</q>
+    }
+    if remark(session.town.mind(person), session.town.day) is some(it) {
+      <q class="remark">{remark_words(it)}</q>
+    }
+  </div>
 }
 
 view Actions(person: Person) {
@@ -75,6 +95,11 @@ view Actions(person: Person) {
           on.close={@is_asking = false}
         />
       }
+    }
+    if session.game.allows(:hear_story(person)) {
+      <button class="small" aria-label="Hear their story: {person.title}" on.click={make(:hear_story(person))}>
+        "Hear their story"
+      </button>
     }
     if not session.pockets.is_empty() {
       <menus.Menu class="small" aria-label="Give to {person.title}">

@@ -1,7 +1,13 @@
 // What's said of a story.
 import ../rules/cast { clock }
+import ../rules/story { Remark }
 import ../rules/verdict { Setback, Verdict }
 import ./narration { listed, object }
+
+pub table remark_words(remark: Remark) -> Str {
+  :keeps_the_rest => "The rest is my own business."
+  :could_stay => "I could stay in today forever."
+}
 
 pub fn verdict_words(verdict: Verdict) -> Text {
   :broken(setback, wish_hours) = verdict else return "Kept."
