@@ -4,6 +4,7 @@ import ./heart
 import ./memory { Event, Memory, freshness, is_newer }
 import ./mind { Mind }
 import ./recall { shows_person }
+import ./story { Story }
 
 // One cell of the timetable: the latest news of a person at an hour, and what that replaced.
 pub data Entry {
@@ -101,11 +102,13 @@ pub fn events_at(mind: Mind, day: Int, hour: Hour) -> List<Event> {
 
 pub data Scene { hour: Hour, place: Place, events: List<Event> }
 
-// You always see yourself, so each hour that you've lived has a scene.
-pub fn scenes_on(mind: Mind, day: Int) -> List<Scene> {
-  mind.memories
-    .filter(it => it.day == day and not it.is_hearsay and it.event is :present(:you, _))
-    .map(it => Scene { hour: it.hour, place: it.place, events: events_at(mind, day, it.hour) })
+// Everyone sees themselves, so each hour of a story has a scene.
+pub fn scenes_on(story: Story, day: Int) -> List<Scene> {
+  seen = story.memories.filter(it => it.day == day)
+  seen.filter(it => it.event is :present(who, _) and who == story.teller).map(arrival => {
+    events = seen.filter(it => it.hour == arrival.hour).map(it => it.event)
+    Scene { hour: arrival.hour, place: arrival.place, events }
+  })
 }
 
 pub fn has_talked_to(mind: Mind, person: Person) -> Bool {

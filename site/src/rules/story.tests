@@ -55,8 +55,7 @@ test "you learn what they saw, and pass it on only when you compare notes" {
   before = copy game
   _ = hear(edit game, :pip)
   expect residents.all(person => game.town.mind(person) == before.town.mind(person))
-  expect notebook.scenes_on(game.town.mind(:you), 3)
-    == notebook.scenes_on(before.town.mind(:you), 3)
+  expect Story(game.town.mind(:you), 3, 0) == Story(before.town.mind(:you), 3, 0)
 
   expect not can_find_the_crank(before, :you) and can_find_the_crank(game, :you)
   expect not can_find_the_crank(game, :ines)

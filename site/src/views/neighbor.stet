@@ -14,6 +14,7 @@ import ../words/speech
 import ../words/story_words { remark_words, verdict_words }
 import ./favor { FavorDialog }
 import ./happenings { Happenings }
+import ./notebook_pages
 
 pub view Neighbor(person: Person) {
   stance = session.town.stance(person)
@@ -62,6 +63,9 @@ view JustTold(person: Person) {
     if remark(session.town.mind(person), session.town.day) is some(it) {
       <q class="remark">{remark_words(it)}</q>
     }
+    <button class="link" aria-label="Read Tuesday no. {day} in the Journal: {person.title}" on.click={notebook_pages.open_journal(person, day)}>
+      "Read Tuesday no. {day} in the Journal"
+    </button>
   </div>
 }
 

@@ -9,19 +9,3 @@ article p { margin-top: 0.3rem; line-height: 1.3 }
 .profile { display: grid; grid-template-columns: auto 1fr; gap: 0.7rem }
 .profile i { display: block; color: var(--muted-foreground); font-size: 0.82rem }
 .today { color: var(--gold); font-weight: 600 }
-
-.journal { margin: 0.5rem 0 0; padding: 0; list-style: none }
-
-.journal li {
-  display: grid;
-  grid-template-columns: 3.5rem 6.5rem 1fr;
-  align-items: baseline;
-  gap: 0.3rem 0.8rem;
-  margin: 0;
-  padding: 0.5rem 0;
-  border-top: 1px solid var(--rule);
-}
-
-.journal .place { text-align: center }
-
-@media (width < 40rem) { .journal p { grid-column: 1 / -1 } }

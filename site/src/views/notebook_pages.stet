@@ -2,11 +2,11 @@
 import widgets/tabs
 import ../art/faces { Portrait }
 import ../art/things { ThingLabel }
-import ../rules/cast { Person, Thing, clock, residents }
+import ../rules/cast { Person, Thing, residents }
 import ../rules/notebook
 import ../session
 import ../words/jottings { clue_words, longing, need }
-import ../words/narration { sighting, sentence, without_repeats }
+import ./journal { Bookmark, Journal }
 import ./neighbor { StanceBadge }
 import ./timetable { Timetable }
 
@@ -17,16 +17,40 @@ table Leaf  | title: Str {
   journal   | "Journal"
 }
 
-pub view Notebook() {
-  var leaf = Leaf.timetable
+var leaf = Leaf.timetable
+var bookmark: Bookmark? = none
 
-  <section class="notebook" aria-label="Your notebook">
+pub action open_journal(teller: Person, day: Int) {
+  restart if running
+
+  @leaf = :journal
+  @bookmark = Bookmark { teller, day }
+  await next_draw()
+  Window.focus("journal-day")
+  Window.scroll_to("your-notebook")
+}
+
+fn turn_to(chosen: Leaf) {
+  if chosen != @leaf { @bookmark = none }
+  @leaf = chosen
+}
+
+pub view Notebook() {
+  task open_at_the_timetable { turn_to(:timetable) }
+
+  task drop_the_bookmark {
+    restart on session.town.day
+
+    @bookmark = none
+  }
+
+  <section class="notebook" id="your-notebook" aria-label="Your notebook">
     <tabs.Tabs
       id="notebook"
       aria-label="Your notebook"
       items={Leaf.all}
       selected={@leaf}
-      on.select={@leaf = value}
+      on.select={turn_to(value)}
     >
       view label(leaf) { {leaf.title} }
     </tabs.Tabs>
@@ -35,7 +59,7 @@ pub view Notebook() {
         :timetable => <Timetable/>
         :people => <People/>
         :things => <Things/>
-        :journal => <Journal key={session.town.day}/>
+        :journal => <Journal bookmark={edit @bookmark}/>
       }
     </tabs.Panel>
   </section>
@@ -88,27 +112,4 @@ view Whereabouts(thing: Thing) {
       </p>
     }
   </article>
-}
-
-view Journal() {
-  var day = session.town.day
-
-  <div class="row">
-    <button class="small" disabled={@day <= 1} on.click={@day -= 1}>"Earlier"</button>
-    <h3>"Tuesday no. {@day}"</h3>
-    <button class="small" disabled={@day >= session.town.day} on.click={@day += 1}>"Later"</button>
-  </div>
-  <ol class="journal">
-    for scene in notebook.scenes_on(session.your_mind, @day) key scene.hour {
-      lines =
-        without_repeats(scene.events.filter_map(event => sentence(event) else sighting(event)))
-      <li>
-        <b>{clock(scene.hour)}</b>
-        <span class="place place-{scene.place.name}">{scene.place.title}</span>
-        <p>
-          if lines.is_empty() { "Nobody else was there." } else { {lines.join(" ")} }
-        </p>
-      </li>
-    }
-  </ol>
 }

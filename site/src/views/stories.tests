@@ -120,3 +120,134 @@ test "telling her story teaches Ines nothing" {
   spend(tab, ["Never mind", "Compare notes with Ines", "Ask Ines a favor"])
   expect tab.texts(about_the_gate) == ["I know where the gate crank is hidden on the beach."]
 }
+
+// The Journal's open day: its heading, any verdict, and the place at each hour.
+fn open_day(tab: BrowserTab) -> Text {
+  (
+    tab.texts(css("#journal-day, .day-verdict")) + [tab.texts(css(".journal .place")).join(", ")]
+  ).join(" | ")
+}
+
+// Every day that the Journal has of whoever is chosen.
+fn read_through(tab: BrowserTab) -> List<Text> {
+  while not tab.is_disabled("Earlier") { tab.click("Earlier") }
+  var days: List<Text> = [open_day(tab)]
+  while not tab.is_disabled("Later") {
+    tab.click("Later")
+    days.push(open_day(tab))
+  }
+
+  days
+}
+
+fn days_of(tab: BrowserTab, name: Str) -> List<Text> {
+  tab.click("Journal")
+  tab.type("Whose days", "{name}'s days")
+  read_through(tab)
+}
+
+fn hours(tab: BrowserTab) -> List<Text> { tab.texts(css(".journal p")) }
+
+const days_of_ines: List<Text> = [
+  "Tuesday no. 1 | Quay, Quay, Quay, Bakery, Boatyard, Quay, Chapel, Inn, Quay",
+  "Tuesday no. 2 | {no_clapper} | Inn, Chapel, Tide mill, Bakery, Post office, Inn, Beach, Boatyard, Chapel",
+  "Tuesday no. 3 | Inn",
+]
+
+test "the card opens the day in the Journal, where each hour says why, with whom and what happened" {
+  tab = open_game(morning_after(:ines, :keep(:bell)))
+  hear(tab, "Ines")
+  tab.click("Read Tuesday no. 2 in the Journal: Ines")
+  expect open_day(tab) == days_of_ines[1] and tab.is_focused(css("#journal-day"))
+  expect hours(tab)[..4] == [
+    "Ines comes to breakfast. You are there. Felix eats a kipper, and drums a reel on the table. Pip checks the calendar, and sighs loudly. Ines promises to ring the bell at midnight.",
+    "Ines is chasing a wish. Nobody else was there. Ines takes the posy.",
+    "Ines is doing you a favor. Nobody else was there. Ines finds no bell clapper here.",
+    "Ines is chasing a wish. Mara keeps one bun back, and watches the door. Ines gives Mara the posy.",
+  ]
+  expect not tab.is_visible("That's as much as Ines has told you.")
+  expect read_through(tab) == days_of_ines
+  expect tab.is_visible("That's as much as Ines has told you.")
+}
+
+test "a story stops where it stopped, until you ask again" {
+  tab = open_game(asking(:ines, :keep(:bell)) + at_the_inn(5))
+  hear(tab, "Ines")
+  expect says(tab).is_empty() and tab.is_visible("Read Tuesday no. 1 in the Journal: Ines")
+  until_four: List<Text> = [
+    days_of_ines[0],
+    "Tuesday no. 2 | Inn, Chapel, Tide mill, Bakery, Post office, Inn",
+  ]
+  expect days_of(tab, "Ines") == until_four
+
+  stay_up(tab)
+  expect days_of(tab, "Ines") == until_four
+  spend(tab, ["Wake nobody tonight", "Compare notes with Ines"])
+  expect days_of(tab, "Ines") == until_four
+  tab.reload()
+  expect days_of(tab, "Ines") == until_four
+
+  hear(tab, "Ines")
+  expect says(tab) == [no_clapper] and read_through(tab) == days_of_ines
+}
+
+test "Mara's story ends with her perfect day" {
+  tab = open_game(morning_after(:mara, :keep(:lamp)) + [:go(:inn), :hear_story(:mara)])
+  expect days_of(tab, "Mara").size == 2 and tab.texts(css(".journal b")).last() == "10 pm"
+}
+
+test "Tobias tells the rest once he's ready" {
+  tab = open_game(after_a_visit(:post, 6, :tobias) + at_the_inn(8) + night + [:go(:post)])
+  hear(tab, "Tobias")
+  expect says(tab) == ["The rest is my own business."]
+  told = days_of(tab, "Tobias")
+  expect told.size == 2 and tab.count(css(".day-verdict")) == 0
+
+  tab.click("Uncover the letter")
+  give(tab, "letter", "Tobias")
+  expect says(tab).is_empty() and read_through(tab) == told
+  hear(tab, "Tobias")
+  expect read_through(tab) == told + ["Tuesday no. 3 | Lighthouse, Post office"]
+}
+
+test "what Ines was told never gets into her story" {
+  tab = open_game(after_a_visit(:beach, 4, :ines) + [:hear_story(:ines), :talk(:ines)])
+  hear(tab, "Ines")
+  tab.click("Read Tuesday no. 1 in the Journal: Ines")
+  expect open_day(tab) == days_of_ines[0]
+  expect hours(tab)[4]
+    == "Ines has come about the ferry's rudder. Bram has a rudder ready to be looked at."
+  first_day = hours(tab)
+  tab.click("Later")
+  expect not (first_day + hours(tab)).any(words => words.contains("crank"))
+}
+
+test "the Journal offers only the stories that you've heard, and leaves your own days alone" {
+  tab = open_game(idle_day + [:begin_again(:pip)] + idle_day + [:begin_again(:ines), :talk(:pip)])
+  tab.click("Journal")
+  own_morning = hours(tab)
+  expect not tab.is_visible("Whose days")
+  hear(tab, "Ines")
+  expect tab.texts(css(".notebook option")) == ["My own days", "Ines's days"]
+  expect hours(tab) == own_morning
+
+  // She was woken on the second night, so your first Tuesday gives way to the first of hers.
+  spend(tab, ["Earlier", "Earlier"])
+  tab.type("Whose days", "Ines's days")
+  expect open_day(tab).starts_with("Tuesday no. 2 | Quay") and tab.is_disabled("Earlier")
+  tab.type("Whose days", "My own days")
+  expect open_day(tab).starts_with("Tuesday no. 2 | Inn") and read_through(tab).size == 3
+}
+
+test "the Journal goes back to your own today after another leaf, a night or a fresh start" {
+  tab = open_game(morning_after(:ines, :keep(:bell)) + [:hear_story(:ines)])
+  tab.click("Read Tuesday no. 2 in the Journal: Ines")
+  (steps, today) = each<(List<Str>, Int)>(
+    (["People", "Journal"], 3),
+    (List.filled(8, "Inn") + ["Wait for midnight", "Wake nobody tonight"], 4),
+    (["Start over", "Forget everything"], 1),
+  )
+  spend(tab, steps)
+  expect open_day(tab) == "Tuesday no. {today} | Inn"
+  expect tab.count(css(".story-end")) == 0 and tab.is_visible("Whose days") == (today > 1)
+}

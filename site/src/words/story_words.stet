@@ -1,12 +1,30 @@
 // What's said of a story.
-import ../rules/cast { clock }
+import ../rules/cast { Person, clock }
+import ../rules/memory { Event }
 import ../rules/story { Remark }
 import ../rules/verdict { Setback, Verdict }
-import ./narration { listed, object }
+import ./narration { listed, object, sentence, sighting, subject, without_repeats }
 
 pub table remark_words(remark: Remark) -> Str {
   :keeps_the_rest => "The rest is my own business."
   :could_stay => "I could stay in today forever."
+}
+
+const alone = "Nobody else was there."
+
+// An hour in the Journal. A story opens it with its teller, and counts you among the company.
+pub fn scene_words(teller: Person, events: [Event]) -> Text {
+  people = events.filter(event => event is :present(..)).sorted_by(event => subject(event) != teller)
+  var lines = List<Text>()
+  if teller == :you {
+    lines = people.filter_map(sighting)
+  } else {
+    lines = people.map(event => sighting(event) else "You are there.")
+    if people.size == 1 { lines.push(alone) }
+  }
+
+  lines += events.filter_map(sentence)
+  if lines.is_empty() { alone } else { without_repeats(lines).join(" ") }
 }
 
 pub fn verdict_words(verdict: Verdict) -> Text {
