@@ -120,7 +120,9 @@ fn check_scene(tab: BrowserTab, game: Game) {
   // An empty chair says that someone prefers the loop.
   holdouts =
     residents.filter(person => town.stance(person) == :lingering and not company.has(person))
-  expect tab.count(css(".empty-chair")) == if town.hour == 0 { holdouts.size } else { 0 }
+  chairs = tab.texts(css(".empty-chair"))
+  named = residents.filter(person => chairs.any(words => words.contains(person.title)))
+  expect chairs.size == min(named.size, 1) and named == if town.hour == 0 { holdouts } else { [] }
 }
 
 fn check_neighbor(tab: BrowserTab, game: Game, person: Person) {

@@ -17,3 +17,6 @@ q {
 .just-told small { display: block; margin-top: 0.4rem; color: var(--muted-foreground); font-size: 0.82rem }
 .verdict { margin-top: 0.1rem }
 .just-told button { margin-top: 0.3rem; font-size: 0.9rem }
+
+/* Whatever is scrolled into view stays clear of the scene's "More people below". */
+.neighbor, button { scroll-margin-bottom: 1.75rem }

@@ -25,9 +25,33 @@ blockquote {
   text-align: center;
 }
 
+/* The sign sticks to the foot of the scene, or of a phone's screen, while a card is cut off. Its own
+   place is after the last card, where a blank covers it, so nothing has to be measured. */
+.more-below, .blank { height: 1.75rem; margin-inline: -1.1rem }
+.blank { position: relative; margin-block: -1.75rem 0; background: var(--sheet) }
+
+.more-below {
+  position: sticky;
+  bottom: -1rem;
+  display: flex;
+  align-items: center;
+  justify-content: center;
+  gap: 0.3rem;
+  margin-top: -0.45rem;
+  background: #f2b92f;
+  color: #22333b;
+  font-size: 0.9rem;
+  font-weight: 600;
+  cursor: pointer;
+}
+
 footer { display: grid; gap: 0.55rem; padding: 0.7rem 1.1rem; border-top: 1px solid var(--rule) }
 .within-reach { --gap: 0.4rem }
 .pockets { display: flex; flex-wrap: wrap; gap: 0.1rem 0.7rem; margin: 0; font-size: 0.9rem }
 
 @media (width < 40rem) { blockquote { font-size: 0.92rem } }
-@media (width < 60rem) { .scene { contain: none } }
+@media (width < 60rem) {
+  .scene { contain: none }
+  .scroll { overflow-y: visible }
+  .more-below { bottom: 0 }
+}

@@ -1,9 +1,10 @@
 // The place where you are: what happens there, and what you can pick up.
+import icons { Icon }
 import ../art/things { ThingIcon, ThingLabel }
-import ../rules/cast { Station, Thing, residents }
+import ../rules/cast { Person, Station, Thing, residents }
 import ../rules/finale
 import ../session
-import ../words/narration { blurb, capitalized }
+import ../words/narration { blurb, capitalized, listed }
 import ./close_up { CloseUp }
 import ./happenings { Happenings }
 import ./neighbor { Neighbor }
@@ -23,9 +24,7 @@ pub view Scene() {
         <p class="blurb">{blurb(town.here())}</p>
       }
       if town.hour == 0 { <EmptyChairs/> }
-      for person in company.sorted_by(person => not town.will_help(person)) {
-        <Neighbor person={person}/>
-      }
+      <Company people={company.sorted_by(person => not town.will_help(person))}/>
       if company.is_empty() { <p class="alone">"Nobody else is here."</p> }
       <Happenings person={:you}/>
       if company.size <= 1 { <CloseUp/> }
@@ -36,6 +35,24 @@ pub view Scene() {
       if session.game.allows(:await_midnight) { <StayUp/> }
     </footer>
   </section>
+}
+
+view Company(people: List<Person>) {
+  <div>
+    for person in people { <Neighbor person={person}/> }
+    if people.size > 1 and people.last() is some(last) {
+      // It's only for the eye, since Tab and a screen reader reach every card anyway.
+      <div
+        class="more-below"
+        role="presentation"
+        aria-hidden="true"
+        on.click={Window.scroll_into_view("neighbor-{last.name}")}
+      >
+        "More people below"<Icon name={icons.arrow_down}/>
+      </div>
+      <div class="blank"></div>
+    }
+  </div>
 }
 
 view Opening() {
@@ -49,10 +66,19 @@ view Opening() {
 }
 
 view EmptyChairs() {
-  for person in residents
-      if session.town.is_awake(person) and not session.town.is_with_you(person) {
-    <p class="empty-chair">"{person.title}'s chair is empty. {person.title} prefers the loop."</p>
-  }
+  absent = residents.filter(it => session.town.is_awake(it) and not session.town.is_with_you(it))
+
+  if absent.is_empty() { return }
+
+  names = listed(absent.map(person => "{person.title}"))
+
+  <p class="empty-chair">
+    if absent.size == 1 {
+      "{names}'s chair is empty. {names} prefers the loop."
+    } else {
+      "{names} prefer the loop, so their chairs are empty."
+    }
+  </p>
 }
 
 view WithinReach() {
