@@ -69,7 +69,7 @@ test "what happens is told beside whoever it happens to, and only once" {
 test "the help opens and closes without costing any time" {
   tab = open_tab("/")
   tab.click("How to play")
-  expect tab.is_visible("Sleepers are clockwork")
+  expect tab.is_visible("Sleepers are clockwork") and tab.is_visible("Hear their story")
   tab.click("Back to Tuesday")
   expect not tab.is_visible("Sleepers are clockwork")
   expect tab.texts(css(".dial p")) == ["Tuesday no. 1, 6 am"]

@@ -25,6 +25,13 @@ pub view Help(on.close) {
         "also chase their own wishes. After a perfect day they may prefer the loop, refuse you, and "
         "pocket the things that you need, until you give them a reason to want tomorrow."
       </dd>
+      <dt>"Hear their story"</dt>
+      <dd>
+        "Anyone who remembers can tell you what they've seen, and how each day's job or delivery "
+        "turned out. It takes no time and changes nobody's plans. Your notebook takes it in, and the "
+        "Journal keeps it as it was told, so ask again for what's new. Someone who prefers the loop "
+        "stops at their first perfect day."
+      </dd>
       <dt>"The last Tuesday counts"</dt>
       <dd>"You can be out in three days. Getting all seven ready for Wednesday takes longer."</dd>
     </dl>

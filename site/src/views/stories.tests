@@ -1,5 +1,5 @@
 // Hearing a story, and reading it.
-import test_tabs { BrowserTab, css }
+import test_tabs { BrowserTab, css, wait }
 import ../helpers { give, hear, open_game, spend, stay_up }
 import ../rules/cast { Person, Place }
 import ../rules/game { Move, idle_day }
@@ -250,4 +250,15 @@ test "the Journal goes back to your own today after another leaf, a night or a f
   spend(tab, steps)
   expect open_day(tab) == "Tuesday no. {today} | Inn"
   expect tab.count(css(".story-end")) == 0 and tab.is_visible("Whose days") == (today > 1)
+}
+
+test "on a phone, a story fits, and the card's offer brings the Journal into view" {
+  tab = open_game(morning_after(:mara, :keep(:lamp)) + [:go(:inn)])
+  tab.resize(360, 740)
+  hear(tab, "Mara")
+  tab.click("Read Tuesday no. 2 in the Journal: Mara")
+  wait(1s)
+  verdict = tab.bounding_box(css(".day-verdict"))
+  expect verdict.y >= 0.0 and verdict.y + verdict.height <= 740.0
+  expect not tab.overflows_horizontally(css("html"))
 }
