@@ -140,6 +140,7 @@ fn check_neighbor(tab: BrowserTab, game: Game, person: Person) {
   will_help = stance is :restless | :ready
   expect tab.is_visible("Compare notes with {person.title}") == will_help
   expect tab.is_visible("Ask {person.title} a favor") == (will_help and game.town.hour < last_hour)
+  expect tab.is_visible("Hear their story: {person.title}") == (stance != :asleep)
   for title in held { expect tab.is_visible("Ask for the {title}") == will_help }
 
   // The figure on the map has the same face as the portrait.

@@ -4,6 +4,7 @@ import random
 import ./cast { Hour, Person, Place, Thing, last_hour, residents }
 import ./detours { surprise_in }
 import ./game { Game, Move, play_all }
+import ./heart
 import ./notebook
 import ./recall { Recall }
 import ./sleeper
@@ -44,7 +45,7 @@ fn play_nosily(seed: u8, check: fn(Game, Move)) {
 fn meddling(game: Game) -> List<Move> {
   var moves = Thing.all.map(thing => Move.pick_up(thing))
   for person in residents {
-    moves.extend([:talk(person), :talk(person)])
+    moves.extend([:talk(person), :talk(person), :hear_story(person)])
     for thing in Thing.all { moves.push(:give(thing, person)) }
   }
 
@@ -61,7 +62,10 @@ fn after_a_wait(game: Game) -> Game {
 // newest is simply the last, however and whenever anyone came to hear of it.
 data News {
   place: Place,
+  day: Int,
   known_to: List<Person>,
+  // Those who saw it for themselves, and haven't forgotten.
+  seen_by: List<Person> = [],
   // Those who have since been at that place at that hour, and found that the person wasn't.
   doubted_by: List<Person> = [],
   // The last day on which you did so.
@@ -77,6 +81,7 @@ fn Grapevine.follow(edit self, game: Game, move: Move) {
     :begin_again(_) => {
       @revise(news => {
         news.known_to.retain(person => town.is_awake(person))
+        news.seen_by.retain(person => town.is_awake(person))
         news.doubted_by.retain(person => town.is_awake(person))
       })
 
@@ -84,11 +89,18 @@ fn Grapevine.follow(edit self, game: Game, move: Move) {
     }
     :talk(person) if not town.is_awake(person) => for hour in town.hour + 1..=last_hour {
       place = sleeper.next_step(town.mind(person), hour).place
-      @add(person, hour, News { place, known_to: [:you] })
+      @add(person, hour, News { place, day: town.day, known_to: [:you] })
     }
     :talk(helper) if town.will_help(helper) => @revise(news => {
       if news.known_to.has(:you) != news.known_to.has(helper) { news.known_to += [:you, helper] }
     })
+    :hear_story(teller) => {
+      perfect_days = heart.wishes_granted(town.mind(teller)).map(it => it.day)
+      last_day = if town.stance(teller) == :lingering { perfect_days[0] } else { town.day }
+      @revise(news => if news.seen_by.has(teller) and news.day <= last_day {
+        news.known_to.push(:you)
+      })
+    }
     else => {}
   }
 }
@@ -102,7 +114,8 @@ fn Grapevine.look_around(edit self, game: Game) {
       if news.place == game.town.here() { news.last_doubted_on = game.town.day }
     }
 
-    @add(person, game.town.hour, News { place, known_to: game.town.stage.people_at(place) })
+    seen_by = game.town.stage.people_at(place)
+    @add(person, game.town.hour, News { place, day: game.town.day, known_to: seen_by, seen_by })
   }
 }
 

@@ -14,6 +14,7 @@ pub fn every_move() -> List<Move> {
   for thing in Thing.all { moves.push(:pick_up(thing)) }
   for person in residents {
     moves.extend([:talk(person), :begin_again(person), :ask_favor(person, :usual_day)])
+    moves.push(:hear_story(person))
     for station in Station.all { moves.push(:ask_favor(person, :keep(station))) }
     for thing in Thing.all {
       moves.extend([:give(thing, person), :ask_for(thing, person)])
