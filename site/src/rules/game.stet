@@ -12,7 +12,7 @@ import ./town { Town, is_dawn, nobody_forgets }
 import ./untouched { only_the_disturbed_stray }
 import ./witnesses {
   all_is_firsthand, all_is_firsthand_or_told, everyone_has_noticed, has_the_notes,
-  nothing_moves_unseen,
+  nothing_moves_unseen, only_you_have_changed, took_in,
 }
 
 pub type Move =
@@ -47,8 +47,16 @@ pub type Game {
   claim @phase == :daytime or @town.hour == last_hour
   claim everyone_has_noticed(@town)
   claim only_the_disturbed_stray(@town)
+  // A story holds only what its teller witnessed.
+  claim every teller, story in @stories {
+    story.teller == teller and @town.is_awake(teller) and every memory in story.memories {
+      not memory.is_hearsay and @town.mind(teller).memories.has(memory)
+    }
+  }
 
 pub fn Game.new() -> Game {
+  claim result.stories.size == 0
+
   town = Town()
   Game { trail: [town.stage], town }
 }
@@ -80,6 +88,11 @@ pub fn Game.allows(self, move: Move) -> Bool {
 
   claim if result and move is :ask_for(_, person) | :ask_favor(person, _) {
     @town.is_awake(person) and not prefers_the_loop(@town.mind(person), @town.day)
+  }
+
+  claim if move is :hear_story(person) {
+    is_here = person != :you and @town.stage.place(person) == @town.stage.place(:you)
+    result == (@phase == :daytime and is_here and @town.is_awake(person))
   }
 
   // By day, you can deal with whoever is here, and ask things of them unless they're one of those.
@@ -152,7 +165,8 @@ pub fn Game.play(edit self, move: Move) -> Bool {
         @town.stage.holds(if (old @town).would_take(to, thing) { to } else { :you }, thing)
       :talk(person) => not (old @town).will_help(person)
         or has_the_notes(@town.mind(person), (old @town).mind(:you))
-      :hear_story(person) => @stories.has(person)
+      :hear_story(person) =>
+        @stories.get(person) == Story((old @town).mind(person), @town.day, @town.hour)
       :ask_favor(person, favor) => @town.outlook(person).promise_of(person) == favor
       :await_midnight => @phase == if finale.ends_the_loop(@town) { :wednesday } else { :midnight }
       :begin_again(_) => @phase == :daytime
@@ -201,10 +215,21 @@ pub fn Game.play(edit self, move: Move) -> Bool {
   claim old @phase == :midnight or nothing_moves_unseen(old @town, @town)
 
   // People learn only what they see, and what's said when you talk with someone who's there.
+  // Hearing a story teaches only you, and changes nobody's plans.
   claim if move is :talk(person) and (old @town).is_with_you(person) {
     all_is_firsthand_or_told(person, old @town, @town)
+  } else if result and move is :hear_story(person) {
+    only_you_have_changed(old @town, @town)
+      and @phase == old @phase
+      and @stories.get(person) is some(story)
+      and took_in(story, (old @town).mind(:you), @town.mind(:you))
   } else {
     all_is_firsthand(old @town, @town)
+  }
+
+  // A story stays as it was told until you ask for it again.
+  claim every person: Person {
+    move == :hear_story(person) or @stories.get(person) == (old @stories).get(person)
   }
 
   // Nothing gets into a mind by a back door, around the checks on what's witnessed and told.

@@ -1,9 +1,10 @@
 // What someone who remembers has told you of their days.
 import ./cast { Hour, Person }
-import ./heart
+import ./heart { prefers_the_loop }
 import ./memory { Memory }
 import ./mind { Mind }
 import ./verdict { Verdict, verdict }
+import ./witnesses { belongs_in_notes }
 
 // A story is a copy of what was told, so reading it can't reach the rest of the teller's mind.
 pub type Story {
@@ -14,7 +15,19 @@ pub type Story {
   pub readonly told_at: Hour,
 }
 
+// They tell all that they've witnessed, except that a holdout tells no day after a perfect one.
+pub spec fn will_tell(memory: Memory, mind: Mind, today: Int) -> Bool {
+  not memory.is_hearsay
+    and not (prefers_the_loop(mind, today) and any it in mind.memories {
+      it.day < memory.day and it.event is :enjoyed(who, _) and who == mind.person
+    })
+}
+
 pub fn Story.new(mind: Mind, today: Int, now: Hour) -> Story {
+  proved require every memory in mind.memories { memory.day <= today }
+  claim result.teller == mind.person and result.told_on == today and result.told_at == now
+  claim result.memories == mind.memories.filter(memory => will_tell(memory, mind, today))
+
   last_day = last_day_to_tell(mind, today)
   memories = mind.memories.filter(memory => not memory.is_hearsay and memory.day <= last_day)
   Story { teller: mind.person, memories, told_on: today, told_at: now }
@@ -29,7 +42,12 @@ fn last_day_to_tell(mind: Mind, today: Int) -> Int {
 }
 
 // The people and things that they saw.
-pub fn Story.news(self) -> List<Memory> { @memories.filter(memory => memory.is_worth_telling()) }
+pub fn Story.news(self) -> List<Memory> {
+  claim every memory in result { @memories.has(memory) and belongs_in_notes(memory.event) }
+  claim every memory in @memories { result.has(memory) or not belongs_in_notes(memory.event) }
+
+  @memories.filter(memory => memory.is_worth_telling())
+}
 
 // A day that wasn't over when they told it has no verdict.
 pub fn Story.verdict(self, day: Int) -> Verdict? {

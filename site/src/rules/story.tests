@@ -1,7 +1,6 @@
 import ./cast { Place, last_hour, residents }
 import ./game { Game, Move, finish_day, play_all, stay_until }
 import ./memory { Event }
-import ./notebook
 
 // You idle through the first Tuesday, and wake this person.
 pub fn second_morning(person: Person) -> Game {

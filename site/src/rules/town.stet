@@ -14,7 +14,7 @@ import ./step { Favor, Step, Task, turn }
 import ./story { Story }
 import ./witnesses {
   all_is_firsthand, all_is_firsthand_or_told, everyone_has_noticed, firsthand, has_seen_the_sights,
-  has_the_notes, is_firsthand, nothing_moves_unseen,
+  has_the_notes, is_firsthand, nothing_moves_unseen, only_you_have_changed, took_in,
 }
 
 pub type Town {
@@ -317,6 +317,9 @@ proof fn current_plan_stands(town: Town, person: Person, plan: Memory) {
 // Nobody witnesses the telling, so no mind changes but yours.
 pub fn Town.hear_story(edit self, person: Person) -> Story {
   proved require @is_with_you(person) and @is_awake(person)
+  claim result == Story((old self).mind(person), @day, @hour)
+  claim nobody_forgets(old self, self) and only_you_have_changed(old self, self)
+  claim took_in(result, (old self).mind(:you), @mind(:you))
 
   story = Story(@mind(person), @day, @hour)
   @tell(:you, story.news())

@@ -3,6 +3,7 @@ import ./cast { Person, Thing }
 import ./facts { destination, is_in_sight, whereabouts }
 import ./memory { Event, Memory }
 import ./mind { Mind, knows }
+import ./story { Story }
 import ./town { Town }
 
 // The memory that someone would have of an event, if they saw it now with their own eyes.
@@ -101,4 +102,24 @@ pub spec fn has_the_notes(listener: Mind, speaker: Mind) -> Bool {
   every memory in speaker.memories {
     not belongs_in_notes(memory.event) or knows(listener, memory)
   }
+}
+
+// You now know of each person and thing in the story. You've learned nothing else, and remember
+// none of it as seen.
+pub spec fn took_in(story: Story, before: Mind, after: Mind) -> Bool {
+  (every told in story.memories { not belongs_in_notes(told.event) or knows(after, told) })
+    and every memory in after.memories {
+      before.memories.has(memory)
+        or (belongs_in_notes(memory.event)
+          and not knows(before, memory)
+          and any told in story.memories { memory == Memory { ..told, is_hearsay: true } })
+    }
+}
+
+// A resident's next step depends on their mind and the time, so this leaves every plan as it was.
+pub spec fn only_you_have_changed(before: Town, after: Town) -> Bool {
+  after.day == before.day
+    and after.hour == before.hour
+    and after.stage == before.stage
+    and every person: Person { person == :you or after.mind(person) == before.mind(person) }
 }

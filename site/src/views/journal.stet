@@ -11,6 +11,7 @@ pub data Bookmark { teller: Person, day: Int }
 pub view Journal(edit bookmark: Bookmark?) {
   live story = session.game.stories.get(@bookmark?.teller else :you)
     else Story(session.your_mind, session.town.day, session.town.hour)
+
   // Not everyone's story has every day.
   live day = (@bookmark?.day else session.town.day).clamp(@story.first_day(), @story.last_day())
   live tellers = residents.filter(person => session.game.stories.has(person))
@@ -18,13 +19,27 @@ pub view Journal(edit bookmark: Bookmark?) {
   fn turn_to(teller: Person, wanted: Int) { @bookmark = Bookmark { teller, day: wanted } }
 
   <div class="row pager">
-    <button class="small" disabled={@day <= @story.first_day()} on.click={turn_to(@story.teller, @day - 1)}>"Earlier"</button>
+    <button
+      class="small"
+      disabled={@day <= @story.first_day()}
+      on.click={turn_to(@story.teller, @day - 1)}
+    >
+      "Earlier"
+    </button>
     <h3 id="journal-day" tabindex="-1">"Tuesday no. {@day}"</h3>
-    <button class="small" disabled={@day >= @story.last_day()} on.click={turn_to(@story.teller, @day + 1)}>"Later"</button>
+    <button
+      class="small"
+      disabled={@day >= @story.last_day()}
+      on.click={turn_to(@story.teller, @day + 1)}
+    >
+      "Later"
+    </button>
     if not @tellers.is_empty() {
       <select aria-label="Whose days" value={@story.teller} on.change={turn_to(value, @day)}>
         <option value={Person.you.name}>"My own days"</option>
-        for person in @tellers { <option value={person.name}>"{person.title}'s days"</option> }
+        for person in @tellers {
+          <option value={person.name}>"{person.title}'s days"</option>
+        }
       </select>
     }
   </div>

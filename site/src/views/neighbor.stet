@@ -52,7 +52,9 @@ pub view StanceBadge(stance: Stance) {
 // The upshot of a story that they've told you this hour.
 view JustTold(person: Person) {
   story = session.game.stories.get(person) else return
+
   if (story.told_on, story.told_at) != (session.town.day, session.town.hour) { return }
+
   day = story.last_finished_day()
 
   <div class="just-told">
@@ -63,7 +65,11 @@ view JustTold(person: Person) {
     if remark(session.town.mind(person), session.town.day) is some(it) {
       <q class="remark">{remark_words(it)}</q>
     }
-    <button class="link" aria-label="Read Tuesday no. {day} in the Journal: {person.title}" on.click={notebook_pages.open_journal(person, day)}>
+    <button
+      class="link"
+      aria-label="Read Tuesday no. {day} in the Journal: {person.title}"
+      on.click={notebook_pages.open_journal(person, day)}
+    >
       "Read Tuesday no. {day} in the Journal"
     </button>
   </div>
@@ -101,7 +107,11 @@ view Actions(person: Person) {
       }
     }
     if session.game.allows(:hear_story(person)) {
-      <button class="small" aria-label="Hear their story: {person.title}" on.click={make(:hear_story(person))}>
+      <button
+        class="small"
+        aria-label="Hear their story: {person.title}"
+        on.click={make(:hear_story(person))}
+      >
         "Hear their story"
       </button>
     }

@@ -7,14 +7,15 @@ import ./narration { listed, object, sentence, sighting, subject, without_repeat
 
 pub table remark_words(remark: Remark) -> Str {
   :keeps_the_rest => "The rest is my own business."
-  :could_stay => "I could stay in today forever."
+  :could_stay     => "I could stay in today forever."
 }
 
 const alone = "Nobody else was there."
 
 // An hour in the Journal. A story opens it with its teller, and counts you among the company.
 pub fn scene_words(teller: Person, events: [Event]) -> Text {
-  people = events.filter(event => event is :present(..)).sorted_by(event => subject(event) != teller)
+  people =
+    events.filter(event => event is :present(..)).sorted_by(event => subject(event) != teller)
   var lines = List<Text>()
   if teller == :you {
     lines = people.filter_map(sighting)
