@@ -3,6 +3,7 @@ import json { Json }
 import ./cast { Person, Place, Thing, last_hour, residents }
 import ./finale
 import ./heart { has_what_they_need, prefers_the_loop }
+import ./honesty { all_know_their_pockets, posts_are_meant, the_past_stands }
 import ./mind { Mind, keeps }
 import ./routines { routine }
 import ./stage { Stage }
@@ -47,6 +48,7 @@ pub type Game {
   claim @phase == :daytime or @town.hour == last_hour
   claim everyone_has_noticed(@town)
   claim only_the_disturbed_stray(@town)
+  claim all_know_their_pockets(@town) and posts_are_meant(@town)
   // A story holds only what its teller witnessed.
   claim every teller, story in @stories {
     story.teller == teller and @town.is_awake(teller) and every memory in story.memories {
@@ -190,6 +192,9 @@ pub fn Game.play(edit self, move: Move) -> Bool {
   claim every person: Person {
     if @town.is_awake(person) { keeps((old @town).mind(person), @town.mind(person)) }
   }
+
+  // Nor does anything get added to a day that's over, so its verdict is the one it had at midnight.
+  claim the_past_stands(old @town, @town)
 
   // Someone who remembers stays ready. They only come to prefer the loop overnight, and only stop
   // by becoming ready.

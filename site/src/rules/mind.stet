@@ -1,5 +1,6 @@
 // All that one person knows. Nothing here can see the town, or anyone else's mind.
 import ./cast { Person }
+import ./honesty { seen_on }
 import ./memory { Memory }
 import ./routines { Routine, routine }
 import ./witnesses { belongs_in_notes }
@@ -50,6 +51,7 @@ pub fn Mind.hear(edit self, told: [Memory]) {
   }
 
   claim every it in told { knows(self, it) }
+  claim every day: Int { seen_on(self, day) == seen_on(old self, day) }
 
   known = Set.of(@memories.map(as_hearsay))
   @remember(told.map(as_hearsay).filter(memory => not known.has(memory)))

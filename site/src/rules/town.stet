@@ -1,7 +1,10 @@
 // The whole town as the hours pass. This is the only place where events reach minds.
 import ./cast { Hour, Person, Place, Thing, last_hour, residents }
-import ./facts { comes_of, fits, is_in_sight }
+import ./facts { comes_of, destination, fits, is_in_sight }
 import ./heart { Stance }
+import ./honesty {
+  all_know_their_pockets, nobody_imagines_things, seems_to_hold, seen_on, the_past_stands,
+}
 import ./memory { Event, Memory }
 import ./mind { Mind, keeps, knows, woken }
 import ./notebook
@@ -12,6 +15,7 @@ import ./sleeper { was_surprised_before }
 import ./stage { Stage, spot_at_dawn }
 import ./step { Favor, Step, Task, turn }
 import ./story { Story }
+import ./verdict { places }
 import ./witnesses {
   all_is_firsthand, all_is_firsthand_or_told, everyone_has_noticed, firsthand, has_seen_the_sights,
   has_the_notes, is_firsthand, nothing_moves_unseen, only_you_have_changed, took_in,
@@ -41,6 +45,13 @@ pub type Town {
       any memory in mind.memories {
         memory.day == @day and memory.event == :promised(mind.person, :keep(station))
       }
+    }
+  }
+  // Whoever was seen this hour is still there, and for the same reason.
+  claim every mind in @minds {
+    every memory in mind.memories {
+      is_now = not memory.is_hearsay and memory.day == @day and memory.hour == @hour
+      if is_now and memory.event is :present(..) { is_in_sight(memory.event, memory.place, @stage) }
     }
   }
   // Nobody has news that could outrank what a sleeper would tell you now.
@@ -86,6 +97,11 @@ spec fn is_later_that_hour(before: Town, after: Town) -> Bool {
     and after.hour == before.hour
     and after.stage.steps == before.stage.steps
     and nobody_forgets(before, after)
+    and the_past_stands(before, after)
+}
+
+spec fn nobody_loses_track(before: Town, after: Town) -> Bool {
+  all_know_their_pockets(after) or not all_know_their_pockets(before)
 }
 
 // Whether a step is the one that this mind comes to by itself.
@@ -95,12 +111,13 @@ spec fn is_their_own(step: Step, mind: Mind, day: Int, hour: Hour) -> Bool {
 }
 
 pub fn Town.new() -> Town {
-  claim everyone_has_noticed(result)
+  claim everyone_has_noticed(result) and all_know_their_pockets(result)
   claim result.day == 1 and is_dawn(result)
   claim every person: Person { result.is_awake(person) == (person == :you) }
 
   minds = Person.all.map(person => Mind(person))
   var town = Town { day: 1, hour: 0, stage: Stage(choose_steps(minds, 1, 0, :inn)), minds }
+  proof honesty.nobody_has_seen_a_thing(town)
   town.look_around()
   town
 }
@@ -143,6 +160,7 @@ pub fn Town.go(edit self, place: Place) {
   claim @day == old @day and @hour == old @hour + 1 and @here() == place
   claim nobody_forgets(old self, self) and all_is_firsthand(old self, self)
   claim everyone_has_noticed(self) and nothing_moves_unseen(old self, self)
+  claim the_past_stands(old self, self) and nobody_loses_track(old self, self)
 
   // What a resident does next depends on their own mind and the time, and on nothing else.
   claim every person: Person {
@@ -165,6 +183,7 @@ pub fn Town.go(edit self, place: Place) {
 // Nobody has a task at 6 am, so each day opens with every thing untouched.
 pub fn Town.begin_again(edit self, chosen: Person?) {
   claim @day == old @day + 1 and is_dawn(self)
+  claim the_past_stands(old self, self) and all_know_their_pockets(self)
   claim all_is_firsthand(old self, self) and everyone_has_noticed(self)
   claim every person: Person {
     @is_awake(person) == ((old self).is_awake(person) or chosen == person)
@@ -183,6 +202,7 @@ pub fn Town.begin_again(edit self, chosen: Person?) {
   @hour = 0
   for edit mind in @minds { mind.pass_midnight(chosen == mind.person) }
   @stage = Stage(choose_steps(@minds, @day, @hour, :inn))
+  proof honesty.nobody_has_seen_a_thing(self)
   @look_around()
 }
 
@@ -200,6 +220,7 @@ fn decide(mind: Mind, day: Int, hour: Hour) -> Step {
 }
 
 fn Town.look_around(edit self) {
+  claim all_know_their_pockets(self) or not nobody_imagines_things(old self)
   claim is_later_that_hour(old self, self) and @stage == old @stage
   claim all_is_firsthand(old self, self) and everyone_has_noticed(self)
   claim every person: Person {
@@ -214,12 +235,29 @@ fn Town.look_around(edit self) {
       if Int(@stage.place(person)) < index { has_seen_the_sights(person, self) }
     }
 
+    invariant not nobody_imagines_things(old self) or every person: Person {
+      every thing: Thing {
+        if Int(@stage.place(person)) < index {
+          seems_to_hold(person, thing, self) == @stage.holds(person, thing)
+        } else {
+          seems_to_hold(person, thing, self) == seems_to_hold(person, thing, old self)
+        }
+      }
+    }
+
+    prove every thing: Thing {
+      if @stage.spot(thing) is :held(holder) and @stage.place(holder) == place {
+        @stage.sights(place).has(:carried(holder, thing))
+          and any event in @stage.sights(place) { places(event, thing) }
+      }
+    }
+
     @witness(place, @stage.sights(place))
   }
 }
 
 fn Town.do_tasks(edit self) {
-  claim is_later_that_hour(old self, self)
+  claim is_later_that_hour(old self, self) and nobody_loses_track(old self, self)
   claim all_is_firsthand(old self, self) and nothing_moves_unseen(old self, self)
 
   claim every person in residents {
@@ -234,7 +272,7 @@ fn Town.do_tasks(edit self) {
 }
 
 pub fn Town.perform(edit self, who: Person, task: Task) {
-  claim is_later_that_hour(old self, self)
+  claim is_later_that_hour(old self, self) and nobody_loses_track(old self, self)
   claim all_is_firsthand(old self, self) and nothing_moves_unseen(old self, self)
 
   // Those who are there gain a memory of all that comes of the task, and of nothing else.
@@ -257,13 +295,40 @@ pub fn Town.perform(edit self, who: Person, task: Task) {
 
   is_welcome = task is :hand(thing, to) and @would_take(to, thing)
   events = @stage.perform(who, task, is_welcome)
+  prove every thing: Thing {
+    @stage.spot(thing) == (old @stage).spot(thing) or any event in events {
+      destination(event, @stage.place(who), thing) == @stage.spot(thing)
+    }
+  }
+
   @witness(@stage.place(who), events)
+  prove every person: Person {
+    @mind(person).memories[(old self).mind(person).memories.size..]
+      == if @stage.place(person) == @stage.place(who) {
+        events.map(event => firsthand(event, person, self))
+      } else {
+        []
+      }
+  }
+
+  prove every person: Person {
+    @stage.place(person) != @stage.place(who)
+      or every event in events { @mind(person).memories.has(firsthand(event, person, self)) }
+  }
+
+  prove every person: Person {
+    every event: Event {
+      @mind(person).memories[(old self).mind(person).memories.size..]
+          .has(firsthand(event, person, self))
+        == (@stage.place(person) == @stage.place(who) and events.has(event))
+    }
+  }
 }
 
 // A sleeper tells you how they mean to spend the day, and a helper compares notes with you.
 pub fn Town.talk_to(edit self, person: Person) {
   proved require @is_with_you(person)
-  claim is_later_that_hour(old self, self)
+  claim is_later_that_hour(old self, self) and nobody_loses_track(old self, self)
   claim every thing: Thing { @stage.spot(thing) == (old @stage).spot(thing) }
 
   // Nobody but the two of you is told anything, and each hears only what the other knew.
@@ -318,7 +383,8 @@ proof fn current_plan_stands(town: Town, person: Person, plan: Memory) {
 pub fn Town.hear_story(edit self, person: Person) -> Story {
   proved require @is_with_you(person) and @is_awake(person)
   claim result == Story((old self).mind(person), @day, @hour)
-  claim nobody_forgets(old self, self) and only_you_have_changed(old self, self)
+  claim is_later_that_hour(old self, self) and nobody_loses_track(old self, self)
+  claim only_you_have_changed(old self, self)
   claim took_in(result, (old self).mind(:you), @mind(:you))
 
   story = Story(@mind(person), @day, @hour)
@@ -329,7 +395,7 @@ pub fn Town.hear_story(edit self, person: Person) -> Story {
 pub fn Town.get_promise(edit self, person: Person, favor: Favor) {
   proved require @is_with_you(person)
   claim is_later_that_hour(old self, self) and @stage == old @stage
-  claim all_is_firsthand(old self, self)
+  claim all_is_firsthand(old self, self) and nobody_loses_track(old self, self)
 
   // Everyone who's there hears the promise, and nobody else does.
   claim every other: Person {
@@ -347,6 +413,10 @@ fn Town.tell(edit self, listener: Person, take told: List<Memory>) {
   claim is_later_that_hour(old self, self) and @stage == old @stage
   claim every person: Person {
     person == listener or @mind(person) == (old self).mind(person)
+  }
+
+  claim every person: Person {
+    seen_on(@mind(person), @day) == seen_on((old self).mind(person), @day)
   }
 
   claim every it in told { knows(@mind(listener), it) }
@@ -375,8 +445,47 @@ fn Town.witness(edit self, place: Place, events: [Event]) {
       }
   }
 
+  // So if it shows where a thing is, they know whether they have it.
+  claim every person: Person {
+    every thing: Thing {
+      is_shown = @stage.place(person) == place and any event in events { places(event, thing) }
+      seems_to_hold(person, thing, self)
+        == if is_shown {
+          @stage.holds(person, thing)
+        } else {
+          seems_to_hold(person, thing, old self)
+        }
+    }
+  }
+
   memories = events.map(event => Memory { day: @day, hour: @hour, place, event })
   for edit mind in @minds {
     if @stage.place(mind.person) == place { mind.remember(memories) }
+  }
+
+  prove every person: Person {
+    seen_on(@mind(person), @day)
+      == seen_on((old self).mind(person), @day)
+        + if @stage.place(person) == place { memories } else { [] }
+  }
+
+  prove every person: Person {
+    every thing: Thing {
+      @stage.place(person) != place
+        or seems_to_hold(person, thing, self)
+          == if any event in events { places(event, thing) } {
+            @stage.holds(person, thing)
+          } else {
+            seems_to_hold(person, thing, old self)
+          }
+    }
+  } by {
+    honesty.the_last_sight_counts(
+      person,
+      thing,
+      seen_on((old self).mind(person), @day),
+      memories,
+      @stage.holds(person, thing),
+    )
   }
 }

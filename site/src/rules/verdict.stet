@@ -1,7 +1,9 @@
 // How a helper's last promise of a day turned out, going by what they saw that day.
-import ./cast { Hour, Person, Place, Thing }
+import ./cast { Hour, Person, Place, Thing, last_hour }
+import ./honesty { had_it_last }
 import ./memory { Event, Memory }
-import ./stage { Spot }
+import ./recall { shows_thing }
+import ./step { Favor }
 
 pub type Verdict = kept | broken(Setback, wish_hours: List<Hour>)
 
@@ -12,8 +14,37 @@ pub type Setback =
   | last_saw(Thing, holder: Person?, Place, Hour)
   | never_saw(Thing)
 
+pub spec fn is_last_promise(helper: Person, favor: Favor, seen: [Memory], index: Int) -> Bool {
+  0 <= index < seen.size
+    and seen[index].event == :promised(helper, favor)
+    and every later in index + 1..seen.size {
+      not (seen[later].event is :promised(who, _) and who == helper)
+    }
+}
+
 // `seen` is all that the helper witnessed on one finished day, in order.
 pub fn verdict(helper: Person, seen: [Memory]) -> Verdict? {
+  claim result is none or any it in seen { it.event is :promised(who, _) and who == helper }
+
+  // Only the last promise counts. A delivery is kept just when they hand it over after that, and a
+  // job when they end the day at their post with its thing.
+  claim every at, promise in seen {
+    if promise.event is :promised(_, last) and is_last_promise(helper, last, seen, at) {
+      match last {
+        :usual_day => result is none
+        :bring(thing, to) => result is not none
+          and (result == :kept)
+            == any later in at + 1..seen.size { seen[later].event == :gave(helper, thing, to) }
+        :keep(station) => result is not none
+          and (result == :kept)
+            == (had_it_last(helper, station.thing, seen) and any it in seen {
+              (it.hour, it.place, it.event)
+                == (last_hour, station.place, :present(helper, :post(station)))
+            })
+      }
+    }
+  }
+
   index = try seen.find_last_where(it => it.event is :promised(who, _) and who == helper)
   :promised(_, favor) = seen[index].event else panic("it was found as a promise")
   since = seen[index + 1..]
@@ -21,7 +52,12 @@ pub fn verdict(helper: Person, seen: [Memory]) -> Verdict? {
   setback = match favor {
     :usual_day => return none
     :keep(station) => {
-      was_there = seen.any(it => it.event == :present(helper, :post(station)))
+      was_there = seen.any(it => {
+        it.hour == last_hour
+          and it.place == station.place
+          and it.event == :present(helper, :post(station))
+      })
+
       if was_there and ends_up_with(helper, station.thing, seen) { return :kept }
       last_sight(station.thing, seen)
     }
@@ -41,21 +77,26 @@ pub fn verdict(helper: Person, seen: [Memory]) -> Verdict? {
   :broken(setback, wishing.map(it => it.hour))
 }
 
+// To uncover a thing takes it out of nobody's hands.
 fn ends_up_with(person: Person, thing: Thing, seen: [Memory]) -> Bool {
-  seen.filter_map(it => spot_shown(it, thing)).last() == :held(person)
+  claim result == had_it_last(person, thing, seen)
+
+  seen.filter(it => places(it.event, thing)).last() is some(sight)
+    and holder_in(sight.event) == person
 }
 
 fn last_sight(thing: Thing, seen: [Memory]) -> Setback {
-  sight = seen.last_where(it => spot_shown(it, thing) is not none) else return :never_saw(thing)
-  holder = if spot_shown(sight, thing) is some(:held(who)) { some(who) } else { none }
-  :last_saw(thing, holder, sight.place, sight.hour)
+  sight = seen.last_where(it => places(it.event, thing) or shows_thing(it.event, thing))
+    else return :never_saw(thing)
+  :last_saw(thing, holder_in(sight.event), sight.place, sight.hour)
 }
 
-// Where a memory leaves a thing, if it's a sight of that thing.
-fn spot_shown(memory: Memory, thing: Thing) -> Spot? {
-  match memory.event {
-    :lay(it) | :set_out(_, it) | :uncovered(_, it) if it == thing => :lying(memory.place)
-    :carried(who, it) | :took(who, it) | :gave(_, it, who) if it == thing => :held(who)
-    else => none
-  }
+// Whether this leaves the thing lying there, or in someone's hands.
+pub fn places(event: Event, thing: Thing) -> Bool {
+  event is :lay(it) | :set_out(_, it) | :carried(_, it) | :took(_, it) | :gave(_, it, _)
+    and it == thing
+}
+
+pub fn holder_in(event: Event) -> Person? {
+  if event is :carried(who, _) | :took(who, _) | :gave(_, _, who) { who } else { none }
 }

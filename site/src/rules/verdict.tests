@@ -39,8 +39,10 @@ test "a delivery is judged by their own offers since the promise" {
 
 test "a job takes having the thing at the very end" {
   (lent, returned) = (Event.gave(:ines, :oil, to: :you), Event.gave(:you, :oil, to: :ines))
-  expect on_seeing([for_the_lamp, at_her_post, with_ines, lent]) == last_with(:you, 3)
-  expect on_seeing([for_the_lamp, at_her_post, with_ines, lent, returned]) == :kept
+  night =
+    [for_the_lamp, at_her_post, with_ines, lent, returned].map(it => saw(2, 8, :lighthouse, it))
+  expect verdict(:ines, night[..4]) == :broken(:last_saw(:oil, :you, :lighthouse, 8), [])
+  expect verdict(:ines, night) == :kept
 }
 
 test "a thing was last seen lying if it was set out, and to find it missing isn't to see it" {
