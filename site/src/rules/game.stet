@@ -193,7 +193,7 @@ pub fn Game.play(edit self, move: Move) -> Bool {
     if @town.is_awake(person) { keeps((old @town).mind(person), @town.mind(person)) }
   }
 
-  // Nor does anything get added to a day that's over, so its verdict is the one it had at midnight.
+  // Nothing is added to a day that's over, so its verdict is the one that it had at midnight.
   claim the_past_stands(old @town, @town)
 
   // Someone who remembers stays ready. They only come to prefer the loop overnight, and only stop

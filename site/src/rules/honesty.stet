@@ -1,12 +1,11 @@
-// Why a verdict can be believed. Only claims use this.
+// Why a verdict can be believed: people know what's in their own pockets, so what a helper has seen
+// by midnight settles their promise, and nothing alters that day afterward. Only claims use this.
 import ./cast { Hour, Person, Station, Thing, last_hour }
-import ./facts { destination }
 import ./finale { does_the_job }
 import ./game { Game }
 import ./heart { prefers_the_loop }
 import ./memory { Memory }
 import ./mind { Mind }
-import ./stage { Spot }
 import ./story { Story, will_tell }
 import ./town { Town }
 import ./verdict { holder_in, is_last_promise, places, verdict }
@@ -18,7 +17,7 @@ pub spec fn seen_on(mind: Mind, day: Int) -> [Memory] {
   mind.memories.filter(it => not it.is_hearsay and it.day == day)
 }
 
-// What anyone witnessed on any day but the later town's is just what it was.
+// For those who remember, no day but today gains or loses anything that they witnessed.
 pub spec fn the_past_stands(before: Town, after: Town) -> Bool {
   every person: Person {
     every day: Int {
@@ -124,7 +123,6 @@ pub proof fn a_story_judges_whole_days(mind: Mind, today: Int, now: Hour, told: 
   claim Story(mind, today, now).verdict(told.day) == verdict(mind.person, seen_on(mind, told.day))
 
   proof one_day_of(mind.memories, it => will_tell(it, mind, today), told.day)
-  prove Story(mind, today, now).memories.filter(it => it.day == told.day) == seen_on(mind, told.day)
 }
 
 proof fn one_day_of(memories: [Memory], is_told: fn(Memory) -> Bool, day: Int) {

@@ -286,6 +286,17 @@ pub fn Town.perform(edit self, who: Person, task: Task) {
     }
   }
 
+  // Whoever fetches a thing that's there gets it, and so does whoever accepts one.
+  claim if task is :fetch(thing) and (old @stage).spot(thing) is :lying(place) | :hidden(place) {
+    place != @stage.place(who) or @stage.holds(who, thing)
+  }
+
+  claim if task is :hand(thing, to)
+      and (old @stage).holds(who, thing)
+      and @stage.place(to) == @stage.place(who) {
+    @stage.holds(if (old self).would_take(to, thing) { to } else { who }, thing)
+  }
+
   // A sleeper never refuses a thing that they've found missing today, whoever offers it.
   claim if task is :hand(thing, to) and not (old self).is_awake(to) {
     gained = @mind(who).memories[(old self).mind(who).memories.size..]
@@ -456,6 +467,14 @@ fn Town.witness(edit self, place: Place, events: [Event]) {
           seems_to_hold(person, thing, old self)
         }
     }
+  } by {
+    honesty.the_last_sight_counts(
+      person,
+      thing,
+      seen_on((old self).mind(person), @day),
+      events.map(event => Memory { day: @day, hour: @hour, place, event }),
+      @stage.holds(person, thing),
+    )
   }
 
   memories = events.map(event => Memory { day: @day, hour: @hour, place, event })
@@ -467,25 +486,5 @@ fn Town.witness(edit self, place: Place, events: [Event]) {
     seen_on(@mind(person), @day)
       == seen_on((old self).mind(person), @day)
         + if @stage.place(person) == place { memories } else { [] }
-  }
-
-  prove every person: Person {
-    every thing: Thing {
-      @stage.place(person) != place
-        or seems_to_hold(person, thing, self)
-          == if any event in events { places(event, thing) } {
-            @stage.holds(person, thing)
-          } else {
-            seems_to_hold(person, thing, old self)
-          }
-    }
-  } by {
-    honesty.the_last_sight_counts(
-      person,
-      thing,
-      seen_on((old self).mind(person), @day),
-      memories,
-      @stage.holds(person, thing),
-    )
   }
 }

@@ -77,7 +77,6 @@ pub fn verdict(helper: Person, seen: [Memory]) -> Verdict? {
   :broken(setback, wishing.map(it => it.hour))
 }
 
-// To uncover a thing takes it out of nobody's hands.
 fn ends_up_with(person: Person, thing: Thing, seen: [Memory]) -> Bool {
   claim result == had_it_last(person, thing, seen)
 
@@ -91,7 +90,7 @@ fn last_sight(thing: Thing, seen: [Memory]) -> Setback {
   :last_saw(thing, holder_in(sight.event), sight.place, sight.hour)
 }
 
-// Whether this leaves the thing lying there, or in someone's hands.
+// Whether this says where the thing is left. Uncovering doesn't, since it may be taken at once.
 pub fn places(event: Event, thing: Thing) -> Bool {
   event is :lay(it) | :set_out(_, it) | :carried(_, it) | :took(_, it) | :gave(_, it, _)
     and it == thing
