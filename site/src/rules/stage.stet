@@ -109,6 +109,11 @@ pub fn Stage.perform(edit self, who: Person, task: Task, is_welcome: Bool) -> Li
     @spot(thing) == (moves.last() else (old self).spot(thing))
   }
 
+  // Whoever fetches a thing that's there gets it.
+  claim if task is :fetch(thing) and (old self).spot(thing) is :lying(place) | :hidden(place) {
+    place != @place(who) or @holds(who, thing)
+  }
+
   // Nothing is lost or hidden away, or taken out of another's hands, or moved across the town.
   claim every thing: Thing {
     before = (old self).spot(thing)

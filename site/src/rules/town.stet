@@ -100,6 +100,7 @@ spec fn is_later_that_hour(before: Town, after: Town) -> Bool {
     and the_past_stands(before, after)
 }
 
+// People still know what's in their pockets, if they did before.
 spec fn nobody_loses_track(before: Town, after: Town) -> Bool {
   all_know_their_pockets(after) or not all_know_their_pockets(before)
 }
@@ -286,6 +287,8 @@ pub fn Town.perform(edit self, who: Person, task: Task) {
     }
   }
 
+  claim everyone_has_noticed(self) or not everyone_has_noticed(old self)
+
   // Whoever fetches a thing that's there gets it, and so does whoever accepts one.
   claim if task is :fetch(thing) and (old @stage).spot(thing) is :lying(place) | :hidden(place) {
     place != @stage.place(who) or @stage.holds(who, thing)
@@ -309,6 +312,14 @@ pub fn Town.perform(edit self, who: Person, task: Task) {
   prove every thing: Thing {
     @stage.spot(thing) == (old @stage).spot(thing) or any event in events {
       destination(event, @stage.place(who), thing) == @stage.spot(thing)
+    }
+  }
+
+  prove every person: Person {
+    every thing: Thing {
+      @stage.holds(person, thing) == (old @stage).holds(person, thing)
+        or (@stage.place(person) == @stage.place(who)
+          and any event in events { places(event, thing) })
     }
   }
 
@@ -368,6 +379,14 @@ pub fn Town.talk_to(edit self, person: Person) {
   @witness(@here(), [:talked(person, stance)])
   if stance == :asleep {
     @perform(person, :offer_swap)
+    prove all_is_firsthand(old self, self)
+    prove every listener: Person {
+      every memory in @mind(listener).memories {
+        (old self).mind(listener).memories.has(memory)
+          or (memory.event is :talked(who, _) | :offered(who, ..) and who == person)
+      }
+    }
+
     spec plans = sleeper.plans(@mind(person), @day, @hour)
     @tell(:you, sleeper.plans(@mind(person), @day, @hour))
     prove every hour in @hour + 1..=last_hour {
