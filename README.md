@@ -45,11 +45,28 @@ to sleep. Only the person you choose wakes, and only at midnight.
 
 **People know only what they've seen or been told.**
 Proved: each new memory is either of the here and now, and fits what's really there, or was told in
-a talk between you and someone who's with you. Nothing is seen to happen but what comes of a task or
+a talk or a story, by someone who's with you. Nothing is seen to happen but what comes of a task or
 a talk, and a promise that you asked for. When you compare notes, each of you hears all that the
 other knew of who and what was where, and is told nothing else. Nobody else overhears it. A sleeper
-tells you only their own plans, and is told nothing. Someone who prefers the loop neither tells nor
-hears.
+tells you only their own plans, and is told nothing. Someone who prefers the loop won't compare
+notes.
+
+**A story holds only what its teller witnessed, and you can read no more of it than they've told you.**
+Proved: when you ask, the story becomes just what they've witnessed, in order, less any day after a
+perfect one if they prefer the loop. No other move changes it. You learn of each person and thing in
+it, as told, and of nothing else. That the Journal shows that story and no more, that asking again
+only adds to it, and when they warn you, are only tested.
+
+**A verdict says "Kept." just when the promise was kept.**
+Proved: at midnight, a helper whose last promise was a job has earned "Kept." just when they're the
+one doing it. For a delivery, it's just when they saw themselves hand the thing over after that
+promise. Any other day has no verdict. What someone witnessed on a finished day never changes, and
+a story's verdict goes by all of it. Which of the other verdicts they give, and the hours spent on a
+wish, are only tested, against an onlooker's account of 256 random games. So is that today has none.
+
+**Hearing a story changes nobody's plans.**
+Proved: it leaves the clock, every thing, everyone's step and every resident's mind as they were, and
+a resident's next step depends on nothing else. It can reach them later, when you compare notes.
 
 **A wakened person plans only from their own memories.**
 Proved: each step, the one at 6 am included, is a function of the resident's own mind and the time. A
@@ -183,7 +200,7 @@ Everything is in site/src.
 
 | | |
 |-|-|
-| rules/ | The game, with no page in it. Start at town.stet. routines.stet and detours.stet script the sleepers, recall.stet and planner.stet think for the wakened, and heart.stet has their wishes. facts.stet, witnesses.stet and untouched.stet say what the claims mean, and the game never runs them. |
+| rules/ | The game, with no page in it. Start at town.stet. routines.stet and detours.stet script the sleepers, recall.stet and planner.stet think for the wakened, and heart.stet has their wishes. story.stet and verdict.stet are what they tell you. facts.stet, witnesses.stet, untouched.stet and honesty.stet say what the claims mean, and the game never runs them. |
 | words/ | What's said and narrated |
 | art/ | The town and its people, in SVG |
 | views/ | The map, the scene, the notebook, midnight and Wednesday |
@@ -192,5 +209,5 @@ Everything is in site/src.
 It uses Stet's look, icons, dialog, tabs, menus, tooltips and extra/data_table. It leaves
 extra/zoomable, since the whole map fits a phone and every tap on it is a move. It leaves toasts,
 since news stays beside the person it's about and in the journal, and shortcuts, since each move is
-a button that Tab reaches and a stray key would cost two hours. The favor form has plain selects in
-place of a combobox, as it offers 14 choices at most.
+a button that Tab reaches and a stray key would cost two hours. The favor form and the Journal have
+plain selects in place of a combobox, as they offer 14 choices at most.

@@ -373,3 +373,37 @@ session.stet: a very long save is wiped unasked
 +   if @save.value.moves.size > 5000 { @save.set(Save {}) }
 +   restore(@save.value.moves)
 + }
+
+# Stories and their verdicts
+
+rules/story.stet: a long story passes on what its teller was only told
+- memory => not memory.is_hearsay and memory.day <= last_day)
++ memory => (today > 40 or not memory.is_hearsay) and memory.day <= last_day)
+
+rules/story.stet: a holdout stops at their latest perfect day
+- wishes_granted(mind).min_by(
++ wishes_granted(mind).max_by(
+
+rules/story.stet: today has a verdict
+-   if day >= @told_on { return none }
++   if day > @told_on { return none }
+
+rules/story.stet: someone who's ready warns you too
+-     :restless if heart.wishes_granted
++     :restless | :ready if heart.wishes_granted
+
+rules/town.stet: a story teaches you all of its teller's notes
+-   @tell(:you, story.news())
++   @tell(:you, @mind(person).notes())
+
+rules/verdict.stet: a crank that's handed over is still thought to be in hand
+-     and it == thing
++     and it == thing and event is not :gave(:agnes, :crank, :you)
+
+rules/verdict.stet: a delivery made before the promise keeps it
+-       if since.any(it => it.event == :gave(
++       if seen.any(it => it.event == :gave(
+
+views/neighbor.stet: yesterday's verdict is on the card at the same hour today
+- (story.told_on, story.told_at) != (session.town.day, session.town.hour)
++ story.told_at != session.town.hour

@@ -82,3 +82,18 @@ test "a holdout stops at their first perfect day, however many they've had since
   expect whereabouts(story, 2).size == last_hour + 1 and story.memories.all(it => it.day <= 2)
   expect game.town.mind(:you).memories.all(it => not it.is_hearsay or it.day <= 2)
 }
+
+test "someone who's ready gives no warning, even on a perfect day" {
+  var game = second_morning(:felix)
+  while heart.wishes_granted(game.town.mind(:felix)).is_empty() {
+    expect remark(game.town.mind(:felix), game.town.day) is none
+    if game.town.hour == last_hour {
+      finish_day(edit game, none)
+    } else {
+      play_all(edit game, [:go(:inn)])
+    }
+  }
+
+  expect game.town.stance(:felix) == :ready
+  expect remark(game.town.mind(:felix), game.town.day) is none
+}

@@ -52,6 +52,9 @@ test "a story takes no time, is saved, and stays on the card for that hour" {
   expect tab.texts(css(".dial p")) == ["Tuesday no. 3, 6 am"] and says(tab) == [no_clapper]
   tab.click("Chapel")
   expect tab.is_visible("Hear their story: Ines") and says(tab).is_empty()
+  stay_up(tab)
+  tab.click("Wake nobody tonight")
+  expect tab.is_visible("Hear their story: Ines") and tab.count(css(".just-told")) == 0
 }
 
 test "Agnes says where she last saw the oil, and the sleepers have no story" {
