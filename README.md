@@ -143,14 +143,27 @@ fails if one gets past both the tests and the proofs. It's too slow for the gate
   that wasn't over when they told it has no verdict until then.
 - A finished day has a verdict if its last promise was a job or a delivery. It's the first of these
   that fits what they saw that day: "Kept.", "Refused by Bram.", "Never found Felix.", "Last saw the
-  lamp oil with Tobias, at the inn at 8 pm." (or "with you," or "lying,") and "Never saw the bell
-  clapper." All but "Kept." list the hours after that promise that went on their wish.
+  lamp oil with Tobias, at the inn at 8 pm." (or "with you,", or "lying on the quay at 10 am." with no
+  comma) and "Never saw the bell clapper." All but "Kept." list the hours after that promise that went
+  on their wish.
 - Only the last promise is judged, even if it repeats an earlier one, and only their own handing over
   keeps it. So a delivery that was made before you asked again doesn't count.
 - For the rest of the hour, their card has the verdict on the last finished day that they told, and
   offers to open that day in the Journal, with a verdict or without. Their remark goes once they're
   ready. The Journal goes back to your own today each morning, and when you turn to another leaf.
 - The people and things in a story become news that you've been told, as from comparing notes.
+
+## Talking again
+
+- When you talk with someone again, they open with one line, above their usual words. It stays on
+  their card for as long as those do. It isn't in the Journal or in a story, and teaches nobody anything.
+- A sleeper compares their places for the hours ahead with those that they last told you. They say "As
+  I told you, nothing's changed.", or name the earliest that differs: "Change of plan. I'll be at the
+  boatyard at 2 pm." At 10 pm they have no such line.
+- Someone who remembers, or prefers the loop, says "We last talked at 8 pm on Tuesday no. 1.", or "We
+  last talked at 6 am." if that was today. Comparing notes is a talk. Stories, favors and gifts aren't.
+- Only a talk that they remember counts, since sleepers reset at midnight. So each day's first talk
+  with a sleeper has no line, and someone you wake knows of no talk before the Tuesday that they kept.
 
 ## Its other rules, where the brief was silent
 
