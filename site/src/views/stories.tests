@@ -72,6 +72,13 @@ test "Ines last saw the oil with you, if you took it from her at her post" {
   ]
 }
 
+test "Mara last saw the letter lying at the post office, with no comma" {
+  evening: List<Move> = [:talk(:tobias), :ask_favor(:mara, :bring(:letter, to: :felix))]
+  second_day = at_the_inn(7) + evening + at_the_inn(1) + night
+  expect answer_after(idle_day + [:begin_again(:mara)] + second_day + at_the_inn(1), "Mara")
+    == ["Last saw the letter lying at the post office at 6 pm.", "The rest is my own business."]
+}
+
 test "a delivery is refused, kept or never made" {
   expect answer_after(morning_after(:ines, :bring(:oil, to: :bram)), "Ines")
     == ["Refused by Bram. Went after a wish at 8 am and noon."]

@@ -39,8 +39,8 @@ fn setback_words(setback: Setback) -> Text {
     :refused(by) => "Refused by {object(by)}."
     :never_found(person) => "Never found {object(person)}."
     :last_saw(thing, holder, place, hour) => {
-      how = if holder is some(person) { "with {object(person)}" } else { "lying" }
-      "Last saw the {thing.title} {how}, {place.phrase} at {clock(hour)}."
+      how = if holder is some(person) { "with {object(person)}," } else { "lying" }
+      "Last saw the {thing.title} {how} {place.phrase} at {clock(hour)}."
     }
     :never_saw(thing) => "Never saw the {thing.title}."
   }
@@ -51,6 +51,6 @@ test verdict_words {
   :broken(:refused(:bram), [3])                => "Refused by Bram. Went after a wish at noon."
   :broken(:never_found(:felix), [])            => "Never found Felix."
   :broken(:last_saw(:oil, :you, :inn, 7), [])  => "Last saw the lamp oil with you, at the inn at 8 pm."
-  :broken(:last_saw(:oil, none, :quay, 2), []) => "Last saw the lamp oil lying, on the quay at 10 am."
+  :broken(:last_saw(:oil, none, :quay, 2), []) => "Last saw the lamp oil lying on the quay at 10 am."
   :broken(:never_saw(:crank), [])              => "Never saw the gate crank."
 }
