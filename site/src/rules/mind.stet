@@ -66,6 +66,9 @@ pub fn Mind.notes(self) -> List<Memory> {
   @memories.filter(memory => memory.is_worth_telling())
 }
 
+// The same mind, just before it gained the memory at this index.
+pub fn Mind.as_before(self, index: Int) -> Mind { Mind { ..self, memories: @memories[..index] } }
+
 // The same mind on a morning when it's awake.
 pub spec fn woken(mind: Mind) -> Mind { Mind { ..mind, is_awake: true } }
 

@@ -11,7 +11,7 @@ import ./sleeper
 
 // Plays three Tuesdays. On each you mostly trail one resident. That's often Pip, starting from the
 // bakery, since taking the loaf and handing it over changes his plan and then changes it back.
-fn play_nosily(seed: u8, check: fn(Game, Move)) {
+pub fn play_nosily(seed: u8, check: fn(Game, Move)) {
   var game = Game(), rng = random.new(seed)
   for _ in 0..3 {
     quarry = if rng.below(2) == 0 { Person.pip } else { residents[rng.below(residents.size)] }
