@@ -14,6 +14,8 @@ q {
   font: 1rem / 1.35 var(--font-heading);
 }
 
+.greeting { font-weight: 600 }
+
 .just-told small { display: block; margin-top: 0.4rem; color: var(--muted-foreground); font-size: 0.82rem }
 .verdict { margin-top: 0.1rem }
 .just-told button { margin-top: 0.3rem; font-size: 0.9rem }

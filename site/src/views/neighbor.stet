@@ -4,6 +4,7 @@ import ../art/faces { Portrait }
 import ../art/things { ThingLabel }
 import ../rules/cast { Person }
 import ../rules/game { Move }
+import ../rules/greeting { Greeting, greeting }
 import ../rules/heart { Stance }
 import ../rules/sleeper
 import ../rules/story { remark }
@@ -20,6 +21,7 @@ pub view Neighbor(person: Person) {
   stance = session.town.stance(person)
   step = session.town.stage.step(person)
   carried = session.town.stage.things(:held(person))
+  answer = last_answer(person)
 
   <article class="neighbor" id="neighbor-{person.name}" data-person={person.name}>
     <Portrait person={person} stance={stance}/>
@@ -30,7 +32,12 @@ pub view Neighbor(person: Person) {
         if step.reason is :detour(_) { <span class="badge warning">"Off routine"</span> }
         for thing in carried { <ThingLabel thing={thing}/> }
       </p>
-      if last_words(person) is some(words) { <q>{words}</q> }
+      <div aria-live="polite">
+        if answer?.greeting is some(it) {
+          <q class="greeting">{speech.greet(it, session.town.day)}</q>
+        }
+      </div>
+      if answer?.words is some(words) { <q>{words}</q> }
       <Happenings person={person}/>
       <div aria-live="polite"><JustTold person={person}/></div>
       <Actions person={person}/>
@@ -134,23 +141,27 @@ view Actions(person: Person) {
   </div>
 }
 
+data Answer { words: Text, greeting: Greeting? = none }
+
 // What they said in answer to the last thing that you did with them this hour.
-fn last_words(person: Person) -> Text? {
+fn last_answer(person: Person) -> Answer? {
+  mind = session.town.mind(person)
   for event in reverse session.scene {
     match event {
       :talked(who, stance) if who == person => {
-        return speech.talk(
-          person,
-          if heart.is_ready(session.town.mind(person)) { :ready } else { stance },
-        )
+        words = speech.talk(person, if heart.is_ready(mind) { :ready } else { stance })
+        return Answer { words, greeting: greeting(mind) }
       }
-      :promised(who, favor) if who == person => return reply(session.town.outlook(person), favor)
+      :promised(who, favor) if who == person => return Answer {
+        words: reply(session.town.outlook(person), favor),
+      }
       :gave(:you, thing, to) if to == person => {
         if not session.town.stage.holds(person, thing) { return none }
-        was_missed = sleeper.has_missed(session.town.mind(person), thing)
-        return if was_missed { speech.relief(person, thing) } else { speech.thanks(person, thing) }
+        was_missed = sleeper.has_missed(mind, thing)
+        words = if was_missed { speech.relief(person, thing) } else { speech.thanks(person, thing) }
+        return Answer { words }
       }
-      :declined(who, _, :you) if who == person => return speech.no_thanks
+      :declined(who, _, :you) if who == person => return Answer { words: speech.no_thanks }
       else => {}
     }
   }

@@ -1,6 +1,16 @@
 // What the residents say. Each one's talk hints at their wish, and at what would make them ready.
-import ../rules/cast { Person, Thing }
+import ../rules/cast { Person, Thing, clock }
+import ../rules/greeting { Greeting }
 import ../rules/heart { Stance }
+
+pub fn greet(greeting: Greeting, today: Int) -> Text {
+  match greeting {
+    :no_change => "As I told you, nothing's changed."
+    :change_of_plan(place, hour) => "Change of plan. I'll be {place.phrase} at {clock(hour)}."
+    :last_talked(day, hour) if day == today => "We last talked at {clock(hour)}."
+    :last_talked(day, hour) => "We last talked at {clock(hour)} on Tuesday no. {day}."
+  }
+}
 
 pub table talk(person: Person, stance: Stance) -> Str {
   :mara   | :asleep                 => "Twenty years of four o'clock starts. One noon on the beach with that novel from the inn is all I ask. Has Ines said anything about me? No reason."
