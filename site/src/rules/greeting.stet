@@ -22,7 +22,7 @@ fn is_talk_with(memory: Memory, person: Person) -> Bool {
   memory.event is :talked(who, _) and who == person
 }
 
-fn compare_plans(earlier: Mind, later: Mind, now: Hour) -> Greeting? {
+pub fn compare_plans(earlier: Mind, later: Mind, now: Hour) -> Greeting? {
   if now == last_hour { return none }
   for hour in now + 1..=last_hour {
     place = next_step(later, hour).place

@@ -3,8 +3,9 @@ import ./cast { Hour, Person, Thing, last_hour }
 import ./detours { Surprise, detour, surprise_in }
 import ./heart { Wish, wish }
 import ./memory { Memory }
-import ./mind { Mind }
+import ./mind { Mind, keeps }
 import ./step { Step }
+import ./witnesses { took_in_one_talk }
 
 pub spec fn was_surprised_before(mind: Mind, hour: Hour) -> Bool {
   any memory in mind.memories { memory.hour < hour and is_surprising(memory, mind.person) }
@@ -18,6 +19,17 @@ pub fn next_step(mind: Mind, hour: Hour) -> Step {
 
 fn surprises(mind: Mind) -> List<Memory> {
   mind.memories.filter(memory => surprise_in(memory.event, mind.person) is not none)
+}
+
+pub proof fn a_talk_changes_no_plan(before: Mind, after: Mind, now: Hour) {
+  require before.person == after.person and keeps(before, after)
+  require took_in_one_talk(before, after, now)
+  claim every hour in 0..=last_hour { next_step(after, hour) == next_step(before, hour) }
+
+  gained = after.memories[before.memories.size..]
+  prove after.memories == before.memories + gained
+  prove every memory in gained { surprise_in(memory.event, before.person) is none }
+  prove surprises(after) == surprises(before)
 }
 
 // The latest surprise that still has a hold on them wins.

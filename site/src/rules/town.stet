@@ -19,6 +19,7 @@ import ./verdict { places }
 import ./witnesses {
   all_is_firsthand, all_is_firsthand_or_told, everyone_has_noticed, firsthand, has_seen_the_sights,
   has_the_notes, is_firsthand, nothing_moves_unseen, only_you_have_changed, took_in,
+  took_in_one_talk,
 }
 
 pub type Town {
@@ -287,6 +288,13 @@ pub fn Town.perform(edit self, who: Person, task: Task) {
     }
   }
 
+  // Nor does anyone gain a second copy of an older memory.
+  claim every person: Person {
+    every memory in @mind(person).memories[(old self).mind(person).memories.size..] {
+      is_firsthand(memory, person, self)
+    }
+  }
+
   claim everyone_has_noticed(self) or not everyone_has_noticed(old self)
 
   // Whoever fetches a thing that's there gets it, and so does whoever accepts one.
@@ -369,6 +377,9 @@ pub fn Town.talk_to(edit self, person: Person) {
     }
   }
 
+  // This is what a sleeper's next greeting goes by.
+  claim @is_awake(person) or took_in_one_talk((old self).mind(person), @mind(person), @hour)
+
   // Whatever you'd heard before, your timetable now has the steps that the sleeper is set to take.
   claim @is_awake(person) or every hour in @hour + 1..=last_hour {
     notebook.expected_place(@mind(:you), person, hour)
@@ -378,7 +389,10 @@ pub fn Town.talk_to(edit self, person: Person) {
   stance = @stance(person)
   @witness(@here(), [:talked(person, stance)])
   if stance == :asleep {
+    spec heard = @mind(person).memories.size
     @perform(person, :offer_swap)
+    prove every memory in @mind(person).memories[heard..] { memory.event is :offered(..) }
+    prove took_in_one_talk((old self).mind(person), @mind(person), @hour)
     prove all_is_firsthand(old self, self)
     prove every listener: Person {
       every memory in @mind(listener).memories {

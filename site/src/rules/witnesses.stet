@@ -1,5 +1,5 @@
 // What people should remember of what went on around them. Only claims use this.
-import ./cast { Person, Thing }
+import ./cast { Hour, Person, Thing }
 import ./facts { destination, is_in_sight, whereabouts }
 import ./memory { Event, Memory }
 import ./mind { Mind, knows }
@@ -96,6 +96,15 @@ pub spec fn all_is_firsthand_or_told(person: Person, before: Town, after: Town) 
           and not knows(before.mind(listener), memory))
     }
   }
+}
+
+// A sleeper remembers a talk once, followed by nothing but an offer of a swap.
+pub spec fn took_in_one_talk(before: Mind, after: Mind, now: Hour) -> Bool {
+  opaque
+  after.memories.get(before.memories.size) is some(talk)
+    and talk.event == :talked(before.person, :asleep)
+    and talk.hour == now
+    and every memory in after.memories[before.memories.size + 1..] { memory.event is :offered(..) }
 }
 
 pub spec fn has_the_notes(listener: Mind, speaker: Mind) -> Bool {
