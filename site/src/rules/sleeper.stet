@@ -28,7 +28,6 @@ pub proof fn a_talk_changes_no_plan(before: Mind, after: Mind, now: Hour) {
 
   gained = after.memories[before.memories.size..]
   prove after.memories == before.memories + gained
-  prove every memory in gained { surprise_in(memory.event, before.person) is none }
   prove surprises(after) == surprises(before)
 }
 

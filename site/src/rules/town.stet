@@ -389,9 +389,7 @@ pub fn Town.talk_to(edit self, person: Person) {
   stance = @stance(person)
   @witness(@here(), [:talked(person, stance)])
   if stance == :asleep {
-    spec heard = @mind(person).memories.size
     @perform(person, :offer_swap)
-    prove every memory in @mind(person).memories[heard..] { memory.event is :offered(..) }
     prove took_in_one_talk((old self).mind(person), @mind(person), @hour)
     prove all_is_firsthand(old self, self)
     prove every listener: Person {

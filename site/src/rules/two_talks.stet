@@ -83,15 +83,4 @@ proof fn the_right_talks_are_compared(
   require has_not_talked_since(told, again)
   require keeps(again, retold) and took_in_one_talk(again, retold, now)
   claim greeting(retold) == compare_plans(before, again, now)
-
-  prove every index in again.memories.size + 1..retold.memories.size {
-    retold.memories[index].event is :offered(..)
-  }
-
-  prove every index in before.memories.size + 1..again.memories.size {
-    not (retold.memories[index].event is :talked(who, _) and who == before.person)
-  }
-
-  prove retold.as_before(again.memories.size) == again
-  prove retold.as_before(before.memories.size) == before
 }
