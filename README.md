@@ -107,6 +107,14 @@ Proved: for each later hour that day, the timetable has the place that the sleep
 to, whatever you'd heard before. That they do go there, with the town carrying on around them, is
 tested in random games.
 
+**"Change of plan." names a place and hour that your timetable then shows, and a sleeper never says
+that nothing's changed when a place still ahead has.**
+Proved: of two talks in a row with a sleeper on one day, the second opens with "nothing's changed" just
+when there are hours ahead, and it leaves your timetable with the same places for them as the first did.
+If one differs, it names the earliest such hour, and the place that your timetable now has. At 10 pm
+there's no line. That a first talk has none, the time in "We last talked", and how long the line stays
+on the card are only tested, the first two against a record of every talk in 256 random games.
+
 **A place is never crossed out in favor of older news.**
 Proved: the timetable shows the newest news that you have of a person at an hour, and crosses out the
 newest that differs. A helper who goes by news of someone has none that's newer for that hour. That
@@ -213,7 +221,7 @@ Everything is in site/src.
 
 | | |
 |-|-|
-| rules/ | The game, with no page in it. Start at town.stet. routines.stet and detours.stet script the sleepers, recall.stet and planner.stet think for the wakened, and heart.stet has their wishes. story.stet and verdict.stet are what they tell you. facts.stet, witnesses.stet, untouched.stet and honesty.stet say what the claims mean, and the game never runs them. |
+| rules/ | The game, with no page in it. Start at town.stet. routines.stet and detours.stet script the sleepers, recall.stet and planner.stet think for the wakened, and heart.stet has their wishes. story.stet and verdict.stet are what they tell you, and greeting.stet is how anyone opens a repeat talk. facts.stet, witnesses.stet, untouched.stet, honesty.stet and two_talks.stet say what the claims mean, and the game never runs them. |
 | words/ | What's said and narrated |
 | art/ | The town and its people, in SVG |
 | views/ | The map, the scene, the notebook, midnight and Wednesday |

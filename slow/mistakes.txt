@@ -407,3 +407,25 @@ rules/verdict.stet: a delivery made before the promise keeps it
 views/neighbor.stet: yesterday's verdict is on the card at the same hour today
 - (story.told_on, story.told_at) != (session.town.day, session.town.hour)
 + story.told_at != session.town.hour
+
+# Talking again
+
+rules/greeting.stet: a greeting overlooks a change at 10 pm
+-   for hour in now + 1..=last_hour {
++   for hour in now + 1..last_hour {
+
+rules/greeting.stet: a greeting counts the hour that's under way
+-   for hour in now + 1..=last_hour {
++   for hour in now..=last_hour {
+
+rules/greeting.stet: a greeting goes by your first talk, and not your last
+- memories[..latest].find_last_where(
++ memories[..latest].find_where(
+
+rules/greeting.stet: a greeting counts a talk that was only overheard
+-   memory.event is :talked(who, _) and who == person
++   memory.event is :talked(who, _) and (who == person or who == :pip)
+
+words/speech.stet: a greeting takes yesterday for today
+- if day == today =>
++ if day >= today - 1 =>
