@@ -20,122 +20,129 @@ only been tried in Chromium.
 
 ## The rules it keeps
 
-The proofs are about the game in site/src/rules, for every move in every state. Except for erasing,
-they stop at the page: that it shows the game, and makes the move that you clicked, is only tested.
-They take the routines, detours, wishes and dawn spots as they're written, and don't rule out a panic.
+A *sleeper* forgets each Tuesday, and the *wakened* remember. A *helper* is one of the wakened who
+doesn't prefer the loop. A *task* is what a resident comes to do in an hour, such as fetch the oil,
+and a *detour* is what a sleeper does in place of their routine.
+
+The proofs cover every move of every game, and share these limits:
+
+- They're about the rules, in site/src/rules. That the page shows the game, says the right words and
+  makes the move that you clicked is only tested. The one proof about the page is the last below.
+- They take the routines, detours, wishes and things' starting places as they're written.
+- They don't rule out a panic.
 
 **Things and sleepers reset exactly at midnight.**
-Proved: every day, the first included, opens with each thing in its dawn spot and each sleeper at the
-first step of their routine, remembering only what's in front of them. No other move turns the day,
-hides a thing again or takes away a memory.
+- Proved: every day opens with each thing in its starting place, and each sleeper at the start of
+  their routine, remembering only what's in front of them. Only midnight turns the day, hides a thing
+  again or takes away a memory.
 
 **A task does what it should to things, and is reported truly.**
-Proved: every hour after 6 am, each resident does the task that they came for. A task reports all
-that comes of it and nothing else, and each thing ends up where the last report says, or stays put.
-No task loses a thing or moves it across town, and nothing leaves a hand unless it's set out, given
-or swapped. The order of the tasks within an hour is only tested. So is which gifts people accept,
-except that nobody turns down the one that they need, and a sleeper never refuses a thing that
-they've found missing that day.
+- Proved: every hour after 6 am, each resident does the task that they came for. It's reported just as
+  it happened, and each thing ends up where the last report says, or stays put. No task loses a thing
+  or moves it across town, and nothing leaves a hand unless it's set out, given or swapped. Nobody
+  turns down the gift that they need, and no sleeper refuses a thing that they've already found
+  missing that day.
+- Only tested: who goes first within an hour, and which other gifts people accept.
 
 **The wakened keep everything that they witnessed.**
-Proved: everyone remembers each person and thing in front of them, all that comes of a task done
-where they are, and each promise made there. No thing moves before midnight without everyone at that
-place remembering it. No move removes or alters a memory of someone who's awake, and nobody goes back
-to sleep. Only the person you choose wakes, and only at midnight.
+- Proved: everyone remembers the people and things in front of them, and each task done, promise made
+  and thing moved there. The wakened never have a memory removed or altered, and never go back to
+  sleep. Only the person you choose wakes, and only at midnight.
 
 **People know only what they've seen or been told.**
-Proved: each new memory is either of the here and now, and fits what's really there, or was told in
-a talk or a story, by someone who's with you. Nothing is seen to happen but what comes of a task or
-a talk, and a promise that you asked for. When you compare notes, each of you hears all that the
-other knew of who and what was where, and is told nothing else. Nobody else overhears it. A sleeper
-tells you only their own plans, and is told nothing. Someone who prefers the loop won't compare
-notes.
+- Proved: each new memory is of something that's really in front of them, or was told in a talk or a
+  story. When you compare notes, each of you hears all that the other knew of who and what was where,
+  and nothing else. Nobody overhears it. A sleeper tells you only their own plans, and is told nothing.
+  Someone who prefers the loop won't compare notes.
 
 **A story holds only what its teller witnessed, and you can read no more of it than they've told you.**
-Proved: when you ask, the story becomes just what they've witnessed, in order, less any day after a
-perfect one if they prefer the loop. No other move changes it. You learn of each person and thing in
-it, as told, and of nothing else. That the Journal shows that story and no more, that asking again
-only adds to it, and when they warn you, are only tested.
+- Proved: a story is all that they've witnessed, in order, except that someone who prefers the loop
+  stops after their first perfect day. It stays as it was until you ask again. You learn of each
+  person and thing in it, and of nothing else.
+- Only tested: that the Journal shows that story and no more, that asking again only adds to it, and
+  when they warn you.
 
 **A verdict says "Kept." just when the promise was kept.**
-Proved: at midnight, a helper whose last promise was a job has earned "Kept." just when they're the
-one doing it. For a delivery, it's just when they saw themselves hand the thing over after that
-promise. Any other day has no verdict. What someone witnessed on a finished day never changes, and
-a story's verdict goes by all of it. Which of the other verdicts they give, and the hours spent on a
-wish, are only tested, against an onlooker's account of 256 random games. So is that today has none.
+- Proved: a day's verdict goes by its last promise. A job is "Kept." just when they're the one doing it
+  at midnight, and a delivery just when they handed the thing over after promising. A day whose last
+  promise was neither, or that had none, has no verdict. A finished day's verdict never changes.
+- Only tested: which other verdict they give, the hours spent on a wish, and that today has none.
 
 **Hearing a story changes nobody's plans.**
-Proved: it leaves the clock, every thing, everyone's step and every resident's mind as they were, and
-a resident's next step depends on nothing else. It can reach them later, when you compare notes.
+- Proved: it leaves the clock, every thing and every resident as they were. What you learn can reach a
+  helper later, when you compare notes.
 
 **A wakened person plans only from their own memories.**
-Proved: each step, the one at 6 am included, is a function of the resident's own mind and the time. A
-mind is a list of memories, along with who that person is and how their own old day went. The planner
-never calls on the town's routines or detours, where things start the day, or anyone else's wish. A
-step that's said to rest on a memory has one, of what they came for, at that place on that day. A
-guess goes where they reckon that they've searched or seen least. After 6 am, any other step is to
-their own old routine, a job's place, or their own wish at its place and hour. That reckoning, and
-that the plans are sensible, are only tested. So is that a helper follows a lead when they have one,
-drops news of a person that they've seen to be wrong, and tries a delivery until it's answered.
+- Proved: where they go, and what for, depends only on the time, who they are, their memories, and
+  their own wish and old routine. If they say that they're going by a memory, they have one of that
+  person or thing, at that place on that day. A guess goes where they reckon that they've searched or
+  seen least. After 6 am, they otherwise go only to their old routine, a job or their own wish. When
+  they recall where someone will be, they get their newest news of that hour.
+- Only tested: that reckoning, and that their plans are sensible. That includes acting on the news that
+  they recall, dropping news that they've seen to be wrong, and trying a delivery until it's taken or
+  refused.
 
 **A sleeper departs from routine only when something different reaches them.**
-Proved: a sleeper is on their routine, unless at an earlier hour that day they themselves were given
-something, found something missing or were stood up, in a way that doesn't happen on an untouched
-Tuesday. The build plays that Tuesday to find out what does. Which detour they take, and for how
-long, is only tested. So is that they do what each step of it is for: every step that has a task is
-played in a real game.
+- Proved: a sleeper is on their routine, unless earlier that day they themselves were given something,
+  found something missing or were stood up, in a way that doesn't happen on a Tuesday left alone.
+- Only tested: which detour they take, for how long, and that they do each of its tasks.
 
 **It takes several people to end it.**
-Proved: Wednesday comes at midnight just when each job has someone at its place with its thing, who
-remembers, doesn't prefer the loop, and came to do it. Those are three different people, and a
-resident only comes having promised that day. A helper who has promised a job is at its place at 10 pm,
-though it's only tested that the last of several promises is the one that counts. Until Wednesday you
-can always move the clock on. That a game can get there at all is tested: in three days, and with
-everyone ready after waking the whole town in each of 150 shuffled orders.
+- Proved: Wednesday comes at midnight just when three different people are at the three jobs' places,
+  each with its thing. Each is either you, or a helper who promised that job that day and came to do
+  it. A helper who has promised a job is at its place at 10 pm, though perhaps without its thing. Until
+  Wednesday you can always move the clock on.
+- Only tested: that the last of several promises is the one that a helper goes by, and that the game
+  can be won. Tests win it in three days, and with everyone ready after waking the town in each of 150
+  shuffled orders.
 
 **The ending says who was ready.**
-Proved: each resident is ready just when they remember what they need. For Mara and Ines that's Ines
-giving Mara the posy, for Tobias, Pip and Bram it's being given the letter, the cake or the tin, for
-Felix it's playing with you there, and for Agnes it's three good afternoons. Someone who remembers
-stays ready. They prefer the loop just when they've slept on a perfect day and aren't ready, and then
-you can ask nothing of them. Each resident's fate, and the count of those who were ready, follow from
-that. That a wish comes true only at its place and hour, and so once a day at most, is only tested.
+- Proved: each resident is ready just when they remember what they need. For Mara and Ines that's Ines
+  giving Mara the posy. For Tobias it's being given the letter, for Pip the cake and for Bram the tin.
+  For Felix it's playing with you there, and for Agnes it's three good afternoons. The wakened stay
+  ready. They prefer the loop just when they've slept on a perfect day and aren't ready, and then you
+  can't ask them for a favor or a thing. Each fate, and the count of who was ready, follow from that.
+- Only tested: that a wish comes true only at its place and hour, and so once a day at most.
 
 **Right after you talk with a sleeper, your timetable shows where they'll really be, unless something
 else reaches them.**
-Proved: for each later hour that day, the timetable has the place that the sleeper is then set to go
-to, whatever you'd heard before. That they do go there, with the town carrying on around them, is
-tested in random games.
+- Proved: for each later hour that day, the timetable has the place where they now mean to be, whatever
+  you'd heard before.
+- Only tested: that they do go there. Their own detour can bring on that "something else". If Pip flies
+  his kite instead of digging, he later misses the crank, and goes looking for it.
 
 **"Change of plan." names a place and hour that your timetable then shows, and a sleeper never says
 that nothing's changed when a place still ahead has.**
-Proved: of two talks in a row with a sleeper on one day, the second opens with "nothing's changed" just
-when there are hours ahead, and it leaves your timetable with the same places for them as the first did.
-If one differs, it names the earliest such hour, and the place that your timetable now has. At 10 pm
-there's no line. That a first talk has none, the time in "We last talked", and how long the line stays
-on the card are only tested, the first two against a record of every talk in 256 random games.
+- Proved: when you talk with a sleeper again that day, they say that nothing's changed just when your
+  timetable has the same places for their hours ahead as it had after your last talk. Otherwise they
+  name the earliest hour that differs, and the place that it now has. At 10 pm there's no line.
+- Only tested: that a first talk has no line, the wakened's "We last talked", and how long a line stays.
 
 **A place is never crossed out in favor of older news.**
-Proved: the timetable shows the newest news that you have of a person at an hour, and crosses out the
-newest that differs. A helper who goes by news of someone has none that's newer for that hour. That
-asking again changes nothing is only tested.
+- Proved: the timetable shows your newest news of a person at an hour, and crosses out the newest that
+  differs.
+- Only tested: that asking again, when nothing has changed, leaves it as it was.
 
 **The map never expects someone where you've seen that they weren't, unless you have newer news.**
-Proved: if the map has someone's face at a place, then each time that you've been there at that hour,
-you know of their being there then, or have news that puts them there on a later day. A cell is only
-marked as empty by your own last look, with no fresher news of that person. That the map has a face
-for every other cell is only tested.
+- Proved: if you've been at a place at that hour and they weren't there, the map has their face there
+  only on news from a later day. The timetable says "Not there" only by your own last look, and never
+  when you have newer news of them.
+- Only tested: that the map has a face for everyone else whom the timetable expects.
+
+**A move that isn't allowed changes nothing.**
+- Proved: a refused move leaves the game as it was. Which moves are allowed by day, and whom you may
+  wake at midnight, are proved too.
 
 **No button erases any of your game until you've said yes.**
-Proved: the code that cuts a game short, for "Start over" or for going back from the ending, only runs
-after a yes to a question. Nothing else writes the save but a move. That a move only adds to it, and
-what each question says, are only tested.
+- Proved: "Start over" and going back from the ending cut the save short only after a yes to a
+  question. Nothing else writes the save but a move.
+- Only tested: that a move only adds to the save, what each question says, and where going back takes you.
 
-It's also proved just when each move is allowed, and that a refused one changes nothing. Saving, the
-notice of a save that can't be read, where going back from the ending takes you, the dependability
-chart, and everything that's drawn or said are only tested. Sixteen random games are played through
-the page's controls and compared with the rules after each move, and 22 sessions of random clicking
-run in Chromium. Most of the residents' lines, and the look of the pictures, were checked only by eye.
+Saving, the notice of a save that can't be read, and the dependability chart are only tested too.
+Verdicts and repeat talks are each compared with an onlooker's record of 256 random games. Sixteen
+random games are played through the page's controls and compared with the rules after each move, and
+22 sessions of random clicking run in Chromium. Most of the residents' lines, and the look of the
+pictures, were checked only by eye.
 
 To try the checks themselves, `slow/plant_mistakes.py` plants each mistake in slow/mistakes.txt, and
 fails if one gets past both the tests and the proofs. It's too slow for the gate.
