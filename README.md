@@ -58,7 +58,7 @@ The proofs cover every move of every game, and share these limits:
 **A story holds only what its teller witnessed, and you can read no more of it than they've told you.**
 - Proved: a story is all that they've witnessed, in order, except that someone who prefers the loop
   stops after their first perfect day. It stays as it was until you ask again. You learn of each
-  person and thing in it, and of nothing else.
+  person and thing that they saw in it, and of nothing else.
 - Only tested: that the Journal shows that story and no more, that asking again only adds to it, and
   when they warn you.
 
@@ -166,7 +166,7 @@ fails if one gets past both the tests and the proofs. It's too slow for the gate
 - For the rest of the hour, their card has the verdict on the last finished day that they told, and
   offers to open that day in the Journal, with a verdict or without. Their remark goes once they're
   ready. The Journal goes back to your own today each morning, and when you turn to another leaf.
-- The people and things in a story become news that you've been told, as from comparing notes.
+- The people and things that they saw become news that you've been told, as from comparing notes.
 
 ## Talking again
 
@@ -221,6 +221,14 @@ fails if one gets past both the tests and the proofs. It's too slow for the gate
 - All tabs play one game. A tab that has missed another's moves catches up at your next move, and
   doesn't make that move. A yes to going back does nothing if another tab has changed the game since
   the question.
+
+## Limits
+
+- A later detour can cost a sleeper their wish. If Felix has his fiddle, and then finds Tobias out, he
+  sweeps the post office at 8 pm and misses his concert.
+- A double click on the map is two moves, so it costs four hours.
+- A story teaches only things that its teller saw. "Pip finds no loaf here." doesn't put the loaf in
+  your notebook.
 
 ## The code
 
