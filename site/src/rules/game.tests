@@ -23,6 +23,10 @@ fn remembers(game: Game, person: Person, event: Event) -> Bool {
 
 pub const idle_day = List.filled(last_hour, Move.go(:inn)) + [:await_midnight]
 
+pub fn idle_and_wake(people: [Person]) -> List<Move> {
+  people.flat_map(person => idle_day + [:begin_again(person)])
+}
+
 // Ines has the oil and Pip knows where the crank is, which leaves you the bell.
 pub const quickest_ending: List<Move> = idle_day
   + [:begin_again(:ines)]
