@@ -49,6 +49,15 @@ pub type Game {
   claim everyone_has_noticed(@town)
   claim only_the_disturbed_stray(@town)
   claim all_know_their_pockets(@town) and posts_are_meant(@town)
+  // Nobody holds the letter, the cake or the tin that they need without being ready.
+  claim every person: Person {
+    every thing: Thing {
+      is_their_need = (person, thing) is (:tobias, :letter) | (:pip, :cake) | (:bram, :tin)
+      if is_their_need and @town.stage.holds(person, thing) {
+        has_what_they_need(@town.mind(person))
+      }
+    }
+  }
   // A story holds only what its teller witnessed.
   claim every teller, story in @stories {
     story.teller == teller and @town.is_awake(teller) and every memory in story.memories {
