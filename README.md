@@ -98,7 +98,8 @@ The proofs cover every move of every game, and share these limits:
 
 **The ending says who was ready.**
 - Proved: each resident is ready just when they remember what they need. For Mara and Ines that's Ines
-  giving Mara the posy. For Tobias it's being given the letter, for Pip the cake and for Bram the tin.
+  giving Mara the posy. For Tobias it's having had the letter in his own hands, whether given or taken,
+  for Pip the cake and for Bram the tin. None of those three ever holds his thing without being ready.
   For Felix it's playing with you there, and for Agnes it's three good afternoons. The wakened stay
   ready. They prefer the loop just when they've slept on a perfect day and aren't ready, and then you
   can't ask them for a favor or a thing. Each fate, and the count of who was ready, follow from that.

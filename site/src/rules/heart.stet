@@ -41,9 +41,11 @@ pub spec fn has_what_they_need(mind: Mind) -> Bool {
   match mind.person {
     :you => true
     :mara | :ines => any it in mind.memories { it.event is :gave(:ines, :flowers, :mara) }
-    :tobias => any it in mind.memories { it.event is :gave(_, :letter, :tobias) }
-    :pip => any it in mind.memories { it.event is :gave(_, :cake, :pip) }
-    :bram => any it in mind.memories { it.event is :gave(_, :tin, :bram) }
+    :tobias => any it in mind.memories {
+      it.event is :gave(_, :letter, :tobias) | :took(:tobias, :letter)
+    }
+    :pip => any it in mind.memories { it.event is :gave(_, :cake, :pip) | :took(:pip, :cake) }
+    :bram => any it in mind.memories { it.event is :gave(_, :tin, :bram) | :took(:bram, :tin) }
     :agnes => mind.memories.count(it => it.event is :enjoyed(:agnes, _)) >= 3
     :felix => any concert in mind.memories {
       concert.event is :enjoyed(:felix, _) and any it in mind.memories {
@@ -76,12 +78,15 @@ pub fn is_ready(mind: Mind) -> Bool {
     :mara | :ines => mind.memories.any(memory => memory.event == :gave(:ines, :flowers, to: :mara))
     :felix => wishes_granted(mind).any(concert => were_you_at(mind, concert))
     :agnes => wishes_granted(mind).size >= good_days_for_agnes
-    :tobias | :pip | :bram => mind.memories.any(memory => is_needed_gift(memory.event, mind.person))
+    :tobias | :pip | :bram => mind.memories.any(memory => meets_need(memory.event, mind.person))
   }
 }
 
-fn is_needed_gift(event: Event, person: Person) -> Bool {
-  event is :gave(_, thing, to) and to == person and needed_gift(person) == thing
+// Being seen to carry it won't do, since they can be told that of a day that they slept through.
+fn meets_need(event: Event, person: Person) -> Bool {
+  event is :gave(_, thing, who) | :took(who, thing)
+    and who == person
+    and needed_gift(person) == thing
 }
 
 fn were_you_at(mind: Mind, moment: Memory) -> Bool {

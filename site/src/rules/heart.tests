@@ -20,8 +20,25 @@ test "the right gift wins someone back" {
     == :lingering
 }
 
+test "the letter, the cake and the tin count if they're given or taken, but not if only seen" {
+  (person, thing) = each<(Person, Thing)>((:tobias, :letter), (:pip, :cake), (:bram, :tin))
+  had = each<Event>(:gave(:felix, thing, to: person), :took(person, thing))
+  expect is_ready(wakened(person, [saw(1, 2, :inn, had)]))
+
+  seen: List<Event> = [
+    :lay(thing),
+    :uncovered(person, thing),
+    :took(:felix, thing),
+    :carried(:felix, thing),
+    :took(person, :kite),
+  ]
+  told = Memory { ..saw(1, 2, :inn, :carried(person, thing)), is_hearsay: true }
+  expect not is_ready(wakened(person, seen.map(event => saw(2, 2, :inn, event)) + [told]))
+}
+
 test "Mara's flowers have to come from Ines" {
   expect not is_ready(wakened(:mara, [saw(1, 3, :bakery, :gave(:you, :flowers, :mara))]))
+  expect not is_ready(wakened(:mara, [saw(1, 3, :chapel, :took(:mara, :flowers))]))
   expect is_ready(wakened(each<Person>(:mara, :ines), [
     saw(1, 3, :bakery, :gave(:ines, :flowers, :mara)),
   ]))

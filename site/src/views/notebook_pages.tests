@@ -8,6 +8,7 @@ test "a person's wish and need are only written down once you've talked" {
   spend(tab, ["People", "Talk with Pip"])
   expect tab.texts(css(".profile[data-person=felix] p")) == ["You haven't talked yet."]
   expect tab.has_text(css(".profile[data-person=pip]"), "His kite, at the lighthouse at 2 pm.")
+  expect tab.has_text(css(".profile[data-person=pip]"), "A birthday cake, in his own hands.")
   wake(tab, "Pip")
   expect tab.texts(css(".profile .badge"))
     == ["Sleeper", "Sleeper", "Sleeper", "Sleeper", "Sleeper", "Remembers", "Sleeper"]

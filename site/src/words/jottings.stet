@@ -17,10 +17,10 @@ pub table need(person: Person) -> Str {
   :mara   => "A posy, so long as it comes from Ines."
   :ines   => "To stop putting it off."
   :felix  => "To play with you in the room."
-  :tobias => "A letter from his daughter."
+  :tobias => "A letter from his daughter, in his own hands."
   :agnes  => "Three of those afternoons, and to remember them."
-  :pip    => "To be handed a birthday cake."
-  :bram   => "His father's savings tin."
+  :pip    => "A birthday cake, in his own hands."
+  :bram   => "His father's savings tin, in his own hands."
   :you    => "Two more who remember."
 }
 

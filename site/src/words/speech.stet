@@ -29,7 +29,7 @@ pub table talk(person: Person, stance: Stance) -> Str {
 
   :tobias | :asleep                 => "They fit an electric lamp tomorrow, and I've nowhere to go. I wrote to my daughter, but no letter's come. I'd like one last sunset, if I could find my spyglass."
   :tobias | :restless               => "My last day, over and over. I'll help, it's my duty. But if no letter's coming from my daughter, a man might as well find his spyglass."
-  :tobias | :lingering              => "As long as it's Tuesday, I'm the keeper. Show me one letter that says I'm wanted somewhere else, and I'll think again."
+  :tobias | :lingering              => "As long as it's Tuesday, I'm the keeper. Put one letter in my hand that says I'm wanted somewhere else, and I'll think again."
   :tobias | :ready                  => "She's painted the spare room. It looks out on a canal, but I daresay that's water."
 
   :agnes  | :asleep                 => "The vet comes tomorrow, and Bosun is having such a good day. If only he hadn't lost his red ball. Though one afternoon wouldn't be enough. I'd need to remember three."
