@@ -87,3 +87,16 @@ test "going back asks first, and declining leaves the ending and the save as the
   spend(tab, ["Go back to the last Tuesday morning", "Erase that day"])
   expect tab.texts(css(".dial p")) == ["Tuesday no. 3, 6 am"]
 }
+
+test "the tin isn't behind its brick once Tobias has uncovered it, whether or not you take it" {
+  tab = open_tab("/")
+  start_the_last_day(tab)
+  spend(tab, ["Inn", "Inn", "Tide mill"])
+  expect tab.is_visible("Tobias uncovers the hiding place of the savings tin.")
+  if each(true, false) { tab.click("Take the savings tin") }
+  spend(tab, ["Inn", "Chapel", "Ring the bell at midnight"])
+  expect tab.texts(css(".fate[data-person=bram] .badge")) == ["Not ready, and never knew"]
+  expect tab.texts(css(".fate[data-person=bram] p")) == [
+    "The bank's man is polite about it. Four hundred and six pounds came to light at the mill on Tuesday, and never reached him.",
+  ]
+}
