@@ -1,6 +1,9 @@
 import test_tabs { BrowserTab, css, open_tab }
 import ../helpers { ask_to, give, open_game, save_of, spend, wake }
-import ../rules/game { Move, quickest_ending }
+import ../rules/cast { Person, residents }
+import ../rules/ending { fate }
+import ../rules/game { Move, idle_and_wake, quickest_ending, replay }
+import ../rules/stage { Spot }
 
 with test_tabs
 
@@ -99,4 +102,43 @@ test "the tin isn't behind its brick once Tobias has uncovered it, whether or no
   expect tab.texts(css(".fate[data-person=bram] p")) == [
     "The bank's man is polite about it. Four hundred and six pounds came to light at the mill on Tuesday, and never reached him.",
   ]
+}
+
+// Ways to win that leave Bram without his tin. Whoever is woken first changes who goes to the mill,
+// and you take the tin from there if you can.
+fn endings_without_the_tin() -> List<List<Move>> {
+  evening = quickest_ending.size - 4
+  var endings = List<List<Move>>()
+  for first in residents {
+    opening = idle_and_wake([first])
+    endings.push(opening + quickest_ending)
+    endings.push(
+      opening
+        + quickest_ending[..evening]
+        + [:go(:mill), :pick_up(:tin)]
+        + quickest_ending[evening + 1..]
+    )
+  }
+
+  endings.filter(moves => {
+    game = replay(moves)
+    game.phase == :wednesday and fate(game.town, :bram) is :unaware | :unfinished
+  })
+}
+
+test "the ending has the tin behind its brick just when nobody uncovered it that day" {
+  tab = open_tab("/")
+  var spots = Set<Spot>()
+  for moves in endings_without_the_tin() {
+    town = replay(moves).town
+    was_uncovered = Person.all.any(person => {
+      town.mind(person).memories.any(it => it.day == town.day and it.event is :uncovered(_, :tin))
+    })
+
+    tab.store(:local, "who-else-remembers", save_of(moves))
+    expect tab.has_text(css(".fates"), "Behind a brick") == not was_uncovered
+    spots.add(town.stage.spot(:tin))
+  }
+
+  expect spots.has(:hidden(:mill)) and spots.has(:lying(:mill)) and spots.has(:held(:you))
 }
