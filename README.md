@@ -209,6 +209,7 @@ fails if one gets past both the tests and the proofs. It's too slow for the gate
   passed, they keep it. Until they've missed it, they answer as usual. So a helper who gets their
   offer in just before the sleeper looks, in the same hour, can still be refused.
 - Readiness is a memory. So the wakened keep it, and a sleeper has it only on the day it happens.
+- The ending leaves Bram's tin behind its brick only if nobody uncovered it on the last Tuesday.
 - At breakfast, one sentence names all the empty chairs. The scene says when it has more people below.
 - The badges show who's ready or prefers the loop even if you weren't there, since they're your score.
 - Nothing is left to chance, so a save is just the list of your moves. An old save replays under

@@ -106,7 +106,7 @@ view Epilogue(person: Person) {
       <span class="badge" class.success={outcome.is_ready()} class.danger={outcome == :dragged}>
         {fate_label(outcome)}
       </span>
-      <p>{epilogue(person, outcome)}</p>
+      <p>{epilogue(person, outcome, session.town.stage.spot(:tin))}</p>
     </div>
   </article>
 }

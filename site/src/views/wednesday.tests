@@ -34,7 +34,7 @@ test "the ending credits the keepers, and says who was ready" {
   expect tab.texts(css(".is-ready .badge"))
     == ["Ready, and never knew", "Ready, and remembers", "Ready, and never knew"]
   expect tab.texts(css(".fate[data-person=pip] .badge")) == ["Not ready, and remembers"]
-  expect tab.has_text(css(".fate[data-person=bram]"), "four hundred and six pounds go on waiting")
+  expect tab.has_text(css(".fate[data-person=bram]"), "came to light at the mill on Tuesday")
   expect tab.count(css(".leaving")) == 4 and tab.count(css(".staying")) == 4
 
   // Tobias never got his oil, and then went to answer his letter.

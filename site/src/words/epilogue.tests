@@ -7,8 +7,10 @@ test "the verdict changes at one, four and all seven" {
 
 test "a resident's last lines follow whether they were ready, and Ines alone can't want to stay" {
   person = each(residents)
-  expect epilogue(person, :ready_asleep) == epilogue(person, :ready_awake)
-  expect epilogue(person, each<Fate>(:unaware, :unfinished, :dragged))
-    != epilogue(person, :ready_awake)
-  expect (epilogue(person, :dragged) == epilogue(person, :unfinished)) == (person == :ines)
+  tin = each<Spot>(:hidden(:mill), :lying(:mill), :held(:you))
+  expect epilogue(person, :ready_asleep, tin) == epilogue(person, :ready_awake, tin)
+  expect epilogue(person, each<Fate>(:unaware, :unfinished, :dragged), tin)
+    != epilogue(person, :ready_awake, tin)
+  expect (epilogue(person, :dragged, tin) == epilogue(person, :unfinished, tin))
+    == (person == :ines)
 }
