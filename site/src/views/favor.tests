@@ -1,4 +1,4 @@
-import test_tabs { css, open_tab }
+import test_tabs { BrowserTab, css, open_tab }
 import ../helpers { ask_to, give, spend, wake }
 
 with test_tabs
@@ -121,4 +121,37 @@ test "a helper who has heard two of a sleeper's plans delivers by the last one" 
   spend(tab, ["Ask", "Inn"])
   expect tab.texts(css(".dial p")) == ["Tuesday no. 2, 2 pm"]
   expect tab.texts(css("[data-person=agnes] .happenings li")) == ["Agnes gives Pip the loaf."]
+}
+
+// Yesterday Pip found no loaf at 10 am, and today he has just watched Mara set it out.
+fn meet_pip_by_the_loaf() -> BrowserTab {
+  tab = open_tab("/")
+  spend(tab, ["Bakery", "Take the loaf"])
+  wake(tab, "Pip")
+  tab.click("Bakery")
+  tab
+}
+
+fn send_the_loaf_to_bram(tab: BrowserTab) {
+  tab.click("Ask Pip a favor")
+  tab.type("What to take", "loaf")
+  tab.type("Who to take it to", "Bram")
+  tab.click("Ask")
+}
+
+test "a helper knows where to get a thing that's lying in front of them, and gets it" {
+  tab = meet_pip_by_the_loaf()
+  send_the_loaf_to_bram(tab)
+  expect tab.texts(css("#neighbor-pip q")) == [
+    "I remember the loaf at the bakery at 8 am. I may have something of my own to see to first.",
+  ]
+  tab.click("Bakery")
+  expect tab.texts(css("#neighbor-pip .happenings li")) == ["Pip takes the loaf."]
+}
+
+test "a helper who has watched you take a thing asks you for it" {
+  tab = meet_pip_by_the_loaf()
+  tab.click("Take the loaf")
+  send_the_loaf_to_bram(tab)
+  expect tab.has_text(css("#neighbor-pip q"), "You'd have to give me the loaf.")
 }
