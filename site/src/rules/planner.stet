@@ -4,7 +4,7 @@ import ./cast { Person, Station, Thing, last_hour }
 import ./detours
 import ./heart { Wish, wish }
 import ./memory { Event }
-import ./recall { Recall }
+import ./recall { Recall, last_saw_it_lying }
 import ./routines
 import ./stage
 import ./step { Reason, Step, Task }
@@ -57,7 +57,17 @@ pub fn next_step(recall: Recall) -> Step {
     }
   }
 
-  // With no such memory, an errand goes wherever they've searched or seen least.
+  // Nobody searches for a thing that they last saw lying somewhere today. They go there for it,
+  // unless it's time to be at their post.
+  claim if result.task is :fetch(thing) and result.reason is not :post(_) {
+    every index, sight in recall.mind.memories {
+      if last_saw_it_lying(recall, thing, index) {
+        result.place == sight.place and result.remembered_day == recall.day
+      }
+    }
+  }
+
+  // With no memory to act on, an errand goes wherever they've searched or seen least.
   claim if result.reason is :favor | :wish | :mischief | :hoarding
       and result.remembered_day is none {
     (result.task is :fetch(thing) and result.place == recall.least_searched_place(thing))

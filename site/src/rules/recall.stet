@@ -77,11 +77,37 @@ pub fn shows_person(event: Event, person: Person) -> Bool {
   event is :present(who, _) | :expected(who, _) and who == person
 }
 
+// The memory at this index is their own sight of a thing lying somewhere today. They haven't seen
+// it since, or been back there.
+pub spec fn last_saw_it_lying(recall: Recall, thing: Thing, index: Int) -> Bool {
+  memories = recall.mind.memories
+  sight = memories.get(index) else return false
+  is_lying = sight.event is :lay(it) | :set_out(_, it) | :uncovered(_, it) and it == thing
+  is_lying and sight.day == recall.day and not sight.is_hearsay and every at, later in memories {
+    is_seen_again = later.event is :lay(it)
+        | :set_out(_, it)
+        | :uncovered(_, it)
+        | :carried(_, it)
+        | :took(_, it)
+        | :gave(_, it, _)
+      and it == thing
+
+    later.day != recall.day
+      or later.is_hearsay
+      or not ((at > index and is_seen_again)
+        or (later.place == sight.place and later.hour > sight.hour))
+  }
+}
+
 // Things reset every night, so one that has ever been somewhere may be there again. A hiding place
 // is good at any hour, and so is a place that they've never seen at this one.
 pub fn Recall.lead_to_thing(self, thing: Thing) -> Lead {
   claim if result is :now(memory) | :later(memory) {
     @mind.memories.has(memory) and shows_thing(memory.event, thing)
+  }
+
+  claim every index, sight in @mind.memories {
+    if last_saw_it_lying(self, thing, index) { result == :now(sight) }
   }
 
   if @saw_taken_today(thing) { return :cold }
