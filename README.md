@@ -82,6 +82,13 @@ The proofs cover every move of every game, and share these limits:
   they recall, dropping news that they've seen to be wrong, and trying a delivery until it's taken or
   refused.
 
+**Nobody searches for a thing that they last saw lying somewhere today, unless they've since found it
+gone.**
+- Proved: if one of the wakened has seen a thing lying today, and has neither seen it since nor been
+  back there, then that's their lead to it, and any errand to fetch it goes there. A promised job
+  still takes them to its own place at 10 pm.
+- Only tested: that they say where it is, and that their wish still comes first.
+
 **A sleeper departs from routine only when something different reaches them.**
 - Proved: a sleeper is on their routine, unless earlier that day they themselves were given something,
   found something missing or were stood up, in a way that doesn't happen on a Tuesday left alone.
@@ -199,6 +206,9 @@ fails if one gets past both the tests and the proofs. It's too slow for the gate
 - Until they're ready for Wednesday, a helper puts a clear chance at their wish before a promise, and
   tries to pocket one new thing a day to see what happens. A promise lasts until midnight. A delivery
   is over once it's taken or refused, unless you ask again and the helper has the thing.
+- What the wakened have seen lying today beats whatever they remember of other days, whether they want
+  it for a favor, a wish, mischief or a hoard. Only their own eyes count, both for seeing it there and
+  for seeing it taken or gone. They still do one thing an hour, so they come back for it.
 - Someone prefers the loop from the morning after their perfect day, until they're ready. Meanwhile
   they refuse favors, and hoard the oil, the clapper and the crank if they know where to get them.
 - Being stood up again by the same person, on the detour that this caused, doesn't start it again.

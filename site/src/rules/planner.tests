@@ -40,6 +40,12 @@ test "a wish comes before a promise, until they're ready for Wednesday" {
   expect plan(:pip, 2, memories + [cake]) == (:quay, :fetch(:oil), :favor)
 }
 
+test "a wish still comes before a promised thing that they've seen lying today" {
+  memories = [promised(:pip, :keep(:lamp)), Memory { ..oil_lands, day: 5 }]
+  expect plan(:pip, 3, memories) == (:quay, :fetch(:oil), :favor)
+  expect plan(:pip, 3, [kite_at_mill] + memories[..]) == (:mill, :fetch(:kite), :wish)
+}
+
 test "a helper who knows Bram's price fetches a loaf, and takes it to him" {
   known = [
     saw(1, 1, :bakery, :set_out(:mara, :loaf)),

@@ -3,6 +3,7 @@ import ./cast { Hour, Person, Place, Thing }
 import ./memory { Event, Memory, freshness, is_newer }
 import ./mind { Mind }
 import ./step { Favor }
+import ./verdict { places }
 
 // One person thinking about one hour of today.
 pub data Recall { mind: read Mind, day: Int, hour: Hour }
@@ -99,8 +100,27 @@ pub spec fn last_saw_it_lying(recall: Recall, thing: Thing, index: Int) -> Bool 
   }
 }
 
-// Things reset every night, so one that has ever been somewhere may be there again. A hiding place
-// is good at any hour, and so is a place that they've never seen at this one.
+// Their last sight of a thing today, if it was lying there and they haven't since found it gone.
+pub fn Recall.seen_lying(self, thing: Thing) -> Memory? {
+  sight = try @mind.memories.last_where(it => {
+    @is_seen_today(it) and (shows_thing(it.event, thing) or places(it.event, thing))
+  })
+
+  // Had it still been there at a later look, that would be the last sight.
+  is_gone = @mind.memories.any(it => {
+    @is_seen_today(it) and it.place == sight.place and it.hour > sight.hour
+  })
+
+  if shows_thing(sight.event, thing) and not is_gone { sight } else { none }
+}
+
+fn Recall.is_seen_today(self, memory: Memory) -> Bool {
+  memory.day == @day and not memory.is_hearsay
+}
+
+// What they've seen today comes first. But things reset every night, so one that has ever been
+// somewhere may be there again. A hiding place is good at any hour, and so is a place that they've
+// never seen at this one.
 pub fn Recall.lead_to_thing(self, thing: Thing) -> Lead {
   claim if result is :now(memory) | :later(memory) {
     @mind.memories.has(memory) and shows_thing(memory.event, thing)
@@ -110,6 +130,7 @@ pub fn Recall.lead_to_thing(self, thing: Thing) -> Lead {
     if last_saw_it_lying(self, thing, index) { result == :now(sight) }
   }
 
+  if @seen_lying(thing) is some(sight) { return :now(sight) }
   if @saw_taken_today(thing) { return :cold }
   sightings = @mind.memories.filter(memory => shows_thing(memory.event, thing))
   if sightings.any(memory => @has_failed_today(memory, thing)) { return :cold }

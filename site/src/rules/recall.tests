@@ -94,3 +94,26 @@ test "of two leads to a thing, the one that they came by last is followed" {
   expect lead_to_oil(1, [pip_at(2, 1, :quay), oil_lands, pip_at(3, 1, :chapel), moved])
     == :later(moved)
 }
+
+// On other days, Pip has found the quay bare at 2 pm, and seen the oil at the chapel then.
+const old_looks = [pip_at(2, 4, :quay), saw(3, 4, :chapel, :lay(:oil))]
+const oil_lands_today = Memory { ..oil_lands, day: 5 }
+
+test "a thing that was seen lying today is gone for at any hour, whatever other days say" {
+  sight = each<Event>(:set_out(:ines, :oil), :lay(:oil), :uncovered(:ines, :oil))
+  today = saw(5, 2, :quay, sight)
+  too_early = saw(5, 1, :chapel, :missed(:pip, :oil))
+  expect lead_to_oil(4, old_looks[..] + [too_early, today, pip_at(5, 3, :inn)]) == :now(today)
+}
+
+test "today's sight of a thing lapses once they've seen it taken or gone, but not by hearsay" {
+  since = each(
+    saw(5, 2, :quay, :took(:you, :oil)),
+    saw(5, 3, :inn, :carried(:felix, :oil)),
+    pip_at(5, 3, :quay),
+  )
+  expect lead_to_oil(4, old_looks[..] + [oil_lands_today, since]) != :now(oil_lands_today)
+
+  rumor = Memory { ..saw(5, 3, :quay, :carried(:felix, :oil)), is_hearsay: true }
+  expect lead_to_oil(4, old_looks[..] + [oil_lands_today, rumor]) == :now(oil_lands_today)
+}

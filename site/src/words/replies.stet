@@ -26,13 +26,13 @@ pub fn recollection(recall: Recall, thing: Thing) -> Text {
 
 fn whereabouts(recall: Recall, thing: Thing) -> Text {
   match recall.lead_to_thing(thing) {
-    :now(memory) | :later(memory) => describe(thing, memory)
+    :now(memory) | :later(memory) => describe(recall, thing, memory)
     :cold => "I don't know where to get the {thing.title}, so I'd have to search."
   }
 }
 
-fn describe(thing: Thing, memory: Memory) -> Text {
-  if memory.event is :uncovered(..) {
+fn describe(recall: Recall, thing: Thing, memory: Memory) -> Text {
+  if memory.event is :uncovered(..) and recall.seen_lying(thing) is none {
     return "I know where the {thing.title} is hidden {memory.place.phrase}."
   }
 
