@@ -92,6 +92,7 @@ gone.**
 **A sleeper departs from routine only when something different reaches them.**
 - Proved: a sleeper is on their routine, unless earlier that day they themselves were given something,
   found something missing or were stood up, in a way that doesn't happen on a Tuesday left alone.
+  That's about where they are and what they do there, and not the words that are said of it.
 - Only tested: which detour they take, for how long, and that they do each of its tasks.
 
 **It takes several people to end it.**
@@ -147,8 +148,8 @@ that nothing's changed when a place still ahead has.**
 - Only tested: that a move only adds to the save, what each question says, and where going back takes you.
 
 Saving, the notice of a save that can't be read, and the dependability chart are only tested too.
-Verdicts and repeat talks are each compared with an onlooker's record of 256 random games. Sixteen
-random games are played through the page's controls and compared with the rules after each move, and
+Verdicts and repeat talks are each compared with an onlooker's record of 256 random games, and the
+lines that a day makes untrue with one of 40. Sixteen random games are played through the page's controls and compared with the rules after each move, and
 22 sessions of random clicking run in Chromium. Most of the residents' lines, and the look of the
 pictures, were checked only by eye.
 
@@ -187,6 +188,16 @@ fails if one gets past both the tests and the proofs. It's too slow for the gate
   last talked at 6 am." if that was today. Comparing notes is a talk. Stories, favors and gifts aren't.
 - Only a talk that they remember counts, since sleepers reset at midnight. So each day's first talk
   with a sleeper has no line, and someone you wake knows of no talk before the Tuesday that they kept.
+
+## Lines that a day makes untrue
+
+- From the hour when Bram is handed the tin or takes it, nothing that day says that he's losing the
+  yard. That goes for a wakened Bram on his old routine too.
+- Ines "still hasn't found Mara" only if they haven't been in one place since her search began, this
+  hour included. Tobias isn't "expecting his oil" if he got it at an earlier hour.
+- Only the words change, on the card, in the Journal, in stories and in the timetable's tips. What was
+  seen at an earlier hour stays as it was. A helper's notes don't pass on gifts, so a tip that comes
+  from them has the old words for the very hour when Bram got the tin.
 
 ## Its other rules, where the brief was silent
 
@@ -248,7 +259,7 @@ Everything is in site/src.
 
 | | |
 |-|-|
-| rules/ | The game, with no page in it. Start at town.stet. routines.stet and detours.stet script the sleepers, recall.stet and planner.stet think for the wakened, and heart.stet has their wishes. story.stet and verdict.stet are what they tell you, and greeting.stet is how anyone opens a repeat talk. facts.stet, witnesses.stet, untouched.stet, honesty.stet and two_talks.stet say what the claims mean, and the game never runs them. |
+| rules/ | The game, with no page in it. Start at town.stet. routines.stet and detours.stet script the sleepers, wording.stet has their lines that a day can make untrue, recall.stet and planner.stet think for the wakened, and heart.stet has their wishes. story.stet and verdict.stet are what they tell you, and greeting.stet is how anyone opens a repeat talk. facts.stet, witnesses.stet, untouched.stet, honesty.stet and two_talks.stet say what the claims mean, and the game never runs them. |
 | words/ | What's said and narrated |
 | art/ | The town and its people, in SVG |
 | views/ | The map, the scene, the notebook, midnight and Wednesday |

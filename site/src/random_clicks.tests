@@ -127,7 +127,9 @@ fn check_scene(tab: BrowserTab, game: Game) {
 
 fn check_neighbor(tab: BrowserTab, game: Game, person: Person) {
   (card, stance) = ("#neighbor-{person.name}", game.town.stance(person))
-  is_off_routine = game.town.stage.step(person) != routine(person)[game.town.hour]
+  (step, usual) = (game.town.stage.step(person), routine(person)[game.town.hour])
+  is_off_routine =
+    step.reason is not :habit(_) or (step.place, step.task) != (usual.place, usual.task)
   badges: List<Text> = match stance {
     :asleep => if is_off_routine { ["Off routine"] } else { [] }
     else => [stance_label(stance)]

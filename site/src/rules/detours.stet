@@ -2,6 +2,7 @@
 import ./cast { Person, Place, Thing }
 import ./memory { Event }
 import ./step { Step, Task }
+import ./wording { Line }
 
 pub type Surprise = given(Thing) | missing(Thing) | stood_up_by(Person)
 
@@ -29,7 +30,7 @@ pub table detour(person: Person, surprise: Surprise) -> List<Step> {
   :mara   | :given(:flowers)      => [at(:quay, "has left the shop open, and is smiling at the water.")]
   :ines   | :stood_up_by(:mara)   => [
     at(:inn, "found no Mara at the bakery, and is looking here.", task: :hand(:flowers, to: :mara)),
-    at(:chapel, "still hasn't found Mara, and has started to worry."),
+    at(:chapel, Line.no_mara.usual),
   ]
   :ines   | :stood_up_by(:bram)   => [at(:inn, "found no Bram at the yard, and asks after him.")]
   :ines   | :given(:flowers)      => [

@@ -1,6 +1,7 @@
 // The Tuesday that everyone has if nothing disturbs it.
 import ./cast { Person, Place }
 import ./step { Step, Task }
+import ./wording { Line }
 
 // It has a step for each hour.
 pub type Routine = [Step; 9]
@@ -61,7 +62,7 @@ const tobias: Routine = [
   at(:post, "asks whether there's anything for him.", task: :meet(:felix)),
   at(:lighthouse, "packs forty years into one trunk."),
   at(:lighthouse, "polishes brass that's already bright."),
-  at(:lighthouse, "stands at the door, expecting his oil.", task: :wait_for(:oil)),
+  at(:lighthouse, Line.no_oil.usual, task: :wait_for(:oil)),
   at(:lighthouse, "locks the lamp room, and unlocks it again."),
   at(:beach, "walks the tide line, slowly."),
   at(:inn, "sits through a speech in his honor."),
@@ -98,8 +99,8 @@ const bram: Routine = [
   at(:yard, "works on, with his stomach rumbling.", task: :offer_swap),
   at(:yard, "heaves an old dinghy over.", task: :uncover(:ball)),
   at(:yard, "has a rudder ready to be looked at.", task: :meet(:ines)),
-  at(:post, "telephones the bank, and is told no."),
-  at(:yard, "sweeps a yard that won't be his tomorrow.", task: :offer_swap),
+  at(:post, Line.bank_call.usual),
+  at(:yard, Line.last_sweep.usual, task: :offer_swap),
   at(:mill, "stares at the pond where his father used to fish."),
   at(:inn, "makes a glass of water last."),
 ]

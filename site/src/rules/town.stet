@@ -21,6 +21,7 @@ import ./witnesses {
   has_the_notes, is_firsthand, nothing_moves_unseen, only_you_have_changed, took_in,
   took_in_one_talk,
 }
+import ./wording { differs_only_in_words, reword_step }
 
 pub type Town {
   pub readonly day: Int,
@@ -37,7 +38,7 @@ pub type Town {
   // A sleeper is on their routine, unless something surprised them at an earlier hour.
   claim every mind in @minds {
     mind.is_awake
-      or @stage.step(mind.person) == routine(mind.person)[@hour]
+      or differs_only_in_words(@stage.step(mind.person), routine(mind.person)[@hour])
       or was_surprised_before(mind, @hour)
   }
   // Nobody is at a post without having promised to be, today.
@@ -108,8 +109,11 @@ spec fn nobody_loses_track(before: Town, after: Town) -> Bool {
 
 // Whether a step is the one that this mind comes to by itself.
 spec fn is_their_own(step: Step, mind: Mind, day: Int, hour: Hour) -> Bool {
-  (mind.is_awake and step == planner.next_step(Recall { mind, day, hour }))
-    or (not mind.is_awake and step == sleeper.next_step(mind, hour))
+  if mind.is_awake {
+    step == reword_step(planner.next_step(Recall { mind, day, hour }), day, hour, mind.memories)
+  } else {
+    step == reword_step(sleeper.next_step(mind, hour), day, hour, mind.memories)
+  }
 }
 
 pub fn Town.new() -> Town {
@@ -214,11 +218,13 @@ fn choose_steps(minds: [Mind], day: Int, hour: Hour, your_place: Place) -> List<
 }
 
 fn decide(mind: Mind, day: Int, hour: Hour) -> Step {
-  if mind.is_awake {
+  step = if mind.is_awake {
     planner.next_step(Recall { mind, day, hour })
   } else {
     sleeper.next_step(mind, hour)
   }
+
+  reword_step(step, day, hour, mind.memories)
 }
 
 fn Town.look_around(edit self) {

@@ -4,6 +4,7 @@ import ./cast { Person, last_hour, residents }
 import ./memory { Event }
 import ./routines { routine }
 import ./town { Town }
+import ./wording { differs_only_in_words }
 
 // Whether this befell the person themselves. To see it befall another isn't enough.
 pub fn befell(event: Event, person: Person) -> Bool {
@@ -25,7 +26,7 @@ fn play_untouched() -> List<Event> {
 pub spec fn only_the_disturbed_stray(town: Town) -> Bool {
   every person: Person {
     town.is_awake(person)
-      or town.stage.step(person) == routine(person)[town.hour]
+      or differs_only_in_words(town.stage.step(person), routine(person)[town.hour])
       or any memory in town.mind(person).memories {
         memory.day == town.day
           and memory.hour < town.hour

@@ -1,6 +1,6 @@
 // What people are said to be doing, once the day has made their usual line untrue.
 import test_tabs { BrowserTab, css, open_tab }
-import ../helpers { give, open_game, spend, stay_up }
+import ../helpers { give, hear, open_game, spend, stay_up, wake }
 import ../rules/game { idle_and_wake }
 
 with test_tabs
@@ -54,6 +54,28 @@ test "Bram stops losing the yard in the very hour that he's handed the tin" {
 
   // He really was turned down, two hours before.
   expect tab.is_visible("Bram telephones the bank, and is told no.")
+}
+
+test "on his old routine, a wakened Bram is only losing the yard on a day without the tin" {
+  tab = get_the_tin()
+  tab.click("Boatyard")
+  give(tab, "savings tin", "Bram")
+  wake(tab, "Bram")
+  hear(tab, "Bram")
+  tab.click("Read Tuesday no. 2 in the Journal: Bram")
+  expect tab.has_text(css(".journal"), "Bram has good news for the bank.")
+  expect tab.has_text(css(".journal"), "Bram sweeps a yard that he gets to keep.")
+
+  spend(tab, ["Ask Bram a favor", css("button.usual"), "Tide mill", "Uncover the savings tin"])
+  tab.click("Boatyard")
+  has_had_it = each(true, false)
+  if has_had_it {
+    give(tab, "savings tin", "Bram")
+    tab.click("Ask for the savings tin")
+  }
+
+  spend(tab, ["Inn", "Inn", "Post office"])
+  expect all_say(tab, "bram", if has_had_it { "has good news" } else { "is told no" })
 }
 
 test "Ines has found Mara if they were both at the inn, whether or not you were" {

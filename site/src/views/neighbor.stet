@@ -8,6 +8,7 @@ import ../rules/greeting { Greeting, greeting }
 import ../rules/heart { Stance }
 import ../rules/sleeper
 import ../rules/story { remark }
+import ../rules/wording { reword_step }
 import ../session
 import ../words/narration { doing, stance_label }
 import ../words/replies { reply }
@@ -19,7 +20,8 @@ import ./notebook_pages
 
 pub view Neighbor(person: Person) {
   stance = session.town.stance(person)
-  step = session.town.stage.step(person)
+  (day, hour) = (session.town.day, session.town.hour)
+  step = reword_step(session.town.stage.step(person), day, hour, session.your_mind.memories)
   carried = session.town.stage.things(:held(person))
   answer = last_answer(person)
 
@@ -34,7 +36,7 @@ pub view Neighbor(person: Person) {
       </p>
       <div aria-live="polite">
         if answer?.greeting is some(it) {
-          <q class="greeting">{speech.greet(it, session.town.day)}</q>
+          <q class="greeting">{speech.greet(it, day)}</q>
         }
       </div>
       if answer?.words is some(words) { <q>{words}</q> }
