@@ -50,3 +50,35 @@ test "Tobias is ready once he has taken the letter himself" {
   expect tab.texts(css(".score")) == ["3 of 7 were ready for it."]
   expect tab.texts(css(".fate[data-person=tobias] .badge")) == ["Ready, and remembers"]
 }
+
+const ready_sleeper = "Sleeper, ready today"
+
+fn give_pip_the_cake() -> BrowserTab {
+  tab = open_tab("/")
+  spend(tab, ["Inn", "Inn", "Inn", "Inn", "Bakery", "Take the birthday cake", "Boatyard"])
+  expect badge_in_people(tab, "pip") == ["Sleeper"] and tab.count(css(".neighbor .badge")) == 0
+  give(tab, "birthday cake", "Pip")
+  tab
+}
+
+test "a sleeper who's ready has a badge until midnight, and only keeps it if you wake them" {
+  tab = give_pip_the_cake()
+  expect tab.texts(css("#neighbor-pip .badge")) == [ready_sleeper]
+  expect badge_in_people(tab, "pip") == [ready_sleeper]
+  stay_up(tab)
+  expect tab.has_text(css("#about-pip"), ready_sleeper)
+  expect tab.has_text(css("#about-pip"), "whereabouts known")
+
+  is_woken = each(false, true)
+  spend(tab, if is_woken { ["Choose Pip", "Wake Pip"][..] } else { ["Wake nobody tonight"][..] })
+  expect badge_in_people(tab, "pip") == [if is_woken { "Ready for Wednesday" } else { "Sleeper" }]
+  expect tab.count(css("#neighbor-pip .badge")) == if is_woken { 1 } else { 0 }
+}
+
+test "People shows a sleeper as ready even if you weren't there" {
+  tab = open_game(idle_and_wake([:ines]))
+  spend(tab, ["Inn", "Inn"])
+  expect badge_in_people(tab, "mara") == ["Sleeper"]
+  tab.click("Inn")
+  expect badge_in_people(tab, "mara") == [ready_sleeper]
+}
