@@ -4,13 +4,13 @@ import random
 import test_tabs { BrowserTab, css, open_tab }
 import ./helpers { ask_to, give, open_game, save_of, spend }
 import ./rules/cast { Person, Place, Station, Thing, clock, last_hour, residents }
+import ./rules/ending { fate }
 import ./rules/finale
 import ./rules/game { Game, Move, play_all, replay }
 import ./rules/notebook
 import ./rules/random_play { every_move }
 import ./rules/routines { routine }
 import ./words/midnight_words { outcome }
-import ./words/narration { stance_label }
 
 with test_tabs
 
@@ -130,10 +130,15 @@ fn check_neighbor(tab: BrowserTab, game: Game, person: Person) {
   (step, usual) = (game.town.stage.step(person), routine(person)[game.town.hour])
   is_off_routine =
     step.reason is not :habit(_) or (step.place, step.task) != (usual.place, usual.task)
-  badges: List<Text> = match stance {
-    :asleep => if is_off_routine { ["Off routine"] } else { [] }
-    else => [stance_label(stance)]
+  var badges: List<Text> = match stance {
+    :asleep if fate(game.town, person).is_ready() => ["Sleeper, ready today"]
+    :asleep => []
+    :restless => ["Remembers"]
+    :lingering => ["Prefers the loop"]
+    :ready => ["Ready for Wednesday"]
   }
+
+  if stance == :asleep and is_off_routine { badges.push("Off routine") }
 
   expect tab.texts(css("{card} .badge")) == badges
   held = titles_held_by(game, person)
@@ -171,5 +176,7 @@ fn check_midnight(tab: BrowserTab, game: Game) {
     == Station.all.map(it => "{outcome(it, finale.keeper(game.town, it) is not none)}")
   for person in residents {
     expect tab.is_disabled("Choose {person.title}") == game.town.is_awake(person)
+    expect tab.texts(css("#about-{person.name}")).join("").lower_ascii().contains("ready")
+      == fate(game.town, person).is_ready()
   }
 }

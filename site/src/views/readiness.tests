@@ -1,7 +1,9 @@
 // Who the page says is ready for Wednesday.
 import test_tabs { BrowserTab, css, open_tab }
 import ../helpers { ask_to, give, open_game, spend, stay_up, wake }
-import ../rules/game { idle_and_wake }
+import ../rules/cast { Person, Place, residents }
+import ../rules/ending { fate }
+import ../rules/game { Game, Move, idle_and_wake, replay }
 
 with test_tabs
 
@@ -81,4 +83,50 @@ test "People shows a sleeper as ready even if you weren't there" {
   expect badge_in_people(tab, "mara") == ["Sleeper"]
   tab.click("Inn")
   expect badge_in_people(tab, "mara") == [ready_sleeper]
+}
+
+fn walk(places: [Place]) -> List<Move> { places.map(place => Move.go(place)) }
+
+// Each ends with you beside someone whom it has just made ready. Agnes can't be ready asleep.
+const good_turns: List<List<Move>> = [
+  [:go(:chapel), :pick_up(:flowers), :go(:quay), :give(:flowers, to: :ines), :go(:bakery)],
+  walk([:chapel, :chapel])
+    + [:pick_up(:fiddle), :go(:quay), :give(:fiddle, to: :felix)]
+    + walk([:inn; 4]),
+  walk([:post; 6]) + [:pick_up(:letter), :go(:inn), :give(:letter, to: :tobias)],
+  walk([:bakery; 5]) + [:pick_up(:cake), :go(:yard), :give(:cake, to: :pip)],
+  walk([:quay, :quay])
+    + [:pick_up(:oil)]
+    + walk([:mill; 4])
+    + [:pick_up(:tin), :go(:mill), :give(:tin, to: :bram)],
+]
+
+// A badge says "ready" just of those whom the ending would count, and tells which of them sleep.
+fn check_badge(tab: BrowserTab, selector: Str, game: Game, person: Person) {
+  words = tab.texts(css(selector)).join(" ")
+  expect words.lower_ascii().contains("ready") == fate(game.town, person).is_ready()
+  if fate(game.town, person).is_ready() {
+    expect words.contains("Sleeper") == not game.town.is_awake(person)
+  }
+}
+
+test "the cards, People and midnight show as ready just those whom the ending would count" {
+  moves = each(good_turns)
+  game = replay(moves)
+  company = residents.filter(person => game.town.is_with_you(person))
+  expect company.any(person => fate(game.town, person) == :ready_asleep)
+
+  tab = open_game(moves)
+  tab.click("People")
+  for person in company {
+    check_badge(tab, "#neighbor-{person.name} .badge", game, person)
+  }
+
+  for person in residents {
+    check_badge(tab, ".profile[data-person={person.name}] .badge", game, person)
+  }
+
+  stay_up(tab)
+  night = replay(moves + walk([:inn; 8]))
+  for person in residents { check_badge(tab, "#about-{person.name}", night, person) }
 }
