@@ -233,6 +233,8 @@ fails if one gets past both the tests and the proofs. It's too slow for the gate
 - The ending leaves Bram's tin behind its brick only if nobody uncovered it on the last Tuesday.
 - At breakfast, one sentence names all the empty chairs. The scene says when it has more people below.
 - The badges show who's ready or prefers the loop even if you weren't there, since they're your score.
+  They show as ready just those whom the ending would count, on a card, in People and at midnight. A
+  sleeper's says "Sleeper, ready today".
 - Nothing is left to chance, so a save is just the list of your moves. An old save replays under
   today's rules, and skips any move that's no longer allowed. So a change of rules can alter what
   people remember, or undo a win. A very long game is also slow to load: 50 Tuesdays take about a

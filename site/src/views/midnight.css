@@ -44,7 +44,7 @@ p { margin: 0 }
 .about { display: flex; flex: 1; flex-direction: column; gap: 0.4rem; font-size: 0.88rem; line-height: 1.3 }
 .about :is(i, small) { color: #aab0d8 }
 .about small { margin-top: auto }
-.awake { color: #ffd97a }
+.standing { color: #ffd97a }
 button.primary { min-width: 13rem; border: 0; background: #f2b92f; color: #1b1a2e; font-weight: 600 }
 
 @media (width < 40rem) { .candidate { --portrait: 3.2rem; padding-block: 0.6rem } }

@@ -1,11 +1,12 @@
 // Between one Tuesday and the next, you may wake one resident.
 import ../art/faces { Portrait }
 import ../rules/cast { Person, Station, last_hour, residents }
+import ../rules/ending
 import ../rules/finale
 import ../rules/notebook
 import ../session
 import ../words/midnight_words { cost_of_waking, outcome }
-import ../words/narration { stance_label }
+import ../words/narration { badge_label }
 
 pub view Midnight() {
   var chosen: Person? = none
@@ -55,6 +56,7 @@ pub view Midnight() {
 
 view Candidate(person: Person, is_chosen: Bool, on.choose) {
   stance = session.town.stance(person)
+  fate = ending.fate(session.town, person)
   known_hours = notebook.entry_count(session.your_mind, person)
 
   <button
@@ -69,11 +71,10 @@ view Candidate(person: Person, is_chosen: Bool, on.choose) {
     <b>{person.title}</b>
     <span class="about" id="about-{person.name}">
       <i>{person.trade}</i>
+      if fate != :unaware { <span class="standing">{badge_label(fate)}</span> }
       if stance == :asleep {
         <span>{cost_of_waking(person)}</span>
         <small>"{known_hours} of {last_hour + 1} whereabouts known"</small>
-      } else {
-        <span class="awake">{stance_label(stance)}</span>
       }
     </span>
   </button>

@@ -3,14 +3,15 @@ import widgets/menus
 import ../art/faces { Portrait }
 import ../art/things { ThingLabel }
 import ../rules/cast { Person }
+import ../rules/ending { Fate }
 import ../rules/game { Move }
 import ../rules/greeting { Greeting, greeting }
-import ../rules/heart { Stance }
+import ../rules/heart
 import ../rules/sleeper
 import ../rules/story { remark }
 import ../rules/wording { reword_step }
 import ../session
-import ../words/narration { doing, stance_label }
+import ../words/narration { badge_label, doing }
 import ../words/replies { reply }
 import ../words/speech
 import ../words/story_words { remark_words, verdict_words }
@@ -20,6 +21,7 @@ import ./notebook_pages
 
 pub view Neighbor(person: Person) {
   stance = session.town.stance(person)
+  fate = ending.fate(session.town, person)
   (day, hour) = (session.town.day, session.town.hour)
   step = reword_step(session.town.stage.step(person), day, hour, session.your_mind.memories)
   carried = session.town.stage.things(:held(person))
@@ -30,7 +32,7 @@ pub view Neighbor(person: Person) {
     <div>
       <p class="doing"><b>{person.title}</b>" {doing(step)}"</p>
       <p class="tags">
-        if stance != :asleep { <StanceBadge stance={stance}/> }
+        if fate != :unaware { <Badge fate={fate}/> }
         if step.reason is :detour(_) { <span class="badge warning">"Off routine"</span> }
         for thing in carried { <ThingLabel thing={thing}/> }
       </p>
@@ -47,14 +49,14 @@ pub view Neighbor(person: Person) {
   </article>
 }
 
-pub view StanceBadge(stance: Stance) {
+pub view Badge(fate: Fate) {
   <span
     class="badge"
-    class.primary={stance == :restless}
-    class.danger={stance == :lingering}
-    class.success={stance == :ready}
+    class.primary={fate == :unfinished}
+    class.danger={fate == :dragged}
+    class.success={fate.is_ready()}
   >
-    {stance_label(stance)}
+    {badge_label(fate)}
   </span>
 }
 

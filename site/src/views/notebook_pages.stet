@@ -3,11 +3,12 @@ import widgets/tabs
 import ../art/faces { Portrait }
 import ../art/things { ThingLabel }
 import ../rules/cast { Person, Thing, residents }
+import ../rules/ending
 import ../rules/notebook
 import ../session
 import ../words/jottings { clue_words, longing, need }
 import ./journal { Bookmark, Journal }
-import ./neighbor { StanceBadge }
+import ./neighbor { Badge }
 import ./timetable { Timetable }
 
 table Leaf  | title: Str {
@@ -81,7 +82,7 @@ view Profile(person: Person) {
     <Portrait person={person} stance={stance}/>
     <div>
       <h3>"{person.title}, {person.trade}"</h3>
-      <StanceBadge stance={stance}/>
+      <Badge fate={ending.fate(session.town, person)}/>
       if notebook.has_talked_to(session.your_mind, person) {
         <p><i>"Wishes for"</i>{longing(person)}</p>
         <p><i>"To be ready, needs"</i>{need(person)}</p>

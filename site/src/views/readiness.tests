@@ -130,3 +130,11 @@ test "the cards, People and midnight show as ready just those whom the ending wo
   night = replay(moves + walk([:inn; 8]))
   for person in residents { check_badge(tab, "#about-{person.name}", night, person) }
 }
+
+test "a ready sleeper's badge fits a phone" {
+  tab = give_pip_the_cake()
+  tab.resize(360, 740)
+  expect tab.is_visible(css("#neighbor-pip .badge")) and not tab.overflows_horizontally(css("html"))
+  stay_up(tab)
+  expect tab.is_visible(css("#about-pip .standing")) and not tab.overflows_horizontally(css("html"))
+}

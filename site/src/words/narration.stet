@@ -1,6 +1,6 @@
 // What you see, in sentences.
 import ../rules/cast { Person, Place, Thing }
-import ../rules/heart { Stance }
+import ../rules/ending { Fate }
 import ../rules/memory { Event, Memory }
 import ../rules/step { Favor, Reason, Step }
 
@@ -16,11 +16,13 @@ pub table blurb(place: Place) -> Str {
   :lighthouse => "A hundred and twelve steps lead up to a dark lamp."
 }
 
-pub table stance_label(stance: Stance) -> Str {
-  :asleep    => "Sleeper"
-  :restless  => "Remembers"
-  :lingering => "Prefers the loop"
-  :ready     => "Ready for Wednesday"
+// The badges are your score, so they go by the fate that someone would have if Wednesday came now.
+pub table badge_label(fate: Fate) -> Str {
+  :unaware => "Sleeper"
+  :ready_asleep => "Sleeper, ready today"
+  :unfinished => "Remembers"
+  :dragged => "Prefers the loop"
+  :ready_awake => "Ready for Wednesday"
 }
 
 pub fn capitalized(text: Str) -> Text { text.first_bytes(1).upper_ascii() + text[1..] }
