@@ -111,7 +111,8 @@ gone.**
   For Felix it's playing with you there, and for Agnes it's three good afternoons. The wakened stay
   ready. They prefer the loop just when they've slept on a perfect day and aren't ready, and then you
   can't ask them for a favor or a thing. Each fate, and the count of who was ready, follow from that.
-- Only tested: that a wish comes true only at its place and hour, and so once a day at most.
+- Only tested: that a wish comes true only at its place and hour, and so once a day at most, that the
+  badges agree with the fates, and where the ending says that the tin is.
 
 **Right after you talk with a sleeper, your timetable shows where they'll really be, unless something
 else reaches them.**
@@ -149,9 +150,9 @@ that nothing's changed when a place still ahead has.**
 
 Saving, the notice of a save that can't be read, and the dependability chart are only tested too.
 Verdicts and repeat talks are each compared with an onlooker's record of 256 random games, and the
-lines that a day makes untrue with one of 40. Sixteen random games are played through the page's controls and compared with the rules after each move, and
-22 sessions of random clicking run in Chromium. Most of the residents' lines, and the look of the
-pictures, were checked only by eye.
+lines that a day makes untrue with one of 40. Sixteen random games are played through the page's
+controls and compared with the rules after each move, and 22 sessions of random clicking run in
+Chromium. Most of the residents' lines, and the look of the pictures, were checked only by eye.
 
 To try the checks themselves, `slow/plant_mistakes.py` plants each mistake in slow/mistakes.txt, and
 fails if one gets past both the tests and the proofs. It's too slow for the gate.
