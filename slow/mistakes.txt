@@ -153,8 +153,10 @@ rules/sleeper.stet: a kite makes up for any missing thing
 # Readiness, preferring the loop, and the ending
 
 rules/heart.stet: Bram is ready for seeing someone else given his tin
--   event is :gave(_, thing, to) and to == person and needed_gift(person) == thing
-+   event is :gave(_, thing, to) and (to == person or person == :bram) and needed_gift(person) == thing
+-     and who == person
+-     and needed_gift
++     and (who == person or person == :bram)
++     and needed_gift
 
 rules/heart.stet: Ines is ready whoever she gives the flowers to
 - mind.memories.any(memory => memory.event == :gave(:ines, :flowers, to: :mara))
@@ -429,3 +431,41 @@ rules/greeting.stet: a greeting counts a talk that was only overheard
 words/speech.stet: a greeting takes yesterday for today
 - if day == today =>
 + if day >= today - 1 =>
+
+# Things in hand, things seen lying, and lines that a day makes untrue
+
+rules/heart.stet: hearing that you carried a thing is as good as having had it
+- | :took(who, thing)
++ | :took(who, thing) | :carried(who, thing)
+
+rules/recall.stet: a thing that's been found gone is still thought to be lying there
+- and not is_gone {
++ and (not is_gone or sight.place == :quay) {
+
+rules/recall.stet: a rumor counts as a sight
+-   memory.day == @day and not memory.is_hearsay
++   memory.day == @day
+
+rules/wording.stet: Bram is losing the yard though he took the tin himself
+- :gave(_, :tin, :bram) | :took(:bram, :tin))
++ :gave(_, :tin, :bram))
+
+rules/wording.stet: a meeting at breakfast counts as finding Mara
+- mara.hour >= hour - 1
++ mara.hour >= 0
+
+rules/wording.stet: the tin rewrites the hours before it
+- it.day == day and it.hour <= hour
++ it.day == day
+
+rules/notebook.stet: the Journal overlooks what happened within the hour
+- reword_sighting(it, seen).event
++ reword_sighting(it, []).event
+
+views/wednesday.stet: the ending goes by where the letter is
+- stage.spot(:tin)
++ stage.spot(:letter)
+
+views/midnight.stet: midnight doesn't show that a sleeper is ready
+- if fate != :unaware {
++ if stance != :asleep {
