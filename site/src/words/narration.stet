@@ -18,11 +18,11 @@ pub table blurb(place: Place) -> Str {
 
 // The badges are your score, so they go by the fate that someone would have if Wednesday came now.
 pub table badge_label(fate: Fate) -> Str {
-  :unaware => "Sleeper"
+  :unaware      => "Sleeper"
   :ready_asleep => "Sleeper, ready today"
-  :unfinished => "Remembers"
-  :dragged => "Prefers the loop"
-  :ready_awake => "Ready for Wednesday"
+  :unfinished   => "Remembers"
+  :dragged      => "Prefers the loop"
+  :ready_awake  => "Ready for Wednesday"
 }
 
 pub fn capitalized(text: Str) -> Text { text.first_bytes(1).upper_ascii() + text[1..] }
