@@ -38,6 +38,16 @@ test "the plan shows a promise until it's replaced, or the day ends" {
   expect tab.count(css(".covered")) == 0
 }
 
+test "the plan names everyone who has promised the same job" {
+  tab = open_tab("/")
+  for name in ["Ines", "Pip"] { wake(tab, name) }
+  for name in ["Ines", "Pip"] { ask_to(tab, name, "lamp") }
+  expect tab.texts(css(".covered b")) == ["Light the lamp at midnight"]
+  expect tab.texts(css(".covered small")) == ["Ines and Pip promised"]
+  tab.click("Ask for the lamp oil")
+  expect tab.texts(css(".covered small")) == ["Ines and Pip promised, but you have the lamp oil"]
+}
+
 test "going back to an earlier promise, or taking a gift back, is the last thing that's told" {
   tab = open_tab("/")
   wake(tab, "Ines")

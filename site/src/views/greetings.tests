@@ -43,6 +43,15 @@ test "Felix says that nothing's changed, until he forgets your talks at midnight
   expect talk(tab, :felix) == [usual(:felix)]
 }
 
+test "turning down a gift replaces all that Pip said, until you talk again" {
+  tab = open_tab("/")
+  spend(tab, ["Take the novel", "Talk with Pip"])
+  expect talk(tab, :pip) == [no_change, usual(:pip)]
+  give(tab, "novel", "Pip")
+  expect says(tab, :pip) == ["That's kind, but I've no use for it."]
+  expect talk(tab, :pip) == [no_change, usual(:pip)]
+}
+
 const rob_felix: List<Str> = ["Talk with Felix", "Post office", "Quay", "Take the lamp oil", "Quay"]
 
 test "Felix changes his plan when the oil is gone, and again when he gets it" {

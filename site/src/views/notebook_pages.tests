@@ -1,5 +1,5 @@
 import test_tabs { css, open_tab }
-import ../helpers { spend, wake }
+import ../helpers { spend, stay_up, wake }
 
 with test_tabs
 
@@ -56,4 +56,17 @@ test "the journal keeps every Tuesday" {
   expect tab.texts(css(".journal b")) == ["6 am"]
   tab.click("Earlier")
   expect tab.texts(css(".journal p"))[1..4] == first_day
+}
+
+test "the journal keeps apart what you saw at the same hour of two Tuesdays" {
+  tab = open_tab("/")
+  spend(tab, ["Inn", "Inn", "Inn", "Beach"])
+  stay_up(tab)
+  spend(tab, ["Wake nobody tonight", "Inn", "Inn", "Inn", "Inn", "Journal"])
+  expect tab.texts(css(".journal b")).last() == "2 pm"
+  expect tab.texts(css(".journal p"))[4]
+    == "Mara delivers rolls, and reads one page of a novel standing up."
+  tab.click("Earlier")
+  expect tab.texts(css(".journal p"))[4]
+    == "Pip digs for pirate treasure. Pip uncovers the hiding place of the gate crank."
 }

@@ -77,6 +77,15 @@ test "a sleeper who's ready has a badge until midnight, and only keeps it if you
   expect tab.count(css("#neighbor-pip .badge")) == if is_woken { 1 } else { 0 }
 }
 
+test "a sleeper who's ready talks that way, and still tells you their plans" {
+  tab = give_pip_the_cake()
+  tab.click("Talk with Pip")
+  expect tab.texts(css("#neighbor-pip q"))
+    == ["It had my name on. They were all just PRETENDING. How long until tomorrow?"]
+  expect tab.texts(css("#neighbor-pip .happenings li")).last()
+    == "You note Pip's plans in your timetable."
+}
+
 test "People shows a sleeper as ready even if you weren't there" {
   tab = open_game(idle_and_wake([:ines]))
   spend(tab, ["Inn", "Inn"])

@@ -104,6 +104,18 @@ test "Mara warns you on her perfect day, and keeps the days after it to herself"
   expect not tab.is_visible("Compare notes with Mara")
 }
 
+test "days later, Mara's card still has the verdict on her perfect day, and offers that day" {
+  tab = open_game(morning_after(:mara, :keep(:lamp)) + at_the_inn(8) + night + at_the_inn(1))
+  expect tab.texts(css(".dial p")) == ["Tuesday no. 4, 8 am"]
+  hear(tab, "Mara")
+  expect tab.texts(css("#neighbor-mara .just-told > *")) == [
+    "Of Tuesday no. 2:",
+    "Last saw the lamp oil with Tobias, at the inn at 8 pm. Went after a wish at 8 am and noon.",
+    "The rest is my own business.",
+    "Read Tuesday no. 2 in the Journal",
+  ]
+}
+
 test "you can uncover the letter that Mara saw found, once you've heard her" {
   tab = open_game(morning_after(:mara, :keep(:lamp)) + at_the_inn(1))
   is_heard = each(false, true)

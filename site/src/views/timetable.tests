@@ -173,3 +173,14 @@ test "a cell that you've found empty shows no older place beside it, and the key
   expect tab.texts(css(".key > span")).last()
     == "Crossed out alone if you looked, and they weren't there"
 }
+
+test "a tip says that a helper saw it, whether you heard their story or compared notes" {
+  tab = open_tab("/")
+  wake(tab, "Ines")
+  tab.click(each("Hear their story: Ines", "Compare notes with Ines"))
+  expect cell_of(tab, "mara", 3)
+    == (
+      ["Bakery"],
+      "Seen by a helper on Tuesday no. 1. Mara keeps one bun back, and watches the door.",
+    )
+}
