@@ -3,18 +3,18 @@ import json { Json }
 import ./cast { Person, Place, Thing, last_hour, residents }
 import ./finale
 import ./heart { has_what_they_need, prefers_the_loop }
-import ./honesty { all_know_their_pockets, posts_are_meant, the_past_stands }
 import ./mind { Mind, keeps }
 import ./routines { routine }
+import ./specs/untouched { only_the_disturbed_stray }
+import ./specs/verdicts { all_know_their_pockets, posts_are_meant, the_past_stands }
+import ./specs/witnesses {
+  all_is_firsthand, all_is_firsthand_or_told, everyone_has_noticed, has_the_notes,
+  nothing_moves_unseen, only_you_have_changed, took_in,
+}
 import ./stage { Stage }
 import ./step { Favor }
 import ./story { Story }
 import ./town { Town, is_dawn, nobody_forgets }
-import ./untouched { only_the_disturbed_stray }
-import ./witnesses {
-  all_is_firsthand, all_is_firsthand_or_told, everyone_has_noticed, has_the_notes,
-  nothing_moves_unseen, only_you_have_changed, took_in,
-}
 
 pub type Move =
   | go(Place)

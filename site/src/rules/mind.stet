@@ -1,9 +1,9 @@
 // All that one person knows. Nothing here can see the town, or anyone else's mind.
 import ./cast { Person }
-import ./honesty { seen_on }
 import ./memory { Memory }
 import ./routines { Routine, routine }
-import ./witnesses { belongs_in_notes }
+import ./specs/verdicts { seen_on }
+import ./specs/witnesses { belongs_in_notes }
 
 pub type Mind {
   pub readonly person: Person,

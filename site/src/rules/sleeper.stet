@@ -4,8 +4,8 @@ import ./detours { Surprise, detour, surprise_in }
 import ./heart { Wish, wish }
 import ./memory { Memory }
 import ./mind { Mind, keeps }
+import ./specs/witnesses { took_in_one_talk }
 import ./step { Step }
-import ./witnesses { took_in_one_talk }
 
 pub spec fn was_surprised_before(mind: Mind, hour: Hour) -> Bool {
   any memory in mind.memories { memory.hour < hour and is_surprising(memory, mind.person) }

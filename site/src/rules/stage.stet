@@ -1,7 +1,7 @@
 // The physical town: where everybody and everything is, and what a task does to that.
 import ./cast { Person, Place, Thing }
-import ./facts { comes_of, destination, fits, is_in_sight, whereabouts }
 import ./memory { Event }
+import ./specs/facts { comes_of, destination, fits, is_in_sight, whereabouts }
 import ./step { Step, Task }
 
 pub type Spot = unmade | lying(Place) | hidden(Place) | held(Person)

@@ -3,8 +3,8 @@ import ./cast { Hour, Person }
 import ./heart { prefers_the_loop }
 import ./memory { Memory }
 import ./mind { Mind }
+import ./specs/witnesses { belongs_in_notes }
 import ./verdict { Verdict, verdict }
-import ./witnesses { belongs_in_notes }
 
 // A story is a copy of what was told, so reading it can't reach the rest of the teller's mind.
 pub type Story {

@@ -1,10 +1,6 @@
 // The whole town as the hours pass. This is the only place where events reach minds.
 import ./cast { Hour, Person, Place, Thing, last_hour, residents }
-import ./facts { comes_of, destination, fits, is_in_sight }
 import ./heart { Stance }
-import ./honesty {
-  all_know_their_pockets, nobody_imagines_things, seems_to_hold, seen_on, the_past_stands,
-}
 import ./memory { Event, Memory }
 import ./mind { Mind, keeps, knows, woken }
 import ./notebook
@@ -12,15 +8,19 @@ import ./planner
 import ./recall { Recall }
 import ./routines { routine }
 import ./sleeper { was_surprised_before }
-import ./stage { Stage, spot_at_dawn }
-import ./step { Favor, Step, Task, turn }
-import ./story { Story }
-import ./verdict { places }
-import ./witnesses {
+import ./specs/facts { comes_of, destination, fits, is_in_sight }
+import ./specs/verdicts {
+  all_know_their_pockets, nobody_imagines_things, seems_to_hold, seen_on, the_past_stands,
+}
+import ./specs/witnesses {
   all_is_firsthand, all_is_firsthand_or_told, everyone_has_noticed, firsthand, has_seen_the_sights,
   has_the_notes, is_firsthand, nothing_moves_unseen, only_you_have_changed, took_in,
   took_in_one_talk,
 }
+import ./stage { Stage, spot_at_dawn }
+import ./step { Favor, Step, Task, turn }
+import ./story { Story }
+import ./verdict { places }
 import ./wording { differs_only_in_words, reword_step }
 
 pub type Town {
@@ -123,7 +123,7 @@ pub fn Town.new() -> Town {
 
   minds = Person.all.map(person => Mind(person))
   var town = Town { day: 1, hour: 0, stage: Stage(choose_steps(minds, 1, 0, :inn)), minds }
-  proof honesty.nobody_has_seen_a_thing(town)
+  proof verdicts.nobody_has_seen_a_thing(town)
   town.look_around()
   town
 }
@@ -208,7 +208,7 @@ pub fn Town.begin_again(edit self, chosen: Person?) {
   @hour = 0
   for edit mind in @minds { mind.pass_midnight(chosen == mind.person) }
   @stage = Stage(choose_steps(@minds, @day, @hour, :inn))
-  proof honesty.nobody_has_seen_a_thing(self)
+  proof verdicts.nobody_has_seen_a_thing(self)
   @look_around()
 }
 
@@ -505,7 +505,7 @@ fn Town.witness(edit self, place: Place, events: [Event]) {
         }
     }
   } by {
-    honesty.the_last_sight_counts(
+    verdicts.the_last_sight_counts(
       person,
       thing,
       seen_on((old self).mind(person), @day),

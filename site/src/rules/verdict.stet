@@ -1,8 +1,8 @@
 // How a helper's last promise of a day turned out, going by what they saw that day.
 import ./cast { Hour, Person, Place, Thing, last_hour }
-import ./honesty { had_it_last }
 import ./memory { Event, Memory }
 import ./recall { shows_thing }
+import ./specs/verdicts { had_it_last }
 import ./step { Favor }
 
 pub type Verdict = kept | broken(Setback, wish_hours: List<Hour>)

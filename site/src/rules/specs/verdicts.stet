@@ -1,14 +1,14 @@
 // Why a verdict can be believed: people know what's in their own pockets, so what a helper has seen
 // by midnight settles their promise, and nothing alters that day afterward. Only claims use this.
-import ./cast { Hour, Person, Station, Thing, last_hour }
-import ./finale { does_the_job }
-import ./game { Game }
-import ./heart { prefers_the_loop }
-import ./memory { Memory }
-import ./mind { Mind }
-import ./story { Story, will_tell }
-import ./town { Town }
-import ./verdict { holder_in, is_last_promise, places, verdict }
+import ../cast { Hour, Person, Station, Thing, last_hour }
+import ../finale { does_the_job }
+import ../game { Game }
+import ../heart { prefers_the_loop }
+import ../memory { Memory }
+import ../mind { Mind }
+import ../story { Story, will_tell }
+import ../town { Town }
+import ../verdict { holder_in, is_last_promise, places, verdict }
 import ./witnesses { firsthand }
 
 // All that someone witnessed on one day, in order.

@@ -1,10 +1,10 @@
 // What a greeting says of two talks in a row, in terms of your timetable. Only claims use this.
-import ./cast { Hour, Person, Place, last_hour }
-import ./greeting { compare_plans, greeting }
-import ./mind { Mind, keeps }
-import ./notebook { expected_place }
-import ./sleeper { next_step }
-import ./town { Town }
+import ../cast { Hour, Person, Place, last_hour }
+import ../greeting { compare_plans, greeting }
+import ../mind { Mind, keeps }
+import ../notebook { expected_place }
+import ../sleeper { next_step }
+import ../town { Town }
 import ./witnesses { took_in_one_talk }
 
 fn after_a_talk(town: Town, person: Person) -> Town {

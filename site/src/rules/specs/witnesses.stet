@@ -1,10 +1,10 @@
 // What people should remember of what went on around them. Only claims use this.
-import ./cast { Hour, Person, Thing }
+import ../cast { Hour, Person, Thing }
+import ../memory { Event, Memory }
+import ../mind { Mind, knows }
+import ../story { Story }
+import ../town { Town }
 import ./facts { destination, is_in_sight, whereabouts }
-import ./memory { Event, Memory }
-import ./mind { Mind, knows }
-import ./story { Story }
-import ./town { Town }
 
 // The memory that someone would have of an event, if they saw it now with their own eyes.
 pub spec fn firsthand(event: Event, person: Person, town: Town) -> Memory {

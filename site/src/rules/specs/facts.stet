@@ -1,9 +1,9 @@
 // What makes an event true. Only claims use this, and it's written event by event, so that it
 // shares no steps with the code that it judges.
-import ./cast { Person, Place, Thing }
-import ./memory { Event }
-import ./stage { Spot, Stage }
-import ./step { Task }
+import ../cast { Person, Place, Thing }
+import ../memory { Event }
+import ../stage { Spot, Stage }
+import ../step { Task }
 
 // Whether this is there to be seen by someone who arrives at a place. A hidden thing never is.
 pub spec fn is_in_sight(event: Event, place: Place, stage: Stage) -> Bool {
