@@ -398,9 +398,9 @@ rules/town.stet: a story teaches you all of its teller's notes
 -   @tell(:you, story.news())
 +   @tell(:you, @mind(person).notes())
 
-rules/verdict.stet: a crank that's handed over is still thought to be in hand
--     and it == thing
-+     and it == thing and event is not :gave(:agnes, :crank, :you)
+rules/sight.stet: a crank that's handed over is still thought to be in hand
+-     if not counts(memory) {
++     if not counts(memory) or memory.event is :gave(:agnes, :crank, :you) {
 
 rules/verdict.stet: a delivery made before the promise keeps it
 -       if since.any(it => it.event == :gave(
@@ -439,8 +439,8 @@ rules/heart.stet: hearing that you carried a thing is as good as having had it
 + | :took(who, thing) | :carried(who, thing)
 
 rules/recall.stet: a thing that's been found gone is still thought to be lying there
-- and not is_gone {
-+ and (not is_gone or sight.place == :quay) {
+-   if is_gone {
++   if is_gone and memory.place != :quay {
 
 rules/recall.stet: a rumor counts as a sight
 -   memory.day == @day and not memory.is_hearsay

@@ -5,11 +5,12 @@ import ./finale
 import ./heart { has_what_they_need, prefers_the_loop }
 import ./mind { Mind, keeps }
 import ./routines { routine }
+import ./specs/pockets { all_know_their_pockets }
 import ./specs/untouched { only_the_disturbed_stray }
-import ./specs/verdicts { all_know_their_pockets, posts_are_meant, the_past_stands }
+import ./specs/verdicts { posts_are_meant }
 import ./specs/witnesses {
   all_is_firsthand, all_is_firsthand_or_told, everyone_has_noticed, has_the_notes,
-  nothing_moves_unseen, only_you_have_changed, took_in,
+  nothing_moves_unseen, only_you_have_changed, the_past_stands, took_in,
 }
 import ./stage { Stage }
 import ./step { Favor }

@@ -2,8 +2,7 @@
 import ./cast { Person }
 import ./memory { Memory }
 import ./routines { Routine, routine }
-import ./specs/verdicts { seen_on }
-import ./specs/witnesses { belongs_in_notes }
+import ./specs/witnesses { belongs_in_notes, seen_on }
 
 pub type Mind {
   pub readonly person: Person,

@@ -2,8 +2,8 @@
 import ./cast { Hour, Person, Place, Thing }
 import ./memory { Event, Memory, freshness, is_newer }
 import ./mind { Mind }
+import ./sight { Sight, last_sight, shows_lying }
 import ./step { Favor }
-import ./verdict { places }
 
 // One person thinking about one hour of today.
 pub data Recall { mind: read Mind, day: Int, hour: Hour }
@@ -29,18 +29,27 @@ pub fn Recall.saw_since_promising(self, event: Event) -> Bool {
 
 pub fn Recall.is_holding(self, thing: Thing) -> Bool { @holder(thing) == @me() }
 
-// Whoever they last saw with this thing today.
-pub fn Recall.holder(self, thing: Thing) -> Person? {
-  for memory in reverse @mind.memories {
-    if memory.day != @day or memory.is_hearsay { continue }
-    match memory.event {
-      :carried(who, it) | :took(who, it) | :gave(_, it, who) if it == thing => return who
-      :set_out(_, it) | :lay(it) if it == thing => return none
-      else => {}
-    }
-  }
+// Whoever had this thing when they last saw it today.
+pub fn Recall.holder(self, thing: Thing) -> Person? { @last_sight_today(thing)?.holder }
 
-  none
+// Their last sight of a thing today, if it was lying there and they haven't since found it gone.
+pub fn Recall.seen_lying(self, thing: Thing) -> Memory? {
+  Sight { memory, holder: none } = try @last_sight_today(thing) else return none
+
+  // Had it still been there at a later look, that would be the last sight.
+  is_gone = @mind.memories.any(it => {
+    @is_seen_today(it) and it.place == memory.place and it.hour > memory.hour
+  })
+
+  if is_gone { none } else { memory }
+}
+
+fn Recall.last_sight_today(self, thing: Thing) -> Sight? {
+  last_sight(thing, @mind.memories, memory => @is_seen_today(memory))
+}
+
+fn Recall.is_seen_today(self, memory: Memory) -> Bool {
+  memory.day == @day and not memory.is_hearsay
 }
 
 // The last promise that they heard this person make today.
@@ -61,10 +70,6 @@ pub fn Recall.promise_of(self, person: Person) -> Favor? {
   }
 
   none
-}
-
-pub fn shows_thing(event: Event, thing: Thing) -> Bool {
-  event is :lay(it) | :set_out(_, it) | :uncovered(_, it) and it == thing
 }
 
 pub fn shows_person(event: Event, person: Person) -> Bool {
@@ -100,30 +105,12 @@ pub spec fn last_saw_it_lying(recall: Recall, thing: Thing, index: Int) -> Bool 
   }
 }
 
-// Their last sight of a thing today, if it was lying there and they haven't since found it gone.
-pub fn Recall.seen_lying(self, thing: Thing) -> Memory? {
-  sight = try @mind.memories.last_where(it => {
-    @is_seen_today(it) and (shows_thing(it.event, thing) or places(it.event, thing))
-  })
-
-  // Had it still been there at a later look, that would be the last sight.
-  is_gone = @mind.memories.any(it => {
-    @is_seen_today(it) and it.place == sight.place and it.hour > sight.hour
-  })
-
-  if shows_thing(sight.event, thing) and not is_gone { sight } else { none }
-}
-
-fn Recall.is_seen_today(self, memory: Memory) -> Bool {
-  memory.day == @day and not memory.is_hearsay
-}
-
 // What they've seen today comes first. But things reset every night, so one that has ever been
 // somewhere may be there again. A hiding place is good at any hour, and so is a place that they've
 // never seen at this one.
 pub fn Recall.lead_to_thing(self, thing: Thing) -> Lead {
   claim if result is :now(memory) | :later(memory) {
-    @mind.memories.has(memory) and shows_thing(memory.event, thing)
+    @mind.memories.has(memory) and shows_lying(memory.event, thing)
   }
 
   claim every index, sight in @mind.memories {
@@ -132,7 +119,7 @@ pub fn Recall.lead_to_thing(self, thing: Thing) -> Lead {
 
   if @seen_lying(thing) is some(sight) { return :now(sight) }
   if @saw_taken_today(thing) { return :cold }
-  sightings = @mind.memories.filter(memory => shows_thing(memory.event, thing))
+  sightings = @mind.memories.filter(memory => shows_lying(memory.event, thing))
   if sightings.any(memory => @has_failed_today(memory, thing)) { return :cold }
   if sightings.last_where(it => it.hour == @hour or it.event is :uncovered(..)) is some(memory) {
     return :now(memory)

@@ -2,6 +2,7 @@
 import ./cast { Person, Place, Thing }
 import ./memory { Event }
 import ./specs/facts { comes_of, destination, fits, is_in_sight, whereabouts }
+import ./specs/pockets { taking_comes_last }
 import ./step { Step, Task }
 
 pub type Spot = unmade | lying(Place) | hidden(Place) | held(Person)
@@ -102,6 +103,7 @@ pub fn Stage.perform(edit self, who: Person, task: Task, is_welcome: Bool) -> Li
   }
 
   claim every event in result { fits(event, @place(who), self) }
+  claim taking_comes_last(result, self)
 
   // Each thing ends up where the last report of it says, and stays put if there's none.
   claim every thing: Thing {

@@ -9,18 +9,17 @@ import ./recall { Recall }
 import ./routines { routine }
 import ./sleeper { was_surprised_before }
 import ./specs/facts { comes_of, destination, fits, is_in_sight }
-import ./specs/verdicts {
-  all_know_their_pockets, nobody_imagines_things, seems_to_hold, seen_on, the_past_stands,
+import ./specs/pockets {
+  all_know_their_pockets, locates, nobody_imagines_things, seems_to_hold, taking_comes_last,
 }
 import ./specs/witnesses {
   all_is_firsthand, all_is_firsthand_or_told, everyone_has_noticed, firsthand, has_seen_the_sights,
-  has_the_notes, is_firsthand, nothing_moves_unseen, only_you_have_changed, took_in,
-  took_in_one_talk,
+  has_the_notes, is_firsthand, nothing_moves_unseen, only_you_have_changed, seen_on,
+  the_past_stands, took_in, took_in_one_talk,
 }
 import ./stage { Stage, spot_at_dawn }
 import ./step { Favor, Step, Task, turn }
 import ./story { Story }
-import ./verdict { places }
 import ./wording { differs_only_in_words, reword_step }
 
 pub type Town {
@@ -123,7 +122,7 @@ pub fn Town.new() -> Town {
 
   minds = Person.all.map(person => Mind(person))
   var town = Town { day: 1, hour: 0, stage: Stage(choose_steps(minds, 1, 0, :inn)), minds }
-  proof verdicts.nobody_has_seen_a_thing(town)
+  proof pockets.nobody_has_seen_a_thing(town)
   town.look_around()
   town
 }
@@ -208,7 +207,7 @@ pub fn Town.begin_again(edit self, chosen: Person?) {
   @hour = 0
   for edit mind in @minds { mind.pass_midnight(chosen == mind.person) }
   @stage = Stage(choose_steps(@minds, @day, @hour, :inn))
-  proof verdicts.nobody_has_seen_a_thing(self)
+  proof pockets.nobody_has_seen_a_thing(self)
   @look_around()
 }
 
@@ -256,7 +255,7 @@ fn Town.look_around(edit self) {
     prove every thing: Thing {
       if @stage.spot(thing) is :held(holder) and @stage.place(holder) == place {
         @stage.sights(place).has(:carried(holder, thing))
-          and any event in @stage.sights(place) { places(event, thing) }
+          and any event in @stage.sights(place) { locates(event, thing) }
       }
     }
 
@@ -333,7 +332,7 @@ pub fn Town.perform(edit self, who: Person, task: Task) {
     every thing: Thing {
       @stage.holds(person, thing) == (old @stage).holds(person, thing)
         or (@stage.place(person) == @stage.place(who)
-          and any event in events { places(event, thing) })
+          and any event in events { locates(event, thing) })
     }
   }
 
@@ -480,6 +479,7 @@ fn Town.tell(edit self, listener: Person, take told: List<Memory>) {
 fn Town.witness(edit self, place: Place, events: [Event]) {
   // Whoever reports something has to show that it fits what's there.
   proved require every event in events { fits(event, place, @stage) }
+  proved require taking_comes_last(events, @stage)
   claim is_later_that_hour(old self, self) and @stage == old @stage
 
   // Everyone who's there remembers all of it, and nobody else learns anything.
@@ -496,7 +496,7 @@ fn Town.witness(edit self, place: Place, events: [Event]) {
   // So if it shows where a thing is, they know whether they have it.
   claim every person: Person {
     every thing: Thing {
-      is_shown = @stage.place(person) == place and any event in events { places(event, thing) }
+      is_shown = @stage.place(person) == place and any event in events { locates(event, thing) }
       seems_to_hold(person, thing, self)
         == if is_shown {
           @stage.holds(person, thing)
@@ -505,7 +505,7 @@ fn Town.witness(edit self, place: Place, events: [Event]) {
         }
     }
   } by {
-    verdicts.the_last_sight_counts(
+    pockets.the_last_sight_counts(
       person,
       thing,
       seen_on((old self).mind(person), @day),

@@ -1,8 +1,8 @@
 // How a helper's last promise of a day turned out, going by what they saw that day.
 import ./cast { Hour, Person, Place, Thing, last_hour }
-import ./memory { Event, Memory }
-import ./recall { shows_thing }
-import ./specs/verdicts { had_it_last }
+import ./memory { Memory }
+import ./sight { Sight, last_sight }
+import ./specs/pockets { had_it_last }
 import ./step { Favor }
 
 pub type Verdict = kept | broken(Setback, wish_hours: List<Hour>)
@@ -58,17 +58,19 @@ pub fn verdict(helper: Person, seen: [Memory]) -> Verdict? {
           and it.event == :present(helper, :post(station))
       })
 
-      if was_there and ends_up_with(helper, station.thing, seen) { return :kept }
-      last_sight(station.thing, seen)
+      sight = final_sight(station.thing, seen)
+      if was_there and sight?.holder == helper { return :kept }
+      where_it_got_to(station.thing, sight)
     }
     :bring(thing, to) => {
       if since.any(it => it.event == :gave(helper, thing, to)) { return :kept }
+      sight = final_sight(thing, seen)
       if since.any(it => it.event == :declined(to, thing, from: helper)) {
         Setback.refused(to)
-      } else if ends_up_with(helper, thing, seen) {
+      } else if sight?.holder == helper {
         Setback.never_found(to)
       } else {
-        last_sight(thing, seen)
+        where_it_got_to(thing, sight)
       }
     }
   }
@@ -77,25 +79,15 @@ pub fn verdict(helper: Person, seen: [Memory]) -> Verdict? {
   :broken(setback, wishing.map(it => it.hour))
 }
 
-fn ends_up_with(person: Person, thing: Thing, seen: [Memory]) -> Bool {
-  claim result == had_it_last(person, thing, seen)
+fn final_sight(thing: Thing, seen: [Memory]) -> Sight? {
+  claim every person: Person {
+    (result?.holder == person) == had_it_last(person, thing, seen)
+  }
 
-  seen.filter(it => places(it.event, thing)).last() is some(sight)
-    and holder_in(sight.event) == person
+  last_sight(thing, seen, _ => true)
 }
 
-fn last_sight(thing: Thing, seen: [Memory]) -> Setback {
-  sight = seen.last_where(it => places(it.event, thing) or shows_thing(it.event, thing))
-    else return :never_saw(thing)
-  :last_saw(thing, holder_in(sight.event), sight.place, sight.hour)
-}
-
-// Whether this says where the thing is left. Uncovering doesn't, since it may be taken at once.
-pub fn places(event: Event, thing: Thing) -> Bool {
-  event is :lay(it) | :set_out(_, it) | :carried(_, it) | :took(_, it) | :gave(_, it, _)
-    and it == thing
-}
-
-pub fn holder_in(event: Event) -> Person? {
-  if event is :carried(who, _) | :took(who, _) | :gave(_, _, who) { who } else { none }
+fn where_it_got_to(thing: Thing, sight: Sight?) -> Setback {
+  Sight { memory, holder } = sight else return :never_saw(thing)
+  :last_saw(thing, holder, memory.place, memory.hour)
 }

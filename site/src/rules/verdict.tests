@@ -1,4 +1,5 @@
 import ./game { finish_day, play_all, stay_until }
+import ./memory { Event }
 import ./mind { saw }
 import ./story { hear, second_morning }
 

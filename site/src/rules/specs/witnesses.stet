@@ -15,6 +15,23 @@ pub spec fn is_firsthand(memory: Memory, person: Person, town: Town) -> Bool {
   memory == firsthand(memory.event, person, town)
 }
 
+// All that someone witnessed on one day, in order.
+pub spec fn seen_on(mind: Mind, day: Int) -> [Memory] {
+  opaque
+  mind.memories.filter(it => not it.is_hearsay and it.day == day)
+}
+
+// For those who remember, no day but today gains or loses anything that they witnessed.
+pub spec fn the_past_stands(before: Town, after: Town) -> Bool {
+  every person: Person {
+    every day: Int {
+      day == after.day
+        or not after.is_awake(person)
+        or seen_on(after.mind(person), day) == seen_on(before.mind(person), day)
+    }
+  }
+}
+
 // Whether they saw, this hour, how a thing came to be where it is now.
 pub spec fn saw_it_move(person: Person, thing: Thing, town: Town) -> Bool {
   any memory in town.mind(person).memories {
