@@ -446,21 +446,21 @@ rules/recall.stet: a rumor counts as a sight
 -   memory.day == @day and not memory.is_hearsay
 +   memory.day == @day
 
-rules/wording.stet: Bram is losing the yard though he took the tin himself
+rules/worry.stet: Bram is losing the yard though he took the tin himself
 - :gave(_, :tin, :bram) | :took(:bram, :tin))
 + :gave(_, :tin, :bram))
 
-rules/wording.stet: a meeting at breakfast counts as finding Mara
+rules/worry.stet: a meeting at breakfast counts as finding Mara
 - mara.hour >= hour - 1
 + mara.hour >= 0
 
-rules/wording.stet: the tin rewrites the hours before it
+rules/worry.stet: the tin rewrites the hours before it
 - it.day == day and it.hour <= hour
 + it.day == day
 
-rules/notebook.stet: the Journal overlooks what happened within the hour
-- reword_sighting(it, seen).event
-+ reword_sighting(it, []).event
+words/story_words.stet: the Journal overlooks what happened within the hour
+- sighting(it, story.memories)
++ sighting(it, [])
 
 views/wednesday.stet: the ending goes by where the letter is
 - stage.spot(:tin)

@@ -2,7 +2,6 @@
 import ./cast { Person, Place, Thing }
 import ./memory { Event }
 import ./step { Step, Task }
-import ./wording { Line }
 
 pub type Surprise = given(Thing) | missing(Thing) | stood_up_by(Person)
 
@@ -17,7 +16,7 @@ pub fn surprise_in(event: Event, person: Person) -> Surprise? {
 }
 
 fn at(place: Place, doing: Literal, task: Task = :idle) -> Step {
-  Step { place, task, reason: :detour(doing) }
+  Step { place, task, reason: :detour(:plain(doing)) }
 }
 
 // The steps that replace a routine, from the hour after the surprise.
@@ -30,7 +29,7 @@ pub table detour(person: Person, surprise: Surprise) -> List<Step> {
   :mara   | :given(:flowers)      => [at(:quay, "has left the shop open, and is smiling at the water.")]
   :ines   | :stood_up_by(:mara)   => [
     at(:inn, "found no Mara at the bakery, and is looking here.", task: :hand(:flowers, to: :mara)),
-    at(:chapel, Line.no_mara.usual),
+    Step { place: :chapel, reason: :detour(:worried(:no_mara)) },
   ]
   :ines   | :stood_up_by(:bram)   => [at(:inn, "found no Bram at the yard, and asks after him.")]
   :ines   | :given(:flowers)      => [

@@ -5,7 +5,6 @@ import ./memory { Event, Memory, freshness, is_newer }
 import ./mind { Mind }
 import ./recall { shows_person }
 import ./story { Story }
-import ./wording { reword_sighting }
 
 // One cell of the timetable: the latest news of a person at an hour, and what that replaced.
 pub data Entry {
@@ -101,14 +100,14 @@ pub fn events_at(mind: Mind, day: Int, hour: Hour) -> List<Event> {
     .map(it => it.event)
 }
 
-pub data Scene { hour: Hour, place: Place, events: List<Event> }
+pub data Scene { hour: Hour, place: Place, memories: List<Memory> }
 
 // Everyone sees themselves, so each hour of a story has a scene.
 pub fn scenes_on(story: Story, day: Int) -> List<Scene> {
   seen = story.memories.filter(it => it.day == day)
   seen.filter(it => it.event is :present(who, _) and who == story.teller).map(arrival => {
-    events = seen.filter(it => it.hour == arrival.hour).map(it => reword_sighting(it, seen).event)
-    Scene { hour: arrival.hour, place: arrival.place, events }
+    memories = seen.filter(it => it.hour == arrival.hour)
+    Scene { hour: arrival.hour, place: arrival.place, memories }
   })
 }
 

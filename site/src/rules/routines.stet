@@ -1,7 +1,6 @@
 // The Tuesday that everyone has if nothing disturbs it.
 import ./cast { Person, Place }
-import ./step { Step, Task }
-import ./wording { Line }
+import ./step { Step, Task, Worry }
 
 // It has a step for each hour.
 pub type Routine = [Step; 9]
@@ -18,7 +17,11 @@ pub table routine(person: Person) -> Routine {
 }
 
 fn at(place: Place, doing: Literal, task: Task = :idle) -> Step {
-  Step { place, task, reason: :habit(doing) }
+  Step { place, task, reason: :habit(:plain(doing)) }
+}
+
+fn worried_at(place: Place, worry: Worry, task: Task = :idle) -> Step {
+  Step { place, task, reason: :habit(:worried(worry)) }
 }
 
 const mara: Routine = [
@@ -62,7 +65,7 @@ const tobias: Routine = [
   at(:post, "asks whether there's anything for him.", task: :meet(:felix)),
   at(:lighthouse, "packs forty years into one trunk."),
   at(:lighthouse, "polishes brass that's already bright."),
-  at(:lighthouse, Line.no_oil.usual, task: :wait_for(:oil)),
+  worried_at(:lighthouse, :no_oil, task: :wait_for(:oil)),
   at(:lighthouse, "locks the lamp room, and unlocks it again."),
   at(:beach, "walks the tide line, slowly."),
   at(:inn, "sits through a speech in his honor."),
@@ -99,8 +102,8 @@ const bram: Routine = [
   at(:yard, "works on, with his stomach rumbling.", task: :offer_swap),
   at(:yard, "heaves an old dinghy over.", task: :uncover(:ball)),
   at(:yard, "has a rudder ready to be looked at.", task: :meet(:ines)),
-  at(:post, Line.bank_call.usual),
-  at(:yard, Line.last_sweep.usual, task: :offer_swap),
+  worried_at(:post, :bank_call),
+  worried_at(:yard, :last_sweep, task: :offer_swap),
   at(:mill, "stares at the pond where his father used to fish."),
   at(:inn, "makes a glass of water last."),
 ]

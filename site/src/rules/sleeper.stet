@@ -104,5 +104,5 @@ fn reaction(person: Person, memory: Memory, hour: Hour) -> Step? {
 fn indulgence(person: Person, surprise: Surprise, hour: Hour) -> Step? {
   Wish { thing, aim: :enjoy(place, wished_hour, doing) } = try wish(person) else return none
   if surprise != :given(thing) or hour != wished_hour { return none }
-  Step { place, task: :enjoy(thing), reason: :detour(doing) }
+  Step { place, task: :enjoy(thing), reason: :detour(:plain(doing)) }
 }

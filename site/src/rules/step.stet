@@ -25,8 +25,8 @@ pub type Task =
   | enjoy(Thing)
 
 pub type Reason =
-  | habit(doing: Literal)
-  | detour(doing: Literal)
+  | habit(Doing)
+  | detour(Doing)
   // The rest are only for those who remember.
   | own_choice
   | breakfast
@@ -38,6 +38,12 @@ pub type Reason =
   | mischief
   | hoarding
   | exploring
+
+// What someone is seen to do on their routine or a detour. Most of it is always told the same way.
+pub type Doing = plain(Literal) | worried(Worry) | relieved(Worry)
+
+// The troubles that a day can put an end to.
+pub type Worry = bank_call | last_sweep | no_mara | no_oil
 
 // What you can ask of someone who remembers. A promise lasts until midnight.
 pub type Favor = keep(Station) | bring(Thing, to: Person) | usual_day

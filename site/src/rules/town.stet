@@ -20,7 +20,7 @@ import ./specs/witnesses {
 import ./stage { Stage, spot_at_dawn }
 import ./step { Favor, Step, Task, turn }
 import ./story { Story }
-import ./wording { differs_only_in_words, reword_step }
+import ./worry { differs_only_in_words, relieve }
 
 pub type Town {
   pub readonly day: Int,
@@ -109,9 +109,9 @@ spec fn nobody_loses_track(before: Town, after: Town) -> Bool {
 // Whether a step is the one that this mind comes to by itself.
 spec fn is_their_own(step: Step, mind: Mind, day: Int, hour: Hour) -> Bool {
   if mind.is_awake {
-    step == reword_step(planner.next_step(Recall { mind, day, hour }), day, hour, mind.memories)
+    step == relieve(planner.next_step(Recall { mind, day, hour }), day, hour, mind.memories)
   } else {
-    step == reword_step(sleeper.next_step(mind, hour), day, hour, mind.memories)
+    step == relieve(sleeper.next_step(mind, hour), day, hour, mind.memories)
   }
 }
 
@@ -223,7 +223,7 @@ fn decide(mind: Mind, day: Int, hour: Hour) -> Step {
     sleeper.next_step(mind, hour)
   }
 
-  reword_step(step, day, hour, mind.memories)
+  relieve(step, day, hour, mind.memories)
 }
 
 fn Town.look_around(edit self) {

@@ -49,7 +49,7 @@ pub view Journal(edit bookmark: Bookmark?) {
       <li>
         <b>{clock(scene.hour)}</b>
         <span class="place place-{scene.place.name}">{scene.place.title}</span>
-        <p>{scene_words(@story.teller, scene.events)}</p>
+        <p>{scene_words(@story, scene)}</p>
       </li>
     }
   </ol>

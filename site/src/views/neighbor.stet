@@ -9,9 +9,8 @@ import ../rules/greeting { Greeting, greeting }
 import ../rules/heart
 import ../rules/sleeper
 import ../rules/story { remark }
-import ../rules/wording { reword_step }
 import ../session
-import ../words/narration { badge_label, doing }
+import ../words/narration { badge_label, step_words }
 import ../words/replies { reply }
 import ../words/speech
 import ../words/story_words { remark_words, verdict_words }
@@ -23,14 +22,15 @@ pub view Neighbor(person: Person) {
   stance = session.town.stance(person)
   fate = ending.fate(session.town, person)
   (day, hour) = (session.town.day, session.town.hour)
-  step = reword_step(session.town.stage.step(person), day, hour, session.your_mind.memories)
+  step = session.town.stage.step(person)
+  doing = step_words(step, day, hour, session.your_mind.memories)
   carried = session.town.stage.things(:held(person))
   answer = last_answer(person)
 
   <article class="neighbor" id="neighbor-{person.name}" data-person={person.name}>
     <Portrait person={person} stance={stance}/>
     <div>
-      <p class="doing"><b>{person.title}</b>" {doing(step)}"</p>
+      <p class="doing"><b>{person.title}</b>" {doing}"</p>
       <p class="tags">
         if fate != :unaware { <Badge fate={fate}/> }
         if step.reason is :detour(_) { <span class="badge warning">"Off routine"</span> }

@@ -5,7 +5,6 @@ import ../art/faces { Portrait }
 import ../rules/cast { Hour, Person, clock, last_hour, residents }
 import ../rules/game { Tuesday, entries_a_day }
 import ../rules/notebook { Entry }
-import ../rules/wording { reword_sighting }
 import ../session
 import ../words/narration { provenance }
 
@@ -71,7 +70,7 @@ view Note(person: Person, entry: Entry) {
     class.told={entry.latest.is_hearsay}
     class.doubtful={session.town.is_awake(person) and entry.latest.day < session.town.day}
     tabindex="0"
-    data-tip={provenance(person, reword_sighting(entry.latest, session.your_mind.memories))}
+    data-tip={provenance(person, entry.latest, session.your_mind.memories)}
   >
     {entry.latest.place.title}
   </span>

@@ -1,8 +1,9 @@
 // What you see, in sentences.
-import ../rules/cast { Person, Place, Thing }
+import ../rules/cast { Hour, Person, Place, Thing }
 import ../rules/ending { Fate }
 import ../rules/memory { Event, Memory }
-import ../rules/step { Favor, Reason, Step }
+import ../rules/step { Doing, Favor, Reason, Step, Worry }
+import ../rules/worry { is_over }
 
 pub table blurb(place: Place) -> Str {
   :inn        => "The Slack Water. The calendar over the bar says Tuesday."
@@ -36,10 +37,32 @@ pub fn object(person: Person) -> Str {
   if person == :you { "you" } else { person.title }
 }
 
+table worry_words(worry: Worry, is_relieved: Bool) -> Str {
+  :bank_call  | false => "telephones the bank, and is told no."
+  :bank_call  | true  => "has good news for the bank."
+  :last_sweep | false => "sweeps a yard that won't be his tomorrow."
+  :last_sweep | true  => "sweeps a yard that he gets to keep."
+  :no_mara    | false => "still hasn't found Mara, and has started to worry."
+  :no_mara    | true  => "has found Mara after all, and gets her breath back."
+  :no_oil     | false => "stands at the door, expecting his oil."
+  :no_oil     | true  => "stands at the door, and takes the air."
+}
+
+// Every line of a routine or a detour gets its final words here. `known` is the memories of whoever
+// is telling it, which may show that a worry ended within the hour.
+fn doing_words(doing: Doing, day: Int, hour: Hour, known: [Memory]) -> Str {
+  match doing {
+    :plain(words) => words
+    :worried(worry) => worry_words(worry, is_over(worry, day, hour, known))
+    :relieved(worry) => worry_words(worry, true)
+  }
+}
+
 // What someone is doing, as the rest of a sentence that starts with their name.
-pub fn doing(step: Step) -> Text {
+pub fn step_words(step: Step, day: Int, hour: Hour, known: [Memory]) -> Text {
   match step.reason {
-    :habit(words) | :detour(words) | :perfect_day(words) => words
+    :habit(doing) | :detour(doing) => doing_words(doing, day, hour, known)
+    :perfect_day(words) => words
     :breakfast => "has come to breakfast, to hear your plan."
     :sleeping_in => "eats at another table, and won't meet your eye."
     :post(station) => "has come to {station.job}, as promised."
@@ -70,12 +93,14 @@ fn grounds(step: Step) -> Text {
 }
 
 // A sighting, as it's written up afterward.
-pub fn sighting(event: Event) -> Text? {
-  match event {
-    :present(:you, _) => none
-    :present(who, :habit(words) | :detour(words) | :perfect_day(words)) => "{who.title} {words}"
-    :present(who, reason) => "{who.title} {business(reason)}."
-    else => none
+pub fn sighting(memory: Memory, known: [Memory]) -> Text? {
+  :present(who, reason) = memory.event else return none
+  match reason {
+    _ if who == :you => none
+    :habit(doing) | :detour(doing) =>
+      "{who.title} {doing_words(doing, memory.day, memory.hour, known)}"
+    :perfect_day(words) => "{who.title} {words}"
+    else => "{who.title} {business(reason)}."
   }
 }
 
@@ -90,14 +115,16 @@ table business(reason: Reason) -> Str {
 }
 
 // Where an entry in the timetable came from.
-pub fn provenance(person: Person, memory: Memory) -> Text {
+pub fn provenance(person: Person, memory: Memory, known: [Memory]) -> Text {
   :present(_, reason) =
     memory.event else return "{person.title}'s plan on Tuesday no. {memory.day}."
   source =
     "{if memory.is_hearsay { "Seen by a helper" } else { "Seen" }} on Tuesday no. {memory.day}"
+  (day, hour) = (memory.day, memory.hour)
   match reason {
-    :habit(words) | :perfect_day(words) => "{source}. {person.title} {words}"
-    :detour(words) => "{source}, off routine. {person.title} {words}"
+    :habit(doing) => "{source}. {person.title} {doing_words(doing, day, hour, known)}"
+    :detour(doing) => "{source}, off routine. {person.title} {doing_words(doing, day, hour, known)}"
+    :perfect_day(words) => "{source}. {person.title} {words}"
     else => "{source}. {person.title} chose to be there, and may not again."
   }
 }
@@ -170,8 +197,9 @@ test sentence {
 
 test "someone on an errand says why they came, and whether they're going by a memory" {
   step = Step { place: :quay, task: :fetch(:oil), reason: :hoarding, remembered_day: 2 }
-  expect doing(step)
+  expect step_words(step, 3, 2, [])
     == "came for the lamp oil, so that Tuesday never ends. It's a memory from Tuesday no. 2."
-  expect doing(Step { place: :quay, task: :hand(:kite, to: :pip), reason: :favor })
+  guess = Step { place: :quay, task: :hand(:kite, to: :pip), reason: :favor }
+  expect step_words(guess, 3, 2, [])
     == "came to give Pip the kite, as a favor to you. It was a guess."
 }

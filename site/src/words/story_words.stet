@@ -1,7 +1,7 @@
 // What's said of a story.
-import ../rules/cast { Person, clock }
-import ../rules/memory { Event }
-import ../rules/story { Remark }
+import ../rules/cast { clock }
+import ../rules/notebook { Scene }
+import ../rules/story { Remark, Story }
 import ../rules/verdict { Setback, Verdict }
 import ./narration { listed, object, sentence, sighting, subject, without_repeats }
 
@@ -13,18 +13,20 @@ pub table remark_words(remark: Remark) -> Str {
 const alone = "Nobody else was there."
 
 // An hour in the Journal. A story opens it with its teller, and counts you among the company.
-pub fn scene_words(teller: Person, events: [Event]) -> Text {
-  people =
-    events.filter(event => event is :present(..)).sorted_by(event => subject(event) != teller)
+pub fn scene_words(story: Story, scene: Scene) -> Text {
+  people = scene.memories
+    .filter(it => it.event is :present(..))
+    .sorted_by(it => subject(it.event) != story.teller)
+    .map(it => sighting(it, story.memories))
   var lines = List<Text>()
-  if teller == :you {
-    lines = people.filter_map(sighting)
+  if story.teller == :you {
+    lines = people.filter_map(words => words)
   } else {
-    lines = people.map(event => sighting(event) else "You are there.")
+    lines = people.map(words => words else "You are there.")
     if people.size == 1 { lines.push(alone) }
   }
 
-  lines += events.filter_map(sentence)
+  lines += scene.memories.filter_map(it => sentence(it.event))
   if lines.is_empty() { alone } else { without_repeats(lines).join(" ") }
 }
 

@@ -1,10 +1,9 @@
 // The lines that say how someone's day stands, compared with what an onlooker knows of that day, in
 // games where you keep meddling with what those lines are about.
 import random
-import ../rules/cast { Place, Thing, last_hour, residents }
+import ../rules/cast { Person, Place, Thing, last_hour, residents }
 import ../rules/game { Game, Move, finish_day, play_all }
 import ../rules/notebook
-import ../rules/story { Story }
 
 // Today, as it's written from the town after each move.
 data Day {
@@ -69,7 +68,7 @@ fn meddle(game: Game, edit rng: random.Rng) -> Move {
 fn latest_scene(game: Game, teller: Person) -> Text {
   story = Story(game.town.mind(teller), game.town.day, game.town.hour)
   scene = notebook.scenes_on(story, game.town.day).last() else return ""
-  scene_words(teller, scene.events)
+  scene_words(story, scene)
 }
 
 // Plays five Tuesdays after one on which you see the tin found, and returns what was said.

@@ -4,7 +4,7 @@ import ../cast { Person, last_hour, residents }
 import ../memory { Event }
 import ../routines { routine }
 import ../town { Town }
-import ../wording { differs_only_in_words }
+import ../worry { differs_only_in_words }
 
 // Whether this befell the person themselves. To see it befall another isn't enough.
 pub fn befell(event: Event, person: Person) -> Bool {
