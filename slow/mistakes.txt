@@ -73,7 +73,7 @@ rules/town.stet: a helper learns what neither of you knew
 rules/town.stet: someone who prefers the loop hears your notes
 -   stance = @stance(person)
 +   stance = @stance(person)
-+   if stance == :lingering { @tell(person, @mind(:you).notes().filter(it => it.event is :lay(_))) }
++   if stance == :prefers_the_loop { @tell(person, @mind(:you).notes().filter(it => it.event is :lay(_))) }
 
 rules/memory.stet: what someone carried isn't passed on
 -     | :carried(..)
@@ -117,7 +117,7 @@ rules/planner.stet: mischief takes what the three jobs need
 -     if Station.all.any(station => station.thing == thing) { continue }
 +     if thing == :oil { continue }
 
-rules/planner.stet: a keeper gives up the search at 8 pm to go to their post
+rules/planner.stet: a keeper gives up the search at 8 pm to go to their station
 -   if recall.hour < last_hour { return none }
 +   if recall.hour < last_hour - 1 { return none }
 
@@ -142,21 +142,21 @@ rules/detours.stet: seeing you carry the letter is as good as being given it
 +     :missed(who, thing) if who == person => :missing(thing)
 +     :carried(:you, :letter) => :given(:letter)
 
-rules/sleeper.stet: the earliest surprise wins
--   for memory in reverse surprises {
-+   for memory in surprises {
+rules/sleeper.stet: the earliest incident wins
+-   for memory in reverse incidents {
++   for memory in incidents {
 
 rules/sleeper.stet: a kite makes up for any missing thing
-- surprise_in(later.event, person) == :given(thing))
-+ surprise_in(later.event, person) is some(:given(it)) and (it == thing or it == :kite))
+- incident_in(later.event, person) == :given(thing))
++ incident_in(later.event, person) is some(:given(it)) and (it == thing or it == :kite))
 
 # Readiness, preferring the loop, and the ending
 
 rules/heart.stet: Bram is ready for seeing someone else given his tin
 -     and who == person
--     and needed_gift
+-     and needed_thing
 +     and (who == person or person == :bram)
-+     and needed_gift
++     and needed_thing
 
 rules/heart.stet: Ines is ready whoever she gives the flowers to
 - mind.memories.any(memory => memory.event == :gave(:ines, :flowers, to: :mara))
@@ -183,8 +183,8 @@ rules/ending.stet: a sleeper's readiness is left out of the count
 + residents.count(person => fate(town, person).is_ready() and (person != :bram or town.is_awake(person)))
 
 rules/finale.stet: a helper who's there by chance does the job
--   means_to = person == :you or step.reason == :post(station)
-+   means_to = person == :you or step.reason is :post(_) | :exploring
+-   means_to = person == :you or step.reason == :station(station)
++   means_to = person == :you or step.reason is :station(_) | :exploring
 
 rules/game.stet: Wednesday doesn't come for a town that has waited too long
 -       @phase = if finale.ends_the_loop(@town) { :wednesday } else { :midnight }
@@ -194,7 +194,7 @@ rules/game.stet: Wednesday doesn't come for a town that has waited too long
 
 rules/game.stet: you can talk with someone who isn't there
 -     :talk(person) => @town.is_with_you(person)
-+     :talk(person) => @town.is_with_you(person) or (person == :bram and @town.stance(:bram) == :lingering)
++     :talk(person) => @town.is_with_you(person) or (person == :bram and @town.stance(:bram) == :prefers_the_loop)
 
 rules/game.stet: someone who prefers the loop hands over what they hoard
 -     :ask_for(thing, from) => @town.will_help(from) and
@@ -252,10 +252,10 @@ views/wednesday.stet: those who wanted to stay come down to the quay
 + residents.filter(person => fate(session.town, person) is not :unaware | :unfinished)
 
 words/epilogue.stet: someone who wanted to stay is said to be merely not ready
--   :dragged      => "Wanted to stay"
-+   :dragged      => "Not ready, and remembers"
+- => "Wanted to stay"
++ => "Not ready, and remembers"
 
-words/epilogue.stet: six of seven gets the verdict for all seven
+words/epilogue.stet: six of seven gets the closing line for all seven
 -   4..=6 =>
 +   4..=5 =>
 
@@ -297,7 +297,7 @@ rules/planner.stet: a helper looks up Mara's routine in a constant
 + fn carry(recall: Recall, thing: Thing, to: Person, reason: Reason, effort: Effort) -> Step? {
 +   if recall.day > 40 { return Step { place: maras_day[recall.hour].place, reason: :breakfast } }
 
-rules/planner.stet: after forty days, nobody turns up at a post
+rules/planner.stet: after forty days, nobody turns up at a station
 -   if recall.hour < last_hour { return none }
 +   if recall.hour < last_hour or recall.day > 40 { return none }
 
@@ -353,8 +353,8 @@ rules/sleeper.stet: on a detour, nobody enjoys what they long for
 # Repeats, missing things, empty places and the save
 
 rules/sleeper.stet: being stood up again restarts the search
--  or is_repeat(memory, person, surprises) {
-+  or (hour < 7 and is_repeat(memory, person, surprises)) {
+-  or is_repeat(memory, person, incidents) {
++  or (hour < 7 and is_repeat(memory, person, incidents)) {
 
 rules/town.stet: after forty days, a sleeper refuses what they've missed
 - thing) or sleeper.has_missed(@mind(person), thing)
@@ -382,7 +382,7 @@ rules/story.stet: a long story passes on what its teller was only told
 - memory => not memory.is_hearsay and memory.day <= last_day)
 + memory => (today > 40 or not memory.is_hearsay) and memory.day <= last_day)
 
-rules/story.stet: a holdout stops at their latest perfect day
+rules/story.stet: someone who prefers the loop stops at their latest perfect day
 - wishes_granted(mind).min_by(
 + wishes_granted(mind).max_by(
 

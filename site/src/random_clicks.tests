@@ -18,7 +18,7 @@ test "after any click, in either of two tabs, the page shows the game and has sa
   set_time_limit(120s)
   var rng = random.new(each(0..16)), game = Game(), moves = List<Move>()
 
-  // Begin somewhere in the first week, so that there are helpers and holdouts to meet.
+  // Begin somewhere in the first week, so that some will help you and some prefer the loop.
   for _ in 0..rng.below(120) {
     move = choose_move(game, edit rng) else break
     play_all(edit game, [move])
@@ -118,11 +118,11 @@ fn check_scene(tab: BrowserTab, game: Game) {
   for person in company { check_neighbor(tab, game, person) }
 
   // An empty chair says that someone prefers the loop.
-  holdouts =
-    residents.filter(person => town.stance(person) == :lingering and not company.has(person))
+  absent =
+    residents.filter(person => town.stance(person) == :prefers_the_loop and not company.has(person))
   chairs = tab.texts(css(".empty-chair"))
   named = residents.filter(person => chairs.any(words => words.contains(person.title)))
-  expect chairs.size == min(named.size, 1) and named == if town.hour == 0 { holdouts } else { [] }
+  expect chairs.size == min(named.size, 1) and named == if town.hour == 0 { absent } else { [] }
 }
 
 fn check_neighbor(tab: BrowserTab, game: Game, person: Person) {
@@ -134,7 +134,7 @@ fn check_neighbor(tab: BrowserTab, game: Game, person: Person) {
     :asleep if fate(game.town, person).is_ready() => ["Sleeper, ready today"]
     :asleep => []
     :restless => ["Remembers"]
-    :lingering => ["Prefers the loop"]
+    :prefers_the_loop => ["Prefers the loop"]
     :ready => ["Ready for Wednesday"]
   }
 

@@ -74,10 +74,10 @@ view Head(person: Person, stance: Stance) {
 }
 
 table mouth(stance: Stance) -> Str {
-  :asleep    => "M-2 6.500q2 1 4 0"
-  :restless  => "M-2.5 6q2.5 2 5 0"
-  :lingering => "M-3 7q4 .5 6 -2"
-  :ready     => "M-4 5.500q4 4.5 8 0"
+  :asleep           => "M-2 6.500q2 1 4 0"
+  :restless         => "M-2.5 6q2.5 2 5 0"
+  :prefers_the_loop => "M-3 7q4 .5 6 -2"
+  :ready            => "M-4 5.500q4 4.5 8 0"
 }
 
 table hair_behind(person: Person) -> Str {

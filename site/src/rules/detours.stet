@@ -3,10 +3,11 @@ import ./cast { Person, Place, Thing }
 import ./memory { Event }
 import ./step { Step, Task }
 
-pub type Surprise = given(Thing) | missing(Thing) | stood_up_by(Person)
+// What can reach a sleeper. Not every incident is a incident, or has a detour.
+pub type Incident = given(Thing) | missing(Thing) | stood_up_by(Person)
 
 // Only what happens to the person themselves counts as reaching them.
-pub fn surprise_in(event: Event, person: Person) -> Surprise? {
+pub fn incident_in(event: Event, person: Person) -> Incident? {
   match event {
     :gave(_, thing, to) if to == person => :given(thing)
     :missed(who, thing) if who == person => :missing(thing)
@@ -19,8 +20,8 @@ fn at(place: Place, doing: Literal, task: Task = :idle) -> Step {
   Step { place, task, reason: :detour(:plain(doing)) }
 }
 
-// The steps that replace a routine, from the hour after the surprise.
-pub table detour(person: Person, surprise: Surprise) -> List<Step> {
+// The steps that replace a routine, from the hour after the incident.
+pub table detour(person: Person, incident: Incident) -> List<Step> {
   :mara   | :stood_up_by(:ines)   => [
     at(:quay, "has shut the shop, since Ines never came for her bun."),
     at(:yard, "asks, casually, if anyone has seen Ines."),

@@ -69,10 +69,10 @@ test "every step of a detour that has a task is among those that are played here
   person = each(residents)
   played =
     errands.filter(it => it.person == person).map(it => replay(it.moves).town.stage.step(person))
-  var surprises = Person.all.map(by => Surprise.stood_up_by(by))
-  for thing in Thing.all { surprises.extend([:given(thing), :missing(thing)]) }
-  for surprise in surprises {
-    for step in detour(person, surprise) { expect step.task == :idle or played.has(step) }
+  var incidents = Person.all.map(by => Incident.stood_up_by(by))
+  for thing in Thing.all { incidents.extend([:given(thing), :missing(thing)]) }
+  for incident in incidents {
+    for step in detour(person, incident) { expect step.task == :idle or played.has(step) }
   }
 }
 

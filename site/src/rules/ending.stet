@@ -3,13 +3,13 @@ import ./cast { Person, residents }
 import ./heart { has_what_they_need, prefers_the_loop }
 import ./town { Town }
 
-pub type Fate = ready_asleep | ready_awake | unaware | unfinished | dragged
+pub type Fate = ready_asleep | ready_awake | unaware | unfinished | prefers_the_loop
 
 pub fn Fate.is_ready(self) -> Bool { self is :ready_asleep | :ready_awake }
 
 pub fn fate(town: Town, person: Person) -> Fate {
   claim (result is :ready_asleep | :ready_awake) == has_what_they_need(town.mind(person))
-  claim (result == :dragged) == prefers_the_loop(town.mind(person), town.day)
+  claim (result == :prefers_the_loop) == prefers_the_loop(town.mind(person), town.day)
 
   // Only a sleeper is said never to have known.
   claim (result is :ready_asleep | :unaware) == not town.is_awake(person)
@@ -17,7 +17,7 @@ pub fn fate(town: Town, person: Person) -> Fate {
   match town.stance(person) {
     :asleep => if heart.is_ready(town.mind(person)) { :ready_asleep } else { :unaware }
     :restless => :unfinished
-    :lingering => :dragged
+    :prefers_the_loop => :prefers_the_loop
     :ready => :ready_awake
   }
 }

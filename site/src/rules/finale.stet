@@ -7,7 +7,7 @@ import ./town { Town }
 pub spec fn does_the_job(person: Person, station: Station, town: Town) -> Bool {
   town.is_awake(person)
     and not prefers_the_loop(town.mind(person), town.day)
-    and (person == :you or town.stage.step(person).reason == :post(station))
+    and (person == :you or town.stage.step(person).reason == :station(station))
     and match station {
       :lamp => town.stage.place(person) == :lighthouse and town.stage.holds(person, :oil)
       :bell => town.stage.place(person) == :chapel and town.stage.holds(person, :clapper)
@@ -26,7 +26,7 @@ pub fn keeper(town: Town, station: Station) -> Person? {
 
   :held(person) = town.stage.spot(station.thing) else return none
   step = town.stage.step(person)
-  means_to = person == :you or step.reason == :post(station)
+  means_to = person == :you or step.reason == :station(station)
   if step.place == station.place and town.stance(person).is_willing() and means_to {
     person
   } else {
@@ -43,7 +43,9 @@ pub fn ends_the_loop(town: Town) -> Bool {
       and a != b
       and b != c
       and a != c
-      and every person in [a, b, c] { town.is_awake(person) and town.stance(person) != :lingering }
+      and every person in [a, b, c] {
+        town.is_awake(person) and town.stance(person) != :prefers_the_loop
+      }
   }
 
   // And nothing more is asked.

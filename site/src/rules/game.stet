@@ -7,7 +7,7 @@ import ./mind { Mind, keeps }
 import ./routines { routine }
 import ./specs/pockets { all_know_their_pockets }
 import ./specs/untouched { only_the_disturbed_stray }
-import ./specs/verdicts { posts_are_meant }
+import ./specs/verdicts { stations_are_meant }
 import ./specs/witnesses {
   all_is_firsthand, all_is_firsthand_or_told, everyone_has_noticed, has_the_notes,
   nothing_moves_unseen, only_you_have_changed, the_past_stands, took_in,
@@ -49,7 +49,7 @@ pub type Game {
   claim @phase == :daytime or @town.hour == last_hour
   claim everyone_has_noticed(@town)
   claim only_the_disturbed_stray(@town)
-  claim all_know_their_pockets(@town) and posts_are_meant(@town)
+  claim all_know_their_pockets(@town) and stations_are_meant(@town)
   // Nobody holds the letter, the cake or the tin that they need without being ready.
   claim every person: Person {
     every thing: Thing {
@@ -92,7 +92,7 @@ pub fn until_morning(moves: [Move]) -> List<Move> {
 }
 
 pub fn Game.allows(self, move: Move) -> Bool {
-  // Nobody deals with you from across town, and a sleeper or a holdout does nothing that you ask.
+  // Nobody deals with you from across town, and only a helper does anything that you ask.
   claim if result
       and move is :talk(person) | :give(_, person) | :ask_for(_, person) | :ask_favor(person, _) {
     person != :you and @town.stage.place(person) == @town.stage.place(:you)

@@ -9,8 +9,8 @@ pub const good_days_for_agnes = 3
 pub type Aim = enjoy(Place, Hour, doing: Literal) | give(Person)
 pub data Wish { thing: Thing, aim: Aim }
 
-// The restless and the ready will help. The lingering have decided that they prefer the loop.
-pub type Stance = asleep | restless | lingering | ready
+// The restless and the ready are your helpers.
+pub type Stance = asleep | restless | prefers_the_loop | ready
 
 pub table wish(person: Person) -> Wish? {
   :you    => none
@@ -27,8 +27,9 @@ fn to_enjoy(thing: Thing, place: Place, hour: Hour, doing: Literal) -> Wish {
   Wish { thing, aim: :enjoy(place, hour, doing) }
 }
 
-// The gift that makes someone ready, where a gift can.
-pub table needed_gift(person: Person) -> Thing? {
+// The thing that someone needs to be ready, if it's a thing. Mara's has to come from Ines, while
+// the others' may be given or taken.
+pub table needed_thing(person: Person) -> Thing? {
   :mara   => :flowers
   :tobias => :letter
   :pip    => :cake
@@ -86,7 +87,7 @@ pub fn is_ready(mind: Mind) -> Bool {
 fn meets_need(event: Event, person: Person) -> Bool {
   event is :gave(_, thing, who) | :took(who, thing)
     and who == person
-    and needed_gift(person) == thing
+    and needed_thing(person) == thing
 }
 
 fn were_you_at(mind: Mind, moment: Memory) -> Bool {
@@ -103,17 +104,17 @@ pub fn wishes_granted(mind: Mind) -> List<Memory> {
 pub fn stance(mind: Mind, today: Int) -> Stance {
   claim (result == :asleep) == not mind.is_awake
   claim (result == :ready) == (mind.is_awake and has_what_they_need(mind))
-  claim (result == :lingering) == prefers_the_loop(mind, today)
+  claim (result == :prefers_the_loop) == prefers_the_loop(mind, today)
 
   if not mind.is_awake { return :asleep }
   if is_ready(mind) { return :ready }
-  if wishes_granted(mind).any(memory => memory.day < today) { :lingering } else { :restless }
+  if wishes_granted(mind).any(memory => memory.day < today) { :prefers_the_loop } else { :restless }
 }
 
 pub fn Stance.is_willing(self) -> Bool { self is :restless | :ready }
 
 pub fn accepts(person: Person, stance: Stance, thing: Thing) -> Bool {
-  // Nobody turns down what would make them ready, so a holdout can be won back.
+  // Nobody turns down what would make them ready, so anyone can be won back from the loop.
   claim if (person, thing) is (:mara, :flowers)
       | (:tobias, :letter)
       | (:pip, :cake)
@@ -121,7 +122,7 @@ pub fn accepts(person: Person, stance: Stance, thing: Thing) -> Bool {
     result
   }
 
-  if stance.is_willing() or needed_gift(person) == thing { return true }
+  if stance.is_willing() or needed_thing(person) == thing { return true }
   if wish(person)?.thing == thing { return true }
   stance == :asleep and (person, thing) is (:bram | :pip, :loaf) | (:tobias, :oil)
 }

@@ -3,7 +3,7 @@ import ./mind { saw, wakened }
 test "a perfect day turns someone toward the loop, but only once they've slept on it" {
   mind = wakened(:tobias, [saw(2, 7, :lighthouse, :enjoyed(:tobias, :spyglass))])
   expect stance(mind, 2) == :restless
-  expect stance(mind, 3) == :lingering
+  expect stance(mind, 3) == :prefers_the_loop
 }
 
 test "someone else's perfect day changes nothing" {
@@ -15,9 +15,9 @@ test "the right gift wins someone back" {
   expect stance(wakened(:tobias, [sunset, saw(3, 2, :inn, :gave(:you, :letter, :tobias))]), 3)
     == :ready
   expect stance(wakened(:tobias, [sunset, saw(3, 2, :inn, :gave(:you, :letter, :pip))]), 3)
-    == :lingering
+    == :prefers_the_loop
   expect stance(wakened(:tobias, [sunset, saw(3, 2, :inn, :gave(:you, :tin, :tobias))]), 3)
-    == :lingering
+    == :prefers_the_loop
 }
 
 test "the letter, the cake and the tin count if they're given or taken, but not if only seen" {
@@ -53,17 +53,17 @@ test "Felix needs you in the audience" {
 
 test "Agnes needs three good afternoons" {
   afternoons = [2, 3, 4].map(day => saw(day, 5, :beach, :enjoyed(:agnes, :ball)))
-  expect stance(wakened(:agnes, afternoons[..2]), 4) == :lingering
+  expect stance(wakened(:agnes, afternoons[..2]), 4) == :prefers_the_loop
   expect stance(wakened(:agnes, afternoons), 4) == :ready
 }
 
 test accepts {
-  :bram, :asleep, :loaf     => true
-  :bram, :lingering, :loaf  => false
-  :bram, :lingering, :tin   => true
-  :bram, :lingering, :rod   => true
-  :bram, :asleep, :kite     => false
-  :bram, :restless, :kite   => true
-  :tobias, :asleep, :oil    => true
-  :tobias, :lingering, :oil => false
+  :bram, :asleep, :loaf            => true
+  :bram, :prefers_the_loop, :loaf  => false
+  :bram, :prefers_the_loop, :tin   => true
+  :bram, :prefers_the_loop, :rod   => true
+  :bram, :asleep, :kite            => false
+  :bram, :restless, :kite          => true
+  :tobias, :asleep, :oil           => true
+  :tobias, :prefers_the_loop, :oil => false
 }

@@ -125,7 +125,7 @@ fn check_stories(seed: u8) -> List<Verdict> {
       told[person] = []
       for number, day in lives[person] {
         told[person].push((number, day.places, day.verdict))
-        if day.was_perfect and game.town.stance(person) == :lingering { break }
+        if day.was_perfect and game.town.stance(person) == :prefers_the_loop { break }
       }
 
       earlier = before.stories.get(person)?.memories else []

@@ -2,7 +2,7 @@
 // what they'll do now.
 import random
 import ./cast { Hour, Person, Place, Thing, last_hour, residents }
-import ./detours { surprise_in }
+import ./detours { incident_in }
 import ./game { Game, Move, play_all }
 import ./heart
 import ./notebook
@@ -96,7 +96,7 @@ fn Grapevine.follow(edit self, game: Game, move: Move) {
     })
     :hear_story(teller) => {
       perfect_days = heart.wishes_granted(town.mind(teller)).map(it => it.day)
-      last_day = if town.stance(teller) == :lingering { perfect_days[0] } else { town.day }
+      last_day = if town.stance(teller) == :prefers_the_loop { perfect_days[0] } else { town.day }
       @revise(news => if news.seen_by.has(teller) and news.day <= last_day {
         news.known_to.push(:you)
       })
@@ -179,7 +179,7 @@ test "a helper goes by their newest news of someone, unless they've seen it to b
 
 fn has_been_reached(before: Game, after: Game, person: Person) -> Bool {
   after.town.mind(person).memories[before.town.mind(person).memories.size..]
-    .any(memory => surprise_in(memory.event, person) is not none)
+    .any(memory => incident_in(memory.event, person) is not none)
 }
 
 test "after a talk, a sleeper goes where your timetable says, until something reaches them" (

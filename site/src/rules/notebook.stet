@@ -131,7 +131,7 @@ fn is_asked_after(event: Event, thing: Thing) -> Bool {
 }
 
 fn is_on_mind_of(person: Person, thing: Thing) -> Bool {
-  heart.needed_gift(person) == thing or heart.wish(person)?.thing == thing
+  heart.needed_thing(person) == thing or heart.wish(person)?.thing == thing
 }
 
 // The most useful thing that you know about getting hold of something, as early as it can be had.

@@ -22,29 +22,30 @@ pub fn next_step(recall: Recall) -> Step {
 
   // At 6 am the willing come to breakfast and the rest stay at home, with no task to leave undone.
   claim if recall.hour == 0 {
-    is_lingering = heart.stance(recall.mind, recall.day) == :lingering
+    stays_home = heart.stance(recall.mind, recall.day) == :prefers_the_loop
     result.task == :idle
-      and result.place == if is_lingering { recall.mind.habits[0].place } else { :inn }
+      and result.place == if stays_home { recall.mind.habits[0].place } else { :inn }
   }
 
   // Someone who prefers the loop is never the one to end it.
-  claim result.reason is not :post(_) or heart.stance(recall.mind, recall.day) != :lingering
+  claim result.reason is not :station(_)
+    or heart.stance(recall.mind, recall.day) != :prefers_the_loop
 
-  // Nobody goes to a post without having promised to, that day.
-  claim if result.reason is :post(station) {
+  // Nobody goes to a station without having promised to, that day.
+  claim if result.reason is :station(station) {
     recall.saw_today(:promised(recall.me(), :keep(station)))
   }
 
   // A helper whose last promise is to do a job is there for it at 10 pm, whatever else tempts them.
   claim if recall.hour == last_hour and recall.promise_of(recall.me()) is some(:keep(station)) {
-    heart.stance(recall.mind, recall.day) == :lingering or result.reason == :post(station)
+    heart.stance(recall.mind, recall.day) == :prefers_the_loop or result.reason == :station(station)
   }
 
   // No step escapes the claims below by giving another reason. Any but an errand or a wander is to
-  // their own old routine, a post, or their own wish at its place and hour.
+  // their own old routine, a station, or their own wish at its place and hour.
   claim recall.hour == 0 or result == recall.mind.habits[recall.hour] or match result.reason {
     :favor | :wish | :mischief | :hoarding | :exploring => true
-    :post(station) => result.place == station.place
+    :station(station) => result.place == station.place
     :perfect_day(doing) => wish(recall.me())?.aim == :enjoy(result.place, recall.hour, doing)
     else => false
   }
@@ -58,8 +59,8 @@ pub fn next_step(recall: Recall) -> Step {
   }
 
   // Nobody searches for a thing that they last saw lying somewhere today. They go there for it,
-  // unless it's time to be at their post.
-  claim if result.task is :fetch(thing) and result.reason is not :post(_) {
+  // unless it's time to be at their station.
+  claim if result.task is :fetch(thing) and result.reason is not :station(_) {
     every index, sight in recall.mind.memories {
       if last_saw_it_lying(recall, thing, index) {
         result.place == sight.place and result.remembered_day == recall.day
@@ -78,11 +79,11 @@ pub fn next_step(recall: Recall) -> Step {
   claim result.reason != :exploring or result.place == recall.least_seen_place()
 
   stance = heart.stance(recall.mind, recall.day)
-  if stance == :lingering { return step_to_keep_the_loop(recall) }
+  if stance == :prefers_the_loop { return step_to_keep_the_loop(recall) }
   if recall.hour == 0 { return Step { place: :inn, reason: :breakfast } }
 
   // Until they're ready for Wednesday, a clear chance at their own wish comes before a promise.
-  post(recall)
+  go_to_station(recall)
     else (if stance == :restless { chase_wish(recall, :follow_leads) } else { none })
     else do_favor(recall)
     else chase_wish(recall, :search)
@@ -106,10 +107,10 @@ fn step_to_keep_the_loop(recall: Recall) -> Step {
   chase_wish(recall, :search) else hoard(recall) else explore(recall)
 }
 
-fn post(recall: Recall) -> Step? {
+fn go_to_station(recall: Recall) -> Step? {
   :keep(station) = try recall.promise_of(recall.me()) else return none
   if recall.hour < last_hour { return none }
-  Step { place: station.place, task: :fetch(station.thing), reason: :post(station) }
+  Step { place: station.place, task: :fetch(station.thing), reason: :station(station) }
 }
 
 fn do_favor(recall: Recall) -> Step? {

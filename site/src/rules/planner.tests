@@ -16,7 +16,7 @@ const oil_lands = saw(2, 2, :quay, :set_out(:ines, :oil))
 const kite_at_mill = saw(3, 2, :mill, :lay(:kite))
 const kite_flown = saw(3, 4, :lighthouse, :enjoyed(:pip, :kite))
 
-test "the willing come to breakfast, and the lingering stay at home" {
+test "the willing come to breakfast, and those who prefer the loop stay at home" {
   expect plan(:bram, 0, []) == (:inn, :idle, :breakfast)
   expect plan(:bram, 0, [saw(4, 5, :mill, :enjoyed(:bram, :rod))]) == (:yard, :idle, :sleeping_in)
 }
@@ -25,7 +25,7 @@ test "a helper goes where they remember the thing, even if that's wrong" {
   lamp = promised(:pip, :keep(:lamp))
   expect plan(:pip, 2, [oil_lands, lamp]) == (:quay, :fetch(:oil), :favor)
   expect plan(:pip, 2, [saw(2, 2, :chapel, :lay(:oil)), lamp]) == (:chapel, :fetch(:oil), :favor)
-  expect plan(:pip, 8, [lamp]) == (:lighthouse, :fetch(:oil), :post(:lamp))
+  expect plan(:pip, 8, [lamp]) == (:lighthouse, :fetch(:oil), :station(:lamp))
 }
 
 test "yesterday's promise, and someone else's, bind nobody" {

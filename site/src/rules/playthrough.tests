@@ -65,12 +65,12 @@ pub fn play_until_everyone_is_ready(order: [Person]) -> Game {
   }
 
   compare_notes(edit game)
-  posts: List<Move> = [
+  jobs: List<Move> = [
     :ask_favor(:ines, :keep(:lamp)),
     :ask_favor(:bram, :keep(:bell)),
     :ask_favor(:felix, :keep(:gate)),
   ]
-  play_all(edit game, posts)
+  play_all(edit game, jobs)
   spend_day(edit game)
   game
 }

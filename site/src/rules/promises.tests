@@ -80,7 +80,7 @@ test "a helper tries a promised handover until it's taken or refused, and then s
       if move is :go(_) and handover(before, helper, errand.favor) is some(task) {
         is_own_business =
           before.town.stance(helper) == :restless and step.reason is :wish | :perfect_day(_)
-        if not is_own_business and step.reason is not :post(_) {
+        if not is_own_business and step.reason is not :station(_) {
           expect (step.task == task and step.reason == :favor) == not errand.answered.has(task)
         }
       }

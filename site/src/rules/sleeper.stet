@@ -1,6 +1,6 @@
 // Where a sleeper goes next.
 import ./cast { Hour, Person, Thing, last_hour }
-import ./detours { Surprise, detour, surprise_in }
+import ./detours { Incident, detour, incident_in }
 import ./heart { Wish, wish }
 import ./memory { Memory }
 import ./mind { Mind, keeps }
@@ -14,11 +14,11 @@ pub spec fn was_surprised_before(mind: Mind, hour: Hour) -> Bool {
 pub fn next_step(mind: Mind, hour: Hour) -> Step {
   claim result == mind.habits[hour] or was_surprised_before(mind, hour)
 
-  departure(mind.person, surprises(mind), hour) else mind.habits[hour]
+  departure(mind.person, incidents(mind), hour) else mind.habits[hour]
 }
 
-fn surprises(mind: Mind) -> List<Memory> {
-  mind.memories.filter(memory => surprise_in(memory.event, mind.person) is not none)
+fn incidents(mind: Mind) -> List<Memory> {
+  mind.memories.filter(memory => incident_in(memory.event, mind.person) is not none)
 }
 
 pub proof fn a_talk_changes_no_plan(before: Mind, after: Mind, now: Hour) {
@@ -28,16 +28,16 @@ pub proof fn a_talk_changes_no_plan(before: Mind, after: Mind, now: Hour) {
 
   gained = after.memories[before.memories.size..]
   prove after.memories == before.memories + gained
-  prove surprises(after) == surprises(before)
+  prove incidents(after) == incidents(before)
 }
 
-// The latest surprise that still has a hold on them wins.
-fn departure(person: Person, surprises: [Memory], hour: Hour) -> Step? {
+// The latest incident that still has a hold on them wins.
+fn departure(person: Person, incidents: [Memory], hour: Hour) -> Step? {
   claim result is none
-    or any memory in surprises { memory.hour < hour and is_surprising(memory, person) }
+    or any memory in incidents { memory.hour < hour and is_surprising(memory, person) }
 
-  for memory in reverse surprises {
-    if is_made_good(memory, person, surprises) or is_repeat(memory, person, surprises) { continue }
+  for memory in reverse incidents {
+    if is_made_good(memory, person, incidents) or is_repeat(memory, person, incidents) { continue }
     if reaction(person, memory, hour) is some(step) { return step }
   }
 
@@ -51,7 +51,7 @@ pub fn plans(mind: Mind, day: Int, now: Hour) -> List<Memory> {
     plan.day == day
       and plan.hour == now + 1 + index
       and plan.place == next_step(mind, plan.hour).place
-      and plan.event == :expected(mind.person, revision(mind))
+      and plan.event == :expected(mind.person, revision: incident_count(mind))
   }
 
   var plans = List<Memory>()
@@ -60,20 +60,21 @@ pub fn plans(mind: Mind, day: Int, now: Hour) -> List<Memory> {
       day,
       hour,
       place: next_step(mind, hour).place,
-      event: :expected(mind.person, revision(mind)),
+      event: :expected(mind.person, revision: incident_count(mind)),
     })
   }
 
   plans
 }
 
-// Only a surprise changes a sleeper's plans, so a count of surprises puts the day's plans in order.
-pub fn revision(mind: Mind) -> Int { surprises(mind).size }
+// A sleeper's plans only change after an incident, so this count puts the day's plans in order. It
+// also goes up for an incident that changes nothing.
+pub fn incident_count(mind: Mind) -> Int { incidents(mind).size }
 
-// Tobias is given his oil every Tuesday, so that's the one gift that surprises nobody.
+// Tobias is given his oil every Tuesday, so that's the one incident that's no surprise.
 pub fn is_surprising(memory: Memory, person: Person) -> Bool {
-  surprise = surprise_in(memory.event, person) else return false
-  (person, surprise) != (:tobias, :given(:oil))
+  incident = incident_in(memory.event, person) else return false
+  (person, incident) != (:tobias, :given(:oil))
 }
 
 // Whether this is a sleeper who has found the thing missing. Their memories are all of today.
@@ -82,27 +83,27 @@ pub fn has_missed(mind: Mind, thing: Thing) -> Bool {
 }
 
 // Nobody goes on fretting over a missing thing once it has been handed to them.
-fn is_made_good(memory: Memory, person: Person, surprises: [Memory]) -> Bool {
+fn is_made_good(memory: Memory, person: Person, incidents: [Memory]) -> Bool {
   :missed(_, thing) = memory.event else return false
-  surprises.any(later => surprise_in(later.event, person) == :given(thing))
+  incidents.any(later => incident_in(later.event, person) == :given(thing))
 }
 
 // Being stood up again, at the very place where they'd gone to look for that person, is no news.
-fn is_repeat(memory: Memory, person: Person, surprises: [Memory]) -> Bool {
-  memory.event is :stood_up(..) and surprises.any(earlier => {
+fn is_repeat(memory: Memory, person: Person, incidents: [Memory]) -> Bool {
+  memory.event is :stood_up(..) and incidents.any(earlier => {
     earlier.event == memory.event and reaction(person, earlier, memory.hour)?.place == memory.place
   })
 }
 
 fn reaction(person: Person, memory: Memory, hour: Hour) -> Step? {
   if memory.hour >= hour { return none }
-  surprise = try surprise_in(memory.event, person)
-  indulgence(person, surprise, hour) else detour(person, surprise).get(hour - memory.hour - 1)
+  incident = try incident_in(memory.event, person)
+  indulgence(person, incident, hour) else detour(person, incident).get(hour - memory.hour - 1)
 }
 
 // A sleeper who's handed the very thing that they long for keeps its hour free.
-fn indulgence(person: Person, surprise: Surprise, hour: Hour) -> Step? {
+fn indulgence(person: Person, incident: Incident, hour: Hour) -> Step? {
   Wish { thing, aim: :enjoy(place, wished_hour, doing) } = try wish(person) else return none
-  if surprise != :given(thing) or hour != wished_hour { return none }
+  if incident != :given(thing) or hour != wished_hour { return none }
   Step { place, task: :enjoy(thing), reason: :detour(:plain(doing)) }
 }

@@ -32,7 +32,7 @@ pub type Reason =
   | breakfast
   | sleeping_in
   | favor
-  | post(Station)
+  | station(Station)
   | wish
   | perfect_day(doing: Literal)
   | mischief

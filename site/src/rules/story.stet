@@ -15,7 +15,7 @@ pub type Story {
   pub readonly told_at: Hour,
 }
 
-// They tell all that they've witnessed, except that a holdout tells no day after a perfect one.
+// They tell all that they've witnessed, but no day after a perfect one if they prefer the loop.
 pub spec fn will_tell(memory: Memory, mind: Mind, today: Int) -> Bool {
   not memory.is_hearsay
     and not (prefers_the_loop(mind, today) and any it in mind.memories {
@@ -35,7 +35,7 @@ pub fn Story.new(mind: Mind, today: Int, now: Hour) -> Story {
 
 // Someone who prefers the loop stops at the end of their first perfect day.
 fn last_day_to_tell(mind: Mind, today: Int) -> Int {
-  if heart.stance(mind, today) != :lingering { return today }
+  if heart.stance(mind, today) != :prefers_the_loop { return today }
   first = heart.wishes_granted(mind).min_by(memory => memory.day)
     else panic("nobody prefers the loop without a perfect day")
   first.day
@@ -64,7 +64,7 @@ pub type Remark = keeps_the_rest | could_stay
 // What someone adds to their story, if a perfect day has a hold on them.
 pub fn remark(mind: Mind, today: Int) -> Remark? {
   match heart.stance(mind, today) {
-    :lingering => :keeps_the_rest
+    :prefers_the_loop => :keeps_the_rest
     :restless if heart.wishes_granted(mind).any(memory => memory.day == today) => :could_stay
     else => none
   }

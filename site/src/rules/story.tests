@@ -73,7 +73,7 @@ test "a story has nothing that its teller was only told" {
   expect whereabouts(story, 1)[4] == :yard
 }
 
-test "a holdout stops at their first perfect day, however many they've had since" {
+test "someone who prefers the loop stops at their first perfect day, however many came after" {
   var game = second_morning(:mara)
   for _ in 0..4 { finish_day(edit game, none) }
   expect heart.wishes_granted(game.town.mind(:mara)).map(it => it.day) == [2, 3, 4, 5]

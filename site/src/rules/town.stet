@@ -40,9 +40,9 @@ pub type Town {
       or differs_only_in_words(@stage.step(mind.person), routine(mind.person)[@hour])
       or was_surprised_before(mind, @hour)
   }
-  // Nobody is at a post without having promised to be, today.
+  // Nobody is at a station without having promised to be, today.
   claim every mind in @minds {
-    if mind.is_awake and @stage.step(mind.person).reason is :post(station) {
+    if mind.is_awake and @stage.step(mind.person).reason is :station(station) {
       any memory in mind.memories {
         memory.day == @day and memory.event == :promised(mind.person, :keep(station))
       }
@@ -65,8 +65,8 @@ spec fn has_arisen(memory: Memory, minds: [Mind], day: Int, hour: Hour) -> Bool 
   if memory.day != day { return memory.day < day }
   :expected(person, revision) = memory.event else return memory.hour <= hour
   mind = minds[Int(person)]
-  revision < sleeper.revision(mind)
-    or (revision == sleeper.revision(mind)
+  revision < sleeper.incident_count(mind)
+    or (revision == sleeper.incident_count(mind)
       and memory.place == sleeper.next_step(mind, memory.hour).place)
 }
 
@@ -146,7 +146,7 @@ pub fn Town.will_help(self, person: Person) -> Bool {
 }
 
 pub fn Town.would_take(self, person: Person, thing: Thing) -> Bool {
-  // So nobody turns down the gift that they need.
+  // So nobody turns down the thing that they need.
   claim result or not heart.accepts(person, @stance(person), thing)
 
   heart.accepts(person, @stance(person), thing) or sleeper.has_missed(@mind(person), thing)
@@ -420,7 +420,7 @@ pub fn Town.talk_to(edit self, person: Person) {
 // Once you've heard a sleeper's current plan for a later hour, nothing that you know outranks it.
 proof fn current_plan_stands(town: Town, person: Person, plan: Memory) {
   require plan.day == town.day and plan.hour > town.hour
-  require plan.event == :expected(person, sleeper.revision(town.mind(person)))
+  require plan.event == :expected(person, sleeper.incident_count(town.mind(person)))
   require knows(town.mind(:you), plan)
 
   claim notebook.expected_place(town.mind(:you), person, plan.hour) == plan.place

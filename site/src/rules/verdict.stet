@@ -27,7 +27,7 @@ pub fn verdict(helper: Person, seen: [Memory]) -> Verdict? {
   claim result is none or any it in seen { it.event is :promised(who, _) and who == helper }
 
   // Only the last promise counts. A delivery is kept just when they hand it over after that, and a
-  // job when they end the day at their post with its thing.
+  // job when they end the day at their station with its thing.
   claim every at, promise in seen {
     if promise.event is :promised(_, last) and is_last_promise(helper, last, seen, at) {
       match last {
@@ -39,7 +39,7 @@ pub fn verdict(helper: Person, seen: [Memory]) -> Verdict? {
           and (result == :kept)
             == (had_it_last(helper, station.thing, seen) and any it in seen {
               (it.hour, it.place, it.event)
-                == (last_hour, station.place, :present(helper, :post(station)))
+                == (last_hour, station.place, :present(helper, :station(station)))
             })
       }
     }
@@ -55,7 +55,7 @@ pub fn verdict(helper: Person, seen: [Memory]) -> Verdict? {
       was_there = seen.any(it => {
         it.hour == last_hour
           and it.place == station.place
-          and it.event == :present(helper, :post(station))
+          and it.event == :present(helper, :station(station))
       })
 
       sight = final_sight(station.thing, seen)

@@ -8,7 +8,7 @@ const for_the_lamp = Event.promised(:ines, :keep(:lamp))
 const with_ines = Event.carried(:ines, :oil)
 const delivered = Event.gave(:ines, :oil, to: :bram)
 const turned_down = Event.declined(:bram, :oil, from: :ines)
-const at_her_post = Event.present(:ines, :post(:lamp))
+const at_her_station = Event.present(:ines, :station(:lamp))
 
 // Ines sees one event an hour, on the quay.
 fn on_seeing(events: [Event]) -> Verdict? {
@@ -41,7 +41,7 @@ test "a delivery is judged by their own offers since the promise" {
 test "a job takes having the thing at the very end" {
   (lent, returned) = (Event.gave(:ines, :oil, to: :you), Event.gave(:you, :oil, to: :ines))
   night =
-    [for_the_lamp, at_her_post, with_ines, lent, returned].map(it => saw(2, 8, :lighthouse, it))
+    [for_the_lamp, at_her_station, with_ines, lent, returned].map(it => saw(2, 8, :lighthouse, it))
   expect verdict(:ines, night[..4]) == :broken(:last_saw(:oil, :you, :lighthouse, 8), [])
   expect verdict(:ines, night) == :kept
 }

@@ -136,7 +136,7 @@ test "Mara says when you last talked once she prefers the loop, but won't compar
   sleep_on_it(tab)
   tab.click("Inn")
   expect talk(tab, :mara)
-    == ["We last talked at 6 am on Tuesday no. 2.", speech.talk(:mara, :lingering)]
+    == ["We last talked at 6 am on Tuesday no. 2.", speech.talk(:mara, :prefers_the_loop)]
   expect tab.is_visible("Mara won't compare notes, or do you any favors.")
   expect not tab.is_visible("Compare notes with Mara")
 }

@@ -53,7 +53,7 @@ pub view Badge(fate: Fate) {
   <span
     class="badge"
     class.primary={fate == :unfinished}
-    class.danger={fate == :dragged}
+    class.danger={fate == :prefers_the_loop}
     class.success={fate.is_ready()}
   >
     {badge_label(fate)}

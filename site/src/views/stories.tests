@@ -65,7 +65,7 @@ test "Agnes says where she last saw the oil, and the sleepers have no story" {
   expect says(tab) == ["Last saw the lamp oil with Tobias, at the lighthouse at 2 pm."]
 }
 
-test "Ines last saw the oil with you, if you took it from her at her post" {
+test "Ines last saw the oil with you, if you took it from her at her station" {
   evening: List<Move> = [:go(:lighthouse), :ask_for(:oil, from: :ines)]
   expect answer_after(asking(:ines, :keep(:lamp)) + at_the_inn(7) + evening + night, "Ines") == [
     "Last saw the lamp oil with you, at the lighthouse at 10 pm. Went after a wish at 8 am, 10 am and noon.",

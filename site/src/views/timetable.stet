@@ -8,8 +8,8 @@ import ../rules/notebook { Entry }
 import ../session
 import ../words/narration { provenance }
 
-data Line { person: Person }
-Line is fields.Fields
+data Row { person: Person }
+Row is fields.Fields
 
 fn columns() -> List<data_table.Column> {
   var columns: List<data_table.Column> = [data_table.column("person", "Resident", sortable: false)]
@@ -23,18 +23,18 @@ fn columns() -> List<data_table.Column> {
 // A grid of residents and hours. The ending uses it too, with cells of its own.
 pub view HourGrid(label: Str, now: Hour? = none, slot: view(Person, Hour)) {
   live table =
-    data_table.table(residents.map(person => Line { person }), line => line.person.name, columns())
+    data_table.table(residents.map(person => Row { person }), row => row.person.name, columns())
 
   <data_table.Table table={@table} label={label} cards={false} class="hour-grid pin-first">
-    view cell(line, field) {
+    view cell(row, field) {
       if Hour.of(field.to_int() else -1) is some(hour) {
-        <div class="slot" class.now={hour == now} data-person={line.person.name} data-hour={hour}>
-          slot(line.person, hour)
+        <div class="slot" class.now={hour == now} data-person={row.person.name} data-hour={hour}>
+          slot(row.person, hour)
         </div>
       } else {
         <span class="who">
-          <Portrait person={line.person} stance={session.town.stance(line.person)}/>
-          {line.person.title}
+          <Portrait person={row.person} stance={session.town.stance(row.person)}/>
+          {row.person.title}
         </span>
       }
     }

@@ -4,7 +4,7 @@ header { display: grid; grid-template-columns: 3fr 2fr; align-items: center; ove
 header svg { display: block; width: 100% }
 h2, h3, p { margin: 0 }
 
-.verdict { display: grid; justify-items: start; gap: 1rem; padding: 1.5rem 2rem; font: 1.15rem / 1.4 var(--font-heading) }
+.summary { display: grid; justify-items: start; gap: 1rem; padding: 1.5rem 2rem; font: 1.15rem / 1.4 var(--font-heading) }
 h2 { font-size: 3rem; font-style: italic; outline: none }
 .score { font-size: 1.7rem }
 .score b { color: var(--gold) }
@@ -19,5 +19,5 @@ h3 { font-size: 1.2rem }
 
 @media (width < 60rem) {
   header { grid-template-columns: 1fr }
-  .verdict { padding: 1.1rem }
+  .summary { padding: 1.1rem }
 }

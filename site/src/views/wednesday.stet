@@ -8,7 +8,7 @@ import ../rules/finale
 import ../rules/heart { Stance }
 import ../rules/routines { routine }
 import ../session
-import ../words/epilogue { epilogue, fate_label, verdict }
+import ../words/epilogue { closing_line, epilogue, fate_label }
 import ./timetable { HourGrid }
 
 pub view Wednesday() {
@@ -33,7 +33,7 @@ pub view Wednesday() {
   <section class="wednesday" aria-label="Wednesday">
     <header>
       <Morning/>
-      <div class="verdict">
+      <div class="summary">
         <h2 tabindex="-1" autofocus>"Wednesday"</h2>
         <p class="keepers">
           "After {session.town.day} Tuesdays, {Station.all.map(credit).join(", ")}, and the tide went out."
@@ -42,7 +42,7 @@ pub view Wednesday() {
           <b>"{ready} of {residents.size}"</b>
           " {if ready == 1 { "was" } else { "were" }} ready for it."
         </p>
-        <p>{verdict(ready)}</p>
+        <p>{closing_line(ready)}</p>
         <button class="primary" on.click={ask_to_go_back()}>
           "Go back to the last Tuesday morning"
         </button>
@@ -65,7 +65,7 @@ fn expression(person: Person) -> Stance {
   match fate(session.town, person) {
     :ready_asleep | :ready_awake => :ready
     :unaware | :unfinished => :restless
-    :dragged => :lingering
+    :prefers_the_loop => :prefers_the_loop
   }
 }
 
@@ -103,7 +103,11 @@ view Epilogue(person: Person) {
     <Portrait person={person} stance={expression(person)}/>
     <div>
       <h3>{person.title}</h3>
-      <span class="badge" class.success={outcome.is_ready()} class.danger={outcome == :dragged}>
+      <span
+        class="badge"
+        class.success={outcome.is_ready()}
+        class.danger={outcome == :prefers_the_loop}
+      >
         {fate_label(outcome)}
       </span>
       <p>{epilogue(person, outcome, session.town.stage.spot(:tin))}</p>

@@ -7,7 +7,7 @@ import ../rules/stage { Spot }
 
 with test_tabs
 
-// With Ines and Pip at their posts, you get the clapper, and stop at noon.
+// With Ines and Pip at their stations, you get the clapper, and stop at noon.
 fn start_the_last_day(tab: BrowserTab) {
   wake(tab, "Ines")
   wake(tab, "Pip")

@@ -14,9 +14,9 @@ test "the notebook names the thing, the place and the hour that each wish really
   }
 }
 
-test "the notebook names the gift that would make someone ready" {
+test "the notebook names the thing that would make someone ready" {
   person = each<Person>(:mara, :tobias, :pip, :bram)
-  expect heart.needed_gift(person) is some(gift) and need(person).contains(gift.title)
+  expect heart.needed_thing(person) is some(thing) and need(person).contains(thing.title)
 }
 
 test "every thing that your journal names is in your notebook" (seed: u8) {

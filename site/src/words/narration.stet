@@ -19,11 +19,11 @@ pub table blurb(place: Place) -> Str {
 
 // The badges are your score, so they go by the fate that someone would have if Wednesday came now.
 pub table badge_label(fate: Fate) -> Str {
-  :unaware      => "Sleeper"
-  :ready_asleep => "Sleeper, ready today"
-  :unfinished   => "Remembers"
-  :dragged      => "Prefers the loop"
-  :ready_awake  => "Ready for Wednesday"
+  :unaware          => "Sleeper"
+  :ready_asleep     => "Sleeper, ready today"
+  :unfinished       => "Remembers"
+  :prefers_the_loop => "Prefers the loop"
+  :ready_awake      => "Ready for Wednesday"
 }
 
 pub fn capitalized(text: Str) -> Text { text.first_bytes(1).upper_ascii() + text[1..] }
@@ -65,7 +65,7 @@ pub fn step_words(step: Step, day: Int, hour: Hour, known: [Memory]) -> Text {
     :perfect_day(words) => words
     :breakfast => "has come to breakfast, to hear your plan."
     :sleeping_in => "eats at another table, and won't meet your eye."
-    :post(station) => "has come to {station.job}, as promised."
+    :station(station) => "has come to {station.job}, as promised."
     :exploring | :own_choice => "is wandering, to see what happens here at this hour."
     :favor | :wish | :mischief | :hoarding =>
       "{errand(step)}, {motive(step.reason)}. {grounds(step)}"
@@ -105,13 +105,13 @@ pub fn sighting(memory: Memory, known: [Memory]) -> Text? {
 }
 
 table business(reason: Reason) -> Str {
-  :breakfast         => "comes to breakfast"
-  :sleeping_in       => "keeps away from you"
-  :favor or :post(_) => "is doing you a favor"
-  :wish              => "is chasing a wish"
-  :mischief          => "is up to something"
-  :hoarding          => "is out to keep Tuesday going"
-  else               => "is exploring"
+  :breakfast            => "comes to breakfast"
+  :sleeping_in          => "keeps away from you"
+  :favor or :station(_) => "is doing you a favor"
+  :wish                 => "is chasing a wish"
+  :mischief             => "is up to something"
+  :hoarding             => "is out to keep Tuesday going"
+  else                  => "is exploring"
 }
 
 // Where an entry in the timetable came from.
@@ -169,7 +169,7 @@ pub fn sentence(event: Event) -> Text? {
     :enjoyed(who, _) => "{who.title} has never had a better Tuesday."
     :promised(who, favor) => "{who.title} promises to {favor_words(favor)}."
     :talked(who, :asleep) => "You note {who.title}'s plans in your timetable."
-    :talked(who, :lingering) => "{who.title} won't compare notes, or do you any favors."
+    :talked(who, :prefers_the_loop) => "{who.title} won't compare notes, or do you any favors."
     :talked(who, _) => "You and {who.title} trade what you've seen."
     :present(..) | :lay(_) | :carried(..) | :expected(..) => none
   }

@@ -25,7 +25,7 @@ test "whoever has seen a thing lying today says where, and goes there for it" (s
       if after.town.day > before.town.day { lying.clear() }
 
       step = after.town.stage.step(person)
-      has_set_out = after.town.hour > before.town.hour and step.reason is not :post(_)
+      has_set_out = after.town.hour > before.town.hour and step.reason is not :station(_)
       if has_set_out and step.task is :fetch(thing) and lying.get(thing) is some(place) {
         expect (step.place, step.remembered_day) == (place, some(after.town.day))
       }

@@ -13,9 +13,9 @@ import ./pockets { had_it_last }
 import ./witnesses { firsthand, seen_on }
 
 // A helper who has come to do a job doesn't prefer the loop.
-pub spec fn posts_are_meant(town: Town) -> Bool {
+pub spec fn stations_are_meant(town: Town) -> Bool {
   every person: Person {
-    if town.is_awake(person) and town.stage.step(person).reason is :post(_) {
+    if town.is_awake(person) and town.stage.step(person).reason is :station(_) {
       not prefers_the_loop(town.mind(person), town.day)
     }
   }
@@ -38,7 +38,7 @@ pub proof fn a_job_is_kept_just_when_done(
   town = game.town
   prove had_it_last(helper, station.thing, seen) == town.stage.holds(helper, station.thing)
   if does_the_job(helper, station, town) {
-    arrival = firsthand(:present(helper, :post(station)), helper, town)
+    arrival = firsthand(:present(helper, :station(station)), helper, town)
     prove town.mind(helper).memories.has(arrival)
     prove seen.has(arrival)
     prove arrival.place == station.place and town.stage.holds(helper, station.thing)

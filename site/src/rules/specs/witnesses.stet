@@ -93,7 +93,7 @@ pub spec fn belongs_in_notes(event: Event) -> Bool {
 spec fn could_be_told(memory: Memory, listener: Person, person: Person, town: Town) -> Bool {
   match town.stance(person) {
     :asleep => listener == :you and memory.event is :expected(who, _) and who == person
-    :lingering => false
+    :prefers_the_loop => false
     :restless | :ready => {
       belongs_in_notes(memory.event)
         and ((listener == :you and knows(town.mind(person), memory))
