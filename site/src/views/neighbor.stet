@@ -3,17 +3,15 @@ import widgets/menus
 import ../art/faces { Portrait }
 import ../art/things { ThingLabel }
 import ../rules/cast { Person }
-import ../rules/ending { Fate }
+import ../rules/ending
 import ../rules/game { Move }
-import ../rules/greeting { Greeting, greeting }
-import ../rules/heart
-import ../rules/sleeper
 import ../rules/story { remark }
 import ../session
-import ../words/narration { badge_label, step_words }
-import ../words/replies { reply }
+import ../words/answers { last_answer }
+import ../words/narration { step_words }
 import ../words/speech
 import ../words/story_words { remark_words, verdict_words }
+import ./badge { Badge }
 import ./favor { FavorDialog }
 import ./happenings { Happenings }
 import ./notebook_pages
@@ -25,7 +23,7 @@ pub view Neighbor(person: Person) {
   step = session.town.stage.step(person)
   doing = step_words(step, day, hour, session.your_mind.memories)
   carried = session.town.stage.things(:held(person))
-  answer = last_answer(person)
+  answer = last_answer(session.town, person, session.scene)
 
   <article class="neighbor" id="neighbor-{person.name}" data-person={person.name}>
     <Portrait person={person} stance={stance}/>
@@ -47,17 +45,6 @@ pub view Neighbor(person: Person) {
       <Actions person={person}/>
     </div>
   </article>
-}
-
-pub view Badge(fate: Fate) {
-  <span
-    class="badge"
-    class.primary={fate == :unfinished}
-    class.danger={fate == :prefers_the_loop}
-    class.success={fate.is_ready()}
-  >
-    {badge_label(fate)}
-  </span>
 }
 
 // The upshot of a story that they've told you this hour.
@@ -143,32 +130,4 @@ view Actions(person: Person) {
       </button>
     }
   </div>
-}
-
-data Answer { words: Text, greeting: Greeting? = none }
-
-// What they said in answer to the last thing that you did with them this hour.
-fn last_answer(person: Person) -> Answer? {
-  mind = session.town.mind(person)
-  for event in reverse session.scene {
-    match event {
-      :talked(who, stance) if who == person => {
-        words = speech.talk(person, if heart.is_ready(mind) { :ready } else { stance })
-        return Answer { words, greeting: greeting(mind) }
-      }
-      :promised(who, favor) if who == person => return Answer {
-        words: reply(session.town.outlook(person), favor),
-      }
-      :gave(:you, thing, to) if to == person => {
-        if not session.town.stage.holds(person, thing) { return none }
-        was_missed = sleeper.has_missed(mind, thing)
-        words = if was_missed { speech.relief(person, thing) } else { speech.thanks(person, thing) }
-        return Answer { words }
-      }
-      :declined(who, _, :you) if who == person => return Answer { words: speech.no_thanks }
-      else => {}
-    }
-  }
-
-  none
 }

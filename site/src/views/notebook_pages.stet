@@ -7,8 +7,8 @@ import ../rules/ending
 import ../rules/notebook
 import ../session
 import ../words/jottings { clue_words, longing, need }
+import ./badge { Badge }
 import ./journal { Bookmark, Journal }
-import ./neighbor { Badge }
 import ./timetable { Timetable }
 
 table Leaf  | title: Str {
