@@ -5,6 +5,7 @@ import ./finale
 import ./heart { has_what_they_need, prefers_the_loop }
 import ./mind { Mind, keeps }
 import ./routines { routine }
+import ./specs/hours { is_dawn, nobody_forgets }
 import ./specs/pockets { all_know_their_pockets }
 import ./specs/untouched { only_the_disturbed_stray }
 import ./specs/verdicts { stations_are_meant }
@@ -15,7 +16,7 @@ import ./specs/witnesses {
 import ./stage { Stage }
 import ./step { Favor }
 import ./story { Story }
-import ./town { Town, is_dawn, nobody_forgets }
+import ./town { Town }
 
 pub type Move =
   | go(Place)

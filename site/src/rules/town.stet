@@ -9,15 +9,18 @@ import ./recall { Recall }
 import ./routines { routine }
 import ./sleeper { was_surprised_before }
 import ./specs/facts { comes_of, destination, fits, is_in_sight }
+import ./specs/hours { is_dawn, is_later_that_hour, nobody_forgets }
+import ./specs/plans { current_plan_stands, has_arisen, is_their_own }
 import ./specs/pockets {
-  all_know_their_pockets, locates, nobody_imagines_things, seems_to_hold, taking_comes_last,
+  all_know_their_pockets, locates, nobody_imagines_things, nobody_loses_track, seems_to_hold,
+  taking_comes_last,
 }
 import ./specs/witnesses {
   all_is_firsthand, all_is_firsthand_or_told, everyone_has_noticed, firsthand, has_seen_the_sights,
   has_the_notes, is_firsthand, nothing_moves_unseen, only_you_have_changed, seen_on,
   the_past_stands, took_in, took_in_one_talk,
 }
-import ./stage { Stage, spot_at_dawn }
+import ./stage { Stage }
 import ./step { Favor, Step, Task, turn }
 import ./story { Story }
 import ./worry { differs_only_in_words, relieve }
@@ -59,61 +62,6 @@ pub type Town {
   claim every mind in @minds {
     every memory in mind.memories { has_arisen(memory, @minds, @day, @hour) }
   }
-
-// Only a plan is about a later hour, and one of today's is either current or of a lower revision.
-spec fn has_arisen(memory: Memory, minds: [Mind], day: Int, hour: Hour) -> Bool {
-  if memory.day != day { return memory.day < day }
-  :expected(person, revision) = memory.event else return memory.hour <= hour
-  mind = minds[Int(person)]
-  revision < sleeper.incident_count(mind)
-    or (revision == sleeper.incident_count(mind)
-      and memory.place == sleeper.next_step(mind, memory.hour).place)
-}
-
-pub spec fn nobody_forgets(before: Town, after: Town) -> Bool {
-  every person: Person {
-    after.is_awake(person) == before.is_awake(person)
-      and keeps(before.mind(person), after.mind(person))
-  }
-}
-
-// Every thing and sleeper is as on any other morning, and a sleeper knows only what's in sight.
-pub spec fn is_dawn(town: Town) -> Bool {
-  town.hour == 0
-    and town.here() == :inn
-    and (every thing: Thing { town.stage.spot(thing) == spot_at_dawn(thing) })
-    and every person: Person {
-      town.is_awake(person)
-        or (town.stage.step(person) == routine(person)[0]
-          and every memory in town.mind(person).memories {
-            is_firsthand(memory, person, town)
-              and is_in_sight(memory.event, memory.place, town.stage)
-          })
-    }
-}
-
-// Whatever happens within an hour, nobody forgets anything or leaves, and the clock stands still.
-spec fn is_later_that_hour(before: Town, after: Town) -> Bool {
-  after.day == before.day
-    and after.hour == before.hour
-    and after.stage.steps == before.stage.steps
-    and nobody_forgets(before, after)
-    and the_past_stands(before, after)
-}
-
-// People still know what's in their pockets, if they did before.
-spec fn nobody_loses_track(before: Town, after: Town) -> Bool {
-  all_know_their_pockets(after) or not all_know_their_pockets(before)
-}
-
-// Whether a step is the one that this mind comes to by itself.
-spec fn is_their_own(step: Step, mind: Mind, day: Int, hour: Hour) -> Bool {
-  if mind.is_awake {
-    step == relieve(planner.next_step(Recall { mind, day, hour }), day, hour, mind.memories)
-  } else {
-    step == relieve(sleeper.next_step(mind, hour), day, hour, mind.memories)
-  }
-}
 
 pub fn Town.new() -> Town {
   claim everyone_has_noticed(result) and all_know_their_pockets(result)
@@ -415,15 +363,6 @@ pub fn Town.talk_to(edit self, person: Person) {
     @tell(:you, @mind(person).notes())
     @tell(person, @mind(:you).notes())
   }
-}
-
-// Once you've heard a sleeper's current plan for a later hour, nothing that you know outranks it.
-proof fn current_plan_stands(town: Town, person: Person, plan: Memory) {
-  require plan.day == town.day and plan.hour > town.hour
-  require plan.event == :expected(person, sleeper.incident_count(town.mind(person)))
-  require knows(town.mind(:you), plan)
-
-  claim notebook.expected_place(town.mind(:you), person, plan.hour) == plan.place
 }
 
 // Nobody witnesses the telling, so no mind changes but yours.

@@ -1,3 +1,5 @@
+import ./stage { spot_at_dawn }
+
 // Spends each of the coming hours at one of these places.
 fn Town.walk(edit self, places: [Place]) {
   for place in places { @go(place) }

@@ -82,3 +82,8 @@ pub spec fn all_know_their_pockets(town: Town) -> Bool {
     }
   }
 }
+
+// People still know what's in their pockets, if they did before.
+pub spec fn nobody_loses_track(before: Town, after: Town) -> Bool {
+  all_know_their_pockets(after) or not all_know_their_pockets(before)
+}
