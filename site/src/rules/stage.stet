@@ -2,7 +2,7 @@
 import ./cast { Person, Place, Thing }
 import ./memory { Event }
 import ./specs/facts { comes_of, destination, fits, is_in_sight, whereabouts }
-import ./specs/pockets { taking_comes_last }
+import ./specs/pockets { locates, taking_comes_last }
 import ./step { Step, Task }
 
 pub type Spot = unmade | lying(Place) | hidden(Place) | held(Person)
@@ -111,9 +111,26 @@ pub fn Stage.perform(edit self, who: Person, task: Task, is_welcome: Bool) -> Li
     @spot(thing) == (moves.last() else (old self).spot(thing))
   }
 
-  // Whoever fetches a thing that's there gets it.
+  // So a thing only moves if a report says where to, and only those who are there gain or lose one.
+  claim every thing: Thing {
+    @spot(thing) == (old self).spot(thing)
+      or any event in result { destination(event, @place(who), thing) == @spot(thing) }
+  }
+
+  claim every person: Person {
+    every thing: Thing {
+      @holds(person, thing) == (old self).holds(person, thing)
+        or (@place(person) == @place(who) and any event in result { locates(event, thing) })
+    }
+  }
+
+  // Whoever fetches a thing that's there gets it, and so does whoever accepts one.
   claim if task is :fetch(thing) and (old self).spot(thing) is :lying(place) | :hidden(place) {
     place != @place(who) or @holds(who, thing)
+  }
+
+  claim if task is :hand(thing, to) and (old self).holds(who, thing) and @place(to) == @place(who) {
+    @holds(if is_welcome { to } else { who }, thing)
   }
 
   // Nothing is lost or hidden away, or taken out of another's hands, or moved across the town.

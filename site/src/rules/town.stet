@@ -8,12 +8,16 @@ import ./planner
 import ./recall { Recall }
 import ./routines { routine }
 import ./sleeper { was_surprised_before }
-import ./specs/facts { comes_of, destination, fits, is_in_sight }
+import ./specs/facts { fits, is_in_sight }
 import ./specs/hours { is_dawn, is_later_that_hour, nobody_forgets }
 import ./specs/plans { current_plan_stands, has_arisen, is_their_own }
 import ./specs/pockets {
   all_know_their_pockets, locates, nobody_imagines_things, nobody_loses_track, seems_to_hold,
   taking_comes_last,
+}
+import ./specs/tasks {
+  all_that_is_gained_is_firsthand, is_witnessed_just_as_done, no_sleeper_refuses_what_they_missed,
+  the_thing_goes_where_it_should,
 }
 import ./specs/witnesses {
   all_is_firsthand, all_is_firsthand_or_told, everyone_has_noticed, firsthand, has_seen_the_sights,
@@ -230,82 +234,15 @@ pub fn Town.perform(edit self, who: Person, task: Task) {
   claim is_later_that_hour(old self, self) and nobody_loses_track(old self, self)
   claim all_is_firsthand(old self, self) and nothing_moves_unseen(old self, self)
 
-  // Those who are there gain a memory of all that comes of the task, and of nothing else.
-  claim every person: Person {
-    gained = @mind(person).memories[(old self).mind(person).memories.size..]
-    is_taken = task is :hand(thing, to) and (old self).would_take(to, thing)
-    every event: Event {
-      gained.has(firsthand(event, person, self))
-        == (@stage.place(person) == @stage.place(who)
-          and comes_of(event, who, task, is_taken, old @stage))
-    }
-  }
-
-  // Nor does anyone gain a second copy of an older memory.
-  claim every person: Person {
-    every memory in @mind(person).memories[(old self).mind(person).memories.size..] {
-      is_firsthand(memory, person, self)
-    }
-  }
-
   claim everyone_has_noticed(self) or not everyone_has_noticed(old self)
-
-  // Whoever fetches a thing that's there gets it, and so does whoever accepts one.
-  claim if task is :fetch(thing) and (old @stage).spot(thing) is :lying(place) | :hidden(place) {
-    place != @stage.place(who) or @stage.holds(who, thing)
-  }
-
-  claim if task is :hand(thing, to)
-      and (old @stage).holds(who, thing)
-      and @stage.place(to) == @stage.place(who) {
-    @stage.holds(if (old self).would_take(to, thing) { to } else { who }, thing)
-  }
-
-  // A sleeper never refuses a thing that they've found missing today, whoever offers it.
-  claim if task is :hand(thing, to) and not (old self).is_awake(to) {
-    gained = @mind(who).memories[(old self).mind(who).memories.size..]
-    not gained.has(firsthand(:declined(to, thing, from: who), who, self))
-      or every memory in (old self).mind(to).memories { memory.event != :missed(to, thing) }
-  }
+  claim is_witnessed_just_as_done(who, task, old self, self)
+  claim all_that_is_gained_is_firsthand(old self, self)
+  claim the_thing_goes_where_it_should(who, task, old self, self)
+  claim no_sleeper_refuses_what_they_missed(who, task, old self, self)
 
   is_welcome = task is :hand(thing, to) and @would_take(to, thing)
   events = @stage.perform(who, task, is_welcome)
-  prove every thing: Thing {
-    @stage.spot(thing) == (old @stage).spot(thing) or any event in events {
-      destination(event, @stage.place(who), thing) == @stage.spot(thing)
-    }
-  }
-
-  prove every person: Person {
-    every thing: Thing {
-      @stage.holds(person, thing) == (old @stage).holds(person, thing)
-        or (@stage.place(person) == @stage.place(who)
-          and any event in events { locates(event, thing) })
-    }
-  }
-
   @witness(@stage.place(who), events)
-  prove every person: Person {
-    @mind(person).memories[(old self).mind(person).memories.size..]
-      == if @stage.place(person) == @stage.place(who) {
-        events.map(event => firsthand(event, person, self))
-      } else {
-        []
-      }
-  }
-
-  prove every person: Person {
-    @stage.place(person) != @stage.place(who)
-      or every event in events { @mind(person).memories.has(firsthand(event, person, self)) }
-  }
-
-  prove every person: Person {
-    every event: Event {
-      @mind(person).memories[(old self).mind(person).memories.size..]
-          .has(firsthand(event, person, self))
-        == (@stage.place(person) == @stage.place(who) and events.has(event))
-    }
-  }
 }
 
 // A sleeper tells you how they mean to spend the day, and a helper compares notes with you.
