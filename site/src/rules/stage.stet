@@ -64,6 +64,13 @@ pub fn Stage.sights(self, place: Place) -> List<Event> {
   claim every event in result { is_in_sight(event, place, self) }
   claim every event: Event { result.has(event) or not is_in_sight(event, place, self) }
 
+  // So whatever is carried there is seen.
+  claim every thing: Thing {
+    if @spot(thing) is :held(holder) and @place(holder) == place {
+      result.has(:carried(holder, thing)) and any event in result { locates(event, thing) }
+    }
+  }
+
   var events = @things(:lying(place)).map(thing => Event.lay(thing))
   company = @people_at(place)
   for index, person in company {

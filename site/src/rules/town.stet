@@ -10,10 +10,10 @@ import ./routines { routine }
 import ./sleeper { was_surprised_before }
 import ./specs/facts { fits, is_in_sight }
 import ./specs/hours { is_dawn, is_later_that_hour, nobody_forgets }
-import ./specs/plans { current_plan_stands, has_arisen, is_their_own }
+import ./specs/plans { has_arisen, is_their_own }
 import ./specs/pockets {
-  all_know_their_pockets, locates, nobody_imagines_things, nobody_loses_track, seems_to_hold,
-  taking_comes_last,
+  all_know_their_pockets, nobody_imagines_things, nobody_loses_track, seems_to_hold,
+  taking_comes_last, those_there_keep_track,
 }
 import ./specs/tasks {
   all_that_is_gained_is_firsthand, is_witnessed_just_as_done, no_sleeper_refuses_what_they_missed,
@@ -21,8 +21,8 @@ import ./specs/tasks {
 }
 import ./specs/witnesses {
   all_is_firsthand, all_is_firsthand_or_told, everyone_has_noticed, firsthand, has_seen_the_sights,
-  has_the_notes, is_firsthand, nothing_moves_unseen, only_you_have_changed, seen_on,
-  the_past_stands, took_in, took_in_one_talk,
+  has_the_notes, nothing_moves_unseen, only_the_talk_is_seen, only_those_there_remember,
+  only_you_have_changed, seen_on, the_past_stands, took_in, took_in_one_talk,
 }
 import ./stage { Stage }
 import ./step { Favor, Step, Task, turn }
@@ -190,6 +190,7 @@ fn Town.look_around(edit self) {
   }
 
   for index, place in Place.all {
+    // Those at the places done so far have seen what's there, and so know what's in their pockets.
     invariant every person: Person {
       if Int(@stage.place(person)) < index { has_seen_the_sights(person, self) }
     }
@@ -201,13 +202,6 @@ fn Town.look_around(edit self) {
         } else {
           seems_to_hold(person, thing, self) == seems_to_hold(person, thing, old self)
         }
-      }
-    }
-
-    prove every thing: Thing {
-      if @stage.spot(thing) is :held(holder) and @stage.place(holder) == place {
-        @stage.sights(place).has(:carried(holder, thing))
-          and any event in @stage.sights(place) { locates(event, thing) }
       }
     }
 
@@ -250,21 +244,13 @@ pub fn Town.talk_to(edit self, person: Person) {
   proved require @is_with_you(person)
   claim is_later_that_hour(old self, self) and nobody_loses_track(old self, self)
   claim every thing: Thing { @stage.spot(thing) == (old @stage).spot(thing) }
+  claim only_the_talk_is_seen(person, old self, self)
 
   // Nobody but the two of you is told anything, and each hears only what the other knew.
   claim all_is_firsthand_or_told(person, old self, self)
   claim if (old self).will_help(person) {
     has_the_notes(@mind(:you), (old self).mind(person))
       and has_the_notes(@mind(person), (old self).mind(:you))
-  }
-
-  // All that anyone sees of it is the talk itself, and a sleeper's offer of a swap.
-  claim every listener: Person {
-    every memory in @mind(listener).memories {
-      (old self).mind(listener).memories.has(memory)
-        or memory.is_hearsay
-        or (memory.event is :talked(who, _) | :offered(who, ..) and who == person)
-    }
   }
 
   // This is what a sleeper's next greeting goes by.
@@ -280,22 +266,13 @@ pub fn Town.talk_to(edit self, person: Person) {
   @witness(@here(), [:talked(person, stance)])
   if stance == :asleep {
     @perform(person, :offer_swap)
-    prove took_in_one_talk((old self).mind(person), @mind(person), @hour)
-    prove all_is_firsthand(old self, self)
-    prove every listener: Person {
-      every memory in @mind(listener).memories {
-        (old self).mind(listener).memories.has(memory)
-          or (memory.event is :talked(who, _) | :offered(who, ..) and who == person)
-      }
-    }
 
-    spec plans = sleeper.plans(@mind(person), @day, @hour)
+    // So far the talk has only been seen, and what's told next reaches nobody but you.
+    prove took_in_one_talk((old self).mind(person), @mind(person), @hour)
+    prove all_is_firsthand(old self, self) and only_the_talk_is_seen(person, old self, self)
+
     @tell(:you, sleeper.plans(@mind(person), @day, @hour))
-    prove every hour in @hour + 1..=last_hour {
-      notebook.expected_place(@mind(:you), person, hour) == plans[hour - @hour - 1].place
-    } by {
-      current_plan_stands(self, person, plans[hour - @hour - 1])
-    }
+    proof plans.the_timetable_follows_them(self, person)
   } else if stance.is_willing() {
     @tell(:you, @mind(person).notes())
     @tell(person, @mind(:you).notes())
@@ -357,47 +334,13 @@ fn Town.witness(edit self, place: Place, events: [Event]) {
   proved require every event in events { fits(event, place, @stage) }
   proved require taking_comes_last(events, @stage)
   claim is_later_that_hour(old self, self) and @stage == old @stage
-
-  // Everyone who's there remembers all of it, and nobody else learns anything.
-  claim every person: Person {
-    @mind(person).memories
-      == if @stage.place(person) == place {
-        (old self).mind(person).memories
-          + events.map(event => Memory { day: @day, hour: @hour, place, event })
-      } else {
-        (old self).mind(person).memories
-      }
-  }
-
-  // So if it shows where a thing is, they know whether they have it.
-  claim every person: Person {
-    every thing: Thing {
-      is_shown = @stage.place(person) == place and any event in events { locates(event, thing) }
-      seems_to_hold(person, thing, self)
-        == if is_shown {
-          @stage.holds(person, thing)
-        } else {
-          seems_to_hold(person, thing, old self)
-        }
-    }
-  } by {
-    pockets.the_last_sight_counts(
-      person,
-      thing,
-      seen_on((old self).mind(person), @day),
-      events.map(event => Memory { day: @day, hour: @hour, place, event }),
-      @stage.holds(person, thing),
-    )
+  claim only_those_there_remember(place, events, old self, self)
+  claim those_there_keep_track(place, events, old self, self) by {
+    pockets.seeing_is_knowing(place, events, old self, self)
   }
 
   memories = events.map(event => Memory { day: @day, hour: @hour, place, event })
   for edit mind in @minds {
     if @stage.place(mind.person) == place { mind.remember(memories) }
-  }
-
-  prove every person: Person {
-    seen_on(@mind(person), @day)
-      == seen_on((old self).mind(person), @day)
-        + if @stage.place(person) == place { memories } else { [] }
   }
 }

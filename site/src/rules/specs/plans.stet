@@ -1,5 +1,5 @@
 // Where people's plans come from, and how news of a plan stays true. Only claims use this.
-import ../cast { Hour, Person }
+import ../cast { Hour, Person, last_hour }
 import ../memory { Memory }
 import ../mind { Mind, knows }
 import ../notebook
@@ -29,8 +29,23 @@ pub spec fn has_arisen(memory: Memory, minds: [Mind], day: Int, hour: Hour) -> B
       and memory.place == sleeper.next_step(mind, memory.hour).place)
 }
 
+// Once you've heard all of a sleeper's plans, your timetable has the steps that they're set to
+// take.
+pub proof fn the_timetable_follows_them(town: Town, person: Person) {
+  plans = sleeper.plans(town.mind(person), town.day, town.hour)
+
+  require every plan in plans { knows(town.mind(:you), plan) }
+
+  claim every hour in town.hour + 1..=last_hour {
+    notebook.expected_place(town.mind(:you), person, hour)
+      == sleeper.next_step(town.mind(person), hour).place
+  } by {
+    current_plan_stands(town, person, plans[hour - town.hour - 1])
+  }
+}
+
 // Once you've heard a sleeper's current plan for a later hour, nothing that you know outranks it.
-pub proof fn current_plan_stands(town: Town, person: Person, plan: Memory) {
+proof fn current_plan_stands(town: Town, person: Person, plan: Memory) {
   require plan.day == town.day and plan.hour > town.hour
   require plan.event == :expected(person, sleeper.incident_count(town.mind(person)))
   require knows(town.mind(:you), plan)

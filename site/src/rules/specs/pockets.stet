@@ -1,10 +1,11 @@
 // People know what's in their own pockets. Only claims use this, and it spells out for itself what
 // each event shows, so that it shares no steps with sight.stet.
-import ../cast { Person, Thing }
+import ../cast { Person, Place, Thing }
 import ../memory { Event, Memory }
 import ../stage { Stage }
 import ../town { Town }
-import ./witnesses { seen_on }
+import ./facts { fits }
+import ./witnesses { only_those_there_remember, seen_on }
 
 // Whether this shows where the thing is, be it lying or held.
 pub spec fn locates(event: Event, thing: Thing) -> Bool {
@@ -39,7 +40,56 @@ pub spec fn taking_comes_last(events: [Event], stage: Stage) -> Bool {
   }
 }
 
-pub proof fn the_last_sight_counts(
+// If these events show where a thing is, those who are there know whether they have it.
+pub spec fn those_there_keep_track(
+  place: Place,
+  events: [Event],
+  before: Town,
+  after: Town,
+) -> Bool {
+  every person: Person {
+    every thing: Thing {
+      is_shown = after.stage.place(person) == place
+        and any event in events { locates(event, thing) }
+      seems_to_hold(person, thing, after)
+        == if is_shown {
+          after.stage.holds(person, thing)
+        } else {
+          seems_to_hold(person, thing, before)
+        }
+    }
+  }
+}
+
+pub proof fn seeing_is_knowing(place: Place, events: [Event], before: Town, after: Town) {
+  require after.day == before.day and only_those_there_remember(place, events, before, after)
+  require every event in events { fits(event, place, after.stage) }
+  require taking_comes_last(events, after.stage)
+  claim those_there_keep_track(place, events, before, after)
+
+  news = events.map(event => Memory { day: after.day, hour: after.hour, place, event })
+  prove every person: Person {
+    seen_on(after.mind(person), after.day)
+      == seen_on(before.mind(person), after.day)
+        + if after.stage.place(person) == place { news } else { [] }
+  }
+
+  prove every person: Person {
+    every thing: Thing {
+      had_it_last(person, thing, seen_on(before.mind(person), after.day) + news)
+        == if any event in events { locates(event, thing) } {
+          after.stage.holds(person, thing)
+        } else {
+          seems_to_hold(person, thing, before)
+        }
+    }
+  } by {
+    seen = seen_on(before.mind(person), after.day)
+    the_last_sight_counts(person, thing, seen, news, after.stage.holds(person, thing))
+  }
+}
+
+proof fn the_last_sight_counts(
   person: Person,
   thing: Thing,
   seen: [Memory],

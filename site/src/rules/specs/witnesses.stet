@@ -1,5 +1,5 @@
 // What people should remember of what went on around them. Only claims use this.
-import ../cast { Hour, Person, Thing }
+import ../cast { Hour, Person, Place, Thing }
 import ../memory { Event, Memory }
 import ../mind { Mind, knows }
 import ../story { Story }
@@ -29,6 +29,24 @@ pub spec fn the_past_stands(before: Town, after: Town) -> Bool {
         or not after.is_awake(person)
         or seen_on(after.mind(person), day) == seen_on(before.mind(person), day)
     }
+  }
+}
+
+// Everyone who's there remembers all of it, and nobody else learns anything.
+pub spec fn only_those_there_remember(
+  place: Place,
+  events: [Event],
+  before: Town,
+  after: Town,
+) -> Bool {
+  every person: Person {
+    after.mind(person).memories
+      == if after.stage.place(person) == place {
+        before.mind(person).memories
+          + events.map(event => Memory { day: after.day, hour: after.hour, place, event })
+      } else {
+        before.mind(person).memories
+      }
   }
 }
 
@@ -111,6 +129,17 @@ pub spec fn all_is_firsthand_or_told(person: Person, before: Town, after: Town) 
         or (memory.is_hearsay
           and could_be_told(memory, listener, person, before)
           and not knows(before.mind(listener), memory))
+    }
+  }
+}
+
+// All that anyone sees of a talk is the talk itself, and a sleeper's offer of a swap.
+pub spec fn only_the_talk_is_seen(person: Person, before: Town, after: Town) -> Bool {
+  every listener: Person {
+    every memory in after.mind(listener).memories {
+      before.mind(listener).memories.has(memory)
+        or memory.is_hearsay
+        or (memory.event is :talked(who, _) | :offered(who, ..) and who == person)
     }
   }
 }
