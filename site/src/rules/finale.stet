@@ -18,10 +18,6 @@ pub spec fn does_the_job(person: Person, station: Station, town: Town) -> Bool {
 // Whoever does a station's job at midnight. They have to be there, with the right thing, and mean
 // to.
 pub fn keeper(town: Town, station: Station) -> Person? {
-  claim if result is some(person) {
-    town.stage.holds(person, station.thing) and town.stage.place(person) == station.place
-  }
-
   claim every person: Person { (result == person) == does_the_job(person, station, town) }
 
   :held(person) = town.stage.spot(station.thing) else return none

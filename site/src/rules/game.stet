@@ -93,14 +93,10 @@ pub fn until_morning(moves: [Move]) -> List<Move> {
 }
 
 pub fn Game.allows(self, move: Move) -> Bool {
-  // Nobody deals with you from across town, and only a helper does anything that you ask.
+  // Nobody deals with you from across town.
   claim if result
       and move is :talk(person) | :give(_, person) | :ask_for(_, person) | :ask_favor(person, _) {
     person != :you and @town.stage.place(person) == @town.stage.place(:you)
-  }
-
-  claim if result and move is :ask_for(_, person) | :ask_favor(person, _) {
-    @town.is_awake(person) and not prefers_the_loop(@town.mind(person), @town.day)
   }
 
   claim if move is :hear_story(person) {
@@ -108,7 +104,7 @@ pub fn Game.allows(self, move: Move) -> Bool {
     result == (@phase == :daytime and is_here and @town.is_awake(person))
   }
 
-  // By day, you can deal with whoever is here, and ask things of them unless they're one of those.
+  // By day, you can deal with whoever is here, and ask things of them just if they're a helper.
   claim every person in residents {
     is_here = @phase == :daytime and @town.stage.place(person) == @town.stage.place(:you)
     is_helper = @town.is_awake(person) and not prefers_the_loop(@town.mind(person), @town.day)

@@ -227,7 +227,6 @@ fn Town.do_tasks(edit self) {
 pub fn Town.perform(edit self, who: Person, task: Task) {
   claim is_later_that_hour(old self, self) and nobody_loses_track(old self, self)
   claim all_is_firsthand(old self, self) and nothing_moves_unseen(old self, self)
-
   claim everyone_has_noticed(self) or not everyone_has_noticed(old self)
   claim is_witnessed_just_as_done(who, task, old self, self)
   claim all_that_is_gained_is_firsthand(old self, self)
