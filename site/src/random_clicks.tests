@@ -2,13 +2,14 @@
 // to say what it should show.
 import random
 import test_tabs { BrowserTab, css, open_tab }
-import ./helpers { ask_to, give, open_game, save_of, spend }
-import ./rules/cast { Person, Place, Station, Thing, clock, last_hour, residents }
+import ./helpers/games { play_all }
+import ./helpers/page { label_to_take, make, open_game, save_of }
+import ./helpers/players { every_move }
+import ./rules/cast { Person, Station, Thing, clock, last_hour, residents }
 import ./rules/ending { fate }
 import ./rules/finale
-import ./rules/game { Game, Move, play_all, replay }
+import ./rules/game { Game, Move, replay }
 import ./rules/notebook
-import ./rules/random_play { every_move }
 import ./rules/routines { routine }
 import ./words/midnight_words { outcome }
 
@@ -73,33 +74,6 @@ fn choose_move(game: Game, edit rng: random.Rng) -> Move? {
   }
 
   if moves.is_empty() { none } else { moves[rng.below(moves.size)] }
-}
-
-pub fn make(tab: BrowserTab, game: Game, move: Move) {
-  match move {
-    :go(place) => tab.click(place.title)
-    :pick_up(thing) => tab.click(label_to_take(game, thing))
-    :give(thing, to) => give(tab, thing.title, to.title)
-    :ask_for(thing, _) => tab.click("Ask for the {thing.title}")
-    :talk(person) => tab.click(css("#neighbor-{person.name} .actions > button:first-child"))
-    :hear_story(person) => tab.click("Hear their story: {person.title}")
-    :ask_favor(person, :keep(station)) => ask_to(tab, person.title, station.name)
-    :ask_favor(person, :usual_day) =>
-      spend(tab, ["Ask {person.title} a favor", css("button.usual")])
-    :ask_favor(person, :bring(thing, to)) => {
-      tab.click("Ask {person.title} a favor")
-      tab.type("What to take", thing.title)
-      tab.type("Who to take it to", to.title)
-      tab.click("Ask")
-    }
-    :await_midnight => tab.click(css(".scene footer > .primary"))
-    :begin_again(some(person)) => spend(tab, ["Choose {person.title}", "Wake {person.title}"])
-    :begin_again(none) => tab.click(css(".midnight > .primary"))
-  }
-}
-
-fn label_to_take(game: Game, thing: Thing) -> Text {
-  "{if game.town.stage.spot(thing) is :hidden(_) { "Uncover" } else { "Take" }} the {thing.title}"
 }
 
 fn titles_held_by(game: Game, person: Person) -> List<Text> {

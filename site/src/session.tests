@@ -1,7 +1,7 @@
 import test_tabs { BrowserTab, css, open_tab }
-import ./helpers { open_game, save_of, spend, wake }
-import ./random_clicks { make }
-import ./rules/game { quickest_ending, replay }
+import ./helpers/games { quickest_ending }
+import ./helpers/page { make, open_game, save_of, spend, wake }
+import ./rules/game { replay }
 
 with test_tabs
 

@@ -1,6 +1,7 @@
 // Each step of a detour that's for something, played in a real game to see that it comes off.
+import ../helpers/games { idle_day, play_all }
 import ./cast { residents }
-import ./game { Game, Move, idle_day, play_all, replay }
+import ./game { Game, Move, replay }
 import ./notebook
 
 // After these moves, you're with this sleeper on a detour, and have just seen this.

@@ -1,4 +1,5 @@
-import ./game { Game, finish_day, play_all, stay_until }
+import ../helpers/games { finish_day, play_all, stay_until }
+import ./game { Game }
 
 test "someone who slept on a perfect day prefers the loop, unless they're given a reason to go" {
   var game = Game()

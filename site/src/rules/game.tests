@@ -1,41 +1,13 @@
+import ../helpers/games { finish_day, idle_day, play_all, quickest_ending, stay_until }
+import ../helpers/memories { wakened }
 import ./cast { Hour }
 import ./memory { Event }
 import ./notebook
 import ./recall { Recall }
 
-// Makes each move, and fails the test if one isn't allowed.
-pub fn play_all(edit game: Game, moves: [Move]) {
-  for move in moves { expect game.play(move) }
-}
-
-pub fn stay_until(edit game: Game, hour: Hour) {
-  while game.town.hour < hour { play_all(edit game, [:go(game.town.here())]) }
-}
-
-pub fn finish_day(edit game: Game, waking: Person?) {
-  stay_until(edit game, last_hour)
-  play_all(edit game, [:await_midnight, :begin_again(waking)])
-}
-
 fn remembers(game: Game, person: Person, event: Event) -> Bool {
   game.town.mind(person).memories.any(memory => memory.event == event)
 }
-
-pub const idle_day = List.filled(last_hour, Move.go(:inn)) + [:await_midnight]
-
-pub fn idle_and_wake(people: [Person]) -> List<Move> {
-  people.flat_map(person => idle_day + [:begin_again(person)])
-}
-
-// Ines has the oil and Pip knows where the crank is, which leaves you the bell.
-pub const quickest_ending: List<Move> = idle_day
-  + [:begin_again(:ines)]
-  + idle_day
-  + [:begin_again(:pip)]
-  + [:ask_favor(:pip, :keep(:gate)), :ask_favor(:ines, :keep(:lamp))]
-  + [:go(:bakery), :pick_up(:loaf), :go(:yard), :give(:loaf, to: :bram)]
-  + List.filled(5, Move.go(:inn))
-  + [:go(:chapel), :await_midnight]
 
 test "three who remember can end the loop on the third Tuesday" {
   var game = Game()

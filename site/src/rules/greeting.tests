@@ -1,6 +1,7 @@
+import ../helpers/games { finish_day, play_all }
+import ../helpers/players { play_nosily }
 import ./cast { residents }
-import ./game { Game, Move, finish_day, play_all, replay }
-import ./news { play_nosily }
+import ./game { Game, replay }
 import ./notebook
 
 test "a plan that changed, and changed back before you asked, is no change" {

@@ -1,4 +1,4 @@
-import ./mind { saw, wakened }
+import ../helpers/memories { saw, wakened }
 
 test "a perfect day turns someone toward the loop, but only once they've slept on it" {
   mind = wakened(:tobias, [saw(2, 7, :lighthouse, :enjoyed(:tobias, :spyglass))])

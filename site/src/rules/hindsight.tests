@@ -1,9 +1,10 @@
 // Stories and their verdicts, compared with what an onlooker who sees the whole town would say, in
 // games where you keep asking favors and getting in the way.
 import random
+import ../helpers/games { play_all }
 import ./cast { Hour, Person, Place, Station, Thing, last_hour, residents }
 import ./finale
-import ./game { Game, Move, play_all }
+import ./game { Game, Move }
 import ./notebook
 import ./step { Favor }
 import ./verdict { Setback, Verdict }

@@ -1,62 +1,14 @@
 // Who has heard what about whom, checked in games where you keep upsetting sleepers and asking
 // what they'll do now.
-import random
-import ./cast { Hour, Person, Place, Thing, last_hour, residents }
+import ../helpers/games { play_all }
+import ../helpers/players { after_a_wait, play_nosily }
+import ./cast { Hour, Person, Place, last_hour, residents }
 import ./detours { incident_in }
-import ./game { Game, Move, play_all }
+import ./game { Game, Move }
 import ./heart
 import ./notebook
 import ./recall { Recall }
 import ./sleeper
-
-// Plays three Tuesdays. On each you mostly trail one resident. That's often Pip, starting from the
-// bakery, since taking the loaf and handing it over changes his plan and then changes it back.
-pub fn play_nosily(seed: u8, check: fn(Game, Move)) {
-  var game = Game(), rng = random.new(seed)
-  for _ in 0..3 {
-    quarry = if rng.below(2) == 0 { Person.pip } else { residents[rng.below(residents.size)] }
-    for hour in 0..=last_hour {
-      for _ in 0..5 {
-        moves = meddling(game)
-        if moves.is_empty() { break }
-        move = moves[rng.below(moves.size)]
-        play_all(edit game, [move])
-        check(game, move)
-      }
-
-      if hour == last_hour { break }
-      place = match rng.below(4) {
-        0 => Place.all[rng.below(Place.all.size)]
-        _ if hour == 0 => :bakery
-        else => after_a_wait(game).town.stage.place(quarry)
-      }
-
-      play_all(edit game, [:go(place)])
-      check(game, :go(place))
-    }
-
-    sleepers = residents.filter(person => not game.town.is_awake(person))
-    night = Move.begin_again(sleepers[rng.below(sleepers.size)])
-    play_all(edit game, [:await_midnight, night])
-    check(game, night)
-  }
-}
-
-fn meddling(game: Game) -> List<Move> {
-  var moves = Thing.all.map(thing => Move.pick_up(thing))
-  for person in residents {
-    moves.extend([:talk(person), :talk(person), :hear_story(person)])
-    for thing in Thing.all { moves.push(:give(thing, person)) }
-  }
-
-  moves.filter(move => game.allows(move))
-}
-
-fn after_a_wait(game: Game) -> Game {
-  var later = copy game
-  play_all(edit later, [:go(game.town.here())])
-  later
-}
 
 // The model keeps the news of each person at each hour in the order that it really arose. So the
 // newest is simply the last, however and whenever anyone came to hear of it.

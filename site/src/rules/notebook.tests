@@ -1,4 +1,4 @@
-import ./mind { saw, wakened }
+import ../helpers/memories { saw, wakened }
 
 fn told(memory: Memory) -> Memory { Memory { ..memory, is_hearsay: true } }
 

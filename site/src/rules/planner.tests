@@ -1,6 +1,6 @@
+import ../helpers/memories { saw, wakened }
 import ./cast { Hour, Place }
 import ./memory { Event, Memory }
-import ./mind { saw, wakened }
 import ./step { Favor }
 
 // What someone does on the fifth Tuesday, having these memories.

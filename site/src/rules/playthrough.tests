@@ -1,7 +1,8 @@
 // Whole games, played by a patient player, to show that no order of waking people is a dead end.
 import random
+import ../helpers/games { play_all }
 import ./cast { Person, last_hour, residents }
-import ./game { Game, Move, play_all }
+import ./game { Game, Move }
 import ./heart
 import ./step { Favor }
 

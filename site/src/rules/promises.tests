@@ -1,8 +1,10 @@
 // Whether helpers do as they've promised, checked in games where you keep changing their errands
 // and passing things back and forth.
 import random
+import ../helpers/games { finish_day, play_all }
+import ../helpers/memories { wakened }
 import ./cast { Person, Thing, last_hour, residents }
-import ./game { Game, Move, finish_day, play_all }
+import ./game { Game, Move }
 import ./step { Favor, Task }
 
 // Wakes four residents, and then trails one of them for each of four Tuesdays. `check` is shown the

@@ -1,42 +1,13 @@
 // The brief's rules, checked after every move of games that are played at random.
-import random
+import ../helpers/games { stay_until }
+import ../helpers/players { play_at_random }
 import ./cast { Person, Place, Station, Thing, last_hour, residents }
 import ./finale
-import ./game { Game, Move, play_all, stay_until }
+import ./game { Game }
 import ./memory { Event, Memory }
 import ./recall { Recall }
 import ./routines { routine }
 import ./stage { spot_at_dawn }
-
-pub fn every_move() -> List<Move> {
-  var moves: List<Move> = [:await_midnight, :begin_again(none)]
-  for place in Place.all { moves.push(:go(place)) }
-  for thing in Thing.all { moves.push(:pick_up(thing)) }
-  for person in residents {
-    moves.extend([:talk(person), :begin_again(person), :ask_favor(person, :usual_day)])
-    moves.push(:hear_story(person))
-    for station in Station.all { moves.push(:ask_favor(person, :keep(station))) }
-    for thing in Thing.all {
-      moves.extend([:give(thing, person), :ask_for(thing, person)])
-    }
-
-    moves.push(:ask_favor(person, :bring(Thing.all[Int(person)], to: :tobias)))
-  }
-
-  moves
-}
-
-// Plays ten Tuesdays, and shows `check` the game before and after each move.
-pub fn play_at_random(seed: u8, check: fn(Game, Game)) {
-  moves = every_move()
-  var game = Game(), rng = random.new(seed)
-  while game.town.day <= 10 and game.phase != :wednesday {
-    allowed = moves.filter(move => game.allows(move))
-    before = copy game
-    play_all(edit game, [allowed[rng.below(allowed.size)]])
-    check(before, game)
-  }
-}
 
 test "every morning, things and sleepers are just as they were on the first" (seed: u8) {
   first = Game().town

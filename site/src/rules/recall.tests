@@ -1,4 +1,4 @@
-import ./mind { saw, wakened }
+import ../helpers/memories { saw, wakened }
 
 // Pip is thinking, on the fifth Tuesday.
 fn lead_to_oil(hour: Hour, memories: [Memory]) -> Lead {

@@ -1,6 +1,6 @@
+import ../helpers/memories { saw }
 import ./cast { Place, Thing, residents }
 import ./memory { Event }
-import ./mind { saw }
 import ./routines { routine }
 
 // Where a sleeper is from 6 am to 10 pm, having these memories.

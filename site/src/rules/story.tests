@@ -1,18 +1,7 @@
+import ../helpers/games { finish_day, hear, play_all, second_morning }
 import ./cast { Place, last_hour, residents }
-import ./game { Game, Move, finish_day, play_all, stay_until }
+import ./game { Game, Move }
 import ./memory { Event }
-
-// You idle through the first Tuesday, and wake this person.
-pub fn second_morning(person: Person) -> Game {
-  var game = Game()
-  finish_day(edit game, person)
-  game
-}
-
-pub fn hear(edit game: Game, person: Person) -> Story {
-  play_all(edit game, [:hear_story(person)])
-  game.stories.get(person) else panic("they've just told it")
-}
 
 fn whereabouts(story: Story, day: Int) -> List<Place> {
   story.memories

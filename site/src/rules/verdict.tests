@@ -1,7 +1,6 @@
-import ./game { finish_day, play_all, stay_until }
+import ../helpers/games { finish_day, hear, play_all, second_morning, stay_until }
+import ../helpers/memories { saw }
 import ./memory { Event }
-import ./mind { saw }
-import ./story { hear, second_morning }
 
 const to_bram = Event.promised(:ines, :bring(:oil, to: :bram))
 const for_the_lamp = Event.promised(:ines, :keep(:lamp))

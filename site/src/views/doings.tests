@@ -1,7 +1,7 @@
 // What people are said to be doing, once the day has made their usual line untrue.
 import test_tabs { BrowserTab, css, open_tab }
-import ../helpers { give, hear, open_game, spend, stay_up, wake }
-import ../rules/game { idle_and_wake }
+import ../helpers/games { idle_and_wake }
+import ../helpers/page { give, hear, open_game, spend, stay_up, wake }
 
 with test_tabs
 

@@ -1,5 +1,5 @@
 import test_tabs { BrowserTab, css, open_tab }
-import ../helpers { ask_to, give, spend, wake }
+import ../helpers/page { ask_to, give, spend, wake }
 
 with test_tabs
 

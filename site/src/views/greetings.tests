@@ -1,8 +1,8 @@
 // Talking with someone again.
 import test_tabs { BrowserTab, css, open_tab, wait }
-import ../helpers { ask_to, give, hear, open_game, spend, stay_up, wake }
+import ../helpers/games { idle_day }
+import ../helpers/page { ask_to, give, hear, open_game, spend, stay_up, wake }
 import ../rules/cast { Person }
-import ../rules/game { idle_day }
 import ../words/speech
 
 with test_tabs

@@ -1,7 +1,8 @@
 import random
 import test_tabs { css }
-import ../helpers { open_game }
-import ../rules/game { Move, play_all, quickest_ending, replay }
+import ../helpers/games { play_all, quickest_ending }
+import ../helpers/page { open_game }
+import ../rules/game { Move, replay }
 
 with test_tabs
 

@@ -1,5 +1,5 @@
 import test_tabs { css, open_tab }
-import ../helpers { spend, wake }
+import ../helpers/page { spend, wake }
 
 with test_tabs
 

@@ -1,6 +1,6 @@
 import test_tabs { css, open_tab }
-import ../helpers { give, open_game, spend, stay_up, wake }
-import ../rules/game { quickest_ending }
+import ../helpers/games { quickest_ending }
+import ../helpers/page { give, open_game, spend, stay_up, wake }
 
 with test_tabs
 

@@ -1,5 +1,5 @@
 import test_tabs { BrowserTab, css, open_tab }
-import ../helpers { give, spend, stay_up }
+import ../helpers/page { give, spend, stay_up }
 
 with test_tabs
 

@@ -1,5 +1,5 @@
 import test_tabs { css, open_tab }
-import ../helpers { spend, stay_up, wake }
+import ../helpers/page { spend, stay_up, wake }
 
 with test_tabs
 

@@ -1,9 +1,10 @@
 // Who the page says is ready for Wednesday.
 import test_tabs { BrowserTab, css, open_tab }
-import ../helpers { ask_to, give, open_game, spend, stay_up, wake }
+import ../helpers/games { idle_and_wake }
+import ../helpers/page { ask_to, give, open_game, spend, stay_up, wake }
 import ../rules/cast { Person, Place, residents }
 import ../rules/ending { fate }
-import ../rules/game { Game, Move, idle_and_wake, replay }
+import ../rules/game { Game, Move, replay }
 
 with test_tabs
 

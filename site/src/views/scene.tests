@@ -1,7 +1,7 @@
 import test_tabs { BrowserTab, css, wait }
-import ../helpers { open_game }
+import ../helpers/games { idle_day }
+import ../helpers/page { open_game }
 import ../rules/cast { Person }
-import ../rules/game { idle_day }
 
 with test_tabs
 

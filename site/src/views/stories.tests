@@ -1,8 +1,9 @@
 // Hearing a story, and reading it.
 import test_tabs { BrowserTab, css, wait }
-import ../helpers { give, hear, open_game, spend, stay_up }
+import ../helpers/games { idle_day }
+import ../helpers/page { give, hear, open_game, spend, stay_up }
 import ../rules/cast { Person, Place }
-import ../rules/game { Move, idle_day }
+import ../rules/game { Move }
 import ../rules/step { Favor }
 
 with test_tabs

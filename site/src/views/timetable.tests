@@ -1,5 +1,5 @@
 import test_tabs { BrowserTab, css, open_tab }
-import ../helpers { give, spend, stay_up, wake }
+import ../helpers/page { give, spend, stay_up, wake }
 
 with test_tabs
 

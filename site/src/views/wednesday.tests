@@ -1,8 +1,9 @@
 import test_tabs { BrowserTab, css, open_tab }
-import ../helpers { ask_to, give, open_game, save_of, spend, wake }
+import ../helpers/games { idle_and_wake, quickest_ending }
+import ../helpers/page { ask_to, give, open_game, save_of, spend, wake }
 import ../rules/cast { Person, residents }
 import ../rules/ending { fate }
-import ../rules/game { Move, idle_and_wake, quickest_ending, replay }
+import ../rules/game { Move, replay }
 import ../rules/stage { Spot }
 
 with test_tabs

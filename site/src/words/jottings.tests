@@ -1,7 +1,7 @@
+import ../helpers/players { play_at_random }
 import ../rules/cast { Thing, residents }
 import ../rules/heart
 import ../rules/notebook
-import ../rules/random_play { play_at_random }
 import ./narration { sentence }
 
 test "the notebook names the thing, the place and the hour that each wish really takes" {

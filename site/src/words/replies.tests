@@ -1,7 +1,7 @@
 // What the wakened say and do about things that they've seen lying, compared with what an onlooker
 // who sees the whole town knows that they've seen.
+import ../helpers/players { play_at_random }
 import ../rules/cast { Person, Place, residents }
-import ../rules/random_play { play_at_random }
 import ../rules/stage { Stage }
 
 // Where someone last saw each thing lying today, unless they've since seen it taken or gone.

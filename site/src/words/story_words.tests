@@ -1,8 +1,9 @@
 // The lines that say how someone's day stands, compared with what an onlooker knows of that day, in
 // games where you keep meddling with what those lines are about.
 import random
+import ../helpers/games { finish_day, play_all }
 import ../rules/cast { Person, Place, Thing, last_hour, residents }
-import ../rules/game { Game, Move, finish_day, play_all }
+import ../rules/game { Game, Move }
 import ../rules/notebook
 
 // Today, as it's written from the town after each move.

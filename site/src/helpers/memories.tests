@@ -1,5 +1,7 @@
-import ./cast { Hour, Place }
-import ./memory { Event }
+// Memories and minds that are made up by hand.
+import ../rules/cast { Hour, Person, Place }
+import ../rules/memory { Event, Memory }
+import ../rules/mind { Mind }
 
 pub fn saw(day: Int, hour: Hour, place: Place, event: Event) -> Memory {
   Memory { day, hour, place, event }

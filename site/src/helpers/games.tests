@@ -1,0 +1,46 @@
+// Ways to play the rules with no page, and the moves that lead to well-known moments.
+import ../rules/cast { Hour, Person, last_hour }
+import ../rules/game { Game, Move }
+import ../rules/story { Story }
+
+// Makes each move, and fails the test if one isn't allowed.
+pub fn play_all(edit game: Game, moves: [Move]) {
+  for move in moves { expect game.play(move) }
+}
+
+pub fn stay_until(edit game: Game, hour: Hour) {
+  while game.town.hour < hour { play_all(edit game, [:go(game.town.here())]) }
+}
+
+pub fn finish_day(edit game: Game, waking: Person?) {
+  stay_until(edit game, last_hour)
+  play_all(edit game, [:await_midnight, :begin_again(waking)])
+}
+
+// You idle through the first Tuesday, and wake this person.
+pub fn second_morning(person: Person) -> Game {
+  var game = Game()
+  finish_day(edit game, person)
+  game
+}
+
+pub fn hear(edit game: Game, person: Person) -> Story {
+  play_all(edit game, [:hear_story(person)])
+  game.stories.get(person) else panic("they've just told it")
+}
+
+pub const idle_day = List.filled(last_hour, Move.go(:inn)) + [:await_midnight]
+
+pub fn idle_and_wake(people: [Person]) -> List<Move> {
+  people.flat_map(person => idle_day + [:begin_again(person)])
+}
+
+// Ines has the oil and Pip knows where the crank is, which leaves you the bell.
+pub const quickest_ending: List<Move> = idle_day
+  + [:begin_again(:ines)]
+  + idle_day
+  + [:begin_again(:pip)]
+  + [:ask_favor(:pip, :keep(:gate)), :ask_favor(:ines, :keep(:lamp))]
+  + [:go(:bakery), :pick_up(:loaf), :go(:yard), :give(:loaf, to: :bram)]
+  + List.filled(5, Move.go(:inn))
+  + [:go(:chapel), :await_midnight]
