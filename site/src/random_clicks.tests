@@ -2,7 +2,7 @@
 // to say what it should show.
 import random
 import test_tabs { BrowserTab, css, open_tab }
-import ./helpers/games { play_all }
+import ./helpers/games { idle_and_wake, play_all }
 import ./helpers/page { label_to_take, make, open_game, save_of }
 import ./helpers/players { every_move }
 import ./rules/cast { Person, Station, Thing, clock, last_hour, residents }
@@ -49,7 +49,7 @@ test "after any click, in either of two tabs, the page shows the game and has sa
 
 // Random games seldom run into a helper who's up to something.
 test "the page shows a helper as they are, all through a day of trailing them" {
-  var moves = List.filled(last_hour, Move.go(:inn)) + [:await_midnight, :begin_again(:mara)]
+  var moves = idle_and_wake([:mara])
   var game = replay(moves), has_seen_mischief = false
   tab = open_game(moves)
   for _ in 0..last_hour {

@@ -1,11 +1,18 @@
 // Ways to play the rules with no page, and the moves that lead to well-known moments.
-import ../rules/cast { Hour, Person, last_hour }
+import ../rules/cast { Hour, Person, Place, last_hour }
 import ../rules/game { Game, Move }
 import ../rules/story { Story }
 
 // Makes each move, and fails the test if one isn't allowed.
 pub fn play_all(edit game: Game, moves: [Move]) {
   for move in moves { expect game.play(move) }
+}
+
+// A new game, after these moves.
+pub fn played(moves: [Move]) -> Game {
+  var game = Game()
+  play_all(edit game, moves)
+  game
 }
 
 pub fn stay_until(edit game: Game, hour: Hour) {
@@ -17,20 +24,18 @@ pub fn finish_day(edit game: Game, waking: Person?) {
   play_all(edit game, [:await_midnight, :begin_again(waking)])
 }
 
-// You idle through the first Tuesday, and wake this person.
-pub fn second_morning(person: Person) -> Game {
-  var game = Game()
-  finish_day(edit game, person)
-  game
-}
-
 pub fn hear(edit game: Game, person: Person) -> Story {
   play_all(edit game, [:hear_story(person)])
   game.stories.get(person) else panic("they've just told it")
 }
 
-pub const idle_day = List.filled(last_hour, Move.go(:inn)) + [:await_midnight]
+pub fn walk(places: [Place]) -> List<Move> { places.map(place => Move.go(place)) }
+pub fn at_the_inn(hours: Int) -> List<Move> { List.filled(hours, Move.go(:inn)) }
 
+pub const idle_day = at_the_inn(last_hour) + [:await_midnight]
+pub const idle_and_wake_nobody = idle_day + [:begin_again(none)]
+
+// You idle through a Tuesday for each of these people, and wake them at its end.
 pub fn idle_and_wake(people: [Person]) -> List<Move> {
   people.flat_map(person => idle_day + [:begin_again(person)])
 }

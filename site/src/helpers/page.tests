@@ -28,6 +28,11 @@ pub fn wake(tab: BrowserTab, name: Str) {
   tab.click("Wake {name}")
 }
 
+pub fn sleep_on_it(tab: BrowserTab) {
+  stay_up(tab)
+  tab.click("Wake nobody tonight")
+}
+
 pub fn give(tab: BrowserTab, thing: Str, name: Str) {
   tab.click("Give to {name}")
   tab.click(role(:menuitem, thing))
@@ -48,7 +53,7 @@ pub fn make(tab: BrowserTab, game: Game, move: Move) {
     :give(thing, to) => give(tab, thing.title, to.title)
     :ask_for(thing, _) => tab.click("Ask for the {thing.title}")
     :talk(person) => tab.click(css("#neighbor-{person.name} .actions > button:first-child"))
-    :hear_story(person) => tab.click("Hear their story: {person.title}")
+    :hear_story(person) => hear(tab, person.title)
     :ask_favor(person, :keep(station)) => ask_to(tab, person.title, station.name)
     :ask_favor(person, :usual_day) =>
       spend(tab, ["Ask {person.title} a favor", css("button.usual")])

@@ -1,14 +1,11 @@
 // Each step of a detour that's for something, played in a real game to see that it comes off.
-import ../helpers/games { idle_day, play_all }
+import ../helpers/games { idle_and_wake, idle_and_wake_nobody, played, walk }
 import ./cast { residents }
-import ./game { Game, Move, replay }
+import ./game { Move, replay }
 import ./notebook
 
 // After these moves, you're with this sleeper on a detour, and have just seen this.
 data Errand { moves: List<Move>, person: Person, outcome: Event }
-
-fn walk(places: [Place]) -> List<Move> { places.map(place => Move.go(place)) }
-fn waking(person: Person) -> List<Move> { idle_day + [:begin_again(person)] }
 
 const posy_for_ines: List<Move> = [
   :go(:chapel),
@@ -21,7 +18,7 @@ const no_loaf: List<Move> = [:go(:bakery), :pick_up(:loaf)] + walk([:inn, :inn, 
 const no_oil: List<Move> = walk([:quay, :quay]) + [:pick_up(:oil)]
 
 const agnes_comes_late = Errand {
-  moves: waking(:mara) + walk([:inn, :inn, :chapel]),
+  moves: idle_and_wake([:mara]) + walk([:inn, :inn, :chapel]),
   person: :agnes,
   outcome: :uncovered(:agnes, :fiddle),
 }
@@ -30,9 +27,9 @@ const errands: List<Errand> = [
   agnes_comes_late,
   // Once she's given Mara the posy, Ines puts a favor before her noon bun.
   Errand {
-    moves: waking(:ines)
-      + idle_day
-      + [:begin_again(none), :ask_favor(:ines, :bring(:tin, to: :bram))]
+    moves: idle_and_wake([:ines])
+      + idle_and_wake_nobody
+      + [:ask_favor(:ines, :bring(:tin, to: :bram))]
       + walk([:bakery; 6]),
     person: :mara,
     outcome: :set_out(:mara, :cake),
@@ -44,12 +41,15 @@ const errands: List<Errand> = [
   },
   // Mara spends noon on the beach, and then takes her rolls to the inn.
   Errand {
-    moves: waking(:mara) + [:ask_favor(:mara, :usual_day)] + posy_for_ines + walk([:inn, :inn]),
+    moves: idle_and_wake([:mara])
+      + [:ask_favor(:mara, :usual_day)]
+      + posy_for_ines
+      + walk([:inn, :inn]),
     person: :ines,
     outcome: :gave(:ines, :flowers, to: :mara),
   },
   Errand {
-    moves: waking(:tobias) + walk([:post; 7]),
+    moves: idle_and_wake([:tobias]) + walk([:post; 7]),
     person: :felix,
     outcome: :uncovered(:felix, :letter),
   },
@@ -60,20 +60,19 @@ const errands: List<Errand> = [
 
 test "a sleeper on a detour does what that step is for" {
   Errand { moves, person, outcome } = each(errands)
-  var game = Game()
-  play_all(edit game, moves)
+  game = played(moves)
   expect game.town.stage.step(person).reason is :detour(_)
   expect notebook.events_at(game.town.mind(:you), game.town.day, game.town.hour).has(outcome)
 }
 
 test "every step of a detour that has a task is among those that are played here" {
   person = each(residents)
-  played =
+  covered =
     errands.filter(it => it.person == person).map(it => replay(it.moves).town.stage.step(person))
   var incidents = Person.all.map(by => Incident.stood_up_by(by))
   for thing in Thing.all { incidents.extend([:given(thing), :missing(thing)]) }
   for incident in incidents {
-    for step in detour(person, incident) { expect step.task == :idle or played.has(step) }
+    for step in detour(person, incident) { expect step.task == :idle or covered.has(step) }
   }
 }
 

@@ -1,5 +1,4 @@
 import ../helpers/games { finish_day, idle_day, play_all, quickest_ending, stay_until }
-import ../helpers/memories { wakened }
 import ./cast { Hour }
 import ./memory { Event }
 import ./notebook

@@ -1,6 +1,6 @@
-import ../helpers/games { finish_day, hear, play_all, second_morning }
+import ../helpers/games { at_the_inn, finish_day, hear, idle_and_wake, play_all, played }
 import ./cast { Place, last_hour, residents }
-import ./game { Game, Move }
+import ./game { Game }
 import ./memory { Event }
 
 fn whereabouts(story: Story, day: Int) -> List<Place> {
@@ -14,11 +14,11 @@ fn can_find_the_crank(game: Game, person: Person) -> Bool {
 }
 
 test "only someone who's with you by day, and remembers, has a story" {
-  var game = second_morning(:ines)
+  var game = played(idle_and_wake([:ines]))
   expect Person.all.filter(person => game.allows(:hear_story(person))) == [:ines]
   play_all(edit game, [:go(:lighthouse)])
   expect not game.allows(:hear_story(:ines))
-  play_all(edit game, List.filled(last_hour - 1, Move.go(:inn)) + [:await_midnight])
+  play_all(edit game, at_the_inn(last_hour - 1) + [:await_midnight])
   expect not game.allows(:hear_story(:ines))
 }
 
@@ -38,7 +38,7 @@ test "a story runs from the Tuesday that they kept up to now, and stays as it wa
 }
 
 test "you learn what they saw, and pass it on only when you compare notes" {
-  var game = second_morning(:pip)
+  var game = played(idle_and_wake([:pip]))
   finish_day(edit game, :ines)
   before = copy game
   _ = hear(edit game, :pip)
@@ -63,7 +63,7 @@ test "a story has nothing that its teller was only told" {
 }
 
 test "someone who prefers the loop stops at their first perfect day, however many came after" {
-  var game = second_morning(:mara)
+  var game = played(idle_and_wake([:mara]))
   for _ in 0..4 { finish_day(edit game, none) }
   expect heart.wishes_granted(game.town.mind(:mara)).map(it => it.day) == [2, 3, 4, 5]
   play_all(edit game, [:go(:inn)])
@@ -73,7 +73,7 @@ test "someone who prefers the loop stops at their first perfect day, however man
 }
 
 test "someone who's ready gives no warning, even on a perfect day" {
-  var game = second_morning(:felix)
+  var game = played(idle_and_wake([:felix]))
   while heart.wishes_granted(game.town.mind(:felix)).is_empty() {
     expect remark(game.town.mind(:felix), game.town.day) is none
     if game.town.hour == last_hour {

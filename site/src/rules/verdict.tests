@@ -1,4 +1,4 @@
-import ../helpers/games { finish_day, hear, play_all, second_morning, stay_until }
+import ../helpers/games { finish_day, hear, idle_and_wake, play_all, played, stay_until }
 import ../helpers/memories { saw }
 import ./memory { Event }
 
@@ -64,7 +64,7 @@ test "the hours on a wish are their own, and come after the promise" {
 }
 
 test "a day has a verdict only in a story that was told after it ended" {
-  var game = second_morning(:ines)
+  var game = played(idle_and_wake([:ines]))
   play_all(edit game, [:ask_favor(:ines, :keep(:lamp))])
   stay_until(edit game, 7)
   play_all(edit game, [:go(:lighthouse)])

@@ -1,7 +1,7 @@
 // What people are said to be doing, once the day has made their usual line untrue.
 import test_tabs { BrowserTab, css, open_tab }
 import ../helpers/games { idle_and_wake }
-import ../helpers/page { give, hear, open_game, spend, stay_up, wake }
+import ../helpers/page { give, hear, open_game, sleep_on_it, spend, wake }
 
 with test_tabs
 
@@ -22,8 +22,8 @@ fn all_say(tab: BrowserTab, name: Str, words: Str) -> Bool {
 fn get_the_tin() -> BrowserTab {
   tab = open_tab("/")
   spend(tab, ["Inn", "Quay", "Take the lamp oil", "Inn", "Inn", "Inn", "Tide mill"])
-  stay_up(tab)
-  spend(tab, ["Wake nobody tonight", "Tide mill", "Uncover the savings tin"])
+  sleep_on_it(tab)
+  spend(tab, ["Tide mill", "Uncover the savings tin"])
   tab
 }
 
@@ -38,8 +38,8 @@ test "Bram isn't losing the yard on the day that he's handed the tin, but is on 
   expect all_say(tab, "bram", "Bram sweeps a yard that he gets to keep.")
   expect not tab.screen().contains("told no") and not tab.screen().contains("won't be his")
 
-  stay_up(tab)
-  spend(tab, ["Wake nobody tonight", "Inn", "Inn", "Inn", "Inn", "Post office"])
+  sleep_on_it(tab)
+  spend(tab, ["Inn", "Inn", "Inn", "Inn", "Post office"])
   expect all_say(tab, "bram", "Bram telephones the bank, and is told no.")
   tab.click("Boatyard")
   expect all_say(tab, "bram", "Bram sweeps a yard that won't be his tomorrow.")

@@ -1,7 +1,7 @@
 // Talking with someone again.
 import test_tabs { BrowserTab, css, open_tab, wait }
-import ../helpers/games { idle_day }
-import ../helpers/page { ask_to, give, hear, open_game, spend, stay_up, wake }
+import ../helpers/games { idle_and_wake }
+import ../helpers/page { ask_to, give, hear, open_game, sleep_on_it, spend, wake }
 import ../rules/cast { Person }
 import ../words/speech
 
@@ -25,11 +25,6 @@ fn compare_notes(tab: BrowserTab, person: Person) -> List<Text> {
 }
 
 fn usual(person: Person) -> Text { speech.talk(person, :asleep) }
-
-fn sleep_on_it(tab: BrowserTab) {
-  stay_up(tab)
-  tab.click("Wake nobody tonight")
-}
 
 test "Felix says that nothing's changed, until he forgets your talks at midnight" {
   tab = open_tab("/")
@@ -131,7 +126,7 @@ test "Ines says when you last talked, which no story, favor or gift alters, and 
 }
 
 test "Mara says when you last talked once she prefers the loop, but won't compare notes" {
-  tab = open_game(idle_day + [:begin_again(:mara)])
+  tab = open_game(idle_and_wake([:mara]))
   expect compare_notes(tab, :mara) == [speech.talk(:mara, :restless)]
   sleep_on_it(tab)
   tab.click("Inn")

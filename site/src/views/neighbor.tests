@@ -1,5 +1,5 @@
 import test_tabs { BrowserTab, css, open_tab }
-import ../helpers/page { give, spend, stay_up }
+import ../helpers/page { give, sleep_on_it, spend }
 
 with test_tabs
 
@@ -36,8 +36,8 @@ test "Felix keeps the oil if he gets it after the hour for handing it on" {
 test "Pip refuses the crank until he's found it missing, and then calls off the hunt" {
   tab = open_tab("/")
   spend(tab, ["Beach"; 4])
-  stay_up(tab)
-  spend(tab, ["Wake nobody tonight", "Beach", "Uncover the gate crank", "Bakery"])
+  sleep_on_it(tab)
+  spend(tab, ["Beach", "Uncover the gate crank", "Bakery"])
   give(tab, "gate crank", "Pip")
   expect tab.texts(css("q")) == ["That's kind, but I've no use for it."]
   spend(tab, ["Beach", "Beach"])

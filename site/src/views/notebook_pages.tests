@@ -1,5 +1,5 @@
 import test_tabs { css, open_tab }
-import ../helpers/page { spend, stay_up, wake }
+import ../helpers/page { sleep_on_it, spend, wake }
 
 with test_tabs
 
@@ -61,8 +61,8 @@ test "the journal keeps every Tuesday" {
 test "the journal keeps apart what you saw at the same hour of two Tuesdays" {
   tab = open_tab("/")
   spend(tab, ["Inn", "Inn", "Inn", "Beach"])
-  stay_up(tab)
-  spend(tab, ["Wake nobody tonight", "Inn", "Inn", "Inn", "Inn", "Journal"])
+  sleep_on_it(tab)
+  spend(tab, ["Inn", "Inn", "Inn", "Inn", "Journal"])
   expect tab.texts(css(".journal b")).last() == "2 pm"
   expect tab.texts(css(".journal p"))[4]
     == "Mara delivers rolls, and reads one page of a novel standing up."

@@ -1,8 +1,8 @@
 // Who the page says is ready for Wednesday.
 import test_tabs { BrowserTab, css, open_tab }
-import ../helpers/games { idle_and_wake }
-import ../helpers/page { ask_to, give, open_game, spend, stay_up, wake }
-import ../rules/cast { Person, Place, residents }
+import ../helpers/games { idle_and_wake, walk }
+import ../helpers/page { ask_to, give, open_game, sleep_on_it, spend, stay_up, wake }
+import ../rules/cast { Person, residents }
 import ../rules/ending { fate }
 import ../rules/game { Game, Move, replay }
 
@@ -29,8 +29,7 @@ test "Bram is ready from the hour when he digs out the tin, and the ending count
 
 test "once Bram has dug out the tin, a day's fishing doesn't make him prefer the loop" {
   tab = open_game(idle_and_wake([:ines, :bram]))
-  stay_up(tab)
-  tab.click("Wake nobody tonight")
+  sleep_on_it(tab)
   expect tab.texts(css("#neighbor-bram .badge")) == ["Ready for Wednesday"]
   ask_to(tab, "Bram", "bell")
   expect tab.is_visible("Bram promises to ring the bell at midnight.")
@@ -94,8 +93,6 @@ test "People shows a sleeper as ready even if you weren't there" {
   tab.click("Inn")
   expect badge_in_people(tab, "mara") == [ready_sleeper]
 }
-
-fn walk(places: [Place]) -> List<Move> { places.map(place => Move.go(place)) }
 
 // Each ends with you beside someone whom it has just made ready. Agnes can't be ready asleep.
 const good_turns: List<List<Move>> = [

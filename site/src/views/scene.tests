@@ -1,13 +1,11 @@
 import test_tabs { BrowserTab, css, wait }
-import ../helpers/games { idle_day }
+import ../helpers/games { idle_and_wake }
 import ../helpers/page { open_game }
-import ../rules/cast { Person }
 
 with test_tabs
 
 fn seventh_breakfast() -> BrowserTab {
-  order: List<Person> = [:mara, :tobias, :bram, :ines, :felix, :agnes]
-  open_game(order.flat_map(person => idle_day + [:begin_again(person)]))
+  open_game(idle_and_wake([:mara, :tobias, :bram, :ines, :felix, :agnes]))
 }
 
 test "one sentence names all the empty chairs" {

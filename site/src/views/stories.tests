@@ -1,24 +1,22 @@
 // Hearing a story, and reading it.
 import test_tabs { BrowserTab, css, wait }
-import ../helpers/games { idle_day }
-import ../helpers/page { give, hear, open_game, spend, stay_up }
+import ../helpers/games { at_the_inn, idle_and_wake, idle_and_wake_nobody }
+import ../helpers/page { give, hear, open_game, sleep_on_it, spend, stay_up }
 import ../rules/cast { Person, Place }
 import ../rules/game { Move }
 import ../rules/step { Favor }
 
 with test_tabs
 
-fn at_the_inn(hours: Int) -> List<Move> { List.filled(hours, Move.go(:inn)) }
-
 const night: List<Move> = [:await_midnight, :begin_again(none)]
 
 // You idle through the first Tuesday, wake this person, and ask the favor at 6 am on the second.
 fn asking(person: Person, favor: Favor) -> List<Move> {
-  idle_day + [:begin_again(person), :ask_favor(person, favor)]
+  idle_and_wake([person]) + [:ask_favor(person, favor)]
 }
 
 fn morning_after(person: Person, favor: Favor) -> List<Move> {
-  asking(person, favor) + at_the_inn(8) + night
+  asking(person, favor) + idle_and_wake_nobody
 }
 
 // You spend one hour of the first Tuesday away from the inn, and wake this person.
@@ -53,8 +51,7 @@ test "a story takes no time, is saved, and stays on the card for that hour" {
   expect tab.texts(css(".dial p")) == ["Tuesday no. 3, 6 am"] and says(tab) == [no_clapper]
   tab.click("Chapel")
   expect tab.is_visible("Hear their story: Ines") and says(tab).is_empty()
-  stay_up(tab)
-  tab.click("Wake nobody tonight")
+  sleep_on_it(tab)
   expect tab.is_visible("Hear their story: Ines") and tab.count(css(".just-told")) == 0
 }
 
@@ -76,7 +73,7 @@ test "Ines last saw the oil with you, if you took it from her at her station" {
 test "Mara last saw the letter lying at the post office, with no comma" {
   evening: List<Move> = [:talk(:tobias), :ask_favor(:mara, :bring(:letter, to: :felix))]
   second_day = at_the_inn(7) + evening + at_the_inn(1) + night
-  expect answer_after(idle_day + [:begin_again(:mara)] + second_day + at_the_inn(1), "Mara")
+  expect answer_after(idle_and_wake([:mara]) + second_day + at_the_inn(1), "Mara")
     == ["Last saw the letter lying at the post office at 6 pm.", "The rest is my own business."]
 }
 
@@ -94,8 +91,8 @@ test "Mara warns you on her perfect day, and keeps the days after it to herself"
   tab = open_game(asking(:mara, :keep(:lamp)) + at_the_inn(7))
   hear(tab, "Mara")
   expect says(tab) == ["I could stay in today forever."]
-  stay_up(tab)
-  spend(tab, ["Wake nobody tonight", "Inn"])
+  sleep_on_it(tab)
+  tab.click("Inn")
   expect tab.texts(css("#neighbor-mara .badge")) == ["Prefers the loop"]
   hear(tab, "Mara")
   expect says(tab) == [
@@ -106,7 +103,7 @@ test "Mara warns you on her perfect day, and keeps the days after it to herself"
 }
 
 test "days later, Mara's card still has the verdict on her perfect day, and offers that day" {
-  tab = open_game(morning_after(:mara, :keep(:lamp)) + at_the_inn(8) + night + at_the_inn(1))
+  tab = open_game(morning_after(:mara, :keep(:lamp)) + idle_and_wake_nobody + at_the_inn(1))
   expect tab.texts(css(".dial p")) == ["Tuesday no. 4, 8 am"]
   hear(tab, "Mara")
   expect tab.texts(css("#neighbor-mara .just-told > *")) == [
@@ -220,7 +217,7 @@ test "Mara's story ends with her perfect day" {
 }
 
 test "Tobias tells the rest once he's ready" {
-  tab = open_game(after_a_visit(:post, 6, :tobias) + at_the_inn(8) + night + [:go(:post)])
+  tab = open_game(after_a_visit(:post, 6, :tobias) + idle_and_wake_nobody + [:go(:post)])
   hear(tab, "Tobias")
   expect says(tab) == ["The rest is my own business."]
   told = days_of(tab, "Tobias")
@@ -246,7 +243,7 @@ test "what Ines was told never gets into her story" {
 }
 
 test "the Journal offers only the stories that you've heard, and leaves your own days alone" {
-  tab = open_game(idle_day + [:begin_again(:pip)] + idle_day + [:begin_again(:ines), :talk(:pip)])
+  tab = open_game(idle_and_wake([:pip, :ines]) + [:talk(:pip)])
   tab.click("Journal")
   own_morning = hours(tab)
   expect not tab.is_visible("Whose days")

@@ -1,5 +1,5 @@
 import test_tabs { BrowserTab, css, open_tab }
-import ../helpers/page { give, spend, stay_up, wake }
+import ../helpers/page { give, sleep_on_it, spend, stay_up, wake }
 
 with test_tabs
 
@@ -49,12 +49,16 @@ test "waking someone puts their row in doubt, and makes the next day less depend
   expect tab.attribute(css(".dependability li:last-child .bar"), "style")?.contains("80px") == true
 }
 
-// Someone's row from noon on, with each crossed-out place in brackets.
+// A cell's places, with each crossed-out one in brackets, and then its tip.
+fn cell_of(tab: BrowserTab, name: Str, hour: Int) -> (List<Text>, Text?) {
+  cell = ".slot[data-person={name}][data-hour='{hour}']"
+  places = tab.texts(css("{cell} .place")) + tab.texts(css("{cell} del")).map(it => "({it})")
+  (places, tab.attribute(css("{cell} [data-tip]"), "data-tip"))
+}
+
+// The places in someone's row, from noon on.
 fn from_noon(tab: BrowserTab, name: Str) -> List<Text> {
-  [3, 4, 5, 6, 7, 8].map(hour => {
-    cell = ".slot[data-person={name}][data-hour='{hour}']"
-    (tab.texts(css("{cell} .place")) + tab.texts(css("{cell} del")).map(it => "({it})")).join(" ")
-  })
+  [3, 4, 5, 6, 7, 8].map(hour => cell_of(tab, name, hour).0.join(" "))
 }
 
 // The places on the map that show someone's face.
@@ -129,20 +133,14 @@ test "Ines, with the posy and no Mara, tries the inn once, then the chapel, and 
   expect tab.texts(css("#neighbor-ines .doing")) == ["Ines turns in aboard the ferry."]
 }
 
-// A cell's places, as in `from_noon`, and then its tips.
-fn cell_of(tab: BrowserTab, name: Str, hour: Int) -> (List<Text>, Text?) {
-  cell = ".slot[data-person={name}][data-hour='{hour}']"
-  places = tab.texts(css("{cell} .place")) + tab.texts(css("{cell} del")).map(it => "({it})")
-  (places, tab.attribute(css("{cell} [data-tip]"), "data-tip"))
-}
-
 test "a plan that you've seen fail is crossed out, until you hear a newer one" {
   tab = open_tab("/")
   spend(tab, ["Talk with Pip", "Bakery", "Take the loaf", "Quay", "Inn"])
   expect cell_of(tab, "pip", 3) == (["(Inn)"], "Not there on Tuesday no. 1.")
   expect cell_of(tab, "pip", 4) == (["Beach"], "Pip's plan on Tuesday no. 1.")
   spend(tab, ["Quay"; 5])
-  spend(tab, ["Wait for midnight", "Wake nobody tonight", "Talk with Pip"])
+  sleep_on_it(tab)
+  tab.click("Talk with Pip")
   expect cell_of(tab, "pip", 3) == (["Inn"], "Pip's plan on Tuesday no. 2.")
   expect tab.count(css(".slot[data-person=pip][data-hour='3'] .told")) == 1
 }
@@ -155,8 +153,7 @@ test "the map doesn't send you back to a place that you found empty, and the tip
   expect faces_of(tab, "ines") == ["Quay"]
   for day in [2, 3] {
     tab.click("Quay")
-    stay_up(tab)
-    tab.click("Wake nobody tonight")
+    sleep_on_it(tab)
     expect cell_of(tab, "ines", 2) == (["(Quay)"], "Not there on Tuesday no. {day}.")
     tab.click("Inn")
     expect faces_of(tab, "ines").is_empty()

@@ -1,5 +1,5 @@
 import test_tabs { BrowserTab, css, open_tab }
-import ../helpers/games { idle_and_wake, quickest_ending }
+import ../helpers/games { at_the_inn, idle_and_wake, quickest_ending }
 import ../helpers/page { ask_to, give, open_game, save_of, spend, wake }
 import ../rules/cast { Person, residents }
 import ../rules/ending { fate }
@@ -64,7 +64,7 @@ test "you can go back from the ending of a save that plays on past it, and that'
 test "someone who wanted to stay is named as such, and stays on the beach" {
   sunset: List<Move> = [:go(:post), :pick_up(:spyglass), :give(:spyglass, to: :tobias)]
   night: List<Move> = [:await_midnight, :begin_again(:tobias)]
-  tab = open_game(sunset + List.filled(7, Move.go(:inn)) + night + quickest_ending)
+  tab = open_game(sunset + at_the_inn(7) + night + quickest_ending)
   expect tab.texts(css(".fate .badge")) == [
     "Ready, and never knew", "Ready, and remembers", "Not ready, and never knew", "Wanted to stay",
     "Not ready, and never knew", "Not ready, and remembers", "Not ready, and never knew",
