@@ -1,7 +1,9 @@
 import test_tabs { BrowserTab, css, open_tab }
-import ./helpers/games { quickest_ending }
+import ./helpers/games {
+  at_the_yard_with_the_loaf, breakfast_with_ines, quickest_ending, second_midnight, third_morning,
+}
 import ./helpers/page { make, open_game, save_of, spend, wake }
-import ./rules/game { replay }
+import ./rules/game { Move, replay }
 
 with test_tabs
 
@@ -29,9 +31,9 @@ test "two tabs play the same game" {
 test "a tab that missed two days of play elsewhere doesn't save its old game over them" {
   tab = open_tab("/")
   tab.click("Inn")
-  tab.store(:local, "who-else-remembers", save_of(quickest_ending[..20]), is_heard: false)
+  tab.store(:local, "who-else-remembers", save_of(third_morning), is_heard: false)
   tab.click("Quay")
-  expect tab.stored(:local, "who-else-remembers") == save_of(quickest_ending[..20])
+  expect tab.stored(:local, "who-else-remembers") == save_of(third_morning)
   expect tab.texts(css(".dial p")) == ["Tuesday no. 3, 6 am"]
 }
 
@@ -39,7 +41,7 @@ test "a tab that missed two days of play elsewhere doesn't save its old game ove
 test "whatever you click in a tab that's out of date, it keeps the saved game and shows that" {
   set_time_limit(120s)
   shown = quickest_ending[..each(0..=quickest_ending.size)]
-  saved = quickest_ending[..each(0, 19, quickest_ending.size)]
+  saved = each<List<Move>>([], second_midnight, quickest_ending)
   if shown == saved { return }
 
   tab = open_game(shown)
@@ -100,8 +102,8 @@ test "moves that couldn't be saved aren't undone by the older save, and are save
 test "a yes to going back doesn't erase what another tab has played since the question" {
   tab = open_game(quickest_ending)
   tab.click("Go back to the last Tuesday morning")
-  another_ending = quickest_ending[..20] + [:talk(:felix)] + quickest_ending[20..]
-  saved = each(quickest_ending[..25], another_ending)
+  another_ending = third_morning + [:talk(:felix)] + quickest_ending[third_morning.size..]
+  saved = each(at_the_yard_with_the_loaf, another_ending)
   tab.store(:local, "who-else-remembers", save_of(saved), is_heard: each(true, false))
   if tab.is_visible("Erase that day") { tab.click("Erase that day") }
   expect tab.stored(:local, "who-else-remembers") == save_of(saved)
@@ -132,7 +134,7 @@ test "a first visit says nothing of a save, and nor does one with a move to skip
 }
 
 test "whatever is saved, the page either carries on from it or says that it can't" {
-  whole = save_of(quickest_ending[..10])
+  whole = save_of(breakfast_with_ines)
   readable = [whole, save_of([]), save_of([:await_midnight])]
   cut_short = List.filled_by(8, eighths => "{whole[..whole.size * eighths / 8]}")
   text = each(readable + cut_short + ["null", `{"moves":7}`, whole.replace("ines", "nobody")])

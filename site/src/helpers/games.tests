@@ -40,12 +40,17 @@ pub fn idle_and_wake(people: [Person]) -> List<Move> {
   people.flat_map(person => idle_day + [:begin_again(person)])
 }
 
-// Ines has the oil and Pip knows where the crank is, which leaves you the bell.
-pub const quickest_ending: List<Move> = idle_day
-  + [:begin_again(:ines)]
-  + idle_day
-  + [:begin_again(:pip)]
+// The moments on the way to the quickest ending. Ines has the oil and Pip knows where the crank is,
+// which leaves you the bell.
+pub const breakfast_with_ines = idle_and_wake([:ines])
+pub const second_midnight = breakfast_with_ines + idle_day
+pub const third_morning = second_midnight + [:begin_again(:pip)]
+
+pub const at_the_yard_with_the_loaf = third_morning
   + [:ask_favor(:pip, :keep(:gate)), :ask_favor(:ines, :keep(:lamp))]
-  + [:go(:bakery), :pick_up(:loaf), :go(:yard), :give(:loaf, to: :bram)]
-  + List.filled(5, Move.go(:inn))
-  + [:go(:chapel), :await_midnight]
+  + [:go(:bakery), :pick_up(:loaf), :go(:yard)]
+
+pub const third_day_at_four = at_the_yard_with_the_loaf + [:give(:loaf, to: :bram)] + at_the_inn(3)
+pub const third_day_at_eight = third_day_at_four + at_the_inn(2)
+pub const ring_the_bell: List<Move> = [:go(:chapel), :await_midnight]
+pub const quickest_ending = third_day_at_eight + ring_the_bell

@@ -1,4 +1,4 @@
-import ../helpers/games { finish_day, idle_day, play_all, quickest_ending, stay_until }
+import ../helpers/games { finish_day, play_all, quickest_ending, stay_until, third_morning }
 import ./cast { Hour }
 import ./memory { Event }
 import ./notebook
@@ -138,10 +138,9 @@ fn lead_to_pip(game: Game, helper: Person, hour: Hour) -> Place? {
 
 // A save from before a change of rules can hold moves that are no longer allowed.
 test "going back goes to the last morning that dawned, past any night that's skipped" {
-  morning = quickest_ending[..2 * (idle_day.size + 1)]
-  expect until_morning(quickest_ending) == morning
-  expect until_morning(quickest_ending + [:begin_again(:mara), :go(:quay)]) == morning
-  expect until_morning(morning + [:go(:quay), :begin_again(none)]) == morning
+  expect until_morning(quickest_ending) == third_morning
+  expect until_morning(quickest_ending + [:begin_again(:mara), :go(:quay)]) == third_morning
+  expect until_morning(third_morning + [:go(:quay), :begin_again(none)]) == third_morning
   expect until_morning([:go(:quay), :begin_again(none)]).is_empty()
 }
 

@@ -1,14 +1,12 @@
 import random
 import test_tabs { css }
-import ../helpers/games { play_all, quickest_ending }
+import ../helpers/games { breakfast_with_ines, play_all }
 import ../helpers/page { open_game }
 import ../rules/game { Move, replay }
 
 with test_tabs
 
 type Dealing = talk | ask_for_lamp | ask_for_gate | pass_the_oil
-
-const breakfast_with_ines: List<Move> = quickest_ending[..10]
 
 fn last_about(subject: Str, lines: [Text]) -> Text? {
   lines.last_where(line => line.contains(subject))

@@ -1,5 +1,5 @@
 import test_tabs { css, open_tab }
-import ../helpers/games { quickest_ending }
+import ../helpers/games { third_day_at_eight }
 import ../helpers/page { give, open_game, spend, stay_up, wake }
 
 with test_tabs
@@ -46,7 +46,7 @@ test "Tuesday can still begin again when the whole town is awake" {
 }
 
 test "midnight credits the helpers' jobs, even if yours is left undone" {
-  tab = open_game(quickest_ending[..quickest_ending.size - 2])
+  tab = open_game(third_day_at_eight)
   spend(tab, ["Lighthouse"])
   expect tab.texts(css("[data-person=ines] .doing"))
     == ["Ines has come to light the lamp, as promised."]

@@ -1,5 +1,7 @@
 import test_tabs { BrowserTab, css, open_tab }
-import ../helpers/games { at_the_inn, idle_and_wake, quickest_ending }
+import ../helpers/games {
+  at_the_inn, idle_and_wake, quickest_ending, ring_the_bell, third_day_at_four,
+}
 import ../helpers/page { ask_to, give, open_game, save_of, spend, wake }
 import ../rules/cast { Person, residents }
 import ../rules/ending { fate }
@@ -108,17 +110,11 @@ test "the tin isn't behind its brick once Tobias has uncovered it, whether or no
 // Ways to win that leave Bram without his tin. Whoever is woken first changes who goes to the mill,
 // and you take the tin from there if you can.
 fn endings_without_the_tin() -> List<List<Move>> {
-  evening = quickest_ending.size - 4
+  by_the_mill = third_day_at_four + [:go(:mill), :pick_up(:tin), :go(:inn)] + ring_the_bell
   var endings = List<List<Move>>()
   for first in residents {
     opening = idle_and_wake([first])
-    endings.push(opening + quickest_ending)
-    endings.push(
-      opening
-        + quickest_ending[..evening]
-        + [:go(:mill), :pick_up(:tin)]
-        + quickest_ending[evening + 1..]
-    )
+    endings.extend([opening + quickest_ending, opening + by_the_mill])
   }
 
   endings.filter(moves => {
