@@ -42,7 +42,7 @@ pub fn play_nosily(seed: u8, check: fn(Game, Move)) {
     quarry = if rng.below(2) == 0 { Person.pip } else { residents[rng.below(residents.size)] }
     for hour in 0..=last_hour {
       for _ in 0..5 {
-        moves = meddling(game)
+        moves = prying(game)
         if moves.is_empty() { break }
         move = moves[rng.below(moves.size)]
         play_all(edit game, [move])
@@ -67,7 +67,7 @@ pub fn play_nosily(seed: u8, check: fn(Game, Move)) {
   }
 }
 
-fn meddling(game: Game) -> List<Move> {
+fn prying(game: Game) -> List<Move> {
   var moves = Thing.all.map(thing => Move.pick_up(thing))
   for person in residents {
     moves.extend([:talk(person), :talk(person), :hear_story(person)])
@@ -81,4 +81,29 @@ pub fn after_a_wait(game: Game) -> Game {
   var later = copy game
   play_all(edit later, [:go(game.town.here())])
   later
+}
+
+// What sets one meddling player apart from another.
+pub data Leanings {
+  // The moves that they'd like to make now, whether or not those are allowed.
+  temptations: fn(Game, edit random.Rng) -> List<Move>,
+  // By day, they let time pass on one turn in this many.
+  turns_per_hour: Int,
+  // At midnight, each sleeper has one chance of being woken, and nobody has this many.
+  chances_of_waking_nobody: Int,
+}
+
+pub fn meddle(game: Game, leanings: Leanings, edit rng: random.Rng) -> Move {
+  if game.phase == :midnight {
+    sleepers = residents.filter(person => not game.town.is_awake(person))
+    return :begin_again(sleepers.get(rng.below(sleepers.size + leanings.chances_of_waking_nobody)))
+  }
+
+  moves = leanings.temptations(game, edit rng).filter(move => game.allows(move))
+  if not moves.is_empty() and rng.below(leanings.turns_per_hour) > 0 {
+    return moves[rng.below(moves.size)]
+  }
+
+  if game.town.hour == last_hour { return :await_midnight }
+  :go(Place.all[rng.below(Place.all.size)])
 }

@@ -2,19 +2,17 @@
 // games where you keep asking favors and getting in the way.
 import random
 import ../helpers/games { play_all }
-import ./cast { Hour, Person, Place, Station, Thing, last_hour, residents }
+import ../helpers/players { Leanings, meddle }
+import ./cast { Hour, Person, Place, Station, Thing, residents }
 import ./finale
 import ./game { Game, Move }
 import ./notebook
 import ./step { Favor }
 import ./verdict { Setback, Verdict }
 
-fn choose_move(game: Game, edit rng: random.Rng) -> Move {
-  if game.phase == :midnight {
-    sleepers = residents.filter(person => not game.town.is_awake(person))
-    return :begin_again(sleepers.get(rng.below(sleepers.size + 1)))
-  }
+const asking_favors = Leanings { temptations, turns_per_hour: 4, chances_of_waking_nobody: 1 }
 
+fn temptations(game: Game, edit rng: random.Rng) -> List<Move> {
   (thing, to) = (Thing.all[rng.below(Thing.all.size)], residents[rng.below(residents.size)])
   var moves = Thing.all.map(it => Move.pick_up(it))
   for person in residents {
@@ -27,10 +25,7 @@ fn choose_move(game: Game, edit rng: random.Rng) -> Move {
     }
   }
 
-  moves.retain(move => game.allows(move))
-  if not moves.is_empty() and rng.below(4) > 0 { return moves[rng.below(moves.size)] }
-  if game.town.hour == last_hour { return :await_midnight }
-  :go(Place.all[rng.below(Place.all.size)])
+  moves
 }
 
 // One resident's day, written from the town as it stands after each move.
@@ -115,7 +110,7 @@ fn check_stories(seed: u8) -> List<Verdict> {
   }
 
   while game.town.day <= 9 and game.phase != :wednesday {
-    (before, move) = (copy game, choose_move(game, edit rng))
+    (before, move) = (copy game, meddle(game, asking_favors, edit rng))
     play_all(edit game, [move])
     for person, edit days in lives {
       if move is :begin_again(_) and not game.town.is_awake(person) { days.clear() }

@@ -2,7 +2,8 @@
 // games where you keep meddling with what those lines are about.
 import random
 import ../helpers/games { finish_day, play_all }
-import ../rules/cast { Person, Place, Thing, last_hour, residents }
+import ../helpers/players { Leanings, meddle }
+import ../rules/cast { Person, Thing, residents }
 import ../rules/game { Game, Move }
 import ../rules/notebook
 
@@ -43,12 +44,9 @@ fn Day.sayings(self) -> List<(Text, Bool)> {
   ]
 }
 
-fn meddle(game: Game, edit rng: random.Rng) -> Move {
-  if game.phase == :midnight {
-    sleepers = residents.filter(person => not game.town.is_awake(person))
-    return :begin_again(sleepers.get(rng.below(sleepers.size + 3)))
-  }
+const ending_worries = Leanings { temptations, turns_per_hour: 3, chances_of_waking_nobody: 3 }
 
+fn temptations(_game: Game, edit _rng: random.Rng) -> List<Move> {
   var moves: List<Move> = [:ask_for(:tin, from: :bram), :ask_for(:oil, from: :ines)]
   gifts: List<(Thing, Person)> = [
     (:tin, :bram), (:novel, :mara), (:flowers, :ines), (:oil, :tobias),
@@ -59,10 +57,7 @@ fn meddle(game: Game, edit rng: random.Rng) -> Move {
     moves.push(:ask_favor(person, :bring(:tin, to: :bram)))
   }
 
-  moves.retain(move => game.allows(move))
-  if not moves.is_empty() and rng.below(3) > 0 { return moves[rng.below(moves.size)] }
-  if game.town.hour == last_hour { return :await_midnight }
-  :go(Place.all[rng.below(Place.all.size)])
+  moves
 }
 
 // This hour, as it would be written up from one person's story.
@@ -79,7 +74,7 @@ fn check_sayings(seed: u8) -> List<Text> {
   finish_day(edit game, none)
   while game.town.day <= 6 {
     before = copy game
-    play_all(edit game, [meddle(game, edit rng)])
+    play_all(edit game, [meddle(game, ending_worries, edit rng)])
     day.follow(before, game)
     for teller in Person.all {
       words = latest_scene(game, teller)
