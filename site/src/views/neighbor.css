@@ -2,7 +2,7 @@
 p { margin: 0 }
 .doing { line-height: 1.35 }
 .tags { display: flex; flex-wrap: wrap; align-items: center; gap: 0.2rem 0.6rem; color: var(--muted-foreground); font-size: 0.85rem }
-.tags:has(*) { margin-top: 0.25rem }
+.tags:has(:global(.badge)) { margin-top: 0.25rem }
 .actions { --gap: 0.35rem; margin-top: 0.4rem }
 
 q {

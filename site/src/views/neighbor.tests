@@ -1,5 +1,6 @@
 import test_tabs { BrowserTab, css, open_tab }
-import ../helpers/page { give, sleep_on_it, spend }
+import ../helpers/games { breakfast_with_ines }
+import ../helpers/page { give, open_game, sleep_on_it, spend }
 
 with test_tabs
 
@@ -46,4 +47,11 @@ test "Pip refuses the crank until he's found it missing, and then calls off the 
   expect tab.texts(css("q")) == ["My TREASURE! Did you have to fight the pirates for it?"]
   tab.click("Beach")
   expect tab.texts(css("#neighbor-pip .doing")) == ["Pip claims the beach for the crown."]
+}
+
+test "a card leaves a gap above its badge" {
+  tab = open_game(breakfast_with_ines)
+  doing = tab.bounding_box(css("#neighbor-ines .doing"))
+  tags = tab.bounding_box(css("#neighbor-ines .tags"))
+  expect tags.y - (doing.y + doing.height) > 3.0
 }
