@@ -255,6 +255,7 @@ fails if one gets past both the tests and the proofs. It's too slow for the gate
 - A double click on the map is two moves, so it costs four hours.
 - A story teaches only things that its teller saw. "Pip finds no loaf here." doesn't put the loaf in
   your notebook.
+- The ending is cut off on a screen 320 px wide. It fits one of 340 px.
 
 ## The code
 
