@@ -21,6 +21,22 @@ fn start_the_last_day(tab: BrowserTab) {
   tab.click("Inn")
 }
 
+test "the short game in README.md wins as it's shown" {
+  tab = open_tab("/")
+  for name in ["Ines", "Pip"] {
+    spend(tab, List.filled(8, "Inn") + ["Wait for midnight"])
+    spend(tab, ["Choose {name}", "Wake {name}"])
+  }
+
+  spend(tab, ["Ask Ines a favor", css("button", showing: "Light the lamp at midnight")])
+  spend(tab, ["Ask Pip a favor", css("button", showing: "Open the tide gate at midnight")])
+  spend(tab, ["Bakery", "Take the loaf", "Boatyard"])
+  give(tab, "loaf", "Bram")
+  expect tab.is_visible("Bram gives you the bell clapper.")
+  spend(tab, List.filled(5, "Inn") + ["Chapel", "Ring the bell at midnight"])
+  expect tab.texts(css(".score")) == ["2 of 7 were ready for it."]
+}
+
 test "the ending credits the keepers, and says who was ready" {
   tab = open_tab("/")
   start_the_last_day(tab)
