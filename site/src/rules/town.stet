@@ -329,7 +329,7 @@ fn Town.tell(edit self, listener: Person, take told: List<Memory>) {
 }
 
 fn Town.witness(edit self, place: Place, events: [Event]) {
-  // Whoever reports something has to show that it fits what's there.
+  // Whoever reports something has to show that it fits what's there, and ends as things stand.
   proved require every event in events { fits(event, place, @stage) }
   proved require taking_comes_last(events, @stage)
   claim is_later_that_hour(old self, self) and @stage == old @stage

@@ -61,12 +61,14 @@ pub spec fn those_there_keep_track(
   }
 }
 
+// To witness a true report of a thing is enough to keep track of it.
 pub proof fn seeing_is_knowing(place: Place, events: [Event], before: Town, after: Town) {
   require after.day == before.day and only_those_there_remember(place, events, before, after)
   require every event in events { fits(event, place, after.stage) }
   require taking_comes_last(events, after.stage)
   claim those_there_keep_track(place, events, before, after)
 
+  // The events go on the end of today's memories, so the last of them to show a thing decides.
   news = events.map(event => Memory { day: after.day, hour: after.hour, place, event })
   prove every person: Person {
     seen_on(after.mind(person), after.day)
@@ -116,6 +118,7 @@ pub spec fn nobody_imagines_things(town: Town) -> Bool {
   }
 }
 
+// At dawn nobody has a memory of today, so nobody can think that they hold what they don't.
 pub proof fn nobody_has_seen_a_thing(town: Town) {
   require every person: Person {
     every it in town.mind(person).memories { it.day < town.day }
